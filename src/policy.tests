@@ -1,0 +1,38 @@
+const example: [u8] = embed "../examples/policy.json"
+
+fn example_with(before: Str, after: Str) -> Policy { parse_policy(example.replace(before, after)) }
+
+fn refusal(before: Str, after: Str) -> Text {
+  _ = example_with(before, after) catch e { return "{e}" }
+  "accepted"
+}
+
+test "a pattern needs both the count and the share" {
+  policy = parse_policy(example)
+  expect policy.is_pattern(3, 15)
+  expect not policy.is_pattern(3, 16)
+  expect not policy.is_pattern(2, 2)
+  expect not policy.is_pattern(0, 0)
+}
+
+test "a share is never rounded up to the threshold" {
+  expect example_with(`percent": 20`, `percent": 33.33`).is_pattern(3, 9)
+  expect not example_with(`percent": 20`, `percent": 33.34`).is_pattern(3, 9)
+  expect not example_with(`percent": 20`, `percent": 66.67`).is_pattern(4, 6)
+}
+
+test "the last step of suspensions repeats" {
+  policy = parse_policy(example)
+  expect [0, 1, 2, 3, 99].map(letters => Int(policy.allowed_days(letters))) == [0, 7, 14, 14, 14]
+}
+
+test "a policy that can't be fair, or is mistyped, is refused" {
+  expect refusal(`misses": 3`, `misses": 1`).contains("one miss isn't a pattern")
+  expect refusal(`notice_days": 14`, `notice_days": 0`).contains("time for an appeal")
+  expect refusal(`wait_minutes": 5`, `wait_minutes": 0`).contains("wait_minutes")
+  expect refusal(`review_days": 30`, `review_days": 0`).contains("review_days")
+  expect refusal(`percent": 20`, `percent": 101`).contains("min_percent")
+  expect refusal("[0, 7, 14]", "[]").contains("at least one step")
+  expect refusal("[0, 7, 14]", "[-1]").contains("suspension_days")
+  expect refusal(`"min_misses"`, `"min_trips": 9, "min_misses"`).contains("isn't allowed here")
+}
