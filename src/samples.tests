@@ -1,0 +1,54 @@
+// Builds the values that the tests of several modules use.
+import ./policy { Policy, parse_policy }
+import ./trips { Booking, Cancellation, Excuse, Party, Trip, Visit }
+
+const policy_file: [u8] = embed "../examples/policy.json"
+
+pub fn example_policy() -> Policy { parse_policy(policy_file) }
+
+// Returns 09:00 UTC on this day, where day 1 is 1 March 2026.
+pub fn day(number: Int) -> Moment { Moment.from_seconds(1_772_355_600) + (number - 1) * 24h }
+
+// Books a trip from home to the clinic, with a window of half an hour.
+pub fn booked(name: Str, opens: Moment) -> Trip {
+  Trip {
+    booking: Booking {
+      trip: name,
+      rider: "ann",
+      from: "home",
+      to: "clinic",
+      opens,
+      closes: opens + 30m,
+    },
+  }
+}
+
+// In these, `after` is the time since the window opened.
+pub fn visited(take trip: Trip, after: Duration, wait: Duration, boarded: Bool = false) -> Trip {
+  arrived = trip.booking.opens + after
+  trip.visits.push(Visit { trip: trip.booking.trip, arrived, left: arrived + wait, boarded })
+  trip
+}
+
+pub fn canceled(take trip: Trip, after: Duration, by: Party = :rider) -> Trip {
+  trip.cancellations.push(Cancellation {
+    trip: trip.booking.trip,
+    at: trip.booking.opens + after,
+    by,
+  })
+
+  trip
+}
+
+pub fn excused(take trip: Trip, after: Duration = 24h) -> Trip {
+  trip.excuses.push(Excuse {
+    trip: trip.booking.trip,
+    at: trip.booking.opens + after,
+    reason: "ill",
+  })
+
+  trip
+}
+
+pub fn ridden(name: Str, opens: Moment) -> Trip { visited(booked(name, opens), 10m, 2m, true) }
+pub fn no_show(name: Str, opens: Moment) -> Trip { visited(booked(name, opens), 10m, 5m) }

@@ -1,0 +1,111 @@
+// What happened on one trip, and who caused it if it was missed.
+import json { Json }
+import ./policy { Policy }
+
+pub type Name = Text where not it.is_blank(), "can't be blank"
+
+// The vehicle is due from `opens` to `closes`, both included.
+pub data Booking is Json {
+  trip: Name,
+  rider: Name,
+  from: Name,
+  to: Name,
+  opens: Moment,
+  closes: Moment,
+  return_of: Name? = none,
+} where opens <= closes, "the window closes before it opens"
+
+// A vehicle's arrival at the door, and its wait there.
+pub data Visit is Json { trip: Name, arrived: Moment, left: Moment, boarded: Bool }
+  where arrived <= left, "the vehicle left before it arrived"
+
+pub type Party = rider | service
+pub data Cancellation is Json { trip: Name, at: Moment, by: Party }
+
+// The operator's acceptance that a miss was beyond the rider's control.
+pub data Excuse is Json { trip: Name, at: Moment, reason: Text }
+
+pub data Trip {
+  booking: Booking,
+  visits: List<Visit> = [],
+  cancellations: List<Cancellation> = [],
+  excuses: List<Excuse> = [],
+}
+
+// Who or what caused a miss.
+pub type Cause = not_missed | rider | service | beyond_control
+
+pub table Outcome     | cause: Cause    | description: Str {
+  ridden              | :not_missed     | "ridden"
+  canceled_in_time    | :not_missed     | "canceled in time"
+  no_show             | :rider          | "no-show"
+  late_cancellation   | :rider          | "late cancellation"
+  canceled_by_service | :service        | "the service canceled"
+  no_vehicle          | :service        | "no vehicle is on record"
+  vehicle_early       | :service        | "the vehicle came early"
+  vehicle_late        | :service        | "the vehicle came late"
+  left_too_soon       | :service        | "the vehicle left too soon"
+  excused             | :beyond_control | "excused"
+}
+
+pub fn Outcome.counts(self) -> Bool { @cause == :rider }
+
+pub spec fn Trip.was_served_properly(self, policy: Policy) -> Bool {
+  every visit in @visits {
+    @booking.opens <= visit.arrived <= @booking.closes
+      and visit.left - visit.arrived >= policy.wait_minutes * 1m
+  }
+}
+
+// The rider is only blamed when the log shows that the service did its part.
+pub fn Trip.outcome(self, policy: Policy) -> Outcome {
+  // A miss never counts if a vehicle came outside its window or left too soon.
+  claim if result.counts() { @was_served_properly(policy) }
+
+  // Nor does a trip that was ridden, excused, canceled by the service or canceled in time.
+  claim if result.counts() {
+    @excuses.is_empty()
+      and (every visit in @visits { not visit.boarded })
+      and every cancellation in @cancellations {
+        cancellation.by == :rider
+          and cancellation.at > @booking.opens - policy.late_cancellation_minutes * 1m
+      }
+  }
+
+  // If no vehicle came, it only counts if the rider gave up the trip while one could still come.
+  claim if result.counts() and @visits.is_empty() {
+    any cancellation in @cancellations { cancellation.at <= @booking.closes }
+  }
+
+  // A plain no-show does count.
+  claim if not @visits.is_empty()
+      and @was_served_properly(policy)
+      and (every visit in @visits { not visit.boarded })
+      and @cancellations.is_empty()
+      and @excuses.is_empty() {
+    result == :no_show
+  }
+
+  if @visits.any(visit => visit.boarded) { return :ridden }
+  if @cancellations.any(each => each.by == :service) { return :canceled_by_service }
+
+  deadline = @booking.opens - policy.late_cancellation_minutes * 1m
+  if @cancellations.any(each => each.at <= deadline) { return :canceled_in_time }
+
+  if @visits.any(visit => visit.arrived < @booking.opens) { return :vehicle_early }
+  if @visits.any(visit => visit.arrived > @booking.closes) { return :vehicle_late }
+
+  wait = policy.wait_minutes * 1m
+  if @visits.any(visit => visit.left - visit.arrived < wait) { return :left_too_soon }
+
+  canceled_first = @cancellations.any(each => @is_still_to_come(each.at))
+  if @visits.is_empty() and not canceled_first { return :no_vehicle }
+
+  if not @excuses.is_empty() { return :excused }
+  if canceled_first { :late_cancellation } else { :no_show }
+}
+
+// Says whether, at this time, no vehicle had come and one could still come in the window.
+fn Trip.is_still_to_come(self, at: Moment) -> Bool {
+  at <= @booking.closes and @visits.all(visit => at < visit.arrived)
+}
