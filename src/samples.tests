@@ -52,3 +52,9 @@ pub fn excused(take trip: Trip, after: Duration = 24h) -> Trip {
 
 pub fn ridden(name: Str, opens: Moment) -> Trip { visited(booked(name, opens), 10m, 2m, true) }
 pub fn no_show(name: Str, opens: Moment) -> Trip { visited(booked(name, opens), 10m, 5m) }
+
+// Turns a trip around, so that it goes from the clinic to home.
+pub fn homeward(take trip: Trip) -> Trip {
+  trip.booking = Booking { ..trip.booking, from: "clinic", to: "home" }
+  trip
+}

@@ -48,6 +48,7 @@ pub table Outcome     | cause: Cause    | description: Str {
   excused             | :beyond_control | "excused"
 }
 
+pub fn Outcome.is_miss(self) -> Bool { @cause != :not_missed }
 pub fn Outcome.counts(self) -> Bool { @cause == :rider }
 
 pub spec fn Trip.was_served_properly(self, policy: Policy) -> Bool {

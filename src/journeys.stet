@@ -1,0 +1,74 @@
+// Ties return journeys to their outbound trips, so that one missed outing counts at most once.
+import unicode
+import ./policy { Policy }
+import ./trips { Booking, Name, Outcome, Trip }
+
+// The verdict on one trip, in the light of the rider's other trips.
+pub data Finding {
+  booking: Booking,
+  outcome: Outcome,
+  // The missed outbound trip that left the rider with no use for this one.
+  missed_outbound: Name? = none,
+}
+
+pub fn Finding.counts(self) -> Bool { @outcome.counts() and @missed_outbound is none }
+
+// Says whether this is one of the trips that the share is taken of. The return of a missed trip is
+// one even if it was canceled in time, so that canceling it can't leave the rider worse off.
+pub fn Finding.is_in_share(self) -> Bool {
+  @outcome != :canceled_in_time or @missed_outbound is not none
+}
+
+// A return either names its outbound trip, or soon retraces it. Each pair is judged by itself, and
+// a return may be the outbound trip of another. Sorting trips into fixed pairs could get out of
+// step, as when a log begins with a journey home, and then count both halves of an outing.
+pub fn is_return(later: Booking, outbound: Booking, policy: Policy) -> Bool {
+  later.return_of == outbound.trip
+    or (outbound.opens < later.opens <= outbound.opens + policy.return_within_minutes * 1m
+      and is_same_place(later.from, outbound.to)
+      and is_same_place(later.to, outbound.from))
+}
+
+fn is_same_place(a: Str, b: Str) -> Bool { a == b or unicode.name_key(a) == unicode.name_key(b) }
+
+// Returns a finding for each of one rider's trips, in the same order.
+pub fn judge(trips: [Trip], policy: Policy) -> List<Finding> {
+  claim result.size == trips.size
+  claim every at, finding in result {
+    finding.booking == trips[at].booking and finding.outcome == trips[at].outcome(policy)
+  }
+
+  // A return never counts if its outbound trip was missed, whoever caused that.
+  claim every later in result {
+    every outbound in trips {
+      if later.counts() and outbound.outcome(policy).is_miss() {
+        not is_return(later.booking, outbound.booking, policy)
+      }
+    }
+  }
+
+  // Nothing else is let off as a return.
+  claim every later in result {
+    if later.missed_outbound is some(name) {
+      any outbound in trips {
+        outbound.booking.trip == name
+          and outbound.outcome(policy).is_miss()
+          and is_return(later.booking, outbound.booking, policy)
+      }
+    }
+  }
+
+  missed = trips.filter(trip => trip.outcome(policy).is_miss())
+  trips.map(trip => judge_one(trip, missed, policy))
+}
+
+fn judge_one(trip: Trip, missed: [Trip], policy: Policy) -> Finding {
+  outcome = trip.outcome(policy)
+  if outcome.counts() or outcome == :canceled_in_time {
+    if missed.first_where(each => is_return(trip.booking, each.booking, policy)) is some(outbound) {
+      return Finding { booking: trip.booking, outcome, missed_outbound: outbound.booking.trip }
+    }
+  }
+
+  Finding { booking: trip.booking, outcome }
+}
