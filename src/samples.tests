@@ -1,4 +1,5 @@
 // Builds the values that the tests of several modules use.
+import ./appeals { Appeal, Decision }
 import ./policy { Policy, parse_policy }
 import ./trips { Booking, Cancellation, Excuse, Party, Trip, Visit }
 
@@ -57,4 +58,10 @@ pub fn no_show(name: Str, opens: Moment) -> Trip { visited(booked(name, opens), 
 pub fn homeward(take trip: Trip) -> Trip {
   trip.booking = Booking { ..trip.booking, from: "clinic", to: "home" }
   trip
+}
+
+pub fn pending(letter: Str, filed: Moment) -> Appeal { Appeal { letter, filed } }
+
+pub fn decided(letter: Str, filed: Moment, at: Moment, granted: Bool = false) -> Appeal {
+  Appeal { letter, filed, decision: Decision { appeal: "a", at, granted } }
 }

@@ -1,0 +1,58 @@
+// Appeals, and how they hold a suspension.
+import json { Json }
+import ./trips { Name }
+
+pub data Decision is Json { appeal: Name, at: Moment, granted: Bool }
+
+pub data Appeal { letter: Name, filed: Moment, decision: Decision? = none }
+
+pub fn Appeal.overturns(self, letter: Str) -> Bool {
+  @letter == letter and @decision is some(decision) and decision.granted
+}
+
+// `from` is included, and `until` isn't.
+pub data Span is Json { from: Moment, until: Moment }
+
+// Says whether the appeal was over in good time for the span, or only came after it.
+pub spec fn Appeal.is_clear_of(self, span: Span, grace: Duration) -> Bool {
+  @filed >= span.until or (@decision is some(decision) and decision.at + grace <= span.from)
+}
+
+// Returns the last stretch of a suspension, or none if it's waiting for a decision. Its clock stops
+// when an appeal is filed, and starts again `grace` after the decision.
+pub fn schedule(earliest: Moment, length: Duration, appeals: [Appeal], grace: Duration) -> Span? {
+  require length >= 0s
+
+  claim if result is some(span) { span.from >= earliest and span.until <= span.from + length }
+  claim if result is some(span) {
+    every appeal in appeals { appeal.is_clear_of(span, grace) }
+  }
+
+  // Nothing but an appeal puts it off.
+  claim if result is none {
+    any appeal in appeals { appeal.decision is none }
+  }
+
+  claim if appeals.is_empty() { result == Span { from: earliest, until: earliest + length } }
+
+  in_order = appeals.sorted_by(appeal => appeal.filed)
+  var from = earliest, remaining = length
+  for at, appeal in in_order {
+    invariant from >= earliest and remaining <= length
+    invariant every done in in_order[..at] {
+      done.decision is some(decided) and decided.at + grace <= from
+    }
+
+    if appeal.filed >= from + remaining { break }
+
+    decision = try appeal.decision
+    if appeal.filed > from {
+      remaining -= appeal.filed - from
+      from = appeal.filed
+    }
+
+    from = max(from, decision.at + grace)
+  }
+
+  Span { from, until: from + remaining }
+}
