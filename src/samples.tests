@@ -1,7 +1,8 @@
 // Builds the values that the tests of several modules use.
 import ./appeals { Appeal, Decision }
-import ./policy { Policy, parse_policy }
-import ./trips { Booking, Cancellation, Excuse, Party, Trip, Visit }
+import ./letters { Letter }
+import ./policy { Days, Policy, parse_policy }
+import ./trips { Booking, Cancellation, Excuse, Name, Party, Trip, Visit }
 
 const policy_file: [u8] = embed "../examples/policy.json"
 
@@ -64,4 +65,24 @@ pub fn pending(letter: Str, filed: Moment) -> Appeal { Appeal { letter, filed } 
 
 pub fn decided(letter: Str, filed: Moment, at: Moment, granted: Bool = false) -> Appeal {
   Appeal { letter, filed, decision: Decision { appeal: "a", at, granted } }
+}
+
+// One no-show on each of these days, named as in "m3".
+pub fn no_shows(days: [Int]) -> List<Trip> { days.map(number => no_show("m{number}", day(number))) }
+
+// One ride on each of these days, six hours after any other sample trip.
+pub fn rides(days: [Int]) -> List<Trip> {
+  days.map(number => ridden("r{number}", day(number) + 6h))
+}
+
+// A letter that's given on the day of its review, and lists the no-shows of these days.
+pub fn letter_on(name: Str, given: Int, listed: [Int], suspension_days: Days = 0) -> Letter {
+  Letter {
+    letter: name,
+    rider: "ann",
+    as_of: day(given),
+    given: day(given),
+    trips: listed.map(number => Name("m{number}")),
+    suspension_days,
+  }
 }

@@ -1,0 +1,118 @@
+// Checks each letter that the operator gave a rider, and works out what follows from it.
+import json { Json }
+import ./appeals { Appeal, Span, schedule }
+import ./journeys { Finding }
+import ./periods { Period }
+import ./policy { Days, Policy, days }
+import ./trips { Name }
+
+// A warning, which is also the notice of any suspension that it announces.
+pub data Letter is Json {
+  letter: Name,
+  rider: Name,
+  // The time of the review that it reports, and when it reached the rider.
+  as_of: Moment,
+  given: Moment,
+  trips: List<Name>,
+  suspension_days: Days = 0,
+} where as_of <= given, "the letter was given before the review that it reports"
+
+pub type Effect =
+  | overturned        // The rider won an appeal against it.
+  | stale             // It came more than a review period after its review.
+  | unfounded         // The trips that it lists don't make a pattern.
+  | warning           // It stands, with no suspension.
+  | held              // Its suspension is waiting for an appeal to be decided.
+  | suspension(Span)  // Its suspension is past, running or still to come.
+
+pub fn Effect.stands(self) -> Bool {
+  match self {
+    :overturned | :stale | :unfounded => false
+    :warning | :held | :suspension(_) => true
+  }
+}
+
+pub data Ruling { letter: Letter, effect: Effect }
+
+// Says whether the listed trips make a pattern by themselves. One that doesn't count is struck out,
+// and a miss that the rider wasn't told of can't take its place.
+pub fn Letter.is_founded(self, last_letter: Moment?, findings: [Finding], policy: Policy) -> Bool {
+  period = Period { as_of: @as_of, last_letter }
+  misses =
+    findings.count(finding => period.may_list(finding, policy) and @trips.has(finding.booking.trip))
+  policy.is_pattern(misses, period.count_trips(findings, policy))
+}
+
+// What the rider is owed before and during the suspension that this letter announces.
+pub spec fn Letter.allows(self, span: Span, appeals: [Appeal], policy: Policy) -> Bool {
+  @suspension_days > 0
+    and span.from >= @given + policy.notice_days * 24h
+    and span.until <= span.from + @suspension_days * 24h
+    and (any step in policy.suspension_days { span.until <= span.from + step * 24h })
+    and every appeal in appeals {
+      appeal.is_clear_of(span, policy.days_after_appeal * 24h) and not appeal.overturns(@letter)
+    }
+}
+
+// Returns when the last of these letters was given.
+pub fn last_given(rulings: [Ruling]) -> Moment? { rulings.last()?.letter.given }
+
+// Returns the longest suspension that a letter given at this time may announce.
+pub fn allowed_days(earlier: [Ruling], given: Moment, policy: Policy) -> Days {
+  claim policy.suspension_days.has(result)
+
+  policy.allowed_days(earlier.count(ruling => ruling.is_on_record(given, policy)))
+}
+
+pub fn Ruling.is_on_record(self, at: Moment, policy: Policy) -> Bool {
+  @effect.stands() and at < @letter.given + days(policy.record_days)
+}
+
+fn Letter.effect(
+  self,
+  earlier: [Ruling],
+  findings: [Finding],
+  appeals: [Appeal],
+  policy: Policy,
+) -> Effect {
+  claim if result.stands() { @is_founded(last_given(earlier), findings, policy) }
+  claim if result is :suspension(span) { @allows(span, appeals, policy) }
+
+  if appeals.any(appeal => appeal.overturns(@letter)) { return :overturned }
+  if @given > @as_of + days(policy.review_days) { return :stale }
+  if not @is_founded(last_given(earlier), findings, policy) { return :unfounded }
+
+  length = min(@suspension_days, allowed_days(earlier, @given, policy))
+  if length == 0 { return :warning }
+
+  earliest = @given + days(policy.notice_days)
+  span = schedule(earliest, days(length), appeals, days(policy.days_after_appeal)) else return :held
+  :suspension(span)
+}
+
+// Rules on one rider's letters, in the order in which they were given.
+pub fn rule_on(
+  letters: [Letter],
+  findings: [Finding],
+  appeals: [Appeal],
+  policy: Policy,
+) -> List<Ruling> {
+  claim result.size == letters.size
+  claim every ruling in result { letters.has(ruling.letter) }
+  claim every ruling in result {
+    if ruling.effect is :suspension(span) { ruling.letter.allows(span, appeals, policy) }
+  }
+
+  claim every at, ruling in result {
+    if ruling.effect.stands() {
+      ruling.letter.is_founded(last_given(result[..at]), findings, policy)
+    }
+  }
+
+  var rulings = List<Ruling>()
+  for letter in letters.sorted_by(letter => (letter.given, letter.letter[..])) {
+    rulings.push(Ruling { letter, effect: letter.effect(rulings, findings, appeals, policy) })
+  }
+
+  rulings
+}
