@@ -1,0 +1,46 @@
+// All that's on record about one rider.
+import ./appeals { Appeal }
+import ./letters { Letter }
+import ./trips { Name, Trip }
+
+pub data History {
+  rider: Name,
+  trips: List<Trip> = [],
+  letters: List<Letter> = [],
+  appeals: List<Appeal> = [],
+}
+
+// Leaves out whatever hadn't happened yet, so that a past review can be repeated.
+pub fn History.as_of(self, now: Moment) -> History {
+  History {
+    rider: @rider,
+    trips: @trips.map(trip => trip_as_of(trip, now)),
+    letters: @letters.filter(letter => letter.given <= now),
+    appeals: @appeals
+      .filter(appeal => appeal.filed <= now)
+      .map(appeal => appeal_as_of(appeal, now)),
+  }
+}
+
+fn trip_as_of(trip: Trip, now: Moment) -> Trip {
+  // Nothing that had happened is lost, since it might clear the rider.
+  claim result.booking == trip.booking
+  claim every visit in trip.visits { result.visits.has(visit) == (visit.left <= now) }
+  claim every each in trip.cancellations { result.cancellations.has(each) == (each.at <= now) }
+  claim every excuse in trip.excuses { result.excuses.has(excuse) == (excuse.at <= now) }
+
+  Trip {
+    booking: trip.booking,
+    visits: trip.visits.filter(visit => visit.left <= now),
+    cancellations: trip.cancellations.filter(cancellation => cancellation.at <= now),
+    excuses: trip.excuses.filter(excuse => excuse.at <= now),
+  }
+}
+
+fn appeal_as_of(appeal: Appeal, now: Moment) -> Appeal {
+  if appeal.decision is some(decision) and decision.at > now {
+    return Appeal { ..appeal, decision: none }
+  }
+
+  appeal
+}

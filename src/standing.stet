@@ -1,0 +1,134 @@
+// One rider's standing, and the warning that's due, if any.
+import ./appeals { Appeal, Span }
+import ./history { History }
+import ./journeys { Finding, is_return, judge }
+import ./letters { Ruling, allowed_days, last_given, rule_on }
+import ./periods { Period }
+import ./policy { Days, Policy }
+import ./trips { Name }
+
+// The first of these that applies. A rider may ride in all but the first.
+pub type Standing =
+  | suspended(Span)
+  | appeal_pending
+  | suspension_ahead(Span)
+  | warning_due
+  | warned  // A letter is on record, and would raise the step of the next.
+  | clear
+
+// What a letter about this review has to list, and the longest suspension that it may announce.
+pub data Warning { trips: List<Finding>, suspension_days: Days }
+
+pub data Review {
+  rider: Name,
+  period: Period,
+  standing: Standing,
+  // Every trip of the period, in order of time.
+  findings: List<Finding>,
+  // The misses that count toward the next letter, and the trips that they're a share of.
+  misses: Size,
+  trips: Size,
+  // This is there whenever the misses make a pattern, whatever the standing.
+  warning: Warning?,
+  rulings: List<Ruling>,
+}
+
+pub fn review_rider(history: History, policy: Policy, now: Moment) -> Review {
+  // A trip never counts if a vehicle that had left by now came outside its window or left too soon.
+  claim every finding in result.findings {
+    if finding.counts() {
+      any trip in history.trips {
+        trip.booking == finding.booking and every visit in trip.visits {
+          if visit.left <= now {
+            trip.booking.opens <= visit.arrived <= trip.booking.closes
+              and visit.left - visit.arrived >= policy.wait_minutes * 1m
+          }
+        }
+      }
+    }
+  }
+
+  // An outbound trip and its return never both count.
+  claim every later in result.findings {
+    every outbound in result.findings {
+      if later.counts() and outbound.counts() {
+        not is_return(later.booking, outbound.booking, policy)
+      }
+    }
+  }
+
+  // A suspension was announced in a letter that was given in good time, and is no longer than it
+  // said.
+  claim if result.standing is :suspended(span) {
+    span.from <= now < span.until and any letter in history.letters {
+      letter.given + policy.notice_days * 24h <= span.from
+        and span.until <= span.from + letter.suspension_days * 24h
+    }
+  }
+
+  claim if result.standing is :suspended(span) {
+    any step in policy.suspension_days { span.until <= span.from + step * 24h }
+  }
+
+  // A rider is never suspended while an appeal is pending.
+  claim if result.standing is :suspended(_) {
+    every appeal in history.appeals {
+      if appeal.filed <= now { appeal.decision is some(decision) and decision.at <= now }
+    }
+  }
+
+  // A warning is due exactly when there's a pattern, and lists exactly the misses that make it.
+  claim result.misses == result.findings.count(each => result.period.may_list(each, policy))
+  claim result.trips == result.findings.count(each => each.is_in_share())
+  claim (result.warning is not none) == policy.is_pattern(result.misses, result.trips)
+  claim if result.warning is some(warning) {
+    warning.trips == result.findings.filter(each => result.period.may_list(each, policy))
+  }
+
+  known = history.as_of(now)
+  all_findings = judge(known.trips, policy)
+  rulings = rule_on(known.letters, all_findings, known.appeals, policy)
+
+  period = Period { as_of: now, last_letter: last_given(rulings) }
+  findings = all_findings
+    .filter(finding => period.covers(finding, policy))
+    .sorted_by(finding => (finding.booking.opens, finding.booking.trip[..]))
+  listed = findings.filter(finding => period.may_list(finding, policy))
+  misses = listed.size
+  trips = findings.count(finding => finding.is_in_share())
+
+  warning: Warning? = if policy.is_pattern(misses, trips) {
+    Warning { trips: listed, suspension_days: allowed_days(rulings, now, policy) }
+  } else {
+    none
+  }
+
+  standing = decide_standing(rulings, known.appeals, warning is not none, policy, now)
+  Review { rider: history.rider, period, standing, findings, misses, trips, warning, rulings }
+}
+
+fn decide_standing(
+  rulings: [Ruling],
+  appeals: [Appeal],
+  is_warning_due: Bool,
+  policy: Policy,
+  now: Moment,
+) -> Standing {
+  claim if result is :suspended(span) {
+    span.from <= now < span.until and any ruling in rulings { ruling.effect == :suspension(span) }
+  }
+
+  // Suspensions that overlap run at the same time, and aren't added up.
+  spans = rulings.filter_map(ruling => if ruling.effect is :suspension(span) { span } else { none })
+  if spans.filter(span => span.from <= now < span.until).max_by(span => span.until) is some(span) {
+    return :suspended(span)
+  }
+
+  if appeals.any(appeal => appeal.decision is none) { return :appeal_pending }
+  if spans.filter(span => now < span.from).min_by(span => span.from) is some(span) {
+    return :suspension_ahead(span)
+  }
+
+  if is_warning_due { return :warning_due }
+  if rulings.any(ruling => ruling.is_on_record(now, policy)) { :warned } else { :clear }
+}

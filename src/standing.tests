@@ -1,0 +1,94 @@
+import ./letters { Letter }
+import ./samples { booked, canceled, day, decided, example_policy, excused, letter_on, no_shows }
+import ./samples { pending, rides }
+
+fn review_at(history: History, now: Moment) -> Review {
+  review_rider(history, example_policy(), now)
+}
+
+fn standing_at(history: History, now: Moment) -> Standing { review_at(history, now).standing }
+fn span(from: Int, until: Int) -> Span { Span { from: day(from), until: day(until) } }
+
+fn listed(review: Review) -> Text {
+  warning = review.warning else return "no warning"
+  warning.trips.map(finding => finding.booking.trip).join(" ")
+}
+
+// Two patterns, and a letter about each. The second announces days 22 to 29.
+fn twice_warned(appeals: [Appeal] = []) -> History {
+  History {
+    rider: "ann",
+    trips: no_shows([1, 2, 3, 5, 6, 7]),
+    letters: [letter_on("first", 4, [1, 2, 3]), letter_on("second", 8, [5, 6, 7], 7)],
+    appeals,
+  }
+}
+
+test "a rider goes from clear to suspended, and back" {
+  history = twice_warned()
+  expect standing_at(history, day(3)) == :clear
+  expect standing_at(history, day(3) + 30m) == :warning_due
+  expect standing_at(history, day(4)) == :warned
+  expect standing_at(history, day(8) - 1s) == :warning_due
+  expect standing_at(history, day(22) - 1s) == :suspension_ahead(span(22, 29))
+  expect standing_at(history, day(22)) == :suspended(span(22, 29))
+  expect standing_at(history, day(29) - 1s) == :suspended(span(22, 29))
+  expect standing_at(history, day(29)) == :warned
+  expect standing_at(history, day(8 + 365)) == :clear
+}
+
+test "no number of misses suspends a rider who has had no letter" {
+  history = History { rider: "ann", trips: no_shows([1, 2, 3, 4, 5, 6, 7, 8, 9]) }
+  expect standing_at(history, day(30)) == :warning_due
+  expect standing_at(history, day(99)) == :clear
+}
+
+test "a warning lists the misses since the last letter, in order, with the next step" {
+  review = review_at(twice_warned(), day(8) - 1s)
+  expect listed(review) == "m5 m6 m7"
+  expect review.warning?.suspension_days == 7
+  expect (review.misses, review.trips) == (3, 6)
+
+  unsorted = History { rider: "ann", trips: no_shows([3, -30, 1, 40, 2]) + rides([1]) }
+  expect listed(review_at(unsorted, day(4))) == "m1 m2 m3"
+}
+
+test "the service's failures stay in the share, and timely cancellations don't" {
+  trips = no_shows([1, 2, 3]) + rides([1, 2, 3, 4, 5, 6, 7, 8, 9, 10, 11, 12])
+  stranded = booked("x", day(13))
+  expect standing_at(History { rider: "ann", trips: trips + [stranded] }, day(20)) == :clear
+  expect standing_at(History { rider: "ann", trips: trips + [canceled(stranded, -5h)] }, day(20))
+    == :warning_due
+}
+
+test "an appeal holds a suspension until after its decision" {
+  history = twice_warned([decided("second", day(21), day(40))])
+  expect standing_at(history, day(25)) == :appeal_pending
+  expect standing_at(history, day(40)) == :suspension_ahead(span(43, 50))
+  expect standing_at(history, day(43)) == :suspended(span(43, 50))
+  expect standing_at(twice_warned([pending("second", day(21))]), day(9999)) == :appeal_pending
+}
+
+test "an appeal on the first day, or partway through, puts the rider back on the road" {
+  expect standing_at(twice_warned([pending("second", day(22))]), day(22)) == :appeal_pending
+
+  history = twice_warned([decided("second", day(24), day(26), granted: true)])
+  expect standing_at(history, day(23)) == :suspended(span(22, 29))
+  expect standing_at(history, day(24)) == :appeal_pending
+  expect standing_at(history, day(26)) == :warned
+}
+
+test "an excuse that breaks the pattern lifts a suspension" {
+  var history = twice_warned()
+  history.trips[5] = excused(history.trips[5], after: 17 * 24h)
+  expect standing_at(history, day(23)) == :suspended(span(22, 29))
+  expect standing_at(history, day(24)) == :warned
+}
+
+test "suspensions that overlap aren't added up" {
+  var history = twice_warned()
+  history.trips += no_shows([9, 10, 11])
+  history.letters.push(letter_on("third", 12, [9, 10, 11], 14))
+  expect standing_at(history, day(27)) == :suspended(span(26, 40))
+  expect standing_at(history, day(40)) == :warned
+}
