@@ -1,4 +1,3 @@
-import ./letters { Letter }
 import ./samples { booked, canceled, day, decided, example_policy, excused, letter_on, no_shows }
 import ./samples { pending, rides }
 
