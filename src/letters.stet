@@ -25,6 +25,8 @@ pub type Effect =
   | held              // Its suspension is waiting for an appeal to be decided.
   | suspension(Span)  // Its suspension is past, running or still to come.
 
+pub Effect is Json { tag = :member("type") }
+
 pub fn Effect.stands(self) -> Bool {
   match self {
     :overturned | :stale | :unfounded => false

@@ -8,6 +8,8 @@ import system
 import time
 import zone
 import ./events { read_log }
+import ./export { json_report }
+import ./history { History }
 import ./policy { parse_policy }
 import ./report { text_report }
 import ./standing { review_rider }
@@ -18,10 +20,11 @@ data Options {
   log: cli.FileOrDash,  // one JSON event on each line, or - for standard input
   at: time.Timestamp?,  // review as of this time, such as 2026-03-31T17:00:00Z, and not now
   rider: Text?,         // review only this rider
+  as_json: Bool,        // print one JSON object for each rider
 }
 
 Options is cli.Cli {
-  policy as "POLICY", log as "LOG", at as "--at TIME", rider as "--rider NAME"
+  policy as "POLICY", log as "LOG", at as "--at TIME", rider as "--rider NAME", as_json as "--json"
 }
 
 // The ways that a run can fail. Each one holds the message for the user.
@@ -47,13 +50,22 @@ fn run(options: Options) {
   }
 
   now = options.at?.moment() else Clock.now()
+  if options.as_json {
+    return print_each("", histories, history => {
+      json_report(review_rider(history, policy, now), policy) + "\n"
+    })
+  }
+
   local = zone.local(system.time_zone()) catch e { fail Failure.read_failed("{e}") }
+  print_each("Review as of {time.format(now)}\n", histories, history => {
+    "\n" + text_report(review_rider(history, policy, now), policy, local)
+  })
+}
+
+fn print_each(title: Str, histories: [History], report: fn(History) -> Text) {
   io.with_stdout(add => {
-    add("Review as of {time.format(now)}\n")
-    for history in histories {
-      add("\n")
-      add(text_report(review_rider(history, policy, now), policy, local))
-    }
+    add(title)
+    for history in histories { add(report(history)) }
   }) catch e {
     fail Failure.write_failed("the output is incomplete: {e.text()}")
   }

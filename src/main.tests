@@ -90,3 +90,36 @@ test "a reader that goes away ends the tool with 141" with scenarios {
     expect process.wait_for_exit(1m) == 141
   })
 }
+
+test "JSON has a line for each rider" with scenarios {
+  with_tool(() => {
+    lines = run_command("policy log --json --at 2026-03-31T12:00:00Z").stdout
+    expect lines.lines().size == 3
+    expect lines.starts_with(
+      `{"rider":"ann","as_of":"2026-03-31T12:00:00.000Z","may_ride":true,`
+        + `"standing":{"type":"warning_due"},"misses":3,"trips":7,`
+        + `"warning":{"trips":["a1","a4","a7"],"suspension_days":0},"missed_trips":[`
+    )
+    expect lines.contains(
+      `{"trip":"a2","from":"clinic","to":"home","opens":"2026-03-02T13:00:00.000Z",`
+        + `"closes":"2026-03-02T13:30:00.000Z","outcome":"no_show","missed_outbound":"a1",`
+        + `"counts":false}`
+    )
+    expect lines.count(`"counts":true`) == 4
+  })
+}
+
+test "JSON says when a rider may not ride" with scenarios {
+  span = `"from":"2026-04-10T12:00:00.000Z","until":"2026-04-17T12:00:00.000Z"`
+  with_tool(() => {
+    expect run_command("policy log --json --rider ben --at 2026-04-11T12:00:00Z").stdout
+      == `{"rider":"ben","as_of":"2026-04-11T12:00:00.000Z","may_ride":false,`
+        + `"standing":{"type":"suspended",`
+        + span
+        + `},"misses":0,"trips":0,"missed_trips":[],`
+        + `"letters":[{"letter":"L1","effect":{"type":"warning"}},`
+        + `{"letter":"L2","effect":{"type":"suspension",`
+        + span
+        + "\}\}]\}\n"
+  })
+}

@@ -1,4 +1,5 @@
 // One rider's standing, and the warning that's due, if any.
+import json { Json }
 import ./appeals { Appeal, Span }
 import ./history { History }
 import ./journeys { Finding, is_return, judge }
@@ -15,6 +16,8 @@ pub type Standing =
   | warning_due
   | warned  // A letter is on record, and would raise the step of the next.
   | clear
+
+pub Standing is Json { tag = :member("type") }
 
 // What a letter about this review has to list, and the longest suspension that it may announce.
 pub data Warning { trips: List<Finding>, suspension_days: Days }
