@@ -1,0 +1,239 @@
+// Compares the library, from its events on, with a slow model that's written from README.md. The
+// model counts whole hours, and calls none of the library's rules.
+import random
+import ./appeals { Decision }
+import ./events { Event, Filing, sort_into_histories }
+import ./letters { Letter }
+import ./policy { Days, Policy }
+import ./standing { Review, review_rider }
+import ./trips { Booking, Cancellation, Excuse, Name, Visit }
+
+fn small_policy() -> Policy {
+  Policy {
+    wait_minutes: 60,
+    late_cancellation_minutes: 120,
+    return_within_minutes: 12 * 60,
+    review_days: 4,
+    min_misses: 2,
+    min_percent: 25,
+    notice_days: 1,
+    days_after_appeal: 1,
+    suspension_days: [0, 2, 3],
+    record_days: 8,
+  }
+}
+
+// Every window is an hour long. `arrives` and `cancels` are hours since it opened.
+table Story     | arrives: Int? | waits: Int | cancels: Int? | is_missed: Bool | is_riders_fault: Bool {
+  rode          | 0             | 0          | none          | false           | false
+  stayed_in     | 0             | 1          | none          | true            | true
+  slept_in      | 1             | 1          | none          | true            | true
+  gave_up_late  | none          | 0          | -1            | true            | true
+  gave_up_early | none          | 0          | -2            | false           | false
+  came_early    | -1            | 3          | none          | true            | false
+  came_late     | 2             | 1          | none          | true            | false
+  drove_off     | 0             | 0          | none          | true            | false
+  never_came    | none          | 0          | none          | true            | false
+}
+
+// All of these times are in hours.
+data ModelTrip { name: Name, opens: Int, is_homeward: Bool, story: Story, excused: Int? }
+data ModelLetter { name: Name, as_of: Int, given: Int, trips: List<Name>, days: Days }
+data ModelAppeal { letter: Name, filed: Int, decided: Int, granted: Bool }
+data World { trips: List<ModelTrip>, letters: List<ModelLetter>, appeals: List<ModelAppeal> }
+
+// A trip is booked in most slots of 6 hours, and reviews fall on the hour before a slot, when every
+// vehicle has left. Generated lists would be too short to reach a suspension, so this takes a seed.
+fn draw_world(seed: u32) -> World {
+  var rng = random.new(seed)
+  var world = World { trips: [], letters: [], appeals: [] }
+  for slot in 0..70 {
+    if rng.below(4) == 0 { continue }
+    world.trips.push(ModelTrip {
+      name: "t{slot}",
+      opens: slot * 6,
+      is_homeward: rng.below(6) == 0,
+      story: if rng.below(2) == 0 { :stayed_in } else { Story.all[rng.below(9)] },
+      excused: if rng.below(10) == 0 { slot * 6 + rng.below(150) } else { none },
+    })
+  }
+
+  var given = 0
+  for number in 0..6 {
+    as_of = given + 36 + rng.below(48)
+    given = as_of + if rng.below(10) == 0 { 90 + rng.below(12) } else { rng.below(12) }
+    var trips = List<Name>()
+    for trip in world.trips {
+      if rng.below(16) > 0 { trips.push(trip.name) }
+    }
+
+    world.letters.push(ModelLetter { name: "w{number}", as_of, given, trips, days: rng.below(5) })
+    if rng.below(3) > 0 { continue }
+
+    filed = given + rng.below(72)
+    decided = filed + rng.below(72)
+    world.appeals.push(ModelAppeal {
+      letter: "w{number}",
+      filed,
+      decided,
+      granted: rng.below(3) == 0,
+    })
+  }
+
+  world
+}
+
+fn hour(number: Int) -> Moment { Moment.epoch() + number * 1h }
+
+fn World.events(self) -> List<Event> {
+  var events = List<Event>()
+  for each in @trips {
+    trip = each.name
+    opens = hour(each.opens)
+    (from, to) = if each.is_homeward { ("clinic", "home") } else { ("home", "clinic") }
+    events.push(:booking(Booking { trip, rider: "ann", from, to, opens, closes: opens + 1h }))
+    if each.story.arrives is some(after) {
+      arrived = opens + after * 1h
+      left = arrived + each.story.waits * 1h
+      events.push(:visit(Visit { trip, arrived, left, boarded: each.story == :rode }))
+    }
+
+    if each.story.cancels is some(after) {
+      events.push(:cancellation(Cancellation { trip, at: opens + after * 1h, by: :rider }))
+    }
+
+    if each.excused is some(at) {
+      events.push(:excuse(Excuse { trip, at: hour(at), reason: "ill" }))
+    }
+  }
+
+  for each in @letters {
+    events.push(:letter(Letter {
+      letter: each.name,
+      rider: "ann",
+      as_of: hour(each.as_of),
+      given: hour(each.given),
+      trips: each.trips,
+      suspension_days: each.days,
+    }))
+  }
+
+  for each in @appeals {
+    events.push(:appeal(Filing { appeal: each.letter, letter: each.letter, at: hour(each.filed) }))
+    events.push(:decision(Decision {
+      appeal: each.letter,
+      at: hour(each.decided),
+      granted: each.granted,
+    }))
+  }
+
+  events
+}
+
+fn World.follows_a_miss(self, trip: ModelTrip) -> Bool {
+  @trips.any(
+    other => other.story.is_missed
+      and other.is_homeward != trip.is_homeward
+      and 0 < trip.opens - other.opens <= 12
+  )
+}
+
+// Returns the misses that make a pattern in the review at `as_of`, by what's known at `now`, or
+// nothing if there's no pattern. Only the trips in `listed` can be among them.
+fn World.pattern(self, as_of: Int, since: Int, listed: [Name], now: Int) -> List<Name> {
+  var misses = List<Name>(), trips = 0
+  for trip in @trips {
+    if not (as_of - 96 < trip.opens + 1 <= as_of) { continue }
+    if trip.story != :gave_up_early or @follows_a_miss(trip) { trips += 1 }
+    if trip.excused is some(at) and at <= now { continue }
+    if trip.story.is_riders_fault
+        and not @follows_a_miss(trip)
+        and trip.opens > since
+        and listed.has(trip.name) {
+      misses.push(trip.name)
+    }
+  }
+
+  if misses.size >= 2 and misses.size * 4 >= trips { misses } else { [] }
+}
+
+// Returns whether the rider is suspended, and the trips of any warning that's due.
+fn World.expected(self, now: Int) -> (Bool, List<Name>) {
+  var since = -1, on_record = List<Int>(), is_suspended = false
+  for letter in @letters.filter(each => each.given <= now) {
+    is_founded = not @pattern(letter.as_of, since, letter.trips, now).is_empty()
+    since = letter.given
+    is_won =
+      @appeals.any(each => each.letter == letter.name and each.granted and each.decided <= now)
+    if is_won or not is_founded or letter.given - letter.as_of > 96 { continue }
+
+    earlier = on_record.count(given => letter.given - given < 8 * 24)
+    on_record.push(letter.given)
+    var hours_left = 24 * min(Int(letter.days), [0, 2, 3, 3][earlier])
+    for at in letter.given + 24..now + 1 {
+      if hours_left == 0 or @appeals.any(each => each.filed <= at < each.decided + 24) { continue }
+      hours_left -= 1
+      if at == now { is_suspended = true }
+    }
+  }
+
+  (is_suspended, @pattern(now, since, @trips.map(trip => trip.name), now))
+}
+
+fn review_hours() -> List<Int> { List.filled_by(33, step => 5 + 18 * step) }
+
+fn review_at(events: [Event], now: Int) -> Review {
+  [history] = sort_into_histories(events) else panic("there's one rider")
+  review_rider(history, small_policy(), hour(now))
+}
+
+fn is_suspended(review: Review) -> Bool { review.standing is :suspended(_) }
+
+fn listed(review: Review) -> List<Name> {
+  warning = review.warning else return []
+  warning.trips.map(finding => finding.booking.trip)
+}
+
+test "the library agrees with the model, whatever the order of events" (seed: u32) {
+  world = draw_world(seed)
+  var events = world.events(), rng = random.new(seed)
+  rng.shuffle(edit events)
+  for now in review_hours() {
+    review = review_at(events, now)
+    expect (is_suspended(review), listed(review)) == world.expected(now)
+  }
+}
+
+test "many of the model's worlds reach a warning and a suspension" {
+  worlds = List.filled_by(100, seed => draw_world(u32(seed)))
+  expect worlds.count(world => review_hours().any(now => world.expected(now).0)) >= 50
+  expect worlds.count(world => review_hours().any(now => not world.expected(now).1.is_empty()))
+    >= 50
+}
+
+test "neither an excuse nor a faulty vehicle ever makes things worse" (seed: u32, is_excuse: Bool) {
+  var world = draw_world(seed)
+  before = world.events()
+  edit trip = world.trips[Int(seed) % world.trips.size]
+  if is_excuse { trip.excused = trip.opens } else { trip.story = :came_late }
+  after = world.events()
+  for now in 5..600 by 30 {
+    (was, now_is) = (review_at(before, now), review_at(after, now))
+    expect is_suspended(was) or not is_suspended(now_is)
+    expect listed(now_is).all(name => listed(was).has(name))
+  }
+}
+
+test "a letter that copies the warning stands" (seed: u32, days_in_mail: u8) {
+  world = World { ..draw_world(seed), letters: [], appeals: [] }
+  for now in 5..300 by 48 {
+    trips = listed(review_at(world.events(), now))
+    if trips.is_empty() { continue }
+
+    // Later excuses could rightly undo it.
+    known = world.events().filter(event => not (event is :excuse(excuse) and excuse.at > hour(now)))
+    given = now + 24 * Int(days_in_mail % 5)
+    letter = Letter { letter: "w", rider: "ann", as_of: hour(now), given: hour(given), trips }
+    expect review_at(known + [:letter(letter)], given).rulings[0].effect == :warning
+  }
+}
