@@ -1,0 +1,31 @@
+#!/bin/sh
+# Reviews a year of a city's rides with the built program, $PROGRAM, and then one rider who has far
+# more misses than anyone could. It runs in an empty folder.
+set -eu
+
+policy=$(dirname "$0")/../examples/policy.json
+
+# Writes a log of $1 riders, who each go out and back on 100 days. Every tenth rider misses every
+# trip. With $2 set to 1, they're all booked as one rider.
+write_log() {
+  awk -v riders="$1" -v as_one="$2" 'BEGIN {
+    for (rider = 0; rider < riders; rider++) for (day = 0; day < 100; day++) for (leg = 0; leg < 2; leg++) {
+      trip = "\"trip\":\"" rider "-" day "-" leg "\""
+      hour = sprintf("2026-%02d-%02dT%02d", 3 + int(day / 10), 1 + 3 * (day % 10), 9 + 4 * leg)
+      home = "\"" rider " Main Street\""
+      printf "{\"type\":\"booking\",%s,\"rider\":\"r%d\",\"from\":%s,\"to\":%s,", trip,
+        (as_one ? 0 : rider), (leg ? "\"clinic\"" : home), (leg ? home : "\"clinic\"")
+      printf "\"opens\":\"%s:00:00Z\",\"closes\":\"%s:30:00Z\"}\n", hour, hour
+      printf "{\"type\":\"visit\",%s,\"arrived\":\"%s:10:00Z\",\"left\":\"%s:15:00Z\",", trip, hour, hour
+      printf "\"boarded\":%s}\n", (rider % 10 ? "true" : "false")
+    }
+  }'
+}
+
+write_log 2500 0 | "$PROGRAM" "$policy" - --at 2026-12-30T00:00:00Z --json > out
+[ "$(wc -l < out)" -eq 2500 ]
+[ "$(grep -c '"warning_due"},"misses":10,"trips":20,' out)" -eq 250 ]
+[ "$(grep -c '"clear"},"misses":0,"trips":20,' out)" -eq 2250 ]
+
+write_log 500 1 | "$PROGRAM" "$policy" - --at 2026-12-30T00:00:00Z > out
+grep -qF 'Misses that count: 500. Trips in the period: 10000.' out
