@@ -80,12 +80,39 @@ pub fn review_rider(history: History, policy: Policy, now: Moment) -> Review {
     }
   }
 
+  // A suspension comes from a letter whose listed trips still make a pattern.
+  claim if result.standing is :suspended(span) {
+    any at, ruling in result.rulings {
+      ruling.effect == :suspension(span)
+        and ruling.letter.is_founded(
+          last_given(result.rulings[..at]),
+          judge(history.as_of(now).trips, policy),
+          policy,
+        )
+    }
+  }
+
+  // No trip of the period is left out, and none from outside it is let in.
+  claim every trip in history.trips {
+    if now - policy.review_days * 24h < trip.booking.closes <= now {
+      any finding in result.findings { finding.booking == trip.booking }
+    }
+  }
+
+  claim every finding in result.findings {
+    now - policy.review_days * 24h < finding.booking.closes <= now
+  }
+
   // A warning is due exactly when there's a pattern, and lists exactly the misses that make it.
   claim result.misses == result.findings.count(each => result.period.may_list(each, policy))
   claim result.trips == result.findings.count(each => each.is_in_share())
   claim (result.warning is not none) == policy.is_pattern(result.misses, result.trips)
   claim if result.warning is some(warning) {
     warning.trips == result.findings.filter(each => result.period.may_list(each, policy))
+  }
+
+  claim if result.warning is some(warning) {
+    warning.trips.size >= 2 and every finding in warning.trips { finding.counts() }
   }
 
   known = history.as_of(now)
