@@ -19,3 +19,19 @@ SPEC.md is silent on these. Each was settled in the rider's favor, unless it say
 5. I'm only warned or suspended for a pattern: enough misses of my own, which are also a large enough share of my trips.
 6. A warning lists exactly the trips that count against me, and no suspension rests on a trip that my letter didn't list.
 7. I'm never suspended for longer than my letter said, or than the policy allows.
+
+## Other rules
+- Both ends of a window are inside it. A wait of exactly the policy's length is enough, and a cancellation exactly at the deadline is in time.
+- A rider who boards any vehicle has missed nothing, however late it was.
+- A late ride out doesn't clear a missed return. The operator can excuse it.
+- A trip belongs to the period in which its window closes, and a visit is known once the vehicle has left.
+- A miss is "since the last letter" if its window opened after that letter was given, even if the letter is void or overturned. The share is still taken of the whole period's trips.
+- The return of a missed trip stays in the share even if it's canceled in time.
+- Returns are tied pair by pair, so a trip can have several, and a return can have one of its own. The time between them runs from one window's opening to the other's.
+- Places are compared without regard to case or outer spaces. The names of riders, trips, letters and appeals have to match exactly.
+- A letter is void if it's given more than a review period after the review that it reports.
+- Letters are judged afresh at each review, so a late excuse can lift a suspension, or lower the step of a later letter.
+- Letters that are given at the same moment are taken in order of name, so only the first can stand.
+- A letter may be appealed more than once. A withdrawn appeal is logged as a decision that isn't granted.
+- Days that were served before an appeal aren't served again, and suspensions that overlap run at the same time.
+- A day is 24 hours, whatever the clocks do. No length of time in a policy or a letter may be more than 36,500 days.
