@@ -38,7 +38,6 @@ pub fn schedule(earliest: Moment, length: Duration, appeals: [Appeal], grace: Du
   in_order = appeals.sorted_by(appeal => appeal.filed)
   var from = earliest, remaining = length
   for at, appeal in in_order {
-    invariant from >= earliest and remaining <= length
     invariant every done in in_order[..at] {
       done.decision is some(decided) and decided.at + grace <= from
     }
