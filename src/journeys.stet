@@ -1,6 +1,7 @@
 // Ties return journeys to their outbound trips, so that one missed outing counts at most once.
 import unicode
 import ./policy { Policy }
+import ./rules { is_return_of }
 import ./trips { Booking, Name, Outcome, Trip }
 
 // The verdict on one trip, in the light of the rider's other trips.
@@ -23,6 +24,8 @@ pub fn Finding.is_in_share(self) -> Bool {
 // a return may be the outbound trip of another. Sorting trips into fixed pairs could get out of
 // step, as when a log begins with a journey home, and then count both halves of an outing.
 pub fn is_return(later: Booking, outbound: Booking, policy: Policy) -> Bool {
+  claim result == is_return_of(later, outbound, policy)
+
   later.return_of == outbound.trip
     or (outbound.opens < later.opens <= outbound.opens + policy.return_within_minutes * 1m
       and is_same_place(later.from, outbound.to)
@@ -42,7 +45,7 @@ pub fn judge(trips: [Trip], policy: Policy) -> List<Finding> {
   claim every later in result {
     every outbound in trips {
       if later.counts() and outbound.outcome(policy).is_miss() {
-        not is_return(later.booking, outbound.booking, policy)
+        not is_return_of(later.booking, outbound.booking, policy)
       }
     }
   }
@@ -53,7 +56,7 @@ pub fn judge(trips: [Trip], policy: Policy) -> List<Finding> {
       any outbound in trips {
         outbound.booking.trip == name
           and outbound.outcome(policy).is_miss()
-          and is_return(later.booking, outbound.booking, policy)
+          and is_return_of(later.booking, outbound.booking, policy)
       }
     }
   }

@@ -2,10 +2,11 @@
 import json { Json }
 import ./appeals { Appeal, Span }
 import ./history { History }
-import ./journeys { Finding, is_return, judge }
+import ./journeys { Finding, judge }
 import ./letters { Ruling, allowed_days, last_given, rule_on }
 import ./periods { Period }
 import ./policy { Days, Policy }
+import ./rules { is_return_of }
 import ./trips { Name }
 
 // The first of these that applies. A rider may ride in all but the first.
@@ -55,7 +56,7 @@ pub fn review_rider(history: History, policy: Policy, now: Moment) -> Review {
   claim every later in result.findings {
     every outbound in result.findings {
       if later.counts() and outbound.counts() {
-        not is_return(later.booking, outbound.booking, policy)
+        not is_return_of(later.booking, outbound.booking, policy)
       }
     }
   }
