@@ -10,6 +10,27 @@ pub fn Appeal.overturns(self, letter: Str) -> Bool {
   @letter == letter and @decision is some(decision) and decision.granted
 }
 
+spec fn Appeal.is_as_of(self, whole: Appeal, now: Moment) -> Bool {
+  @letter == whole.letter
+    and @filed == whole.filed
+    and if whole.decision is some(decision) and decision.at <= now {
+      @decision == decision
+    } else {
+      @decision is none
+    }
+}
+
+// Says whether `known` is all that was known of these appeals at that time, and no more.
+pub spec fn are_as_of(known: [Appeal], appeals: [Appeal], now: Moment) -> Bool {
+  opaque
+  (every appeal in appeals {
+    appeal.filed > now or any each in known { each.is_as_of(appeal, now) }
+  })
+    and every each in known {
+      each.filed <= now and any appeal in appeals { each.is_as_of(appeal, now) }
+    }
+}
+
 // `from` is included, and `until` isn't.
 pub data Span is Json { from: Moment, until: Moment }
 

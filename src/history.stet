@@ -1,5 +1,5 @@
 // All that's on record about one rider.
-import ./appeals { Appeal }
+import ./appeals { Appeal, are_as_of }
 import ./letters { Letter }
 import ./trips { Name, Trip }
 
@@ -12,6 +12,10 @@ pub data History {
 
 // Leaves out whatever hadn't happened yet, so that a past review can be repeated.
 pub fn History.as_of(self, now: Moment) -> History {
+  claim result.trips.size == @trips.size
+  claim every at, trip in result.trips { trip.is_as_of(@trips[at], now) }
+  claim are_as_of(result.appeals, @appeals, now)
+
   History {
     rider: @rider,
     trips: @trips.map(trip => trip_as_of(trip, now)),

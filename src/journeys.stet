@@ -34,12 +34,30 @@ pub fn is_return(later: Booking, outbound: Booking, policy: Policy) -> Bool {
 
 fn is_same_place(a: Str, b: Str) -> Bool { a == b or unicode.name_key(a) == unicode.name_key(b) }
 
+pub spec fn follows_a_miss(trip: Trip, trips: [Trip], policy: Policy) -> Bool {
+  any outbound in trips {
+    outbound.outcome(policy).is_miss() and is_return_of(trip.booking, outbound.booking, policy)
+  }
+}
+
+// Says whether this is the verdict on `trip`, in the light of all of the rider's `trips`.
+pub spec fn Finding.is_about(self, trip: Trip, trips: [Trip], policy: Policy) -> Bool {
+  opaque
+  outcome = trip.outcome(policy)
+  is_let_off = follows_a_miss(trip, trips, policy)
+  @booking == trip.booking
+    and @counts() == (outcome.counts() and not is_let_off)
+    and @is_in_share() == (outcome != :canceled_in_time or is_let_off)
+}
+
 // Returns a finding for each of one rider's trips, in the same order.
 pub fn judge(trips: [Trip], policy: Policy) -> List<Finding> {
   claim result.size == trips.size
   claim every at, finding in result {
     finding.booking == trips[at].booking and finding.outcome == trips[at].outcome(policy)
   }
+
+  claim every at, finding in result { finding.is_about(trips[at], trips, policy) }
 
   // A return never counts if its outbound trip was missed, whoever caused that.
   claim every later in result {

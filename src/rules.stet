@@ -1,8 +1,10 @@
 // The rules of NOTES.md, in terms of what's on a rider's record. The claims on `review_rider` are
 // stated with these. They call none of the code that they judge, so one slip can't change both.
 import unicode
+import ./history { History }
+import ./journeys { Finding }
 import ./policy { Policy }
-import ./trips { Booking }
+import ./trips { Booking, Trip }
 
 // A return either names its outbound trip, or soon retraces it.
 pub spec fn is_return_of(later: Booking, outbound: Booking, policy: Policy) -> Bool {
@@ -12,4 +14,71 @@ pub spec fn is_return_of(later: Booking, outbound: Booking, policy: Policy) -> B
       and later.opens - outbound.opens <= policy.return_within_minutes * 1m
       and unicode.name_key(later.from) == unicode.name_key(outbound.to)
       and unicode.name_key(later.to) == unicode.name_key(outbound.from))
+}
+
+// One rider's case at one time. The history may go on past `now`, and the rules ignore that part.
+pub spec data Case { history: History, policy: Policy, now: Moment }
+
+spec fn Case.was_ridden(self, trip: Trip) -> Bool {
+  any visit in trip.visits { visit.left <= @now and visit.boarded }
+}
+
+spec fn Case.was_canceled_by_service(self, trip: Trip) -> Bool {
+  any each in trip.cancellations { each.at <= @now and each.by == :service }
+}
+
+spec fn Case.was_canceled_by(self, trip: Trip, deadline: Moment) -> Bool {
+  any each in trip.cancellations { each.at <= @now and each.at <= deadline }
+}
+
+pub spec fn Case.was_canceled_in_time(self, trip: Trip) -> Bool {
+  opaque
+  not @was_ridden(trip)
+    and not @was_canceled_by_service(trip)
+    and @was_canceled_by(trip, trip.booking.opens - @policy.late_cancellation_minutes * 1m)
+}
+
+// Whoever caused it.
+pub spec fn Case.was_missed(self, trip: Trip) -> Bool {
+  opaque
+  not @was_ridden(trip) and not @was_canceled_in_time(trip)
+}
+
+// The service did its part, and the rider either wasn't there or gave up the trip too late.
+pub spec fn Case.is_riders_miss(self, trip: Trip) -> Bool {
+  opaque
+  @was_missed(trip)
+    and not @was_canceled_by_service(trip)
+    and (every excuse in trip.excuses { excuse.at > @now })
+    and (every visit in trip.visits {
+      if visit.left <= @now {
+        trip.booking.opens <= visit.arrived <= trip.booking.closes
+          and visit.left - visit.arrived >= @policy.wait_minutes * 1m
+      }
+    })
+    and ((any visit in trip.visits { visit.left <= @now })
+      or @was_canceled_by(trip, trip.booking.closes))
+}
+
+pub spec fn Case.follows_a_miss(self, trip: Trip) -> Bool {
+  any outbound in @history.trips {
+    @was_missed(outbound) and is_return_of(trip.booking, outbound.booking, @policy)
+  }
+}
+
+pub spec fn Case.counts(self, trip: Trip) -> Bool {
+  opaque
+  @is_riders_miss(trip) and not @follows_a_miss(trip)
+}
+
+pub spec fn Case.is_in_share(self, trip: Trip) -> Bool {
+  opaque
+  not @was_canceled_in_time(trip) or @follows_a_miss(trip)
+}
+
+// Says whether a finding is the right verdict on this trip.
+pub spec fn Case.agrees_with(self, finding: Finding, trip: Trip) -> Bool {
+  finding.booking == trip.booking
+    and finding.counts() == @counts(trip)
+    and finding.is_in_share() == @is_in_share(trip)
 }

@@ -1,13 +1,15 @@
 // One rider's standing, and the warning that's due, if any.
+part proofs/standing
+
 import json { Json }
-import ./appeals { Appeal, Span }
+import ./appeals { Appeal, Span, are_as_of }
 import ./history { History }
-import ./journeys { Finding, judge }
+import ./journeys { Finding, follows_a_miss, judge }
 import ./letters { Ruling, allowed_days, last_given, rule_on }
 import ./periods { Period }
 import ./policy { Days, Policy }
-import ./rules { is_return_of }
-import ./trips { Name }
+import ./rules { Case, is_return_of }
+import ./trips { Name, Trip }
 
 // The first of these that applies. A rider may ride in all but the first.
 pub type Standing =
@@ -38,6 +40,13 @@ pub data Review {
 }
 
 pub fn review_rider(history: History, policy: Policy, now: Moment) -> Review {
+  spec case = Case { history, policy, now }
+
+  // Each trip of the period has the verdict that the rules give it.
+  claim every finding in result.findings {
+    any trip in history.trips { case.agrees_with(finding, trip) }
+  }
+
   // A trip never counts if a vehicle that had left by now came outside its window or left too soon.
   claim every finding in result.findings {
     if finding.counts() {
@@ -49,6 +58,42 @@ pub fn review_rider(history: History, policy: Policy, now: Moment) -> Review {
           }
         }
       }
+    }
+  }
+
+  // Nor does one that was ridden, excused, canceled by the service or canceled in time.
+  claim every finding in result.findings {
+    if finding.counts() {
+      any trip in history.trips {
+        deadline = trip.booking.opens - policy.late_cancellation_minutes * 1m
+        trip.booking == finding.booking
+          and (every visit in trip.visits { not visit.boarded or visit.left > now })
+          and (every excuse in trip.excuses { excuse.at > now })
+          and every each in trip.cancellations {
+            if each.at <= now { each.by == :rider and each.at > deadline }
+          }
+      }
+    }
+  } by {
+    if finding.counts()
+        and history.trips.first_where(each => case.agrees_with(finding, each)) is some(found) {
+      unfold case.counts(found)
+      unfold case.is_riders_miss(found)
+      unfold case.was_missed(found)
+      unfold case.was_canceled_in_time(found)
+    }
+  }
+
+  // A plain no-show does count, unless it's the return of a missed trip.
+  claim every trip in history.trips {
+    if now - policy.review_days * 24h < trip.booking.closes <= now
+        and trip.was_served_properly(policy)
+        and (any visit in trip.visits { visit.left <= now })
+        and (every visit in trip.visits { not visit.boarded })
+        and trip.cancellations.is_empty()
+        and trip.excuses.is_empty()
+        and not case.follows_a_miss(trip) {
+      any finding in result.findings { finding.booking == trip.booking and finding.counts() }
     }
   }
 
@@ -81,6 +126,15 @@ pub fn review_rider(history: History, policy: Policy, now: Moment) -> Review {
     }
   }
 
+  // Nor until the policy's time has passed since each decision.
+  claim if result.standing is :suspended(span) {
+    every appeal in history.appeals {
+      if appeal.filed <= now and appeal.decision is some(decision) {
+        decision.at + policy.days_after_appeal * 24h <= span.from
+      }
+    }
+  }
+
   // A suspension comes from a letter whose listed trips still make a pattern.
   claim if result.standing is :suspended(span) {
     any at, ruling in result.rulings {
@@ -96,7 +150,7 @@ pub fn review_rider(history: History, policy: Policy, now: Moment) -> Review {
   // No trip of the period is left out, and none from outside it is let in.
   claim every trip in history.trips {
     if now - policy.review_days * 24h < trip.booking.closes <= now {
-      any finding in result.findings { finding.booking == trip.booking }
+      any finding in result.findings { case.agrees_with(finding, trip) }
     }
   }
 
@@ -118,6 +172,7 @@ pub fn review_rider(history: History, policy: Policy, now: Moment) -> Review {
 
   known = history.as_of(now)
   all_findings = judge(known.trips, policy)
+  proof trips_are_judged(case, known.trips, all_findings)
   rulings = rule_on(known.letters, all_findings, known.appeals, policy)
 
   period = Period { as_of: now, last_letter: last_given(rulings) }
@@ -135,6 +190,7 @@ pub fn review_rider(history: History, policy: Policy, now: Moment) -> Review {
   }
 
   standing = decide_standing(rulings, known.appeals, warning is not none, policy, now)
+  proof if standing is :suspended(span) { appeals_are_over(case, known.appeals, span) }
   Review { rider: history.rider, period, standing, findings, misses, trips, warning, rulings }
 }
 

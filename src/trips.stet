@@ -110,3 +110,12 @@ pub fn Trip.outcome(self, policy: Policy) -> Outcome {
 fn Trip.is_still_to_come(self, at: Moment) -> Bool {
   at <= @booking.closes and @visits.all(visit => at < visit.arrived)
 }
+
+// Says whether this is all that was known of `whole` at that time, and no more.
+pub spec fn Trip.is_as_of(self, whole: Trip, now: Moment) -> Bool {
+  opaque
+  @booking == whole.booking
+    and @visits == whole.visits.filter(visit => visit.left <= now)
+    and @cancellations == whole.cancellations.filter(each => each.at <= now)
+    and @excuses == whole.excuses.filter(excuse => excuse.at <= now)
+}
