@@ -14,6 +14,7 @@ pub data History {
 pub fn History.as_of(self, now: Moment) -> History {
   claim result.trips.size == @trips.size
   claim every at, trip in result.trips { trip.is_as_of(@trips[at], now) }
+  claim result.letters == @letters.filter(letter => letter.given <= now)
   claim are_as_of(result.appeals, @appeals, now)
 
   History {

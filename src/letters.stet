@@ -92,6 +92,15 @@ fn Letter.effect(
   :suspension(span)
 }
 
+// Says whether these are rulings on just those letters, by time and then by name.
+pub spec fn are_in_order(rulings: [Ruling], letters: [Letter]) -> Bool {
+  is_permutation(rulings.map(ruling => ruling.letter), letters) and every at, ruling in rulings {
+    every earlier in rulings[..at] {
+      (earlier.letter.given, earlier.letter.letter) <= (ruling.letter.given, ruling.letter.letter)
+    }
+  }
+}
+
 // Rules on one rider's letters, in the order in which they were given.
 pub fn rule_on(
   letters: [Letter],
@@ -100,6 +109,7 @@ pub fn rule_on(
   policy: Policy,
 ) -> List<Ruling> {
   claim result.size == letters.size
+  claim are_in_order(result, letters)
   claim every ruling in result { letters.has(ruling.letter) }
   claim every ruling in result {
     if ruling.effect is :suspension(span) { ruling.letter.allows(span, appeals, policy) }
@@ -112,7 +122,10 @@ pub fn rule_on(
   }
 
   var rulings = List<Ruling>()
-  for letter in letters.sorted_by(letter => (letter.given, letter.letter[..])) {
+  in_order = letters.sorted_by(letter => (letter.given, letter.letter[..]))
+  for at, letter in in_order {
+    invariant rulings.map(ruling => ruling.letter) == in_order[..at]
+
     rulings.push(Ruling { letter, effect: letter.effect(rulings, findings, appeals, policy) })
   }
 

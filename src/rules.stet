@@ -82,3 +82,34 @@ pub spec fn Case.agrees_with(self, finding: Finding, trip: Trip) -> Bool {
     and finding.counts() == @counts(trip)
     and finding.is_in_share() == @is_in_share(trip)
 }
+
+pub spec fn Case.is_in_period(self, trip: Trip, as_of: Moment) -> Bool {
+  as_of - @policy.review_days * 24h < trip.booking.closes <= as_of
+}
+
+// Counts the trips that the misses are a share of, in the review at `as_of`.
+pub spec fn Case.count_trips(self, as_of: Moment) -> Int {
+  @history.trips.count(trip => @is_in_period(trip, as_of) and @is_in_share(trip))
+}
+
+pub spec fn Case.is_pattern(self, misses: Int, as_of: Moment) -> Bool {
+  misses >= @policy.min_misses
+    and misses * 100 * 100 >= @policy.min_percent.units * @count_trips(as_of)
+}
+
+// Says whether a warning would have to list this trip now.
+pub spec fn Case.must_list(self, trip: Trip) -> Bool {
+  @counts(trip) and @is_in_period(trip, @now) and every letter in @history.letters {
+    if letter.given <= @now { trip.booking.opens > letter.given }
+  }
+}
+
+pub spec fn Case.is_last_letter(self, last: Moment?) -> Bool {
+  if last is some(given) {
+    given <= @now
+      and (any letter in @history.letters { letter.given == given })
+      and every letter in @history.letters { letter.given <= given or letter.given > @now }
+  } else {
+    every letter in @history.letters { letter.given > @now }
+  }
+}

@@ -5,7 +5,7 @@ import json { Json }
 import ./appeals { Appeal, Span, are_as_of }
 import ./history { History }
 import ./journeys { Finding, follows_a_miss, judge }
-import ./letters { Ruling, allowed_days, last_given, rule_on }
+import ./letters { Ruling, allowed_days, are_in_order, last_given, rule_on }
 import ./periods { Period }
 import ./policy { Days, Policy }
 import ./rules { Case, is_return_of }
@@ -158,7 +158,18 @@ pub fn review_rider(history: History, policy: Policy, now: Moment) -> Review {
     now - policy.review_days * 24h < finding.booking.closes <= now
   }
 
+  // The count starts again at the last letter that the rider has been given.
+  claim result.period.as_of == now and case.is_last_letter(result.period.last_letter)
+
   // A warning is due exactly when there's a pattern, and lists exactly the misses that make it.
+  spec to_list = history.trips.filter(trip => case.must_list(trip))
+  claim result.misses == to_list.size and result.trips == case.count_trips(now)
+  claim (result.warning is not none) == case.is_pattern(to_list.size, now)
+  claim if result.warning is some(warning) {
+    is_permutation(warning.trips.map(each => each.booking), to_list.map(trip => trip.booking))
+  }
+
+  // The reports rely on these, since they work from the findings.
   claim result.misses == result.findings.count(each => result.period.may_list(each, policy))
   claim result.trips == result.findings.count(each => each.is_in_share())
   claim (result.warning is not none) == policy.is_pattern(result.misses, result.trips)
@@ -182,6 +193,8 @@ pub fn review_rider(history: History, policy: Policy, now: Moment) -> Review {
   listed = findings.filter(finding => period.may_list(finding, policy))
   misses = listed.size
   trips = findings.count(finding => finding.is_in_share())
+  proof last_letter_is_found(case, rulings)
+  proof period_is_counted(case, all_findings, period, findings)
 
   warning: Warning? = if policy.is_pattern(misses, trips) {
     Warning { trips: listed, suspension_days: allowed_days(rulings, now, policy) }

@@ -57,3 +57,79 @@ proof fn appeals_are_over(case: Case, known: [Appeal], span: Span) {
 
   unfold are_as_of(known, case.history.appeals, case.now)
 }
+
+proof fn last_letter_is_found(case: Case, rulings: [Ruling]) {
+  require are_in_order(rulings, case.history.letters.filter(letter => letter.given <= case.now))
+  claim case.is_last_letter(last_given(rulings))
+
+  letters = rulings.map(ruling => ruling.letter)
+  prove every letter in case.history.letters { letter.given > case.now or letters.has(letter) }
+  prove every letter in letters {
+    letter.given <= case.now and case.history.letters.has(letter)
+  }
+
+  prove every letter in letters { letter.given <= letters[letters.size - 1].given }
+}
+
+// If two tests agree on each trip and its finding, they choose the same bookings.
+proof fn same_choice(
+  findings: [Finding],
+  trips: [Trip],
+  f: fn(Finding) -> Bool,
+  g: fn(Trip) -> Bool,
+) {
+  require findings.size == trips.size
+  require every at, finding in findings {
+    finding.booking == trips[at].booking and f(finding) == g(trips[at])
+  }
+
+  claim findings.count(f) == trips.count(g)
+  claim findings.filter(f).map(each => each.booking) == trips.filter(g).map(trip => trip.booking)
+
+  if trips.size > 0 {
+    same_choice(findings[..trips.size - 1], trips[..trips.size - 1], f, g)
+  }
+}
+
+proof fn narrower_filter(all: [Finding], wide: fn(Finding) -> Bool, narrow: fn(Finding) -> Bool) {
+  require every finding in all { wide(finding) or not narrow(finding) }
+  claim all.filter(wide).filter(narrow) == all.filter(narrow)
+
+  if all.size > 0 { narrower_filter(all[..all.size - 1], wide, narrow) }
+}
+
+proof fn period_is_counted(case: Case, all: [Finding], period: Period, findings: [Finding]) {
+  require are_judged(case, all), period.as_of == case.now, case.is_last_letter(period.last_letter)
+  require is_permutation(findings, all.filter(each => period.covers(each, case.policy)))
+
+  spec listed = findings.filter(each => period.may_list(each, case.policy))
+  spec to_list = case.history.trips.filter(trip => case.must_list(trip))
+  claim findings.count(each => each.is_in_share()) == case.count_trips(case.now)
+  claim listed.size == to_list.size
+  claim is_permutation(listed.map(each => each.booking), to_list.map(trip => trip.booking))
+
+  covered = all.filter(each => period.covers(each, case.policy))
+  same_choice(
+    all,
+    case.history.trips,
+    each => period.may_list(each, case.policy),
+    trip => case.must_list(trip),
+  )
+  same_choice(
+    all,
+    case.history.trips,
+    each => period.covers(each, case.policy) and each.is_in_share(),
+    trip => case.is_in_period(trip, case.now) and case.is_in_share(trip),
+  )
+  permutation_filter(findings, covered, each => period.may_list(each, case.policy))
+  narrower_filter(
+    all,
+    each => period.covers(each, case.policy),
+    each => period.may_list(each, case.policy),
+  )
+  permutation_map(
+    listed,
+    all.filter(each => period.may_list(each, case.policy)),
+    each => each.booking,
+  )
+}
