@@ -70,6 +70,29 @@ pub fn Ruling.is_on_record(self, at: Moment, policy: Policy) -> Bool {
   @effect.stands() and at < @letter.given + days(policy.record_days)
 }
 
+// Says whether this is the effect of `letter`, given the rulings before it.
+pub spec fn Effect.is_due(
+  self,
+  letter: Letter,
+  earlier: [Ruling],
+  findings: [Finding],
+  appeals: [Appeal],
+  policy: Policy,
+) -> Bool {
+  opaque
+  length = min(letter.suspension_days, allowed_days(earlier, letter.given, policy)) * 24h
+  @stands()
+      == (not (any appeal in appeals { appeal.overturns(letter.letter) })
+        and letter.given - letter.as_of <= policy.review_days * 24h
+        and letter.is_founded(last_given(earlier), findings, policy))
+    and match self {
+      :overturned | :stale | :unfounded => true
+      :warning => length == 0s
+      :held => length > 0s
+      :suspension(span) => length > 0s and span.until <= span.from + length
+    }
+}
+
 fn Letter.effect(
   self,
   earlier: [Ruling],
@@ -77,6 +100,7 @@ fn Letter.effect(
   appeals: [Appeal],
   policy: Policy,
 ) -> Effect {
+  claim result.is_due(self, earlier, findings, appeals, policy)
   claim if result.stands() { @is_founded(last_given(earlier), findings, policy) }
   claim if result is :suspension(span) { @allows(span, appeals, policy) }
 
@@ -110,6 +134,10 @@ pub fn rule_on(
 ) -> List<Ruling> {
   claim result.size == letters.size
   claim are_in_order(result, letters)
+  claim every at, ruling in result {
+    ruling.effect.is_due(ruling.letter, result[..at], findings, appeals, policy)
+  }
+
   claim every ruling in result { letters.has(ruling.letter) }
   claim every ruling in result {
     if ruling.effect is :suspension(span) { ruling.letter.allows(span, appeals, policy) }

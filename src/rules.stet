@@ -3,7 +3,8 @@
 import unicode
 import ./history { History }
 import ./journeys { Finding }
-import ./policy { Policy }
+import ./letters { Letter }
+import ./policy { Days, Policy }
 import ./trips { Booking, Trip }
 
 // A return either names its outbound trip, or soon retraces it.
@@ -112,4 +113,45 @@ pub spec fn Case.is_last_letter(self, last: Moment?) -> Bool {
   } else {
     every letter in @history.letters { letter.given > @now }
   }
+}
+
+pub spec fn Case.was_overturned(self, letter: Letter) -> Bool {
+  any appeal in @history.appeals {
+    appeal.letter == letter.letter
+      and appeal.filed <= @now
+      and appeal.decision is some(decision)
+      and decision.at <= @now
+      and decision.granted
+  }
+}
+
+// From here on, `earlier` is the letters that came before the one in question, in order.
+pub spec fn Case.supports(self, trip: Trip, letter: Letter, earlier: [Letter]) -> Bool {
+  letter.trips.has(trip.booking.trip)
+    and @counts(trip)
+    and @is_in_period(trip, letter.as_of)
+    and every each in earlier { trip.booking.opens > each.given }
+}
+
+pub spec fn Case.stands(self, letter: Letter, earlier: [Letter]) -> Bool {
+  opaque
+  not @was_overturned(letter)
+    and letter.given - letter.as_of <= @policy.review_days * 24h
+    and @is_pattern(@history.trips.count(trip => @supports(trip, letter, earlier)), letter.as_of)
+}
+
+// Returns the policy's step for a letter that's given at this time.
+pub spec fn Case.step(self, given: Moment, earlier: [Letter]) -> Days {
+  opaque
+  on_record = range_list(0, earlier.size).count(
+    at => @stands(earlier[at], earlier[..at])
+      and given < earlier[at].given + @policy.record_days * 24h
+  )
+  @policy.suspension_days[min(on_record, @policy.suspension_days.size - 1)]
+}
+
+// Returns how long a letter suspends the rider for, in all.
+pub spec fn Case.sentence(self, letter: Letter, earlier: [Letter]) -> Duration {
+  if not @stands(letter, earlier) { return 0s }
+  min(letter.suspension_days, @step(letter.given, earlier)) * 24h
 }

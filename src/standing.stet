@@ -5,7 +5,7 @@ import json { Json }
 import ./appeals { Appeal, Span, are_as_of }
 import ./history { History }
 import ./journeys { Finding, follows_a_miss, judge }
-import ./letters { Ruling, allowed_days, are_in_order, last_given, rule_on }
+import ./letters { Letter, Ruling, allowed_days, are_in_order, last_given, rule_on }
 import ./periods { Period }
 import ./policy { Days, Policy }
 import ./rules { Case, is_return_of }
@@ -135,6 +135,25 @@ pub fn review_rider(history: History, policy: Policy, now: Moment) -> Review {
     }
   }
 
+  // There's a ruling on each letter that has been given, and it stands just if the rules say so.
+  spec letters = result.rulings.map(ruling => ruling.letter)
+  claim are_in_order(result.rulings, history.letters.filter(letter => letter.given <= now))
+  claim every at, ruling in result.rulings {
+    ruling.effect.stands() == case.stands(ruling.letter, letters[..at])
+  }
+
+  // One and the same letter stands, gave the notice and sets the length, at the rider's own step.
+  claim if result.standing is :suspended(span) {
+    any at, ruling in result.rulings {
+      ruling.effect == :suspension(span)
+        and case.stands(ruling.letter, letters[..at])
+        and ruling.letter.given + policy.notice_days * 24h <= span.from
+        and span.until <= span.from + case.sentence(ruling.letter, letters[..at])
+    }
+  }
+
+  claim if result.warning is some(warning) { warning.suspension_days == case.step(now, letters) }
+
   // A suspension comes from a letter whose listed trips still make a pattern.
   claim if result.standing is :suspended(span) {
     any at, ruling in result.rulings {
@@ -193,6 +212,8 @@ pub fn review_rider(history: History, policy: Policy, now: Moment) -> Review {
   listed = findings.filter(finding => period.may_list(finding, policy))
   misses = listed.size
   trips = findings.count(finding => finding.is_in_share())
+  proof letters_are_judged(case, all_findings, known.appeals, rulings)
+  proof step_is_found(case, rulings, now)
   proof last_letter_is_found(case, rulings)
   proof period_is_counted(case, all_findings, period, findings)
 

@@ -133,3 +133,104 @@ proof fn period_is_counted(case: Case, all: [Finding], period: Period, findings:
     each => each.booking,
   )
 }
+
+spec fn letters_of(rulings: [Ruling]) -> [Letter] { rulings.map(ruling => ruling.letter) }
+
+spec fn stand_rightly(case: Case, rulings: [Ruling]) -> Bool {
+  every at, ruling in rulings {
+    ruling.effect.stands() == case.stands(ruling.letter, letters_of(rulings)[..at])
+  }
+}
+
+proof fn letter_is_judged(
+  case: Case,
+  findings: [Finding],
+  appeals: [Appeal],
+  earlier: [Ruling],
+  ruling: Ruling,
+) {
+  require are_judged(case, findings), are_as_of(appeals, case.history.appeals, case.now)
+  require every each in earlier { each.letter.given <= earlier[earlier.size - 1].letter.given }
+  require ruling.effect.is_due(ruling.letter, earlier, findings, appeals, case.policy)
+  claim ruling.effect.stands() == case.stands(ruling.letter, letters_of(earlier))
+
+  letter = ruling.letter
+  period = Period { as_of: letter.as_of, last_letter: last_given(earlier) }
+  prove every trip in case.history.trips {
+    (every each in letters_of(earlier) { trip.booking.opens > each.given })
+      == (earlier.size == 0 or trip.booking.opens > earlier[earlier.size - 1].letter.given)
+  }
+
+  same_choice(
+    findings,
+    case.history.trips,
+    each => period.may_list(each, case.policy) and letter.trips.has(each.booking.trip),
+    trip => case.supports(trip, letter, letters_of(earlier)),
+  )
+  same_choice(
+    findings,
+    case.history.trips,
+    each => each.is_in_share() and period.covers(each, case.policy),
+    trip => case.is_in_period(trip, letter.as_of) and case.is_in_share(trip),
+  )
+  prove case.was_overturned(letter)
+      == any appeal in appeals { appeal.overturns(letter.letter) } by {
+    unfold are_as_of(appeals, case.history.appeals, case.now)
+  }
+
+  unfold ruling.effect.is_due(letter, earlier, findings, appeals, case.policy)
+  unfold case.stands(letter, letters_of(earlier))
+}
+
+proof fn step_is_found(case: Case, earlier: [Ruling], given: Moment) {
+  require stand_rightly(case, earlier)
+  claim allowed_days(earlier, given, case.policy) == case.step(given, letters_of(earlier))
+
+  letters = letters_of(earlier)
+  count_by_index(
+    earlier,
+    ruling => ruling.is_on_record(given, case.policy),
+    at => 0 <= at < letters.size
+      and case.stands(letters[at], letters[..at])
+      and given < letters[at].given + case.policy.record_days * 24h,
+  )
+  unfold case.step(given, letters)
+}
+
+proof fn count_by_index(rulings: [Ruling], f: fn(Ruling) -> Bool, g: fn(Int) -> Bool) {
+  require every at, ruling in rulings { f(ruling) == g(at) }
+  claim rulings.count(f) == range_list(0, rulings.size).count(g)
+
+  if rulings.size > 0 { count_by_index(rulings[..rulings.size - 1], f, g) }
+}
+
+proof fn letters_are_judged(case: Case, findings: [Finding], appeals: [Appeal], rulings: [Ruling]) {
+  require are_judged(case, findings), are_as_of(appeals, case.history.appeals, case.now)
+  require are_in_order(rulings, case.history.letters.filter(letter => letter.given <= case.now))
+  require every at, ruling in rulings {
+    ruling.effect.is_due(ruling.letter, rulings[..at], findings, appeals, case.policy)
+  }
+
+  claim stand_rightly(case, rulings)
+  claim every at, ruling in rulings {
+    if ruling.effect is :suspension(span) {
+      span.until <= span.from + case.sentence(ruling.letter, letters_of(rulings)[..at])
+    }
+  }
+
+  prove every at in 0..rulings.size { letters_of(rulings[..at]) == letters_of(rulings)[..at] }
+  prove every at, ruling in rulings {
+    ruling.effect.stands() == case.stands(ruling.letter, letters_of(rulings)[..at])
+  } by {
+    letter_is_judged(case, findings, appeals, rulings[..at], ruling)
+  }
+
+  prove every at, ruling in rulings {
+    if ruling.effect is :suspension(span) {
+      span.until <= span.from + case.sentence(ruling.letter, letters_of(rulings)[..at])
+    }
+  } by {
+    step_is_found(case, rulings[..at], ruling.letter.given)
+    unfold ruling.effect.is_due(ruling.letter, rulings[..at], findings, appeals, case.policy)
+  }
+}
