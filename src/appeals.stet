@@ -1,5 +1,6 @@
 // Appeals, and how they hold a suspension.
 import json { Json }
+import ./serving { Timer, runs_between, stops_between }
 import ./trips { Name }
 
 pub data Decision is Json { appeal: Name, at: Moment, granted: Bool }
@@ -39,6 +40,19 @@ pub spec fn Appeal.is_clear_of(self, span: Span, grace: Duration) -> Bool {
   @filed >= span.until or (@decision is some(decision) and decision.at + grace <= span.from)
 }
 
+// Says whether this is the stretch in which the timer reaches `length`.
+pub spec fn Span.is_last_of(self, timer: Timer, length: Duration) -> Bool {
+  left = length.micros() - timer.served(@from)
+  0 <= left <= length.micros()
+    and @until == @from + left * 1us
+    and @from >= timer.start
+    and (every appeal in timer.appeals { appeal.is_clear_of(self, timer.grace) })
+    and (@from == timer.start or any appeal in timer.appeals {
+      @from == appeal.filed
+        or (appeal.decision is some(decision) and @from == decision.at + timer.grace)
+    })
+}
+
 // Returns the last stretch of a suspension, or none if it's waiting for a decision. Its clock stops
 // when an appeal is filed, and starts again `grace` after the decision.
 pub fn schedule(earliest: Moment, length: Duration, appeals: [Appeal], grace: Duration) -> Span? {
@@ -48,6 +62,10 @@ pub fn schedule(earliest: Moment, length: Duration, appeals: [Appeal], grace: Du
   claim if result is some(span) {
     every appeal in appeals { appeal.is_clear_of(span, grace) }
   }
+
+  // What was served before this stretch, and the stretch itself, make up the whole length.
+  spec timer = Timer { start: earliest, appeals, grace }
+  claim if result is some(span) { span.is_last_of(timer, length) }
 
   // Nothing but an appeal puts it off.
   claim if result is none {
@@ -63,14 +81,29 @@ pub fn schedule(earliest: Moment, length: Duration, appeals: [Appeal], grace: Du
       done.decision is some(decided) and decided.at + grace <= from
     }
 
+    invariant from >= earliest and remaining >= 0s
+    invariant timer.served(from) + remaining.micros() == length.micros()
+    invariant from == earliest or any done in in_order[..at] {
+      from == done.filed or (done.decision is some(decided) and from == decided.at + grace)
+    }
+
     if appeal.filed >= from + remaining { break }
 
     decision = try appeal.decision
     if appeal.filed > from {
+      prove every later in in_order[at..] { appeal.filed <= later.filed }
+      prove every each in in_order {
+        appeal.filed <= each.filed
+          or (each.decision is some(decided) and decided.at + grace <= from)
+      }
+
+      proof runs_between(timer, from, appeal.filed)
       remaining -= appeal.filed - from
       from = appeal.filed
     }
 
+    prove appeals.has(appeal)
+    proof stops_between(timer, from, max(from, decision.at + grace))
     from = max(from, decision.at + grace)
   }
 

@@ -4,6 +4,7 @@ import ./appeals { Appeal, Span, schedule }
 import ./journeys { Finding }
 import ./periods { Period }
 import ./policy { Days, Policy, days }
+import ./serving { Timer }
 import ./trips { Name }
 
 // A warning, which is also the notice of any suspension that it announces.
@@ -35,6 +36,10 @@ pub fn Effect.stands(self) -> Bool {
 }
 
 pub data Ruling { letter: Letter, effect: Effect }
+
+pub spec fn Ruling.suspends_at(self, now: Moment) -> Bool {
+  @effect is :suspension(span) and span.from <= now < span.until
+}
 
 // Says whether the listed trips make a pattern by themselves. One that doesn't count is struck out,
 // and a miss that the rider wasn't told of can't take its place.
@@ -81,6 +86,8 @@ pub spec fn Effect.is_due(
 ) -> Bool {
   opaque
   length = min(letter.suspension_days, allowed_days(earlier, letter.given, policy)) * 24h
+  start = letter.given + policy.notice_days * 24h
+  timer = Timer { start, appeals, grace: policy.days_after_appeal * 24h }
   @stands()
       == (not (any appeal in appeals { appeal.overturns(letter.letter) })
         and letter.given - letter.as_of <= policy.review_days * 24h
@@ -88,8 +95,8 @@ pub spec fn Effect.is_due(
     and match self {
       :overturned | :stale | :unfounded => true
       :warning => length == 0s
-      :held => length > 0s
-      :suspension(span) => length > 0s and span.until <= span.from + length
+      :held => length > 0s and any appeal in appeals { appeal.decision is none }
+      :suspension(span) => length > 0s and span.is_last_of(timer, length)
     }
 }
 

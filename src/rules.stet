@@ -5,6 +5,7 @@ import ./history { History }
 import ./journeys { Finding }
 import ./letters { Letter }
 import ./policy { Days, Policy }
+import ./serving { Timer }
 import ./trips { Booking, Trip }
 
 // A return either names its outbound trip, or soon retraces it.
@@ -154,4 +155,18 @@ pub spec fn Case.step(self, given: Moment, earlier: [Letter]) -> Days {
 pub spec fn Case.sentence(self, letter: Letter, earlier: [Letter]) -> Duration {
   if not @stands(letter, earlier) { return 0s }
   min(letter.suspension_days, @step(letter.given, earlier)) * 24h
+}
+
+pub spec fn Case.timer(self, letter: Letter) -> Timer {
+  Timer {
+    start: letter.given + @policy.notice_days * 24h,
+    appeals: @history.appeals,
+    grace: @policy.days_after_appeal * 24h,
+  }
+}
+
+// Says whether the rider is serving this letter's suspension now.
+pub spec fn Case.suspends(self, letter: Letter, earlier: [Letter]) -> Bool {
+  opaque
+  @timer(letter).is_serving(@sentence(letter, earlier), @now)
 }

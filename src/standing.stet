@@ -9,6 +9,7 @@ import ./letters { Letter, Ruling, allowed_days, are_in_order, last_given, rule_
 import ./periods { Period }
 import ./policy { Days, Policy }
 import ./rules { Case, is_return_of }
+import ./serving { Timer, ignores_the_future, parts_add_up, runs_between, never_runs_backward }
 import ./trips { Name, Trip }
 
 // The first of these that applies. A rider may ride in all but the first.
@@ -152,6 +153,25 @@ pub fn review_rider(history: History, policy: Policy, now: Moment) -> Review {
     }
   }
 
+  // A rider is suspended exactly while they're serving a letter's sentence, which stops for every
+  // appeal. The second claim leaves out the last moment that a clock can show.
+  claim (result.standing is :suspended(_))
+    == any ruling in result.rulings { ruling.suspends_at(now) }
+  claim every at, ruling in result.rulings {
+    if now < now + 1us {
+      ruling.suspends_at(now) == case.suspends(ruling.letter, letters[..at])
+    }
+  }
+
+  // What has been served and what's still to come add up to no more than the sentence.
+  claim every at, ruling in result.rulings {
+    if ruling.effect is :suspension(span) and span.from <= now < span.until {
+      case.timer(ruling.letter).is_running(now)
+        and case.timer(ruling.letter).served(now) + (span.until - now).micros()
+          <= case.sentence(ruling.letter, letters[..at]).micros()
+    }
+  }
+
   claim if result.warning is some(warning) { warning.suspension_days == case.step(now, letters) }
 
   // A suspension comes from a letter whose listed trips still make a pattern.
@@ -213,6 +233,7 @@ pub fn review_rider(history: History, policy: Policy, now: Moment) -> Review {
   misses = listed.size
   trips = findings.count(finding => finding.is_in_share())
   proof letters_are_judged(case, all_findings, known.appeals, rulings)
+  proof sentences_are_served(case, all_findings, known.appeals, rulings)
   proof step_is_found(case, rulings, now)
   proof last_letter_is_found(case, rulings)
   proof period_is_counted(case, all_findings, period, findings)
@@ -228,6 +249,29 @@ pub fn review_rider(history: History, policy: Policy, now: Moment) -> Review {
   Review { rider: history.rider, period, standing, findings, misses, trips, warning, rulings }
 }
 
+// Rule 7, over any number of reviews: however often appeals break it up, the time for which a
+// letter suspends the rider adds up to no more than it said. Each moment is a microsecond.
+pub proof fn never_longer_than_announced(
+  history: History,
+  policy: Policy,
+  letter: Letter,
+  moments: [Moment],
+) {
+  require every at in 1..moments.size { moments[at - 1] < moments[at] }
+  require every now in moments {
+    review_rider(history, policy, now) returns _
+      and any ruling in review_rider(history, policy, now).rulings {
+        ruling.letter == letter and ruling.suspends_at(now)
+      }
+  }
+
+  claim moments.size <= (letter.suspension_days * 24h).micros()
+
+  timer = Case { history, policy, now: letter.given }.timer(letter)
+  prove every now in moments { timer.is_serving(letter.suspension_days * 24h, now) }
+  parts_add_up(timer, letter.suspension_days * 24h, moments)
+}
+
 fn decide_standing(
   rulings: [Ruling],
   appeals: [Appeal],
@@ -238,6 +282,8 @@ fn decide_standing(
   claim if result is :suspended(span) {
     span.from <= now < span.until and any ruling in rulings { ruling.effect == :suspension(span) }
   }
+
+  claim (result is :suspended(_)) == any ruling in rulings { ruling.suspends_at(now) }
 
   // Suspensions that overlap run at the same time, and aren't added up.
   spans = rulings.filter_map(ruling => if ruling.effect is :suspension(span) { span } else { none })

@@ -234,3 +234,78 @@ proof fn letters_are_judged(case: Case, findings: [Finding], appeals: [Appeal], 
     unfold ruling.effect.is_due(ruling.letter, rulings[..at], findings, appeals, case.policy)
   }
 }
+
+spec fn is_served_rightly(case: Case, ruling: Ruling, earlier: [Letter]) -> Bool {
+  now = case.now
+  timer = case.timer(ruling.letter)
+  (now == now + 1us or ruling.suspends_at(now) == case.suspends(ruling.letter, earlier))
+    and if ruling.effect is :suspension(span) and span.from <= now < span.until {
+      timer.is_running(now)
+        and timer.served(now) + (span.until - now).micros()
+          <= case.sentence(ruling.letter, earlier).micros()
+    } else {
+      true
+    }
+}
+
+// Once every appeal has been filed, a timer's last stretch is just when it's still serving.
+proof fn last_stretch(timer: Timer, length: Duration, span: Span, now: Moment) {
+  require span.is_last_of(timer, length), every appeal in timer.appeals { appeal.filed <= now }
+  claim if span.from <= now < span.until {
+    timer.is_running(now) and timer.served(now) + (span.until - now).micros() <= length.micros()
+  }
+
+  claim if timer.is_serving(length, now) and now < now + 1us { span.from <= now < span.until }
+
+  if span.from <= now < span.until { runs_between(timer, span.from, now) }
+  if span.until <= now {
+    runs_between(timer, span.from, span.until)
+    never_runs_backward(timer, span.until, now)
+  }
+}
+
+proof fn sentence_is_served(
+  case: Case,
+  findings: [Finding],
+  appeals: [Appeal],
+  earlier: [Ruling],
+  ruling: Ruling,
+) {
+  require are_as_of(appeals, case.history.appeals, case.now), stand_rightly(case, earlier)
+  require ruling.effect.is_due(ruling.letter, earlier, findings, appeals, case.policy)
+  require ruling.effect.stands() == case.stands(ruling.letter, letters_of(earlier))
+  claim is_served_rightly(case, ruling, letters_of(earlier))
+
+  letter = ruling.letter
+  known = Timer { ..case.timer(letter), appeals }
+  step_is_found(case, earlier, letter.given)
+  ignores_the_future(known, case.timer(letter), case.now, case.now)
+  prove every appeal in appeals { appeal.filed <= case.now } by {
+    unfold are_as_of(appeals, case.history.appeals, case.now)
+  }
+
+  unfold ruling.effect.is_due(letter, earlier, findings, appeals, case.policy)
+  unfold case.suspends(letter, letters_of(earlier))
+  if ruling.effect is :suspension(span) {
+    last_stretch(known, case.sentence(letter, letters_of(earlier)), span, case.now)
+  }
+}
+
+proof fn sentences_are_served(
+  case: Case,
+  findings: [Finding],
+  appeals: [Appeal],
+  rulings: [Ruling],
+) {
+  require are_as_of(appeals, case.history.appeals, case.now), stand_rightly(case, rulings)
+  require every at, ruling in rulings {
+    ruling.effect.is_due(ruling.letter, rulings[..at], findings, appeals, case.policy)
+  }
+
+  claim every at, ruling in rulings {
+    is_served_rightly(case, ruling, letters_of(rulings)[..at])
+  } by {
+    prove letters_of(rulings[..at]) == letters_of(rulings)[..at]
+    sentence_is_served(case, findings, appeals, rulings[..at], ruling)
+  }
+}
