@@ -2,10 +2,14 @@
 //
 // A log with any mistake is refused whole. An event that's skipped might be the excuse or the
 // appeal that keeps someone riding.
+part proofs/events
+
 import json { Json }
 import ./appeals { Appeal, Decision }
 import ./history { History }
 import ./letters { Letter }
+import ./logged { are_histories_of, bookings_in, filings_in, is_whole_appeal, is_whole_history }
+import ./logged { is_whole_trip, letters_in }
 import ./trips { Booking, Cancellation, Excuse, Name, Trip, Visit }
 
 pub data Filing is Json { appeal: Name, letter: Name, at: Moment }
@@ -67,16 +71,29 @@ pub fn read_log(source: [u8]) -> List<History> {
 
 // The events may be in any order. Returns the riders in order of name.
 pub fn sort_into_histories(events: [Event]) -> List<History> {
+  claim if succeeds { are_histories_of(result, events) }
+
   var records = Records {}
   for at, event in events {
+    invariant hold_trips(records.trips, events[..at], [])
+    invariant hold_letters(records.letters, events[..at])
+    invariant hold_appeals(records.appeals, events[..at], [])
+
     records.declare(event) catch problem { fail LogError { line: at + 1, problem } }
   }
 
   for at, event in events {
+    invariant hold_trips(records.trips, events, events[..at])
+    invariant hold_letters(records.letters, events)
+    invariant hold_appeals(records.appeals, events, events[..at])
+
     records.connect(event) catch problem { fail LogError { line: at + 1, problem } }
   }
 
-  records.into_histories()
+  spec complete = records
+  histories = records.into_histories()
+  proof histories_are_whole(complete, events, histories)
+  histories
 }
 
 type Records {
@@ -140,17 +157,50 @@ fn Records.decide(edit self, decision: Decision) {
 }
 
 fn Records.into_histories(take self) -> List<History> {
+  claim (old self).are_sorted_into(result)
+
   Records { trips, letters, appeals } = take self
+  spec all_trips = trips.values()
   var riders = Map<Text, History>()
-  for _, trip in take trips { history_of(edit riders, trip.booking.rider).trips.push(trip) }
-  for _, letter in letters { history_of(edit riders, letter.rider).letters.push(letter) }
-  for _, appeal in appeals {
-    letter = letters.get(appeal.letter) else panic("an appeal's letter has been checked")
-    history_of(edit riders, letter.rider).appeals.push(appeal)
+  spec var done = 0
+  for _, trip in take trips {
+    invariant 0 <= done <= all_trips.size
+    invariant are_shared(riders, all_trips[..done], [], [], letters)
+
+    prove trip == all_trips[done]
+    history_of(edit riders, trip.booking.rider).trips.push(trip)
+    spec done += 1
   }
 
+  prove done == all_trips.size
+  spec done = 0
+  for _, letter in letters {
+    invariant 0 <= done <= letters.size
+    invariant are_shared(riders, all_trips, letters.values()[..done], [], letters)
+
+    history_of(edit riders, letter.rider).letters.push(letter)
+    spec done += 1
+  }
+
+  spec done = 0
+  for _, appeal in appeals {
+    invariant 0 <= done <= appeals.size
+    invariant are_shared(riders, all_trips, letters.values(), appeals.values()[..done], letters)
+
+    letter = letters.get(appeal.letter) else panic("an appeal's letter has been checked")
+    history_of(edit riders, letter.rider).appeals.push(appeal)
+    spec done += 1
+  }
+
+  spec all_histories = riders.values()
   var histories = List<History>()
-  for _, history in take riders { histories.push(history) }
+  for _, history in take riders {
+    invariant histories.size <= all_histories.size and histories == all_histories[..histories.size]
+
+    histories.push(history)
+  }
+
+  prove histories == all_histories
   histories.sort_by(history => history.rider[..])
   histories
 }

@@ -1,0 +1,85 @@
+// What the log says about each rider. The claims on `sort_into_histories` are stated with these.
+import ./appeals { Appeal, Decision }
+import ./events { Event, Filing }
+import ./history { History }
+import ./letters { Letter }
+import ./trips { Booking, Cancellation, Excuse, Name, Trip, Visit }
+
+pub spec fn bookings_in(events: [Event]) -> [Booking] {
+  events.filter_map(event => if event is :booking(each) { each } else { none })
+}
+
+pub spec fn letters_in(events: [Event]) -> [Letter] {
+  events.filter_map(event => if event is :letter(each) { each } else { none })
+}
+
+pub spec fn filings_in(events: [Event]) -> [Filing] {
+  events.filter_map(event => if event is :appeal(each) { each } else { none })
+}
+
+pub spec fn visits_to(trip: Name, events: [Event]) -> [Visit] {
+  events.filter_map(event => if event is :visit(each) and each.trip == trip { each } else { none })
+}
+
+pub spec fn cancellations_of(trip: Name, events: [Event]) -> [Cancellation] {
+  events.filter_map(event => if event is :cancellation(each) and each.trip == trip {
+    each
+  } else {
+    none
+  })
+}
+
+pub spec fn excuses_for(trip: Name, events: [Event]) -> [Excuse] {
+  events.filter_map(event => if event is :excuse(each) and each.trip == trip { each } else { none })
+}
+
+pub spec fn decisions_on(appeal: Name, events: [Event]) -> [Decision] {
+  events.filter_map(event => if event is :decision(each) and each.appeal == appeal {
+    each
+  } else {
+    none
+  })
+}
+
+// Says whether the trip has all that the log says of it, and nothing else.
+pub spec fn is_whole_trip(trip: Trip, events: [Event]) -> Bool {
+  trip.visits == visits_to(trip.booking.trip, events)
+    and trip.cancellations == cancellations_of(trip.booking.trip, events)
+    and trip.excuses == excuses_for(trip.booking.trip, events)
+}
+
+pub spec fn is_whole_appeal(appeal: Appeal, filing: Filing, events: [Event]) -> Bool {
+  decisions = decisions_on(filing.appeal, events)
+  appeal.letter == filing.letter
+    and appeal.filed == filing.at
+    and if appeal.decision is some(decision) {
+      decisions == [decision]
+    } else {
+      decisions.is_empty()
+    }
+}
+
+// Says whether the history has all that the log says of its rider, once each, and nothing else.
+pub spec fn is_whole_history(history: History, events: [Event]) -> Bool {
+  opaque
+  filings = filings_in(events)
+    .filter(filing => any letter in history.letters { letter.letter == filing.letter })
+  history.trips.map(trip => trip.booking)
+      == bookings_in(events).filter(each => each.rider == history.rider)
+    and (every trip in history.trips { is_whole_trip(trip, events) })
+    and history.letters == letters_in(events).filter(letter => letter.rider == history.rider)
+    and history.appeals.size == filings.size
+    and every at, appeal in history.appeals { is_whole_appeal(appeal, filings[at], events) }
+}
+
+// Says whether there's one whole history for each rider in the log.
+pub spec fn are_histories_of(histories: [History], events: [Event]) -> Bool {
+  (every history in histories { is_whole_history(history, events) })
+    and histories.all_distinct(history => history.rider)
+    and (every booking in bookings_in(events) {
+      any history in histories { history.rider == booking.rider }
+    })
+    and every letter in letters_in(events) {
+      any history in histories { history.rider == letter.rider }
+    }
+}

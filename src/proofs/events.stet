@@ -1,0 +1,137 @@
+// What the records hold at each stage of `sort_into_histories`.
+part of events
+
+// In these, the events in `declared` have been declared, and those in `connected` connected.
+spec fn hold_trips(trips: Map<Text, Trip>, declared: [Event], connected: [Event]) -> Bool {
+  bookings = bookings_in(declared)
+  trips.size == bookings.size and every at, entry in trips.entry_list() {
+    entry.key == bookings[at].trip
+      and entry.value.booking == bookings[at]
+      and is_whole_trip(entry.value, connected)
+  }
+}
+
+spec fn hold_letters(letters: Map<Text, Letter>, declared: [Event]) -> Bool {
+  letters.values() == letters_in(declared)
+    and every name, letter in letters { letter.letter == name }
+}
+
+spec fn hold_appeals(appeals: Map<Text, Appeal>, declared: [Event], connected: [Event]) -> Bool {
+  filings = filings_in(declared)
+  appeals.size == filings.size and every at, entry in appeals.entry_list() {
+    entry.key == filings[at].appeal and is_whole_appeal(entry.value, filings[at], connected)
+  }
+}
+
+spec fn Records.hold(self, declared: [Event], connected: [Event]) -> Bool {
+  hold_trips(@trips, declared, connected)
+    and hold_letters(@letters, declared)
+    and hold_appeals(@appeals, declared, connected)
+}
+
+spec fn is_against(appeal: Appeal, rider: Text, letters: Map<Text, Letter>) -> Bool {
+  letters.get(appeal.letter) is some(letter) and letter.rider == rider
+}
+
+// Says whether the history has just its rider's share of these.
+spec fn is_share(
+  history: History,
+  trips: [Trip],
+  letters: [Letter],
+  appeals: [Appeal],
+  by_name: Map<Text, Letter>,
+) -> Bool {
+  history.trips == trips.filter(trip => trip.booking.rider == history.rider)
+    and history.letters == letters.filter(letter => letter.rider == history.rider)
+    and history.appeals == appeals.filter(appeal => is_against(appeal, history.rider, by_name))
+}
+
+spec fn are_shared(
+  riders: Map<Text, History>,
+  trips: [Trip],
+  letters: [Letter],
+  appeals: [Appeal],
+  by_name: Map<Text, Letter>,
+) -> Bool {
+  (every name, history in riders {
+    history.rider == name and is_share(history, trips, letters, appeals, by_name)
+  })
+    and (every trip in trips { riders.has(trip.booking.rider) })
+    and every letter in letters { riders.has(letter.rider) }
+}
+
+spec fn Records.are_sorted_into(self, histories: [History]) -> Bool {
+  (every history in histories {
+    is_share(history, @trips.values(), @letters.values(), @appeals.values(), @letters)
+  })
+    and histories.all_distinct(history => history.rider)
+    and (every trip in @trips.values() {
+      any history in histories { history.rider == trip.booking.rider }
+    })
+    and every letter in @letters.values() {
+      any history in histories { history.rider == letter.rider }
+    }
+}
+
+// If two lists match item by item, they still do after filters that agree.
+proof fn filters_match<A: Exact, B: Exact>(
+  left: [A],
+  right: [B],
+  f: fn(A) -> Bool,
+  g: fn(B) -> Bool,
+  matches: fn(A, B) -> Bool,
+) {
+  require left.size == right.size,
+    every at, item in left { matches(item, right[at]) and f(item) == g(right[at]) }
+  claim left.filter(f).size == right.filter(g).size
+  claim every at, item in left.filter(f) { matches(item, right.filter(g)[at]) }
+
+  if left.size > 0 {
+    filters_match(left[..left.size - 1], right[..left.size - 1], f, g, matches)
+  }
+}
+
+proof fn history_is_whole(records: Records, events: [Event], history: History) {
+  require records.hold(events, events)
+  require is_share(
+    history,
+    records.trips.values(),
+    records.letters.values(),
+    records.appeals.values(),
+    records.letters,
+  )
+  claim is_whole_history(history, events)
+
+  filters_match(
+    records.trips.values(),
+    bookings_in(events),
+    trip => trip.booking.rider == history.rider,
+    each => each.rider == history.rider,
+    (trip, booking) => trip.booking == booking,
+  )
+  prove every trip in history.trips { is_whole_trip(trip, events) }
+  prove every appeal in records.appeals.values() {
+    is_against(appeal, history.rider, records.letters)
+      == any letter in history.letters { letter.letter == appeal.letter }
+  }
+
+  filters_match(
+    records.appeals.values(),
+    filings_in(events),
+    appeal => is_against(appeal, history.rider, records.letters),
+    filing => any letter in history.letters { letter.letter == filing.letter },
+    (appeal, filing) => is_whole_appeal(appeal, filing, events),
+  )
+  unfold is_whole_history(history, events)
+}
+
+proof fn histories_are_whole(records: Records, events: [Event], histories: [History]) {
+  require records.hold(events, events), records.are_sorted_into(histories)
+  claim are_histories_of(histories, events)
+
+  prove every history in histories { is_whole_history(history, events) } by {
+    history_is_whole(records, events, history)
+  }
+
+  prove every at, booking in bookings_in(events) { records.trips.values()[at].booking == booking }
+}
