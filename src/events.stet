@@ -9,7 +9,7 @@ import ./appeals { Appeal, Decision }
 import ./history { History }
 import ./letters { Letter }
 import ./logged { are_histories_of, bookings_in, filings_in, is_whole_appeal, is_whole_history }
-import ./logged { is_whole_trip, letters_in }
+import ./logged { decisions_on, fits, has_distinct_names, is_consistent, is_whole_trip, letters_in }
 import ./trips { Booking, Cancellation, Excuse, Name, Trip, Visit }
 
 pub data Filing is Json { appeal: Name, letter: Name, at: Moment }
@@ -71,6 +71,7 @@ pub fn read_log(source: [u8]) -> List<History> {
 
 // The events may be in any order. Returns the riders in order of name.
 pub fn sort_into_histories(events: [Event]) -> List<History> {
+  claim succeeds == is_consistent(events)
   claim if succeeds { are_histories_of(result, events) }
 
   var records = Records {}
@@ -79,6 +80,7 @@ pub fn sort_into_histories(events: [Event]) -> List<History> {
     invariant hold_letters(records.letters, events[..at])
     invariant hold_appeals(records.appeals, events[..at], [])
 
+    proof if not records.has_room_for(event) { repeat_is_a_mistake(records, events, at) }
     records.declare(event) catch problem { fail LogError { line: at + 1, problem } }
   }
 
@@ -86,11 +88,14 @@ pub fn sort_into_histories(events: [Event]) -> List<History> {
     invariant hold_trips(records.trips, events, events[..at])
     invariant hold_letters(records.letters, events)
     invariant hold_appeals(records.appeals, events, events[..at])
+    invariant every done in events[..at] { fits(done, events) }
 
+    proof event_is_checked(records, events, at)
     records.connect(event) catch problem { fail LogError { line: at + 1, problem } }
   }
 
   spec complete = records
+  proof log_is_consistent(records, events)
   histories = records.into_histories()
   proof histories_are_whole(complete, events, histories)
   histories
@@ -104,6 +109,8 @@ type Records {
 
 // Adds what other events may refer to.
 fn Records.declare(edit self, event: Event) {
+  claim succeeds == (old self).has_room_for(event)
+
   match event {
     :booking(booking) => add_new(edit @trips, :trip, booking.trip, Trip { booking })
     :letter(letter) => add_new(edit @letters, :letter, letter.letter, letter)
@@ -122,6 +129,8 @@ fn add_new<T>(edit known: Map<Text, T>, kind: Kind, name: Name, take value: T) {
 
 // Checks what the event refers to, and attaches it there.
 fn Records.connect(edit self, event: Event) {
+  claim succeeds == (old self).can_connect(event)
+
   match event {
     :booking(booking) => if booking.return_of is some(name) {
       if booking.opens <= @booking_of(booking.rider, name).opens {

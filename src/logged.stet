@@ -83,3 +83,44 @@ pub spec fn are_histories_of(histories: [History], events: [Event]) -> Bool {
       any history in histories { history.rider == letter.rider }
     }
 }
+
+spec fn is_booked(trip: Name, events: [Event]) -> Bool {
+  any booking in bookings_in(events) { booking.trip == trip }
+}
+
+// Says whether all that the event refers to is in the log, and fits it.
+pub spec fn fits(event: Event, events: [Event]) -> Bool {
+  opaque
+  match event {
+    :booking(booking) => if booking.return_of is some(name) {
+      any outbound in bookings_in(events) {
+        outbound.trip == name and outbound.rider == booking.rider and outbound.opens < booking.opens
+      }
+    } else {
+      true
+    }
+    :visit(visit) => is_booked(visit.trip, events)
+    :cancellation(cancellation) => is_booked(cancellation.trip, events)
+    :excuse(excuse) => is_booked(excuse.trip, events)
+    :letter(letter) => every name in letter.trips {
+      any booking in bookings_in(events) { booking.trip == name and booking.rider == letter.rider }
+    }
+    :appeal(filing) => any letter in letters_in(events) { letter.letter == filing.letter }
+    :decision(decision) => any filing in filings_in(events) {
+      filing.appeal == decision.appeal and filing.at <= decision.at
+    }
+  }
+}
+
+pub spec fn has_distinct_names(events: [Event]) -> Bool {
+  opaque
+  bookings_in(events).all_distinct(booking => booking.trip)
+    and letters_in(events).all_distinct(letter => letter.letter)
+    and filings_in(events).all_distinct(filing => filing.appeal)
+}
+
+pub spec fn is_consistent(events: [Event]) -> Bool {
+  has_distinct_names(events)
+    and (every event in events { fits(event, events) })
+    and every filing in filings_in(events) { decisions_on(filing.appeal, events).size <= 1 }
+}

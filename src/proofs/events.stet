@@ -135,3 +135,72 @@ proof fn histories_are_whole(records: Records, events: [Event], histories: [Hist
 
   prove every at, booking in bookings_in(events) { records.trips.values()[at].booking == booking }
 }
+
+spec fn Records.has_room_for(self, event: Event) -> Bool {
+  match event {
+    :booking(booking) => not @trips.has(booking.trip)
+    :letter(letter) => not @letters.has(letter.letter)
+    :appeal(filing) => not @appeals.has(filing.appeal)
+    :visit(_) | :cancellation(_) | :excuse(_) | :decision(_) => true
+  }
+}
+
+spec fn Records.can_connect(self, event: Event) -> Bool {
+  match event {
+    :booking(booking) => if booking.return_of is some(name) {
+      @trips.get(name) is some(trip)
+        and trip.booking.rider == booking.rider
+        and trip.booking.opens < booking.opens
+    } else {
+      true
+    }
+    :visit(visit) => @trips.has(visit.trip)
+    :cancellation(cancellation) => @trips.has(cancellation.trip)
+    :excuse(excuse) => @trips.has(excuse.trip)
+    :letter(letter) => every name in letter.trips {
+      @trips.get(name) is some(trip) and trip.booking.rider == letter.rider
+    }
+    :appeal(filing) => @letters.has(filing.letter)
+    :decision(decision) => @appeals.get(decision.appeal) is some(appeal)
+      and appeal.decision is none
+      and appeal.filed <= decision.at
+  }
+}
+
+proof fn repeat_is_a_mistake(records: Records, events: [Event], at: Size) {
+  require at < events.size, records.hold(events[..at], []), not records.has_room_for(events[at])
+  claim not has_distinct_names(events)
+
+  prove events == events[..at] + [events[at]] + events[at + 1..]
+  prove bookings_in(events)
+    == bookings_in(events[..at]) + bookings_in([events[at]]) + bookings_in(events[at + 1..])
+  prove letters_in(events)
+    == letters_in(events[..at]) + letters_in([events[at]]) + letters_in(events[at + 1..])
+  prove filings_in(events)
+    == filings_in(events[..at]) + filings_in([events[at]]) + filings_in(events[at + 1..])
+
+  unfold has_distinct_names(events)
+}
+
+proof fn event_is_checked(records: Records, events: [Event], at: Size) {
+  require at < events.size, records.hold(events, events[..at])
+  claim if records.can_connect(events[at]) {
+    fits(events[at], events)
+  } else {
+    not is_consistent(events)
+  }
+
+  unfold fits(events[at], events)
+  if events[at] is :decision(decision) {
+    prove events == events[..at] + [events[at]] + events[at + 1..]
+    prove decisions_on(decision.appeal, events).size
+      > decisions_on(decision.appeal, events[..at]).size
+  }
+}
+
+proof fn log_is_consistent(records: Records, events: [Event]) {
+  require records.hold(events, events), every event in events { fits(event, events) }
+  claim is_consistent(events)
+
+  unfold has_distinct_names(events)
+}
