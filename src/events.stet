@@ -8,7 +8,9 @@ import json { Json }
 import ./appeals { Appeal, Decision }
 import ./history { History }
 import ./letters { Letter }
-import ./logged { are_histories_of, bookings_in, filings_in, is_whole_appeal, is_whole_history }
+import ./logged {
+  are_histories_of, are_read_from, bookings_in, filings_in, is_whole_appeal, is_whole_history,
+}
 import ./logged { decisions_on, fits, has_distinct_names, is_consistent, is_whole_trip, letters_in }
 import ./trips { Booking, Cancellation, Excuse, Name, Trip, Visit }
 
@@ -53,8 +55,19 @@ pub data LogError { line: Int, problem: Problem }
 
 // Reads a log that has one JSON object on each line, and returns the riders in order of name.
 pub fn read_log(source: [u8]) -> List<History> {
+  // No line is skipped unless it's blank.
+  claim if succeeds {
+    any events: List<Event> {
+      are_read_from(events, source.parts('\n')) and are_histories_of(result, events)
+    }
+  }
+
   var events = List<Event>(), lines = List<Int>(), line = 0
   for text in source.split('\n') {
+    invariant 0 <= line <= source.parts('\n').size
+      and _rest.remaining() == source.parts('\n')[line..]
+    invariant are_read_from(events, source.parts('\n')[..line])
+
     line += 1
     if text.trim().is_empty() { continue }
     event = json.decode_strict<Event>(text) catch e {

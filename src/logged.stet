@@ -1,9 +1,18 @@
 // What the log says about each rider. The claims on `sort_into_histories` are stated with these.
+import json
 import ./appeals { Appeal, Decision }
 import ./events { Event, Filing }
 import ./history { History }
 import ./letters { Letter }
 import ./trips { Booking, Cancellation, Excuse, Name, Trip, Visit }
+
+// Says whether there's an event for each line that isn't blank, as the JSON decoder reads it.
+pub spec fn are_read_from(events: [Event], lines: [[u8]]) -> Bool {
+  written = lines.filter(line => not line.trim().is_empty())
+  events.size == written.size and every at, event in events {
+    json.decode_strict<Event>(written[at]) returns decoded and decoded == event
+  }
+}
 
 pub spec fn bookings_in(events: [Event]) -> [Booking] {
   events.filter_map(event => if event is :booking(each) { each } else { none })

@@ -1,0 +1,104 @@
+// Rules 1 and 4, from the operator's log all the way to the review. `is_whole_history` is what
+// `sort_into_histories` proves of each history that it returns.
+import ./events { Event, Filing }
+import ./history { History }
+import ./letters { Letter }
+import ./logged { decisions_on, filings_in, is_whole_history, is_whole_trip, letters_in }
+import ./policy { Policy }
+import ./rules { Case }
+import ./standing { review_rider }
+import ./trips { Booking, Trip }
+
+// Says whether the event shows, by now, that the rider isn't to blame for this trip.
+spec fn clears(event: Event, booking: Booking, policy: Policy, now: Moment) -> Bool {
+  match event {
+    :visit(visit) => visit.trip == booking.trip
+      and visit.left <= now
+      and (visit.boarded
+        or visit.arrived < booking.opens
+        or visit.arrived > booking.closes
+        or visit.left - visit.arrived < policy.wait_minutes * 1m)
+    :excuse(excuse) => excuse.trip == booking.trip and excuse.at <= now
+    :cancellation(each) => each.trip == booking.trip and each.at <= now and each.by == :service
+    :booking(_) | :letter(_) | :appeal(_) | :decision(_) => false
+  }
+}
+
+// A trip never counts if anything in the log clears it.
+pub proof fn logged_events_clear_a_trip(
+  events: [Event],
+  history: History,
+  policy: Policy,
+  now: Moment,
+) {
+  require is_whole_history(history, events)
+
+  spec findings = review_rider(history, policy, now).findings
+  claim every finding in findings {
+    if finding.counts() {
+      every event in events { not clears(event, finding.booking, policy, now) }
+    }
+  }
+
+  case = Case { history, policy, now }
+  prove every finding in findings {
+    any trip in history.trips { case.agrees_with(finding, trip) }
+  }
+
+  prove every trip in history.trips { is_whole_trip(trip, events) } by {
+    unfold is_whole_history(history, events)
+  }
+
+  prove every trip in history.trips {
+    if case.counts(trip) {
+      every event in events { not clears(event, trip.booking, policy, now) }
+    }
+  } by {
+    nothing_clears(case, trip, events)
+  }
+}
+
+proof fn nothing_clears(case: Case, trip: Trip, events: [Event]) {
+  require is_whole_trip(trip, events), case.counts(trip)
+  claim every event in events { not clears(event, trip.booking, case.policy, case.now) } by {
+    if event is :visit(visit) and visit.trip == trip.booking.trip { prove trip.visits.has(visit) }
+    if event is :excuse(excuse) and excuse.trip == trip.booking.trip {
+      prove trip.excuses.has(excuse)
+    }
+
+    if event is :cancellation(each) and each.trip == trip.booking.trip {
+      prove trip.cancellations.has(each)
+    }
+
+    unfold case.counts(trip)
+    unfold case.is_riders_miss(trip)
+    unfold case.was_missed(trip)
+  }
+}
+
+// A rider isn't suspended while the log has an undecided appeal against any letter of theirs.
+pub proof fn logged_appeal_holds_a_suspension(
+  events: [Event],
+  history: History,
+  policy: Policy,
+  now: Moment,
+  letter: Letter,
+  filing: Filing,
+) {
+  require is_whole_history(history, events)
+  require events.has(:letter(letter)), letter.rider == history.rider
+  require events.has(:appeal(filing)), filing.letter == letter.letter, filing.at <= now
+  require every event in events {
+    if event is :decision(decision) and decision.appeal == filing.appeal { decision.at > now }
+  }
+
+  claim review_rider(history, policy, now).standing is not :suspended(_)
+
+  unfold is_whole_history(history, events)
+  prove letters_in(events).has(letter) and history.letters.has(letter)
+  prove filings_in(events).has(filing)
+  prove every decision in decisions_on(filing.appeal, events) { decision.at > now }
+  prove any appeal in history.appeals {
+    appeal.filed <= now and not (appeal.decision is some(decision) and decision.at <= now)
+  }
+}
