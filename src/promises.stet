@@ -1,11 +1,11 @@
-// Rules 1 and 4, from the operator's log all the way to the review. `is_whole_history` is what
-// `sort_into_histories` proves of each history that it returns.
+// Harm that must never come to a rider, as lemmas that nothing has to call. Those that require
+// `is_whole_history` start from the log, since `read_log` proves that of each history.
 import ./events { Event, Filing }
 import ./history { History }
 import ./letters { Letter }
 import ./logged { decisions_on, filings_in, is_whole_history, is_whole_trip, letters_in }
 import ./policy { Policy }
-import ./rules { Case }
+import ./rules { Case, is_return_of }
 import ./standing { review_rider }
 import ./trips { Booking, Trip }
 
@@ -101,4 +101,24 @@ pub proof fn logged_appeal_holds_a_suspension(
   prove any appeal in history.appeals {
     appeal.filed <= now and not (appeal.decision is some(decision) and decision.at <= now)
   }
+}
+
+// Rule 2 holds for an old letter's period too, and for an outing that straddles two periods.
+pub proof fn an_outing_counts_once(case: Case, outbound: Trip, later: Trip) {
+  require case.history.trips.has(outbound),
+    is_return_of(later.booking, outbound.booking, case.policy)
+  claim not (case.counts(outbound) and case.counts(later))
+}
+
+// A miss can't support a letter if it supported an earlier one, even one given at the same moment.
+pub proof fn no_miss_is_punished_twice(
+  case: Case,
+  trip: Trip,
+  letters: [Letter],
+  first: Size,
+  second: Size,
+) {
+  require first < second < letters.size
+  require case.supports(trip, letters[first], letters[..first])
+  claim not case.supports(trip, letters[second], letters[..second])
 }
