@@ -1,10 +1,14 @@
 // Compares the library, from its events on, with a slow model that's written from README.md. The
 // model counts whole hours, and calls none of the library's rules.
+import json
 import random
+import zone
 import ./appeals { Decision }
-import ./events { Event, Filing, sort_into_histories }
+import ./events { Event, Filing, read_log, sort_into_histories }
+import ./export { json_report }
 import ./letters { Letter }
 import ./policy { Days, Policy }
+import ./report { text_report }
 import ./standing { Review, review_rider }
 import ./trips { Booking, Cancellation, Excuse, Name, Visit }
 
@@ -40,17 +44,23 @@ table Story     | arrives: Int? | waits: Int | cancels: Int? | is_missed: Bool |
 data ModelTrip { name: Name, opens: Int, is_homeward: Bool, story: Story, excused: Int? }
 data ModelLetter { name: Name, as_of: Int, given: Int, trips: List<Name>, days: Days }
 data ModelAppeal { letter: Name, filed: Int, decided: Int, granted: Bool }
-data World { trips: List<ModelTrip>, letters: List<ModelLetter>, appeals: List<ModelAppeal> }
+
+data World {
+  rider: Name,
+  trips: List<ModelTrip>,
+  letters: List<ModelLetter>,
+  appeals: List<ModelAppeal>,
+}
 
 // A trip is booked in most slots of 6 hours, and reviews fall on the hour before a slot, when every
 // vehicle has left. Generated lists would be too short to reach a suspension, so this takes a seed.
-fn draw_world(seed: u32) -> World {
+fn draw_world(seed: u32, rider: Name = "ann") -> World {
   var rng = random.new(seed)
-  var world = World { trips: [], letters: [], appeals: [] }
+  var world = World { rider, trips: [], letters: [], appeals: [] }
   for slot in 0..70 {
     if rng.below(4) == 0 { continue }
     world.trips.push(ModelTrip {
-      name: "t{slot}",
+      name: "{rider}-t{slot}",
       opens: slot * 6,
       is_homeward: rng.below(6) == 0,
       story: if rng.below(2) == 0 { :stayed_in } else { Story.all[rng.below(9)] },
@@ -67,13 +77,20 @@ fn draw_world(seed: u32) -> World {
       if rng.below(16) > 0 { trips.push(trip.name) }
     }
 
-    world.letters.push(ModelLetter { name: "w{number}", as_of, given, trips, days: rng.below(5) })
+    world.letters.push(ModelLetter {
+      name: "{rider}-w{number}",
+      as_of,
+      given,
+      trips,
+      days: rng.below(5),
+    })
+
     if rng.below(3) > 0 { continue }
 
     filed = given + rng.below(72)
     decided = filed + rng.below(72)
     world.appeals.push(ModelAppeal {
-      letter: "w{number}",
+      letter: "{rider}-w{number}",
       filed,
       decided,
       granted: rng.below(3) == 0,
@@ -91,7 +108,7 @@ fn World.events(self) -> List<Event> {
     trip = each.name
     opens = hour(each.opens)
     (from, to) = if each.is_homeward { ("clinic", "home") } else { ("home", "clinic") }
-    events.push(:booking(Booking { trip, rider: "ann", from, to, opens, closes: opens + 1h }))
+    events.push(:booking(Booking { trip, rider: @rider, from, to, opens, closes: opens + 1h }))
     if each.story.arrives is some(after) {
       arrived = opens + after * 1h
       left = arrived + each.story.waits * 1h
@@ -110,7 +127,7 @@ fn World.events(self) -> List<Event> {
   for each in @letters {
     events.push(:letter(Letter {
       letter: each.name,
-      rider: "ann",
+      rider: @rider,
       as_of: hour(each.as_of),
       given: hour(each.given),
       trips: each.trips,
@@ -201,6 +218,47 @@ test "the library agrees with the model, whatever the order of events" (seed: u3
   for now in review_hours() {
     review = review_at(events, now)
     expect (is_suspended(review), listed(review)) == world.expected(now)
+  }
+}
+
+data PrintedReview is json.Json { rider: Text, may_ride: Bool, warning: PrintedWarning? }
+data PrintedWarning { trips: List<Name> }
+
+// Returns the trips that a report for people says a warning has to list.
+fn listed_in(report: Str) -> List<Name> {
+  var trips = List<Name>(), is_in_warning = false
+  for line in report.lines() {
+    if not line.starts_with("    ") {
+      is_in_warning = line.starts_with("  A warning has to list")
+    } else if is_in_warning {
+      trips.push(line.trim().cut(' ').0)
+    }
+  }
+
+  trips
+}
+
+test "both reports agree with the model, for riders who share a log" (seed: u32) {
+  worlds = [draw_world(seed, "ann"), draw_world(seed +% 1, "ben")]
+  var events = worlds.flat_map(world => world.events()), rng = random.new(seed)
+  rng.shuffle(edit events)
+  histories = read_log(events.map(event => json.encode(event)).join("\n"))
+  expect histories.size == worlds.size
+
+  policy = small_policy()
+  for at, world in worlds {
+    for now in 5..600 by 54 {
+      (suspended, trips) = world.expected(now)
+      review = review_rider(histories[at], policy, hour(now))
+
+      printed = json.decode<PrintedReview>(json_report(review, policy))
+      expect (printed.rider, printed.may_ride) == (world.rider, not suspended)
+      expect (printed.warning?.trips else []) == trips
+
+      report = text_report(review, policy, zone.Zone.new_utc())
+      expect report.starts_with("{world.rider}: {if suspended { "suspended" } else { "may ride" }}")
+      expect listed_in(report) == trips
+    }
   }
 }
 
