@@ -80,3 +80,10 @@ test "a line that doesn't say just what's expected is refused" {
   expect refusal([booking.replace(":00Z", ":00")])
     == `1: "opens": must be a date and time, such as 2026-01-02T03:04:05Z`
 }
+
+test "a line that could hide an event, or be read two ways, is refused" {
+  expect refusal([booking, letter + appeal]).starts_with("2: must be JSON")
+  expect refusal([booking, letter + "\r" + appeal]).starts_with("2: must be JSON")
+  expect refusal([booking, visit.replace(`"boarded"`, `"boarded":true,"boarded"`)])
+    == `2: "boarded": appears twice`
+}

@@ -40,6 +40,24 @@ test "one rider's standing over time" with scenarios {
   })
 }
 
+// Returns the report's last line on ben, after this change to the example's log.
+fn last_letter_after(before: Str, after: Str) -> Text {
+  log = log_file.replace(before, after)
+  report = run_command("policy - --rider ben --at 2026-04-12T00:00:00Z", input: log).stdout
+  report.lines().last()?.trim() else "no report"
+}
+
+test "the report says why a letter is void" with scenarios {
+  with_tool(() => {
+    expect last_letter_after(`"granted":false`, `"granted":true`)
+      == "L2  given 2026-03-13 12:00 UTC  overturned on appeal"
+    expect last_letter_after(`"given":"2026-03-13`, `"given":"2026-04-11`)
+      == "L2  given 2026-04-11 12:00 UTC  void, since it came too long after its review"
+    expect last_letter_after(`["b4","b5","b6"]`, `["b4","b5"]`)
+      == "L2  given 2026-03-13 12:00 UTC  void, since its trips don't make a pattern"
+  })
+}
+
 test "times are shown in the local zone" with scenarios {
   with_tool(settings: ["TZ=JST-9"], scene: () => {
     expect heading("--rider ben --at 2026-04-11T00:00:00Z")
@@ -59,6 +77,7 @@ test "a name from the log can't forge a line of the report" with scenarios {
 test "each refusal, and its exit code" with scenarios {
   with_tool(() => {
     expect run_command("policy x") == refused(2, `"x": no such file or folder`)
+    expect run_command("x log") == refused(2, `"x": no such file or folder`)
     expect run_command("policy log --rider al") == refused(1, `the log has no rider "al"`)
     expect run_command("policy -", input: "\n\{\n")
       == refused(1, "line 2 of the log: must be JSON, but ends too soon")

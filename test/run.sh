@@ -31,5 +31,11 @@ echo '{"type":"excuse"}' > bad
 expect_exit 1 "$PROGRAM" "$examples/policy.json" bad
 expect_text err 'line 1 of the log'
 
+# A report that's cut short might leave out a rider, so it can't look like a success.
+if [ -c /dev/full ]; then
+  expect_exit 3 sh -c '"$@" > /dev/full' sh "$PROGRAM" "$examples/policy.json" "$examples/log.jsonl"
+  expect_text err 'the output is incomplete'
+fi
+
 expect_exit 0 "$PROGRAM" --help
 expect_text out usage
