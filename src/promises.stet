@@ -6,6 +6,7 @@ import ./letters { Letter }
 import ./logged { decisions_on, filings_in, is_whole_history, is_whole_trip, letters_in }
 import ./policy { Policy }
 import ./rules { Case, is_return_of }
+import ./serving { parts_add_up }
 import ./standing { review_rider }
 import ./trips { Booking, Trip }
 
@@ -121,4 +122,27 @@ pub proof fn no_miss_is_punished_twice(
   require first < second < letters.size
   require case.supports(trip, letters[first], letters[..first])
   claim not case.supports(trip, letters[second], letters[..second])
+}
+
+// Rule 7, over any number of reviews: however often appeals break it up, the time for which a
+// letter suspends the rider adds up to no more than it said. Each moment is a microsecond.
+pub proof fn never_longer_than_announced(
+  history: History,
+  policy: Policy,
+  letter: Letter,
+  moments: [Moment],
+) {
+  require every at in 1..moments.size { moments[at - 1] < moments[at] }
+  require every now in moments {
+    review_rider(history, policy, now) returns _
+      and any ruling in review_rider(history, policy, now).rulings {
+        ruling.letter == letter and ruling.suspends_at(now)
+      }
+  }
+
+  claim moments.size <= (letter.suspension_days * 24h).micros()
+
+  timer = Case { history, policy, now: letter.given }.timer(letter)
+  prove every now in moments { timer.is_serving(letter.suspension_days * 24h, now) }
+  parts_add_up(timer, letter.suspension_days * 24h, moments)
 }

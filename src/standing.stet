@@ -9,7 +9,7 @@ import ./letters { Letter, Ruling, allowed_days, are_in_order, last_given, rule_
 import ./periods { Period }
 import ./policy { Days, Policy }
 import ./rules { Case, is_return_of }
-import ./serving { Timer, ignores_the_future, parts_add_up, runs_between, never_runs_backward }
+import ./serving { Timer, ignores_the_future, never_runs_backward, runs_between }
 import ./trips { Name, Trip }
 
 // The first of these that applies. A rider may ride in all but the first.
@@ -74,14 +74,6 @@ pub fn review_rider(history: History, policy: Policy, now: Moment) -> Review {
             if each.at <= now { each.by == :rider and each.at > deadline }
           }
       }
-    }
-  } by {
-    if finding.counts()
-        and history.trips.first_where(each => case.agrees_with(finding, each)) is some(found) {
-      unfold case.counts(found)
-      unfold case.is_riders_miss(found)
-      unfold case.was_missed(found)
-      unfold case.was_canceled_in_time(found)
     }
   }
 
@@ -237,6 +229,9 @@ pub fn review_rider(history: History, policy: Policy, now: Moment) -> Review {
   proof step_is_found(case, rulings, now)
   proof last_letter_is_found(case, rulings)
   proof period_is_counted(case, all_findings, period, findings)
+  proof period_is_judged(case, all_findings, period, findings)
+  proof only_misses_count(case, findings)
+  proof no_shows_count(case, findings)
 
   warning: Warning? = if policy.is_pattern(misses, trips) {
     Warning { trips: listed, suspension_days: allowed_days(rulings, now, policy) }
@@ -245,31 +240,12 @@ pub fn review_rider(history: History, policy: Policy, now: Moment) -> Review {
   }
 
   standing = decide_standing(rulings, known.appeals, warning is not none, policy, now)
-  proof if standing is :suspended(span) { appeals_are_over(case, known.appeals, span) }
-  Review { rider: history.rider, period, standing, findings, misses, trips, warning, rulings }
-}
-
-// Rule 7, over any number of reviews: however often appeals break it up, the time for which a
-// letter suspends the rider adds up to no more than it said. Each moment is a microsecond.
-pub proof fn never_longer_than_announced(
-  history: History,
-  policy: Policy,
-  letter: Letter,
-  moments: [Moment],
-) {
-  require every at in 1..moments.size { moments[at - 1] < moments[at] }
-  require every now in moments {
-    review_rider(history, policy, now) returns _
-      and any ruling in review_rider(history, policy, now).rulings {
-        ruling.letter == letter and ruling.suspends_at(now)
-      }
+  proof if standing is :suspended(span) {
+    appeals_are_over(case, known.appeals, span)
+    notice_was_given(case, known.appeals, rulings, span)
   }
 
-  claim moments.size <= (letter.suspension_days * 24h).micros()
-
-  timer = Case { history, policy, now: letter.given }.timer(letter)
-  prove every now in moments { timer.is_serving(letter.suspension_days * 24h, now) }
-  parts_add_up(timer, letter.suspension_days * 24h, moments)
+  Review { rider: history.rider, period, standing, findings, misses, trips, warning, rulings }
 }
 
 fn decide_standing(

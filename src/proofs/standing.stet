@@ -309,3 +309,105 @@ proof fn sentences_are_served(
     sentence_is_served(case, findings, appeals, rulings[..at], ruling)
   }
 }
+
+proof fn period_is_judged(case: Case, all: [Finding], period: Period, findings: [Finding]) {
+  require are_judged(case, all), period.as_of == case.now
+  require is_permutation(findings, all.filter(each => period.covers(each, case.policy)))
+  claim every finding in findings {
+    any trip in case.history.trips { case.agrees_with(finding, trip) }
+  }
+
+  claim every trip in case.history.trips {
+    if case.is_in_period(trip, case.now) {
+      any finding in findings { case.agrees_with(finding, trip) }
+    }
+  }
+
+  prove every at, trip in case.history.trips {
+    if case.is_in_period(trip, case.now) { findings.has(all[at]) }
+  }
+}
+
+proof fn only_misses_count(case: Case, findings: [Finding]) {
+  require every finding in findings {
+    any trip in case.history.trips { case.agrees_with(finding, trip) }
+  }
+
+  claim every finding in findings {
+    if finding.counts() {
+      any trip in case.history.trips {
+        trip.booking == finding.booking and every visit in trip.visits {
+          if visit.left <= case.now {
+            trip.booking.opens <= visit.arrived <= trip.booking.closes
+              and visit.left - visit.arrived >= case.policy.wait_minutes * 1m
+          }
+        }
+      }
+    }
+  }
+
+  claim every finding in findings {
+    if finding.counts() {
+      any trip in case.history.trips {
+        deadline = trip.booking.opens - case.policy.late_cancellation_minutes * 1m
+        trip.booking == finding.booking
+          and (every visit in trip.visits { not visit.boarded or visit.left > case.now })
+          and (every excuse in trip.excuses { excuse.at > case.now })
+          and every each in trip.cancellations {
+            if each.at <= case.now { each.by == :rider and each.at > deadline }
+          }
+      }
+    }
+  }
+
+  claim every later in findings {
+    every outbound in findings {
+      if later.counts() and outbound.counts() {
+        not is_return_of(later.booking, outbound.booking, case.policy)
+      }
+    }
+  }
+}
+
+proof fn no_shows_count(case: Case, findings: [Finding]) {
+  require every trip in case.history.trips {
+    if case.is_in_period(trip, case.now) {
+      any finding in findings { case.agrees_with(finding, trip) }
+    }
+  }
+
+  claim every trip in case.history.trips {
+    if case.is_in_period(trip, case.now)
+        and trip.was_served_properly(case.policy)
+        and (any visit in trip.visits { visit.left <= case.now })
+        and (every visit in trip.visits { not visit.boarded })
+        and trip.cancellations.is_empty()
+        and trip.excuses.is_empty()
+        and not case.follows_a_miss(trip) {
+      any finding in findings { finding.booking == trip.booking and finding.counts() }
+    }
+  } by {
+    unfold case.counts(trip)
+    unfold case.is_riders_miss(trip)
+    unfold case.was_missed(trip)
+    unfold case.was_canceled_in_time(trip)
+  }
+}
+
+proof fn notice_was_given(case: Case, appeals: [Appeal], rulings: [Ruling], span: Span) {
+  require are_in_order(rulings, case.history.letters.filter(letter => letter.given <= case.now))
+  require any ruling in rulings { ruling.effect == :suspension(span) }
+  require every ruling in rulings {
+    if ruling.effect is :suspension(each) { ruling.letter.allows(each, appeals, case.policy) }
+  }
+
+  claim any letter in case.history.letters {
+    letter.given + case.policy.notice_days * 24h <= span.from
+      and span.until <= span.from + letter.suspension_days * 24h
+  }
+
+  if rulings.find_where(ruling => ruling.effect == :suspension(span)) is some(at) {
+    prove letters_of(rulings)[at] == rulings[at].letter
+    prove case.history.letters.has(rulings[at].letter)
+  }
+}
