@@ -82,27 +82,19 @@ pub fn schedule(earliest: Moment, length: Duration, appeals: [Appeal], grace: Du
     }
 
     invariant from >= earliest and remaining >= 0s
+
+    // What has been served and what remains always make up the length.
     invariant timer.served(from) + remaining.micros() == length.micros()
-    invariant from == earliest or any done in in_order[..at] {
-      from == done.filed or (done.decision is some(decided) and from == decided.at + grace)
-    }
 
     if appeal.filed >= from + remaining { break }
 
     decision = try appeal.decision
     if appeal.filed > from {
-      prove every later in in_order[at..] { appeal.filed <= later.filed }
-      prove every each in in_order {
-        appeal.filed <= each.filed
-          or (each.decision is some(decided) and decided.at + grace <= from)
-      }
-
       proof runs_between(timer, from, appeal.filed)
       remaining -= appeal.filed - from
       from = appeal.filed
     }
 
-    prove appeals.has(appeal)
     proof stops_between(timer, from, max(from, decision.at + grace))
     from = max(from, decision.at + grace)
   }

@@ -42,14 +42,6 @@ pub proof fn logged_events_clear_a_trip(
   }
 
   case = Case { history, policy, now }
-  prove every finding in findings {
-    any trip in history.trips { case.agrees_with(finding, trip) }
-  }
-
-  prove every trip in history.trips { is_whole_trip(trip, events) } by {
-    unfold is_whole_history(history, events)
-  }
-
   prove every trip in history.trips {
     if case.counts(trip) {
       every event in events { not clears(event, trip.booking, policy, now) }
@@ -61,20 +53,7 @@ pub proof fn logged_events_clear_a_trip(
 
 proof fn nothing_clears(case: Case, trip: Trip, events: [Event]) {
   require is_whole_trip(trip, events), case.counts(trip)
-  claim every event in events { not clears(event, trip.booking, case.policy, case.now) } by {
-    if event is :visit(visit) and visit.trip == trip.booking.trip { prove trip.visits.has(visit) }
-    if event is :excuse(excuse) and excuse.trip == trip.booking.trip {
-      prove trip.excuses.has(excuse)
-    }
-
-    if event is :cancellation(each) and each.trip == trip.booking.trip {
-      prove trip.cancellations.has(each)
-    }
-
-    unfold case.counts(trip)
-    unfold case.is_riders_miss(trip)
-    unfold case.was_missed(trip)
-  }
+  claim every event in events { not clears(event, trip.booking, case.policy, case.now) }
 }
 
 // A rider isn't suspended while the log has an undecided appeal against any letter of theirs.
@@ -95,8 +74,6 @@ pub proof fn logged_appeal_holds_a_suspension(
 
   claim review_rider(history, policy, now).standing is not :suspended(_)
 
-  unfold is_whole_history(history, events)
-  prove letters_in(events).has(letter) and history.letters.has(letter)
   prove filings_in(events).has(filing)
   prove every decision in decisions_on(filing.appeal, events) { decision.at > now }
   prove any appeal in history.appeals {

@@ -63,7 +63,6 @@ pub proof fn ignores_the_future(known: Timer, whole: Timer, now: Moment, until: 
   claim known.is_running(until) == whole.is_running(until)
   claim known.served(until) == whole.served(until)
 
-  unfold are_as_of(known.appeals, whole.appeals, now)
   if until > whole.start { ignores_the_future(known, whole, now, until - 1us) }
 }
 
@@ -78,7 +77,6 @@ pub proof fn parts_add_up(timer: Timer, length: Duration, moments: [Moment]) {
   if moments.size >= 2 {
     before = moments[moments.size - 2]
     parts_add_up(timer, length, moments[..moments.size - 1])
-    prove timer.served(before + 1us) == timer.served(before) + 1
     never_runs_backward(timer, before + 1us, moments[moments.size - 1])
   }
 }

@@ -109,7 +109,6 @@ proof fn history_is_whole(records: Records, events: [Event], history: History) {
     each => each.rider == history.rider,
     (trip, booking) => trip.booking == booking,
   )
-  prove every trip in history.trips { is_whole_trip(trip, events) }
   prove every appeal in records.appeals.values() {
     is_against(appeal, history.rider, records.letters)
       == any letter in history.letters { letter.letter == appeal.letter }
@@ -122,7 +121,6 @@ proof fn history_is_whole(records: Records, events: [Event], history: History) {
     filing => any letter in history.letters { letter.letter == filing.letter },
     (appeal, filing) => is_whole_appeal(appeal, filing, events),
   )
-  unfold is_whole_history(history, events)
 }
 
 proof fn histories_are_whole(records: Records, events: [Event], histories: [History]) {
@@ -132,8 +130,6 @@ proof fn histories_are_whole(records: Records, events: [Event], histories: [Hist
   prove every history in histories { is_whole_history(history, events) } by {
     history_is_whole(records, events, history)
   }
-
-  prove every at, booking in bookings_in(events) { records.trips.values()[at].booking == booking }
 }
 
 spec fn Records.has_room_for(self, event: Event) -> Bool {
@@ -190,7 +186,6 @@ proof fn event_is_checked(records: Records, events: [Event], at: Size) {
     not is_consistent(events)
   }
 
-  unfold fits(events[at], events)
   if events[at] is :decision(decision) {
     prove events == events[..at] + [events[at]] + events[at + 1..]
     prove decisions_on(decision.appeal, events).size

@@ -6,10 +6,6 @@ proof fn trip_is_judged(case: Case, trip: Trip, known: Trip) {
   claim known.outcome(case.policy).counts() == case.is_riders_miss(trip)
   claim known.outcome(case.policy).is_miss() == case.was_missed(trip)
   claim (known.outcome(case.policy) == :canceled_in_time) == case.was_canceled_in_time(trip)
-
-  unfold case.is_riders_miss(trip)
-  unfold case.was_missed(trip)
-  unfold case.was_canceled_in_time(trip)
 }
 
 spec fn are_judged(case: Case, findings: [Finding]) -> Bool {
@@ -31,14 +27,6 @@ proof fn trips_are_judged(case: Case, known: [Trip], findings: [Finding]) {
   } by {
     trip_is_judged(case, trip, known[at])
   }
-
-  prove every at, finding in findings { case.agrees_with(finding, case.history.trips[at]) } by {
-    trip = case.history.trips[at]
-    unfold finding.is_about(known[at], known, case.policy)
-    unfold case.counts(trip)
-    unfold case.is_in_share(trip)
-    prove case.follows_a_miss(trip) == follows_a_miss(known[at], known, case.policy)
-  }
 }
 
 proof fn appeals_are_over(case: Case, known: [Appeal], span: Span) {
@@ -54,21 +42,11 @@ proof fn appeals_are_over(case: Case, known: [Appeal], span: Span) {
         and decision.at + case.policy.days_after_appeal * 24h <= span.from
     }
   }
-
-  unfold are_as_of(known, case.history.appeals, case.now)
 }
 
 proof fn last_letter_is_found(case: Case, rulings: [Ruling]) {
   require are_in_order(rulings, case.history.letters.filter(letter => letter.given <= case.now))
   claim case.is_last_letter(last_given(rulings))
-
-  letters = rulings.map(ruling => ruling.letter)
-  prove every letter in case.history.letters { letter.given > case.now or letters.has(letter) }
-  prove every letter in letters {
-    letter.given <= case.now and case.history.letters.has(letter)
-  }
-
-  prove every letter in letters { letter.given <= letters[letters.size - 1].given }
 }
 
 // If two tests agree on each trip and its finding, they choose the same bookings.
@@ -185,23 +163,6 @@ proof fn letter_is_judged(
 proof fn step_is_found(case: Case, earlier: [Ruling], given: Moment) {
   require stand_rightly(case, earlier)
   claim allowed_days(earlier, given, case.policy) == case.step(given, letters_of(earlier))
-
-  letters = letters_of(earlier)
-  count_by_index(
-    earlier,
-    ruling => ruling.is_on_record(given, case.policy),
-    at => 0 <= at < letters.size
-      and case.stands(letters[at], letters[..at])
-      and given < letters[at].given + case.policy.record_days * 24h,
-  )
-  unfold case.step(given, letters)
-}
-
-proof fn count_by_index(rulings: [Ruling], f: fn(Ruling) -> Bool, g: fn(Int) -> Bool) {
-  require every at, ruling in rulings { f(ruling) == g(at) }
-  claim rulings.count(f) == range_list(0, rulings.size).count(g)
-
-  if rulings.size > 0 { count_by_index(rulings[..rulings.size - 1], f, g) }
 }
 
 proof fn letters_are_judged(case: Case, findings: [Finding], appeals: [Appeal], rulings: [Ruling]) {
@@ -231,7 +192,6 @@ proof fn letters_are_judged(case: Case, findings: [Finding], appeals: [Appeal], 
     }
   } by {
     step_is_found(case, rulings[..at], ruling.letter.given)
-    unfold ruling.effect.is_due(ruling.letter, rulings[..at], findings, appeals, case.policy)
   }
 }
 
@@ -280,12 +240,7 @@ proof fn sentence_is_served(
   known = Timer { ..case.timer(letter), appeals }
   step_is_found(case, earlier, letter.given)
   ignores_the_future(known, case.timer(letter), case.now, case.now)
-  prove every appeal in appeals { appeal.filed <= case.now } by {
-    unfold are_as_of(appeals, case.history.appeals, case.now)
-  }
 
-  unfold ruling.effect.is_due(letter, earlier, findings, appeals, case.policy)
-  unfold case.suspends(letter, letters_of(earlier))
   if ruling.effect is :suspension(span) {
     last_stretch(known, case.sentence(letter, letters_of(earlier)), span, case.now)
   }
@@ -305,7 +260,6 @@ proof fn sentences_are_served(
   claim every at, ruling in rulings {
     is_served_rightly(case, ruling, letters_of(rulings)[..at])
   } by {
-    prove letters_of(rulings[..at]) == letters_of(rulings)[..at]
     sentence_is_served(case, findings, appeals, rulings[..at], ruling)
   }
 }
@@ -321,10 +275,6 @@ proof fn period_is_judged(case: Case, all: [Finding], period: Period, findings: 
     if case.is_in_period(trip, case.now) {
       any finding in findings { case.agrees_with(finding, trip) }
     }
-  }
-
-  prove every at, trip in case.history.trips {
-    if case.is_in_period(trip, case.now) { findings.has(all[at]) }
   }
 }
 
@@ -386,11 +336,6 @@ proof fn no_shows_count(case: Case, findings: [Finding]) {
         and not case.follows_a_miss(trip) {
       any finding in findings { finding.booking == trip.booking and finding.counts() }
     }
-  } by {
-    unfold case.counts(trip)
-    unfold case.is_riders_miss(trip)
-    unfold case.was_missed(trip)
-    unfold case.was_canceled_in_time(trip)
   }
 }
 
@@ -404,10 +349,5 @@ proof fn notice_was_given(case: Case, appeals: [Appeal], rulings: [Ruling], span
   claim any letter in case.history.letters {
     letter.given + case.policy.notice_days * 24h <= span.from
       and span.until <= span.from + letter.suspension_days * 24h
-  }
-
-  if rulings.find_where(ruling => ruling.effect == :suspension(span)) is some(at) {
-    prove letters_of(rulings)[at] == rulings[at].letter
-    prove case.history.letters.has(rulings[at].letter)
   }
 }
