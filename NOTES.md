@@ -10,6 +10,7 @@ SPEC.md is silent on these. Each was settled in the rider's favor, unless it say
 - **Which trips is the share taken of?** Misses that don't count stay among the rider's trips, so a failure of the service can't raise the share. Trips that the rider canceled in time are left out, against the rider, or booking and canceling would hide any pattern.
 - **Is there a deadline for an appeal?** No. Any appeal in the log holds every suspension of that rider, even one that has begun.
 - **Can a faulty letter be sent again?** No. After any letter, only later misses can support another.
+- **May a policy's steps fall, as in `[14, 7]`?** It's accepted, since the thresholds are the operator's. That can go against the rider: clearing an earlier letter puts a later one on a longer step, though never past what it announced.
 
 ## Rules that must always hold
 1. A miss never counts against me if the vehicle came outside its window or left too soon.

@@ -73,6 +73,16 @@ test "only a recent letter that stands raises the step" {
   expect effects([first(), letter_on("x", 369, [365, 366, 367], 7)], trips)[1] == :warning
 }
 
+// NOTES.md asks whether such a policy should be refused.
+test "if the steps fall, a won appeal can lengthen a later suspension, up to what was announced" {
+  policy = Policy { ..example_policy(), suspension_days: [14, 7] }
+  findings = judge(six_misses(), policy)
+  won = decided("first", day(5), day(6), granted: true)
+  expect rule_on([first(), second(10)], findings, [], policy)[1].effect == suspension(22, 29)
+  expect rule_on([first(), second(10)], findings, [won], policy)[1].effect == suspension(22, 32)
+  expect rule_on([first(), second(7)], findings, [won], policy)[1].effect == suspension(22, 29)
+}
+
 test "an appeal against any letter holds the suspension" {
   letters = [first(), second()]
   expect effects(letters, six_misses(), [pending("first", day(5))])[1] == :held
