@@ -42,6 +42,7 @@ pub data Review {
 
 pub fn review_rider(history: History, policy: Policy, now: Moment) -> Review {
   spec case = Case { history, policy, now }
+  claim result.rider == history.rider
 
   // Each trip of the period has the verdict that the rules give it.
   claim every finding in result.findings {
