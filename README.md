@@ -97,27 +97,57 @@ with any mistake is refused, with its line. See [examples/log.jsonl](examples/lo
 NOTES.md has the finer points, and the questions that the spec leaves open.
 
 ## What's proved
-These hold for every policy, time and history that's passed to `review_rider`:
-- A miss never counts if a vehicle that had left by the time of the review came outside its window or
-  left too soon.
-- A trip and a return that's tied to it never both count. Recognizing a return is only tested.
-- A suspended rider was given a letter that announced it, at least the notice period before it began.
-- A rider is never suspended while any appeal of theirs is pending.
-- A suspension comes from a letter whose listed trips pass the test for a pattern. Choosing that
-  letter's period is only tested.
-- No unbroken stretch of a suspension is longer than its letter said, or than the policy's longest
-  step. Choosing the step, and adding up the stretches around an appeal, are only tested.
-- A review has every trip of its period. A warning is due exactly when the misses reach both
-  thresholds, and it lists just those misses, each of which counts. Leaving out misses from before
-  the last letter, and timely cancellations from the share, is only tested.
+The proofs run from the log's lines to each rider's `Review`, for every policy and time. They're
+stated with definitions of their own, in src/rules.stet, src/serving.stet and src/logged.stet, and
+go by what had happened by the time of the review. A vehicle's visit has happened once it has left.
+
+**The log**
+- If a log is accepted, no line was skipped unless it's blank. Each rider has one history, with all
+  of their bookings, visits, cancellations, excuses, letters, appeals and decisions, and no others.
+- Events are refused exactly when a name is used twice, an appeal is decided twice or before it's
+  filed, or an event refers to something that's missing, another rider's or, for a return, not earlier.
+
+**Trips**
+- A trip never counts if the log has a vehicle for it that came outside its window or left too soon,
+  or if it was ridden, excused, canceled by the service or canceled in time.
+- Any other no-show or late cancellation does count, unless it's the return of a missed trip.
+- A return is recognized whenever it names its outbound trip, or retraces it within the policy's
+  time. The two never both count, for a warning or for any letter.
+
+**Warnings**
+- A review has every trip of its period. A warning is due exactly when the misses since the last
+  letter reach both thresholds, as a share of the trips that "How it decides" describes.
+- It lists just those misses, once each, and gives the step that the rider's record allows.
+
+**Letters and suspensions**
+- A letter stands exactly when it isn't overturned or too late, and the trips that it lists make a
+  pattern in its own period. No miss supports two letters.
+- A suspension comes from one letter that stands, and that same letter announced it and was given at
+  least the notice period before it began.
+- A rider is never suspended while the log has a pending appeal against any letter of theirs, or
+  until `days_after_appeal` has passed since each decision.
+- Otherwise they're suspended exactly until they've served the shorter of what the letter announced
+  and the step that their record allows at that review. Only the last moment that a clock can show,
+  some 18,000 years from now, is left out.
+- However many appeals break it up, and whenever the reviews are run, the time for which a letter
+  suspends a rider adds up to no more than it said.
+
+**Where the proofs stop**
+- They take the JSON decoder's reading of a line, and the `unicode` library's comparison of two
+  places, as given.
+- They cover calls that return, so they don't rule out a panic or running out of memory.
+- If you build a `History` yourself, it's up to you to put all of the rider's events in it.
 
 ## What's only tested
-- Reading the policy and the log, sorting events among riders, and both kinds of report.
-- That a suspension does begin and end when it should, and the other standings. The suspensions and
-  the warnings are compared with a slow model, on generated logs.
-- That an excuse or a late vehicle never leaves a rider worse off, and that a letter which copies a
-  warning stands.
+- Reading the policy and each line's JSON, the messages for a refused log, and the command's options
+  and exit codes.
+- Both kinds of report. Whether a rider may ride, and the trips that a warning lists, are compared
+  with a slow model, on generated logs that two riders share.
+- The reason that's given for a trip that doesn't count or a letter that's void, the order of riders
+  and trips, and which standing a rider has if they aren't suspended.
+- That the end that's shown for a suspension isn't too early, and that it's the later one if two overlap.
+- That an excuse or a late vehicle never leaves a rider worse off, under a policy whose steps rise,
+  and that a letter which copies a warning stands.
 
-The ranges of numbers, the order of times within an event, and the references between events are
-checked as they're read. Nothing can check that the log is true or complete, so log appeals and
-excuses promptly.
+The ranges of numbers and the order of times within an event are checked as they're read. Nothing
+can check that the log is true or complete, so log appeals and excuses promptly.
