@@ -104,8 +104,9 @@ go by what had happened by the time of the review. A vehicle's visit has happene
 **The log**
 - If a log is accepted, no line was skipped unless it's blank. Each rider has one history, with all
   of their bookings, visits, cancellations, excuses, letters, appeals and decisions, and no others.
-- Events are refused exactly when a name is used twice, an appeal is decided twice or before it's
-  filed, or an event refers to something that's missing, another rider's or, for a return, not earlier.
+- `sort_into_histories` refuses events exactly when a name is used twice, an appeal is decided twice
+  or before it's filed, or a reference is to something that's missing, another rider's or, for a
+  return, not earlier. That `read_log` accepts every well-formed log is only tested.
 
 **Trips**
 - A trip never counts if the log has a vehicle for it that came outside its window or left too soon,
