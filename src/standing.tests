@@ -1,5 +1,5 @@
 import ./samples { booked, canceled, day, decided, example_policy, excused, letter_on, no_shows }
-import ./samples { pending, rides }
+import ./samples { pending, rides, visited }
 
 fn review_at(history: History, now: Moment) -> Review {
   review_rider(history, example_policy(), now)
@@ -82,6 +82,24 @@ test "an excuse that breaks the pattern lifts a suspension" {
   history.trips[5] = excused(history.trips[5], after: 17 * 24h)
   expect standing_at(history, day(23)) == :suspended(span(22, 29))
   expect standing_at(history, day(24)) == :warned
+}
+
+test "a trip doesn't count while a vehicle is still at the door" {
+  gave_up = canceled(booked("m3", day(3)), 20m)
+  late = History { rider: "ann", trips: no_shows([1, 2]) + [visited(gave_up, 50m, 8m)] }
+  expect listed(review_at(late, day(3) + 55m)) == "no warning"
+
+  // A second vehicle is sent after a no-show, and the rider is getting in.
+  var boarding = History { rider: "ann", trips: no_shows([1, 2, 3]) }
+  boarding.trips[2] = visited(boarding.trips[2], 45m, 10m, boarded: true)
+  expect listed(review_at(boarding, day(3) + 45m - 1s)) == "m1 m2 m3"
+  expect listed(review_at(boarding, day(3) + 45m)) == "no warning"
+}
+
+test "a late vehicle clears a trip, even if its leaving is mistyped as years later" {
+  var history = twice_warned()
+  history.trips[5] = visited(canceled(booked("m7", day(7)), 20m), 50m, 36 * 365 * 24h)
+  expect standing_at(history, day(23)) == :warned
 }
 
 test "suspensions that overlap aren't added up" {
