@@ -10,12 +10,13 @@ import ./serving { parts_add_up }
 import ./standing { review_rider }
 import ./trips { Booking, Trip }
 
-// Says whether the event shows, by now, that the rider isn't to blame for this trip.
+// Says whether the event shows, by now, that the rider can't be blamed for this trip.
 spec fn clears(event: Event, booking: Booking, policy: Policy, now: Moment) -> Bool {
   match event {
     :visit(visit) => visit.trip == booking.trip
-      and visit.left <= now
+      and visit.arrived <= now
       and (visit.boarded
+        or visit.left > now
         or visit.arrived < booking.opens
         or visit.arrived > booking.closes
         or visit.left - visit.arrived < policy.wait_minutes * 1m)

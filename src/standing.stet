@@ -49,12 +49,12 @@ pub fn review_rider(history: History, policy: Policy, now: Moment) -> Review {
     any trip in history.trips { case.agrees_with(finding, trip) }
   }
 
-  // A trip never counts if a vehicle that had left by now came outside its window or left too soon.
+  // A trip never counts if a vehicle has come outside its window, or come and left too soon.
   claim every finding in result.findings {
     if finding.counts() {
       any trip in history.trips {
         trip.booking == finding.booking and every visit in trip.visits {
-          if visit.left <= now {
+          if visit.arrived <= now {
             trip.booking.opens <= visit.arrived <= trip.booking.closes
               and visit.left - visit.arrived >= policy.wait_minutes * 1m
           }
@@ -69,7 +69,7 @@ pub fn review_rider(history: History, policy: Policy, now: Moment) -> Review {
       any trip in history.trips {
         deadline = trip.booking.opens - policy.late_cancellation_minutes * 1m
         trip.booking == finding.booking
-          and (every visit in trip.visits { not visit.boarded or visit.left > now })
+          and (every visit in trip.visits { not visit.boarded or visit.arrived > now })
           and (every excuse in trip.excuses { excuse.at > now })
           and every each in trip.cancellations {
             if each.at <= now { each.by == :rider and each.at > deadline }

@@ -287,7 +287,7 @@ proof fn only_misses_count(case: Case, findings: [Finding]) {
     if finding.counts() {
       any trip in case.history.trips {
         trip.booking == finding.booking and every visit in trip.visits {
-          if visit.left <= case.now {
+          if visit.arrived <= case.now {
             trip.booking.opens <= visit.arrived <= trip.booking.closes
               and visit.left - visit.arrived >= case.policy.wait_minutes * 1m
           }
@@ -301,7 +301,7 @@ proof fn only_misses_count(case: Case, findings: [Finding]) {
       any trip in case.history.trips {
         deadline = trip.booking.opens - case.policy.late_cancellation_minutes * 1m
         trip.booking == finding.booking
-          and (every visit in trip.visits { not visit.boarded or visit.left > case.now })
+          and (every visit in trip.visits { not visit.boarded or visit.arrived > case.now })
           and (every excuse in trip.excuses { excuse.at > case.now })
           and every each in trip.cancellations {
             if each.at <= case.now { each.by == :rider and each.at > deadline }
