@@ -25,7 +25,8 @@ SPEC.md is silent on these. Each was settled in the rider's favor, unless it say
 - Both ends of a window are inside it. A wait of exactly the policy's length is enough, and a cancellation exactly at the deadline is in time.
 - A rider who boards any vehicle has missed nothing, however late it was.
 - A late ride out doesn't clear a missed return. The operator can excuse it.
-- A trip belongs to the period in which its window closes, and a visit is known once the vehicle has left.
+- A trip belongs to the period in which its window closes.
+- A visit is known once the vehicle has come, and the trip doesn't count until it has left. Till then it's shown as `vehicle_waiting`, and treated as missed when its return is judged.
 - A miss is "since the last letter" if its window opened after that letter was given, even if the letter is void or overturned. The share is still taken of the whole period's trips.
 - The return of a missed trip stays in the share even if it's canceled in time.
 - Returns are tied pair by pair, so a trip can have several, and a return can have one of its own. The time between them runs from one window's opening to the other's.

@@ -84,7 +84,8 @@ with any mistake is refused, with its line. See [examples/log.jsonl](examples/lo
 ## How it decides
 1. **Blame.** A no-show or a late cancellation is the rider's, unless it's excused, the service
    canceled, or any vehicle came outside the window or left too soon. If no vehicle is on record,
-   and the rider hadn't canceled by the window's close, the miss is the service's.
+   and the rider hadn't canceled by the window's close, the miss is the service's. Nothing counts
+   while a vehicle is still at the door.
 2. **Returns.** A return doesn't count if its outbound trip was missed, whoever caused that.
 3. **Pattern.** The misses that count since the last letter are taken as a share of the period's
    trips, apart from those that the rider canceled in time.
@@ -99,7 +100,7 @@ NOTES.md has the finer points, and the questions that the spec leaves open.
 ## What's proved
 The proofs run from the log's lines to each rider's `Review`, for every policy and time. They're
 stated with definitions of their own, in src/rules.stet, src/serving.stet and src/logged.stet, and
-go by what had happened by the time of the review. A vehicle's visit has happened once it has left.
+go by what had happened by the time of the review.
 
 **The log**
 - If a log is accepted, no line was skipped unless it's blank. Each rider has one history, with all
@@ -110,7 +111,8 @@ go by what had happened by the time of the review. A vehicle's visit has happene
 
 **Trips**
 - A trip never counts if the log has a vehicle for it that came outside its window or left too soon,
-  or if it was ridden, excused, canceled by the service or canceled in time.
+  or is still at the door. Nor does one that was ridden, excused, canceled by the service or
+  canceled in time.
 - Any other no-show or late cancellation does count, unless it's the return of a missed trip.
 - A return is recognized whenever it names its outbound trip, or retraces it within the policy's
   time. The two never both count, for a warning or for any letter.

@@ -10,7 +10,8 @@ pub data History {
   appeals: List<Appeal> = [],
 }
 
-// Leaves out whatever hadn't happened yet, so that a past review can be repeated.
+// Leaves out whatever hadn't happened yet, so that a past review can be repeated. A visit has
+// happened once the vehicle has come, even if it hasn't left.
 pub fn History.as_of(self, now: Moment) -> History {
   claim result.trips.size == @trips.size
   claim every at, trip in result.trips { trip.is_as_of(@trips[at], now) }
@@ -30,13 +31,13 @@ pub fn History.as_of(self, now: Moment) -> History {
 fn trip_as_of(trip: Trip, now: Moment) -> Trip {
   // Nothing that had happened is lost, since it might clear the rider.
   claim result.booking == trip.booking
-  claim every visit in trip.visits { result.visits.has(visit) == (visit.left <= now) }
+  claim every visit in trip.visits { result.visits.has(visit) == (visit.arrived <= now) }
   claim every each in trip.cancellations { result.cancellations.has(each) == (each.at <= now) }
   claim every excuse in trip.excuses { result.excuses.has(excuse) == (excuse.at <= now) }
 
   Trip {
     booking: trip.booking,
-    visits: trip.visits.filter(visit => visit.left <= now),
+    visits: trip.visits.filter(visit => visit.arrived <= now),
     cancellations: trip.cancellations.filter(cancellation => cancellation.at <= now),
     excuses: trip.excuses.filter(excuse => excuse.at <= now),
   }

@@ -34,35 +34,35 @@ pub fn is_return(later: Booking, outbound: Booking, policy: Policy) -> Bool {
 
 fn is_same_place(a: Str, b: Str) -> Bool { a == b or unicode.name_key(a) == unicode.name_key(b) }
 
-pub spec fn follows_a_miss(trip: Trip, trips: [Trip], policy: Policy) -> Bool {
+pub spec fn follows_a_miss(trip: Trip, trips: [Trip], policy: Policy, now: Moment) -> Bool {
   any outbound in trips {
-    outbound.outcome(policy).is_miss() and is_return_of(trip.booking, outbound.booking, policy)
+    outbound.outcome(policy, now).is_miss() and is_return_of(trip.booking, outbound.booking, policy)
   }
 }
 
 // Says whether this is the verdict on `trip`, in the light of all of the rider's `trips`.
-pub spec fn Finding.is_about(self, trip: Trip, trips: [Trip], policy: Policy) -> Bool {
+pub spec fn Finding.is_about(self, trip: Trip, trips: [Trip], policy: Policy, now: Moment) -> Bool {
   opaque
-  outcome = trip.outcome(policy)
-  is_let_off = follows_a_miss(trip, trips, policy)
+  outcome = trip.outcome(policy, now)
+  is_let_off = follows_a_miss(trip, trips, policy, now)
   @booking == trip.booking
     and @counts() == (outcome.counts() and not is_let_off)
     and @is_in_share() == (outcome != :canceled_in_time or is_let_off)
 }
 
 // Returns a finding for each of one rider's trips, in the same order.
-pub fn judge(trips: [Trip], policy: Policy) -> List<Finding> {
+pub fn judge(trips: [Trip], policy: Policy, now: Moment) -> List<Finding> {
   claim result.size == trips.size
   claim every at, finding in result {
-    finding.booking == trips[at].booking and finding.outcome == trips[at].outcome(policy)
+    finding.booking == trips[at].booking and finding.outcome == trips[at].outcome(policy, now)
   }
 
-  claim every at, finding in result { finding.is_about(trips[at], trips, policy) }
+  claim every at, finding in result { finding.is_about(trips[at], trips, policy, now) }
 
   // A return never counts if its outbound trip was missed, whoever caused that.
   claim every later in result {
     every outbound in trips {
-      if later.counts() and outbound.outcome(policy).is_miss() {
+      if later.counts() and outbound.outcome(policy, now).is_miss() {
         not is_return_of(later.booking, outbound.booking, policy)
       }
     }
@@ -73,18 +73,18 @@ pub fn judge(trips: [Trip], policy: Policy) -> List<Finding> {
     if later.missed_outbound is some(name) {
       any outbound in trips {
         outbound.booking.trip == name
-          and outbound.outcome(policy).is_miss()
+          and outbound.outcome(policy, now).is_miss()
           and is_return_of(later.booking, outbound.booking, policy)
       }
     }
   }
 
-  missed = trips.filter(trip => trip.outcome(policy).is_miss())
-  trips.map(trip => judge_one(trip, missed, policy))
+  missed = trips.filter(trip => trip.outcome(policy, now).is_miss())
+  trips.map(trip => judge_one(trip, missed, policy, now))
 }
 
-fn judge_one(trip: Trip, missed: [Trip], policy: Policy) -> Finding {
-  outcome = trip.outcome(policy)
+fn judge_one(trip: Trip, missed: [Trip], policy: Policy, now: Moment) -> Finding {
+  outcome = trip.outcome(policy, now)
   if outcome.counts() or outcome == :canceled_in_time {
     if missed.first_where(each => is_return(trip.booking, each.booking, policy)) is some(outbound) {
       return Finding { booking: trip.booking, outcome, missed_outbound: outbound.booking.trip }

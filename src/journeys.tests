@@ -1,7 +1,11 @@
-import ./samples { booked, canceled, day, example_policy, excused, homeward, no_show, ridden }
+import ./samples { booked, canceled, day, example_policy, excused, homeward, long_after }
+import ./samples { no_show, ridden }
 
 fn counted(trips: [Trip]) -> Text {
-  judge(trips, example_policy()).filter(f => f.counts()).map(f => f.booking.trip).join(" ")
+  judge(trips, example_policy(), long_after())
+    .filter(f => f.counts())
+    .map(f => f.booking.trip)
+    .join(" ")
 }
 
 fn missed_return(after: Duration = 3h) -> Trip { homeward(no_show("back", day(1) + after)) }
@@ -50,6 +54,6 @@ test "an earlier journey home doesn't put the pairs out of step" {
 
 test "canceling the return of a missed trip doesn't raise the share" {
   back = canceled(homeward(booked("back", day(1) + 5h)), -4h)
-  expect judge([no_show("out", day(1)), back], example_policy())[1].is_in_share()
-  expect not judge([ridden("out", day(1)), back], example_policy())[1].is_in_share()
+  expect judge([no_show("out", day(1)), back], example_policy(), long_after())[1].is_in_share()
+  expect not judge([ridden("out", day(1)), back], example_policy(), long_after())[1].is_in_share()
 }

@@ -1,10 +1,11 @@
 import ./journeys { judge }
-import ./samples { day, decided, example_policy, excused, letter_on, no_shows, pending, rides }
+import ./samples { day, decided, example_policy, excused, letter_on, long_after, no_shows }
+import ./samples { pending, rides }
 import ./trips { Trip }
 
 fn effects(letters: [Letter], trips: [Trip], appeals: [Appeal] = []) -> List<Effect> {
   policy = example_policy()
-  rule_on(letters, judge(trips, policy), appeals, policy).map(ruling => ruling.effect)
+  rule_on(letters, judge(trips, policy, long_after()), appeals, policy).map(ruling => ruling.effect)
 }
 
 fn suspension(from: Int, until: Int) -> Effect {
@@ -76,7 +77,7 @@ test "only a recent letter that stands raises the step" {
 // NOTES.md asks whether such a policy should be refused.
 test "if the steps fall, a won appeal can lengthen a later suspension, up to what was announced" {
   policy = Policy { ..example_policy(), suspension_days: [14, 7] }
-  findings = judge(six_misses(), policy)
+  findings = judge(six_misses(), policy, long_after())
   won = decided("first", day(5), day(6), granted: true)
   expect rule_on([first(), second(10)], findings, [], policy)[1].effect == suspension(22, 29)
   expect rule_on([first(), second(10)], findings, [won], policy)[1].effect == suspension(22, 32)

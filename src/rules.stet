@@ -53,8 +53,9 @@ pub spec fn Case.is_riders_miss(self, trip: Trip) -> Bool {
     and not @was_canceled_by_service(trip)
     and (every excuse in trip.excuses { excuse.at > @now })
     and (every visit in trip.visits {
-      if visit.left <= @now {
-        trip.booking.opens <= visit.arrived <= trip.booking.closes
+      if visit.arrived <= @now {
+        visit.left <= @now
+          and trip.booking.opens <= visit.arrived <= trip.booking.closes
           and visit.left - visit.arrived >= @policy.wait_minutes * 1m
       }
     })

@@ -11,6 +11,9 @@ pub fn example_policy() -> Policy { parse_policy(policy_file) }
 // Returns 09:00 UTC on this day, where day 1 is 1 March 2026.
 pub fn day(number: Int) -> Moment { Moment.from_seconds(1_772_355_600) + (number - 1) * 24h }
 
+// A time when every sample trip is over.
+pub fn long_after() -> Moment { day(9999) }
+
 // Books a trip from home to the clinic, with a window of half an hour.
 pub fn booked(name: Str, opens: Moment) -> Trip {
   Trip {

@@ -78,12 +78,14 @@ pub fn review_rider(history: History, policy: Policy, now: Moment) -> Review {
     }
   }
 
-  // A plain no-show does count, unless it's the return of a missed trip.
+  // A plain no-show does count, unless it's the return of a missed trip or another vehicle is
+  // waiting.
   claim every trip in history.trips {
     if now - policy.review_days * 24h < trip.booking.closes <= now
         and trip.was_served_properly(policy)
         and (any visit in trip.visits { visit.left <= now })
         and (every visit in trip.visits { not visit.boarded })
+        and not (any visit in trip.visits { visit.arrived <= now < visit.left })
         and trip.cancellations.is_empty()
         and trip.excuses.is_empty()
         and not case.follows_a_miss(trip) {
@@ -173,7 +175,7 @@ pub fn review_rider(history: History, policy: Policy, now: Moment) -> Review {
       ruling.effect == :suspension(span)
         and ruling.letter.is_founded(
           last_given(result.rulings[..at]),
-          judge(history.as_of(now).trips, policy),
+          judge(history.as_of(now).trips, policy, now),
           policy,
         )
     }
@@ -214,7 +216,7 @@ pub fn review_rider(history: History, policy: Policy, now: Moment) -> Review {
   }
 
   known = history.as_of(now)
-  all_findings = judge(known.trips, policy)
+  all_findings = judge(known.trips, policy, now)
   proof trips_are_judged(case, known.trips, all_findings)
   rulings = rule_on(known.letters, all_findings, known.appeals, policy)
 

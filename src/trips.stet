@@ -33,7 +33,7 @@ pub data Trip {
 }
 
 // Who or what caused a miss.
-pub type Cause = not_missed | rider | service | beyond_control
+pub type Cause = not_missed | rider | service | beyond_control | unsettled
 
 pub table Outcome     | cause: Cause    | description: Str {
   ridden              | :not_missed     | "ridden"
@@ -46,6 +46,7 @@ pub table Outcome     | cause: Cause    | description: Str {
   vehicle_late        | :service        | "the vehicle came late"
   left_too_soon       | :service        | "the vehicle left too soon"
   excused             | :beyond_control | "excused"
+  vehicle_waiting     | :unsettled      | "the vehicle hasn't left yet"
 }
 
 pub fn Outcome.is_miss(self) -> Bool { @cause != :not_missed }
@@ -58,15 +59,17 @@ pub spec fn Trip.was_served_properly(self, policy: Policy) -> Bool {
   }
 }
 
-// The rider is only blamed when the log shows that the service did its part.
-pub fn Trip.outcome(self, policy: Policy) -> Outcome {
+// The rider is only blamed when the log shows that the service did its part. The trip is as it was
+// known at `now`, when a vehicle may still be at the door.
+pub fn Trip.outcome(self, policy: Policy, now: Moment) -> Outcome {
   // A miss never counts if a vehicle came outside its window or left too soon.
   claim if result.counts() { @was_served_properly(policy) }
 
-  // Nor does a trip that was ridden, excused, canceled by the service or canceled in time.
+  // Nor does a trip that may yet be ridden, or that was ridden, excused, canceled by the service or
+  // canceled in time.
   claim if result.counts() {
     @excuses.is_empty()
-      and (every visit in @visits { not visit.boarded })
+      and (every visit in @visits { not visit.boarded and visit.left <= now })
       and every cancellation in @cancellations {
         cancellation.by == :rider
           and cancellation.at > @booking.opens - policy.late_cancellation_minutes * 1m
@@ -81,18 +84,19 @@ pub fn Trip.outcome(self, policy: Policy) -> Outcome {
   // A plain no-show does count.
   claim if not @visits.is_empty()
       and @was_served_properly(policy)
-      and (every visit in @visits { not visit.boarded })
+      and (every visit in @visits { not visit.boarded and visit.left <= now })
       and @cancellations.is_empty()
       and @excuses.is_empty() {
     result == :no_show
   }
 
-  if @visits.any(visit => visit.boarded) { return :ridden }
+  if @visits.any(visit => visit.boarded and visit.left <= now) { return :ridden }
   if @cancellations.any(each => each.by == :service) { return :canceled_by_service }
 
   deadline = @booking.opens - policy.late_cancellation_minutes * 1m
   if @cancellations.any(each => each.at <= deadline) { return :canceled_in_time }
 
+  if @visits.any(visit => visit.left > now) { return :vehicle_waiting }
   if @visits.any(visit => visit.arrived < @booking.opens) { return :vehicle_early }
   if @visits.any(visit => visit.arrived > @booking.closes) { return :vehicle_late }
 
@@ -115,7 +119,7 @@ fn Trip.is_still_to_come(self, at: Moment) -> Bool {
 pub spec fn Trip.is_as_of(self, whole: Trip, now: Moment) -> Bool {
   opaque
   @booking == whole.booking
-    and @visits == whole.visits.filter(visit => visit.left <= now)
+    and @visits == whole.visits.filter(visit => visit.arrived <= now)
     and @cancellations == whole.cancellations.filter(each => each.at <= now)
     and @excuses == whole.excuses.filter(excuse => excuse.at <= now)
 }

@@ -1,7 +1,7 @@
-import ./samples { booked, canceled, day, example_policy, excused, no_show, visited }
+import ./samples { booked, canceled, day, example_policy, excused, long_after, no_show, visited }
 
 fn plain() -> Trip { booked("t", day(1)) }
-fn outcome_of(trip: Trip) -> Outcome { trip.outcome(example_policy()) }
+fn outcome_of(trip: Trip) -> Outcome { trip.outcome(example_policy(), long_after()) }
 
 test "both ends of the window are inside it" {
   expect outcome_of(visited(plain(), -1s, 5m)) == :vehicle_early
@@ -22,6 +22,14 @@ test "a rider who boards any vehicle has missed nothing" {
   expect outcome_of(visited(plain(), 2h, 1m, boarded: true)) == :ridden
   expect outcome_of(visited(no_show("t", day(1)), 1h, 1m, boarded: true)) == :ridden
   expect outcome_of(visited(canceled(plain(), -1m), 0s, 1m, boarded: true)) == :ridden
+}
+
+test "nothing is settled until the vehicle has left" {
+  for boarded in [false, true] {
+    trip = visited(plain(), 29m, 5m, boarded)
+    expect trip.outcome(example_policy(), day(1) + 34m - 1s) == :vehicle_waiting
+    expect trip.outcome(example_policy(), day(1) + 34m) == if boarded { :ridden } else { :no_show }
+  }
 }
 
 test "one faulty vehicle of two is enough" {

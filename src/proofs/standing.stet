@@ -3,9 +3,10 @@ part of standing
 
 proof fn trip_is_judged(case: Case, trip: Trip, known: Trip) {
   require known.is_as_of(trip, case.now)
-  claim known.outcome(case.policy).counts() == case.is_riders_miss(trip)
-  claim known.outcome(case.policy).is_miss() == case.was_missed(trip)
-  claim (known.outcome(case.policy) == :canceled_in_time) == case.was_canceled_in_time(trip)
+  claim known.outcome(case.policy, case.now).counts() == case.is_riders_miss(trip)
+  claim known.outcome(case.policy, case.now).is_miss() == case.was_missed(trip)
+  claim (known.outcome(case.policy, case.now) == :canceled_in_time)
+    == case.was_canceled_in_time(trip)
 }
 
 spec fn are_judged(case: Case, findings: [Finding]) -> Bool {
@@ -16,14 +17,18 @@ spec fn are_judged(case: Case, findings: [Finding]) -> Bool {
 proof fn trips_are_judged(case: Case, known: [Trip], findings: [Finding]) {
   require known.size == case.history.trips.size, findings.size == known.size
   require every at, trip in known { trip.is_as_of(case.history.trips[at], case.now) }
-  require every at, finding in findings { finding.is_about(known[at], known, case.policy) }
+  require every at, finding in findings {
+    finding.is_about(known[at], known, case.policy, case.now)
+  }
+
   claim are_judged(case, findings)
 
   prove every at, trip in case.history.trips {
     known[at].booking == trip.booking
-      and known[at].outcome(case.policy).counts() == case.is_riders_miss(trip)
-      and known[at].outcome(case.policy).is_miss() == case.was_missed(trip)
-      and (known[at].outcome(case.policy) == :canceled_in_time) == case.was_canceled_in_time(trip)
+      and known[at].outcome(case.policy, case.now).counts() == case.is_riders_miss(trip)
+      and known[at].outcome(case.policy, case.now).is_miss() == case.was_missed(trip)
+      and (known[at].outcome(case.policy, case.now) == :canceled_in_time)
+        == case.was_canceled_in_time(trip)
   } by {
     trip_is_judged(case, trip, known[at])
   }
@@ -331,6 +336,7 @@ proof fn no_shows_count(case: Case, findings: [Finding]) {
         and trip.was_served_properly(case.policy)
         and (any visit in trip.visits { visit.left <= case.now })
         and (every visit in trip.visits { not visit.boarded })
+        and not (any visit in trip.visits { visit.arrived <= case.now < visit.left })
         and trip.cancellations.is_empty()
         and trip.excuses.is_empty()
         and not case.follows_a_miss(trip) {
