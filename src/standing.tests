@@ -102,10 +102,29 @@ test "a late vehicle clears a trip, even if its leaving is mistyped as years lat
   expect standing_at(history, day(23)) == :warned
 }
 
-test "suspensions that overlap aren't added up" {
-  var history = twice_warned()
+// A third letter announces 14 days, which start two weeks after it's given.
+fn thrice_warned(given: Int, appeals: [Appeal] = []) -> History {
+  var history = twice_warned(appeals)
   history.trips += no_shows([9, 10, 11])
-  history.letters.push(letter_on("third", 12, [9, 10, 11], 14))
-  expect standing_at(history, day(27)) == :suspended(span(26, 40))
-  expect standing_at(history, day(40)) == :warned
+  history.letters.push(letter_on("third", given, [9, 10, 11], 14))
+  history
+}
+
+test "suspensions that overlap aren't added up" {
+  expect standing_at(thrice_warned(12), day(27)) == :suspended(span(26, 40))
+  expect standing_at(thrice_warned(12), day(40)) == :warned
+}
+
+test "the end that's shown is when the rider may ride again, if another suspension follows on" {
+  expect standing_at(thrice_warned(12), day(23)) == :suspended(span(22, 40))
+  expect standing_at(thrice_warned(12), day(13)) == :suspension_ahead(span(22, 40))
+
+  // The next one starts just as this one ends, or a day later.
+  expect standing_at(thrice_warned(15), day(23)) == :suspended(span(22, 43))
+  expect standing_at(thrice_warned(16), day(23)) == :suspended(span(22, 29))
+}
+
+test "if an appeal makes two suspensions start together, the later end is shown" {
+  history = thrice_warned(12, [decided("second", day(13), day(30))])
+  expect standing_at(history, day(31)) == :suspension_ahead(span(33, 47))
 }
