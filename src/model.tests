@@ -221,6 +221,34 @@ test "the library agrees with the model, whatever the order of events" (seed: u3
   }
 }
 
+// Returns the world in which nothing more is logged after this time, apart from trips and
+// decisions.
+fn World.left_alone_from(self, now: Int) -> World {
+  World {
+    ..self,
+    trips: @trips.map(trip => if trip.excused is some(at) and at > now {
+      ModelTrip { ..trip, excused: none }
+    } else {
+      trip
+    }),
+    letters: @letters.filter(letter => letter.given <= now),
+    appeals: @appeals.filter(appeal => appeal.filed <= now),
+  }
+}
+
+test "if nothing more happens, a rider may ride again just when their standing says" (seed: u32) {
+  world = draw_world(seed)
+  events = world.events()
+  for now in review_hours() {
+    if review_at(events, now).standing is :suspended(span) | :suspension_ahead(span) {
+      future = world.left_alone_from(now)
+      var at = max(now, span.from.seconds() / 3600)
+      while future.expected(at).0 { at += 1 }
+      expect hour(at) == span.until
+    }
+  }
+}
+
 data PrintedReview is json.Json { rider: Text, may_ride: Bool, warning: PrintedWarning? }
 data PrintedWarning { trips: List<Name> }
 

@@ -40,6 +40,15 @@ pub data Review {
   rulings: List<Ruling>,
 }
 
+// Says whether the rider is kept off for all of this span, and may ride as soon as it ends.
+spec fn is_unbroken_to_its_end(span: Span, rulings: [Ruling]) -> Bool {
+  (every at: Moment {
+    if span.from <= at < span.until {
+      any ruling in rulings { ruling.suspends_at(at) }
+    }
+  }) and every ruling in rulings { not ruling.suspends_at(span.until) }
+}
+
 pub fn review_rider(history: History, policy: Policy, now: Moment) -> Review {
   spec case = Case { history, policy, now }
   claim result.rider == history.rider
@@ -156,6 +165,11 @@ pub fn review_rider(history: History, policy: Policy, now: Moment) -> Review {
     if now < now + 1us {
       ruling.suspends_at(now) == case.suspends(ruling.letter, letters[..at])
     }
+  }
+
+  // The end that's shown is when the rider may ride again, whichever letters keep them off.
+  claim if result.standing is :suspended(span) | :suspension_ahead(span) {
+    is_unbroken_to_its_end(span, result.rulings)
   }
 
   // What has been served and what's still to come add up to no more than the sentence.
