@@ -50,7 +50,7 @@ It uses no files and no clock. From a module in src/:
 If your events are already values, call `sort_into_histories` in place of `read_log`. A `Review` has
 the verdict on each trip of the period, any warning that's due, a ruling on each letter, and a
 standing: `suspended`, `appeal_pending`, `suspension_ahead`, `warning_due`, `warned` or `clear`,
-whichever applies first.
+whichever applies first. If one suspension runs into another, the standing gives the end of the last.
 
 ## The policy
 Every field is required. See [examples/policy.json](examples/policy.json).

@@ -12,7 +12,8 @@ import ./rules { Case, is_return_of }
 import ./serving { Timer, ignores_the_future, never_runs_backward, runs_between }
 import ./trips { Name, Trip }
 
-// The first of these that applies. A rider may ride in all but the first.
+// The first of these that applies. A rider may ride in all but the first. A span starts with one
+// letter's suspension, and ends when the rider may ride again.
 pub type Standing =
   | suspended(Span)
   | appeal_pending
@@ -47,6 +48,13 @@ spec fn is_unbroken_to_its_end(span: Span, rulings: [Ruling]) -> Bool {
       any ruling in rulings { ruling.suspends_at(at) }
     }
   }) and every ruling in rulings { not ruling.suspends_at(span.until) }
+}
+
+// Says whether the span starts when a suspension that's running now did.
+spec fn starts_with_one_running(span: Span, rulings: [Ruling], now: Moment) -> Bool {
+  any ruling in rulings {
+    ruling.effect is :suspension(own) and span.from == own.from and own.from <= now < own.until
+  }
 }
 
 pub fn review_rider(history: History, policy: Policy, now: Moment) -> Review {
@@ -113,15 +121,17 @@ pub fn review_rider(history: History, policy: Policy, now: Moment) -> Review {
 
   // A suspension was announced in a letter that was given in good time, and is no longer than it
   // said.
-  claim if result.standing is :suspended(span) {
-    span.from <= now < span.until and any letter in history.letters {
-      letter.given + policy.notice_days * 24h <= span.from
-        and span.until <= span.from + letter.suspension_days * 24h
+  claim every ruling in result.rulings {
+    if ruling.effect is :suspension(span) {
+      history.letters.has(ruling.letter)
+        and ruling.letter.given + policy.notice_days * 24h <= span.from
+        and span.until <= span.from + ruling.letter.suspension_days * 24h
+        and any step in policy.suspension_days { span.until <= span.from + step * 24h }
     }
   }
 
   claim if result.standing is :suspended(span) {
-    any step in policy.suspension_days { span.until <= span.from + step * 24h }
+    span.from <= now < span.until and starts_with_one_running(span, result.rulings, now)
   }
 
   // A rider is never suspended while an appeal is pending.
@@ -148,10 +158,9 @@ pub fn review_rider(history: History, policy: Policy, now: Moment) -> Review {
   }
 
   // One and the same letter stands, gave the notice and sets the length, at the rider's own step.
-  claim if result.standing is :suspended(span) {
-    any at, ruling in result.rulings {
-      ruling.effect == :suspension(span)
-        and case.stands(ruling.letter, letters[..at])
+  claim every at, ruling in result.rulings {
+    if ruling.effect is :suspension(span) {
+      case.stands(ruling.letter, letters[..at])
         and ruling.letter.given + policy.notice_days * 24h <= span.from
         and span.until <= span.from + case.sentence(ruling.letter, letters[..at])
     }
@@ -184,14 +193,13 @@ pub fn review_rider(history: History, policy: Policy, now: Moment) -> Review {
   claim if result.warning is some(warning) { warning.suspension_days == case.step(now, letters) }
 
   // A suspension comes from a letter whose listed trips still make a pattern.
-  claim if result.standing is :suspended(span) {
-    any at, ruling in result.rulings {
-      ruling.effect == :suspension(span)
-        and ruling.letter.is_founded(
-          last_given(result.rulings[..at]),
-          judge(history.as_of(now).trips, policy, now),
-          policy,
-        )
+  claim every at, ruling in result.rulings {
+    if ruling.effect is :suspension(_) {
+      ruling.letter.is_founded(
+        last_given(result.rulings[..at]),
+        judge(history.as_of(now).trips, policy, now),
+        policy,
+      )
     }
   }
 
@@ -243,6 +251,7 @@ pub fn review_rider(history: History, policy: Policy, now: Moment) -> Review {
   trips = findings.count(finding => finding.is_in_share())
   proof letters_are_judged(case, all_findings, known.appeals, rulings)
   proof sentences_are_served(case, all_findings, known.appeals, rulings)
+  proof notice_was_given(case, known.appeals, rulings)
   proof step_is_found(case, rulings, now)
   proof last_letter_is_found(case, rulings)
   proof period_is_counted(case, all_findings, period, findings)
@@ -257,10 +266,7 @@ pub fn review_rider(history: History, policy: Policy, now: Moment) -> Review {
   }
 
   standing = decide_standing(rulings, known.appeals, warning is not none, policy, now)
-  proof if standing is :suspended(span) {
-    appeals_are_over(case, known.appeals, span)
-    notice_was_given(case, known.appeals, rulings, span)
-  }
+  proof if standing is :suspended(span) { appeals_are_over(case, known.appeals, rulings, span) }
 
   Review { rider: history.rider, period, standing, findings, misses, trips, warning, rulings }
 }
@@ -273,22 +279,38 @@ fn decide_standing(
   now: Moment,
 ) -> Standing {
   claim if result is :suspended(span) {
-    span.from <= now < span.until and any ruling in rulings { ruling.effect == :suspension(span) }
+    span.from <= now < span.until and starts_with_one_running(span, rulings, now)
+  }
+
+  claim if result is :suspended(span) | :suspension_ahead(span) {
+    is_unbroken_to_its_end(span, rulings)
   }
 
   claim (result is :suspended(_)) == any ruling in rulings { ruling.suspends_at(now) }
 
-  // Suspensions that overlap run at the same time, and aren't added up.
   spans = rulings.filter_map(ruling => if ruling.effect is :suspension(span) { span } else { none })
   if spans.filter(span => span.from <= now < span.until).max_by(span => span.until) is some(span) {
-    return :suspended(span)
+    return :suspended(run_on(span, spans))
   }
 
   if appeals.any(appeal => appeal.decision is none) { return :appeal_pending }
   if spans.filter(span => now < span.from).min_by(span => span.from) is some(span) {
-    return :suspension_ahead(span)
+    return :suspension_ahead(run_on(span, spans))
   }
 
   if is_warning_due { return :warning_due }
   if rulings.any(ruling => ruling.is_on_record(now, policy)) { :warned } else { :clear }
+}
+
+// Extends a suspension through those that overlap it or follow straight on. They run at the same
+// time, and aren't added up.
+fn run_on(first: Span, spans: [Span]) -> Span {
+  var until = first.until
+  while spans.first_where(span => span.from <= until < span.until) is some(next) {
+    decreases spans.count(span => until < span.until)
+
+    until = next.until
+  }
+
+  Span { from: first.from, until }
 }

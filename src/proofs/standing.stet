@@ -34,10 +34,11 @@ proof fn trips_are_judged(case: Case, known: [Trip], findings: [Finding]) {
   }
 }
 
-proof fn appeals_are_over(case: Case, known: [Appeal], span: Span) {
-  require are_as_of(known, case.history.appeals, case.now), span.from <= case.now < span.until
-  require every appeal in known {
-    appeal.is_clear_of(span, case.policy.days_after_appeal * 24h)
+proof fn appeals_are_over(case: Case, known: [Appeal], rulings: [Ruling], span: Span) {
+  require are_as_of(known, case.history.appeals, case.now)
+  require starts_with_one_running(span, rulings, case.now)
+  require every ruling in rulings {
+    if ruling.effect is :suspension(own) { ruling.letter.allows(own, known, case.policy) }
   }
 
   claim every appeal in case.history.appeals {
@@ -345,15 +346,18 @@ proof fn no_shows_count(case: Case, findings: [Finding]) {
   }
 }
 
-proof fn notice_was_given(case: Case, appeals: [Appeal], rulings: [Ruling], span: Span) {
+proof fn notice_was_given(case: Case, appeals: [Appeal], rulings: [Ruling]) {
   require are_in_order(rulings, case.history.letters.filter(letter => letter.given <= case.now))
-  require any ruling in rulings { ruling.effect == :suspension(span) }
   require every ruling in rulings {
     if ruling.effect is :suspension(each) { ruling.letter.allows(each, appeals, case.policy) }
   }
 
-  claim any letter in case.history.letters {
-    letter.given + case.policy.notice_days * 24h <= span.from
-      and span.until <= span.from + letter.suspension_days * 24h
+  claim every ruling in rulings {
+    if ruling.effect is :suspension(span) {
+      case.history.letters.has(ruling.letter)
+        and ruling.letter.given + case.policy.notice_days * 24h <= span.from
+        and span.until <= span.from + ruling.letter.suspension_days * 24h
+        and any step in case.policy.suspension_days { span.until <= span.from + step * 24h }
+    }
   }
 }
