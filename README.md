@@ -132,6 +132,7 @@ go by what had happened by the time of the review.
 - Otherwise they're suspended exactly until they've served the shorter of what the letter announced
   and the step that their record allows at that review. Only the last moment that a clock can show,
   some 18,000 years from now, is left out.
+- A suspended rider's standing ends just when they may ride again, unless more is logged.
 - However many appeals break it up, and whenever the reviews are run, the time for which a letter
   suspends a rider adds up to no more than it said.
 
@@ -148,7 +149,6 @@ go by what had happened by the time of the review.
   with a slow model, on generated logs that two riders share.
 - The reason that's given for a trip that doesn't count or a letter that's void, the order of riders
   and trips, and which standing a rider has if they aren't suspended.
-- That the end that's shown for a suspension isn't too early, and that it's the later one if two overlap.
 - That an excuse or a late vehicle never leaves a rider worse off, under a policy whose steps rise,
   and that a letter which copies a warning stands.
 

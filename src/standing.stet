@@ -9,7 +9,7 @@ import ./letters { Letter, Ruling, allowed_days, are_in_order, last_given, rule_
 import ./periods { Period }
 import ./policy { Days, Policy }
 import ./rules { Case, is_return_of }
-import ./serving { Timer, ignores_the_future, never_runs_backward, runs_between }
+import ./serving { Timer, ignores_the_future, never_runs_backward, runs_between, stops_between }
 import ./trips { Name, Trip }
 
 // The first of these that applies. A rider may ride in all but the first. A span starts with one
@@ -187,6 +187,14 @@ pub fn review_rider(history: History, policy: Policy, now: Moment) -> Review {
       case.timer(ruling.letter).is_running(now)
         and case.timer(ruling.letter).served(now) + (span.until - now).micros()
           <= case.sentence(ruling.letter, letters[..at]).micros()
+    }
+  }
+
+  // Nor does a letter's suspension, running or still to come, end before the sentence is served.
+  claim every at, ruling in result.rulings {
+    if ruling.effect is :suspension(span) and now < span.until < span.until + 1us {
+      case.timer(ruling.letter).served(now) + (span.until - max(now, span.from)).micros()
+        == case.sentence(ruling.letter, letters[..at]).micros()
     }
   }
 

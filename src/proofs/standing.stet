@@ -212,6 +212,12 @@ spec fn is_served_rightly(case: Case, ruling: Ruling, earlier: [Letter]) -> Bool
     } else {
       true
     }
+    and if ruling.effect is :suspension(span) and now < span.until < span.until + 1us {
+      timer.served(now) + (span.until - max(now, span.from)).micros()
+        == case.sentence(ruling.letter, earlier).micros()
+    } else {
+      true
+    }
 }
 
 // Once every appeal has been filed, a timer's last stretch is just when it's still serving.
@@ -222,7 +228,11 @@ proof fn last_stretch(timer: Timer, length: Duration, span: Span, now: Moment) {
   }
 
   claim if timer.is_serving(length, now) and now < now + 1us { span.from <= now < span.until }
+  claim if now < span.until < span.until + 1us {
+    timer.served(now) + (span.until - max(now, span.from)).micros() == length.micros()
+  }
 
+  if now < span.from { stops_between(timer, now, span.from) }
   if span.from <= now < span.until { runs_between(timer, span.from, now) }
   if span.until <= now {
     runs_between(timer, span.from, span.until)
