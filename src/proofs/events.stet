@@ -187,6 +187,7 @@ proof fn event_is_checked(records: Records, events: [Event], at: Size) {
   }
 
   if events[at] is :decision(decision) {
+    // The whole log has this decision as well as those before it.
     prove events == events[..at] + [events[at]] + events[at + 1..]
     prove decisions_on(decision.appeal, events).size
       > decisions_on(decision.appeal, events[..at]).size
