@@ -10,7 +10,15 @@ SPEC.md is silent on these. Each was settled in the rider's favor, unless it say
 - **Which trips is the share taken of?** Misses that don't count stay among the rider's trips, so a failure of the service can't raise the share. Trips that the rider canceled in time are left out, against the rider, or booking and canceling would hide any pattern.
 - **Is there a deadline for an appeal?** No. Any appeal in the log holds every suspension of that rider, even one that has begun.
 - **Can a faulty letter be sent again?** No. After any letter, only later misses can support another.
-- **May a policy's steps fall, as in `[14, 7]`?** It's accepted, since the thresholds are the operator's. That can go against the rider: clearing an earlier letter puts a later one on a longer step, though never past what it announced.
+- **May a policy's steps fall, as in `[14, 7]`?** It's accepted, since the thresholds are the operator's. That can go against the rider: clearing an earlier letter puts a later one on a longer step, though never past what it announced. A rider who is back on the road can be suspended again by winning an appeal.
+- **Is an outing with several stops one miss?** Only if its bookings give `return_of`. Otherwise, against the rider, missing home to clinic, clinic to pharmacy and pharmacy to home is three misses, which can be a pattern in one day.
+- **Is "12 Main St." the same place as "12 Main St"?** No, against the rider. Without `return_of`, both halves of that outing count.
+- **One ride was booked twice, under two names.** Both count, against the rider, unless the operator cancels or excuses one.
+- **The ride out came hours late, and the rider then missed the return.** It counts, against the rider, unless it's excused.
+- **The rider gave up as the window closed, and no vehicle is on record.** It's a late cancellation, against the rider, even at the window's last moment.
+- **Can the next day's trip out be the return of a missed trip home?** Yes, if it's within `return_within_minutes`, even when the trip home gave `return_of`. With the example policy, a rider who misses 07:00 out and 19:00 back for 20 days running has one miss, and is never warned.
+- **An appeal is logged days after it was filed.** The clock stops at its filing, against the rider, who serves again the days that they were kept off in the meantime. The log can't say when a line was added.
+- **Does a suspension lapse if its appeal takes years?** No, against the rider. It starts `days_after_appeal` after the decision, which may be 0, and needs no new letter.
 
 ## Rules that must always hold
 1. A miss never counts against me if the vehicle came outside its window or left too soon.
@@ -24,7 +32,6 @@ SPEC.md is silent on these. Each was settled in the rider's favor, unless it say
 ## Other rules
 - Both ends of a window are inside it. A wait of exactly the policy's length is enough, and a cancellation exactly at the deadline is in time.
 - A rider who boards any vehicle has missed nothing, however late it was.
-- A late ride out doesn't clear a missed return. The operator can excuse it.
 - A trip belongs to the period in which its window closes.
 - A visit is known once the vehicle has come, and the trip doesn't count until it has left. Till then it's shown as `vehicle_waiting`, and treated as missed when its return is judged.
 - A miss is "since the last letter" if its window opened after that letter was given, even if the letter is void or overturned. The share is still taken of the whole period's trips.
@@ -36,4 +43,5 @@ SPEC.md is silent on these. Each was settled in the rider's favor, unless it say
 - Letters that are given at the same moment are taken in order of name, so only the first can stand.
 - A letter may be appealed more than once. A withdrawn appeal is logged as a decision that isn't granted.
 - Days that were served before an appeal aren't served again, and suspensions that overlap run at the same time.
+- If an appeal breaks up a suspension, only its last stretch is shown. The report for people leaves out seconds.
 - A day is 24 hours, whatever the clocks do. No length of time in a policy or a letter may be more than 36,500 days.

@@ -86,7 +86,8 @@ with any mistake is refused, with its line. See [examples/log.jsonl](examples/lo
    canceled, or any vehicle came outside the window or left too soon. If no vehicle is on record,
    and the rider hadn't canceled by the window's close, the miss is the service's. Nothing counts
    while a vehicle is still at the door.
-2. **Returns.** A return doesn't count if its outbound trip was missed, whoever caused that.
+2. **Returns.** A return doesn't count if its outbound trip was missed, whoever caused that. Give
+   `return_of` unless the return retraces the trip, with both places spelled the same way.
 3. **Pattern.** The misses that count since the last letter are taken as a share of the period's
    trips, apart from those that the rider canceled in time.
 4. **Letters.** A pattern only makes a warning due. Send it, and log it once it has reached the rider.
@@ -133,12 +134,14 @@ go by what had happened by the time of the review.
   and the step that their record allows at that review. Only the last moment that a clock can show,
   some 18,000 years from now, is left out.
 - A suspended rider's standing ends just when they may ride again, unless more is logged.
-- However many appeals break it up, and whenever the reviews are run, the time for which a letter
-  suspends a rider adds up to no more than it said.
+- However many appeals break it up, the time for which a letter suspends a rider adds up to no more
+  than it said.
 
 **Where the proofs stop**
 - They take the JSON decoder's reading of a line, and the `unicode` library's comparison of two
   places, as given.
+- They go by the times in the log, and not by when a line was added. If an appeal is logged late,
+  the days that the rider was kept off in the meantime aren't counted as served.
 - They cover calls that return, so they don't rule out a panic or running out of memory.
 - If you build a `History` yourself, it's up to you to put all of the rider's events in it.
 
