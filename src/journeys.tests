@@ -1,4 +1,4 @@
-import ./samples { booked, canceled, day, example_policy, excused, homeward, long_after }
+import ./samples { between, booked, canceled, day, example_policy, excused, homeward, long_after }
 import ./samples { no_show, ridden }
 
 fn counted(trips: [Trip]) -> Text {
@@ -9,11 +9,6 @@ fn counted(trips: [Trip]) -> Text {
 }
 
 fn missed_return(after: Duration = 3h) -> Trip { homeward(no_show("back", day(1) + after)) }
-
-fn between(take trip: Trip, from: Str, to: Str, return_of: Name? = none) -> Trip {
-  trip.booking = Booking { ..trip.booking, from, to, return_of }
-  trip
-}
 
 test "a missed outbound trip and its return count once, in either order" {
   expect counted([no_show("out", day(1)), missed_return()]) == "out"

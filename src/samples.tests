@@ -64,6 +64,11 @@ pub fn homeward(take trip: Trip) -> Trip {
   trip
 }
 
+pub fn between(take trip: Trip, from: Str, to: Str, return_of: Name? = none) -> Trip {
+  trip.booking = Booking { ..trip.booking, from, to, return_of }
+  trip
+}
+
 pub fn pending(letter: Str, filed: Moment) -> Appeal { Appeal { letter, filed } }
 
 pub fn decided(letter: Str, filed: Moment, at: Moment, granted: Bool = false) -> Appeal {

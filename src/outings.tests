@@ -1,0 +1,86 @@
+// Whole outings, as the reports show them.
+import json { Json }
+import zone
+import ./export { json_report }
+import ./history { History }
+import ./policy { Policy }
+import ./report { text_report }
+import ./samples { between, booked, canceled, day, example_policy, letter_on, no_show }
+import ./standing { Review, review_rider }
+import ./trips { Trip }
+
+data PrintedReview is Json { misses: Int, trips: Int, missed_trips: List<PrintedTrip> }
+data PrintedTrip { trip: Text, missed_outbound: Text?, counts: Bool }
+
+fn review_of(trips: [Trip]) -> Review {
+  review_rider(History { rider: "ann", trips }, example_policy(), day(25))
+}
+
+// Sums up the JSON report: the count, the share, and each miss with any trip that lets it off.
+fn summary(trips: [Trip]) -> Text {
+  printed = json.decode<PrintedReview>(json_report(review_of(trips), example_policy()))
+  misses = printed.missed_trips.map(each => {
+    var words = copy each.trip
+    if each.counts { words += " counts" }
+    if each.missed_outbound is some(name) { words += " after missed {name}" }
+    words
+  })
+
+  "{printed.misses} of {printed.trips}: {misses.join(", ")}"
+}
+
+fn report_on(trips: [Trip]) -> Text {
+  text_report(review_of(trips), example_policy(), zone.Zone.new_utc())
+}
+
+fn three_legs() -> List<Trip> {
+  [
+    no_show("m1", day(1)),
+    between(no_show("m2", day(1) + 2h), "clinic", "pharmacy"),
+    between(no_show("m3", day(1) + 3h), "pharmacy", "home"),
+  ]
+}
+
+test "a missed outing with several stops is one miss" {
+  expect summary(three_legs()) == "1 of 3: m1 counts, m2 after missed m1, m3 after missed m1"
+  expect report_on(three_legs()).count("no-show, on the return of missed trip m1\n") == 2
+  expect review_of(three_legs()).standing == :clear
+}
+
+test "a leg that's canceled in time after a miss stays in the share, and the trip home is let off" {
+  var trips = three_legs()
+  trips[1] = canceled(between(booked("m2", day(1) + 2h), "clinic", "pharmacy"), -2h)
+  expect summary(trips) == "1 of 3: m1 counts, m3 after missed m1"
+}
+
+test "a letter can't rest on the legs of one outing" {
+  history = History {
+    rider: "ann",
+    trips: three_legs(),
+    letters: [letter_on("w", 3, [1, 2, 3], 7)],
+  }
+
+  review = review_rider(history, Policy { ..example_policy(), suspension_days: [7] }, day(19))
+  expect (review.rulings[0].effect, review.standing) == (:unfounded, :clear)
+}
+
+test "one matching place ties two trips" {
+  out = between(no_show("out", day(1)), "home", "12 Main St.")
+  back = between(no_show("back", day(1) + 4h), "12 Main St", "home")
+  expect summary([out, back]) == "1 of 2: out counts, back after missed out"
+}
+
+test "trips that only start alike, or only end alike, aren't tied" {
+  for (from, to) in [("home", "market"), ("market", "clinic"), ("home", "clinic")] {
+    other = between(no_show("other", day(1) + 5h), from, to)
+    expect summary([no_show("out", day(1)), other]) == "2 of 2: out counts, other counts"
+  }
+}
+
+test "an onward leg is only tied within the policy's time" {
+  out = no_show("out", day(1))
+  expect summary([out, between(no_show("on", day(1) + 12h), "clinic", "pharmacy")])
+    == "1 of 2: out counts, on after missed out"
+  expect summary([out, between(no_show("on", day(1) + 12h + 1m), "clinic", "pharmacy")])
+    == "2 of 2: out counts, on counts"
+}
