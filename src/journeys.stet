@@ -1,7 +1,7 @@
 // Ties return journeys to their outbound trips, so that one missed outing counts at most once.
 import unicode
 import ./policy { Policy }
-import ./rules { is_return_of }
+import ./rules { is_tied_to }
 import ./trips { Booking, Name, Outcome, Trip }
 
 // The verdict on one trip, in the light of the rider's other trips.
@@ -24,7 +24,7 @@ pub fn Finding.is_in_share(self) -> Bool {
 // a return may be the outbound trip of another. Sorting trips into fixed pairs could get out of
 // step, as when a log begins with a journey home, and then count both halves of an outing.
 pub fn is_return(later: Booking, outbound: Booking, policy: Policy) -> Bool {
-  claim result == is_return_of(later, outbound, policy)
+  claim result == is_tied_to(later, outbound, policy)
 
   later.return_of == outbound.trip
     or (outbound.opens < later.opens <= outbound.opens + policy.return_within_minutes * 1m
@@ -36,7 +36,7 @@ fn is_same_place(a: Str, b: Str) -> Bool { a == b or unicode.name_key(a) == unic
 
 pub spec fn follows_a_miss(trip: Trip, trips: [Trip], policy: Policy, now: Moment) -> Bool {
   any outbound in trips {
-    outbound.outcome(policy, now).is_miss() and is_return_of(trip.booking, outbound.booking, policy)
+    outbound.outcome(policy, now).is_miss() and is_tied_to(trip.booking, outbound.booking, policy)
   }
 }
 
@@ -63,7 +63,7 @@ pub fn judge(trips: [Trip], policy: Policy, now: Moment) -> List<Finding> {
   claim every later in result {
     every outbound in trips {
       if later.counts() and outbound.outcome(policy, now).is_miss() {
-        not is_return_of(later.booking, outbound.booking, policy)
+        not is_tied_to(later.booking, outbound.booking, policy)
       }
     }
   }
@@ -74,7 +74,7 @@ pub fn judge(trips: [Trip], policy: Policy, now: Moment) -> List<Finding> {
       any outbound in trips {
         outbound.booking.trip == name
           and outbound.outcome(policy, now).is_miss()
-          and is_return_of(later.booking, outbound.booking, policy)
+          and is_tied_to(later.booking, outbound.booking, policy)
       }
     }
   }

@@ -40,8 +40,16 @@ table Story     | arrives: Int? | waits: Int | cancels: Int? | is_missed: Bool |
   never_came    | none          | 0          | none          | true            | false
 }
 
+table Route | from: Str | to: Str {
+  outward   | "home"    | "clinic"
+  homeward  | "clinic"  | "home"
+  onward    | "clinic"  | "shop"
+  from_shop | "shop"    | "home"
+  to_shop   | "home"    | "shop"
+}
+
 // All of these times are in hours.
-data ModelTrip { name: Name, opens: Int, is_homeward: Bool, story: Story, excused: Int? }
+data ModelTrip { name: Name, opens: Int, route: Route, story: Story, excused: Int? }
 data ModelLetter { name: Name, as_of: Int, given: Int, trips: List<Name>, days: Days }
 data ModelAppeal { letter: Name, filed: Int, decided: Int, granted: Bool }
 
@@ -62,7 +70,7 @@ fn draw_world(seed: u32, rider: Name = "ann") -> World {
     world.trips.push(ModelTrip {
       name: "{rider}-t{slot}",
       opens: slot * 6,
-      is_homeward: rng.below(6) == 0,
+      route: if rng.below(3) > 0 { :outward } else { Route.all[rng.below(5)] },
       story: if rng.below(2) == 0 { :stayed_in } else { Story.all[rng.below(9)] },
       excused: if rng.below(10) == 0 { slot * 6 + rng.below(150) } else { none },
     })
@@ -107,7 +115,7 @@ fn World.events(self) -> List<Event> {
   for each in @trips {
     trip = each.name
     opens = hour(each.opens)
-    (from, to) = if each.is_homeward { ("clinic", "home") } else { ("home", "clinic") }
+    (from, to) = (each.route.from, each.route.to)
     events.push(:booking(Booking { trip, rider: @rider, from, to, opens, closes: opens + 1h }))
     if each.story.arrives is some(after) {
       arrived = opens + after * 1h
@@ -150,7 +158,7 @@ fn World.events(self) -> List<Event> {
 fn World.follows_a_miss(self, trip: ModelTrip) -> Bool {
   @trips.any(
     other => other.story.is_missed
-      and other.is_homeward != trip.is_homeward
+      and (trip.route.from == other.route.to or trip.route.to == other.route.from)
       and 0 < trip.opens - other.opens <= 12
   )
 }

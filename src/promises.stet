@@ -5,7 +5,7 @@ import ./history { History }
 import ./letters { Letter }
 import ./logged { decisions_on, filings_in, is_whole_history, is_whole_trip, letters_in }
 import ./policy { Policy }
-import ./rules { Case, is_return_of }
+import ./rules { Case, is_tied_to }
 import ./serving { parts_add_up }
 import ./standing { review_rider }
 import ./trips { Booking, Trip }
@@ -82,10 +82,10 @@ pub proof fn logged_appeal_holds_a_suspension(
   }
 }
 
-// Rule 2 holds for an old letter's period too, and for an outing that straddles two periods.
+// Of two tied trips, a warning or a letter can only rest on one, since each needs its trips to
+// count. That holds for an old letter's period too, and for an outing that straddles two periods.
 pub proof fn an_outing_counts_once(case: Case, outbound: Trip, later: Trip) {
-  require case.history.trips.has(outbound),
-    is_return_of(later.booking, outbound.booking, case.policy)
+  require case.history.trips.has(outbound), is_tied_to(later.booking, outbound.booking, case.policy)
   claim not (case.counts(outbound) and case.counts(later))
 }
 

@@ -8,14 +8,14 @@ import ./policy { Days, Policy }
 import ./serving { Timer }
 import ./trips { Booking, Trip }
 
-// A return either names its outbound trip, or soon retraces it.
-pub spec fn is_return_of(later: Booking, outbound: Booking, policy: Policy) -> Bool {
+// A trip is tied to one that it names, or if it soon goes on from its end or back to its start.
+pub spec fn is_tied_to(later: Booking, outbound: Booking, policy: Policy) -> Bool {
   opaque
   later.return_of == outbound.trip
     or (later.opens > outbound.opens
       and later.opens - outbound.opens <= policy.return_within_minutes * 1m
-      and unicode.name_key(later.from) == unicode.name_key(outbound.to)
-      and unicode.name_key(later.to) == unicode.name_key(outbound.from))
+      and (unicode.name_key(later.from) == unicode.name_key(outbound.to)
+        or unicode.name_key(later.to) == unicode.name_key(outbound.from)))
 }
 
 // One rider's case at one time. The history may go on past `now`, and the rules ignore that part.
@@ -65,7 +65,7 @@ pub spec fn Case.is_riders_miss(self, trip: Trip) -> Bool {
 
 pub spec fn Case.follows_a_miss(self, trip: Trip) -> Bool {
   any outbound in @history.trips {
-    @was_missed(outbound) and is_return_of(trip.booking, outbound.booking, @policy)
+    @was_missed(outbound) and is_tied_to(trip.booking, outbound.booking, @policy)
   }
 }
 

@@ -8,7 +8,7 @@ import ./journeys { Finding, follows_a_miss, judge }
 import ./letters { Letter, Ruling, allowed_days, are_in_order, last_given, rule_on }
 import ./periods { Period }
 import ./policy { Days, Policy }
-import ./rules { Case, is_return_of }
+import ./rules { Case, is_tied_to }
 import ./serving { Timer, ignores_the_future, never_runs_backward, runs_between, stops_between }
 import ./trips { Name, Trip }
 
@@ -110,11 +110,11 @@ pub fn review_rider(history: History, policy: Policy, now: Moment) -> Review {
     }
   }
 
-  // An outbound trip and its return never both count.
+  // Two trips never both count if one is tied to the other.
   claim every later in result.findings {
     every outbound in result.findings {
       if later.counts() and outbound.counts() {
-        not is_return_of(later.booking, outbound.booking, policy)
+        not is_tied_to(later.booking, outbound.booking, policy)
       }
     }
   }
