@@ -11,8 +11,6 @@ SPEC.md is silent on these. Each was settled in the rider's favor, unless it say
 - **Is there a deadline for an appeal?** No. Any appeal in the log holds every suspension of that rider, even one that has begun.
 - **Can a faulty letter be sent again?** No. After any letter, only later misses can support another.
 - **May a policy's steps fall, as in `[14, 7]`?** It's accepted, since the thresholds are the operator's. That can go against the rider: clearing an earlier letter puts a later one on a longer step, though never past what it announced. A rider who is back on the road can be suspended again by winning an appeal.
-- **Is an outing with several stops one miss?** Only if its bookings give `return_of`. Otherwise, against the rider, missing home to clinic, clinic to pharmacy and pharmacy to home is three misses, which can be a pattern in one day.
-- **Is "12 Main St." the same place as "12 Main St"?** No, against the rider. Without `return_of`, both halves of that outing count.
 - **One ride was booked twice, under two names.** Both count, against the rider, unless the operator cancels or excuses one.
 - **The ride out came hours late, and the rider then missed the return.** It counts, against the rider, unless it's excused.
 - **The rider gave up as the window closed, and no vehicle is on record.** It's a late cancellation, against the rider, even at the window's last moment.
@@ -22,7 +20,7 @@ SPEC.md is silent on these. Each was settled in the rider's favor, unless it say
 
 ## Rules that must always hold
 1. A miss never counts against me if the vehicle came outside its window or left too soon.
-2. If I miss an outbound trip and its return, that counts at most once.
+2. If I miss two trips and one is tied to the other, as a return is to its outbound trip, they never both count, for a warning or for any letter.
 3. I'm never suspended before I've been given notice, and have had the time to appeal.
 4. I'm never suspended while an appeal of mine is pending.
 5. I'm only warned or suspended for a pattern: enough misses of my own, which are also a large enough share of my trips.
@@ -33,11 +31,11 @@ SPEC.md is silent on these. Each was settled in the rider's favor, unless it say
 - Both ends of a window are inside it. A wait of exactly the policy's length is enough, and a cancellation exactly at the deadline is in time.
 - A rider who boards any vehicle has missed nothing, however late it was.
 - A trip belongs to the period in which its window closes.
-- A visit is known once the vehicle has come, and the trip doesn't count until it has left. Till then it's shown as `vehicle_waiting`, and treated as missed when its return is judged.
+- A visit is known once the vehicle has come, and the trip doesn't count until it has left. Till then it's shown as `vehicle_waiting`, and treated as missed when a trip that's tied to it is judged.
 - A miss is "since the last letter" if its window opened after that letter was given, even if the letter is void or overturned. The share is still taken of the whole period's trips.
-- The return of a missed trip stays in the share even if it's canceled in time.
-- Returns are tied pair by pair, so a trip can have several, and a return can have one of its own. The time between them runs from one window's opening to the other's.
-- Places are compared without regard to case or outer spaces. The names of riders, trips, letters and appeals have to match exactly.
+- A trip that's tied to a missed one stays in the share even if it's canceled in time.
+- Trips are tied pair by pair, so a trip can have several tied to it, and each can have more of its own. The time between them runs from one window's opening to the other's.
+- Places are compared without regard to case or outer spaces, so "12 Main St." isn't "12 Main St". The names of riders, trips, letters and appeals have to match exactly.
 - A letter is void if it's given more than a review period after the review that it reports.
 - Letters are judged afresh at each review, so a late excuse can lift a suspension, or lower the step of a later letter.
 - Letters that are given at the same moment are taken in order of name, so only the first can stand.

@@ -59,7 +59,7 @@ Every field is required. See [examples/policy.json](examples/policy.json).
 |-|-|
 | `wait_minutes` | How long a vehicle has to wait, from its arrival. At least 1. |
 | `late_cancellation_minutes` | A rider who cancels less than this long before the window opens has missed the trip. |
-| `return_within_minutes` | A trip that retraces another within this time is its return. |
+| `return_within_minutes` | A trip can be tied to another by its places if it opens at most this much later. |
 | `review_days` | How far back a review looks. At least 1. |
 | `min_misses`, `min_percent` | A pattern has to reach both. At least 2 misses, and a percent with up to two decimals. |
 | `notice_days` | The time from giving a letter to its suspension. At least 1. |
@@ -86,8 +86,9 @@ with any mistake is refused, with its line. See [examples/log.jsonl](examples/lo
    canceled, or any vehicle came outside the window or left too soon. If no vehicle is on record,
    and the rider hadn't canceled by the window's close, the miss is the service's. Nothing counts
    while a vehicle is still at the door.
-2. **Returns.** A return doesn't count if its outbound trip was missed, whoever caused that. Give
-   `return_of` unless the return retraces the trip, with both places spelled the same way.
+2. **Outings.** A trip is tied to an earlier one if it names it in `return_of`. It's also tied if it
+   opens later, within `return_within_minutes`, and either starts where that one ends or ends where
+   that one starts. A trip doesn't count if it's tied to one that was missed, whoever caused that.
 3. **Pattern.** The misses that count since the last letter are taken as a share of the period's
    trips, apart from those that the rider canceled in time.
 4. **Letters.** A pattern only makes a warning due. Send it, and log it once it has reached the rider.
@@ -114,9 +115,9 @@ go by what had happened by the time of the review.
 - A trip never counts if the log has a vehicle for it that came outside its window or left too soon,
   or is still at the door. Nor does one that was ridden, excused, canceled by the service or
   canceled in time.
-- Any other no-show or late cancellation does count, unless it's the return of a missed trip.
-- A return is recognized whenever it names its outbound trip, or retraces it within the policy's
-  time. The two never both count, for a warning or for any letter.
+- Any other no-show or late cancellation does count, unless it's tied to a missed trip.
+- Trips are tied exactly as "How it decides" says. Two that are tied never both count, for a warning
+  or for any letter.
 
 **Warnings**
 - A review has every trip of its period. A warning is due exactly when the misses since the last

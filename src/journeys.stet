@@ -1,4 +1,4 @@
-// Ties return journeys to their outbound trips, so that one missed outing counts at most once.
+// Ties the later trips of an outing to the earlier ones, so that missing it counts at most once.
 import unicode
 import ./policy { Policy }
 import ./rules { is_tied_to }
@@ -20,16 +20,16 @@ pub fn Finding.is_in_share(self) -> Bool {
   @outcome != :canceled_in_time or @missed_outbound is not none
 }
 
-// A return either names its outbound trip, or soon retraces it. Each pair is judged by itself, and
-// a return may be the outbound trip of another. Sorting trips into fixed pairs could get out of
-// step, as when a log begins with a journey home, and then count both halves of an outing.
-pub fn is_return(later: Booking, outbound: Booking, policy: Policy) -> Bool {
+// A trip is tied to one that it names, or if it soon goes on from its end or back to its start.
+// Each pair is judged by itself, and a tied trip may be the outbound trip of another. Sorting trips
+// into fixed outings could get out of step, as when a log begins with a journey home, and then
+// count both halves of one.
+fn is_tied(later: Booking, outbound: Booking, policy: Policy) -> Bool {
   claim result == is_tied_to(later, outbound, policy)
 
   later.return_of == outbound.trip
     or (outbound.opens < later.opens <= outbound.opens + policy.return_within_minutes * 1m
-      and is_same_place(later.from, outbound.to)
-      and is_same_place(later.to, outbound.from))
+      and (is_same_place(later.from, outbound.to) or is_same_place(later.to, outbound.from)))
 }
 
 fn is_same_place(a: Str, b: Str) -> Bool { a == b or unicode.name_key(a) == unicode.name_key(b) }
@@ -59,7 +59,7 @@ pub fn judge(trips: [Trip], policy: Policy, now: Moment) -> List<Finding> {
 
   claim every at, finding in result { finding.is_about(trips[at], trips, policy, now) }
 
-  // A return never counts if its outbound trip was missed, whoever caused that.
+  // A trip never counts if it's tied to one that was missed, whoever caused that.
   claim every later in result {
     every outbound in trips {
       if later.counts() and outbound.outcome(policy, now).is_miss() {
@@ -86,7 +86,7 @@ pub fn judge(trips: [Trip], policy: Policy, now: Moment) -> List<Finding> {
 fn judge_one(trip: Trip, missed: [Trip], policy: Policy, now: Moment) -> Finding {
   outcome = trip.outcome(policy, now)
   if outcome.counts() or outcome == :canceled_in_time {
-    if missed.first_where(each => is_return(trip.booking, each.booking, policy)) is some(outbound) {
+    if missed.first_where(each => is_tied(trip.booking, each.booking, policy)) is some(outbound) {
       return Finding { booking: trip.booking, outcome, missed_outbound: outbound.booking.trip }
     }
   }

@@ -33,8 +33,11 @@ test "a return is only inferred within the policy's time" {
 }
 
 test "places are compared without case or outer spaces" {
-  expect counted([no_show("out", day(1)), between(missed_return(), " CLINIC", "Home ")]) == "out"
-  expect counted([no_show("out", day(1)), between(missed_return(), "shop", "home")]) == "out back"
+  for (from, to) in [(" CLINIC", "Home "), (" CLINIC", "shop"), ("shop", "Home ")] {
+    expect counted([no_show("out", day(1)), between(missed_return(), from, to)]) == "out"
+  }
+
+  expect counted([no_show("out", day(1)), between(missed_return(), "shop", "home.")]) == "out back"
 }
 
 test "a booking that names its outbound trip is tied to it, wherever and whenever it goes" {

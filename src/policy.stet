@@ -12,7 +12,7 @@ pub data Policy is Json {
   wait_minutes: Minutes,
   // A rider's cancellation is late if it comes less than this long before the window opens.
   late_cancellation_minutes: Minutes,
-  // A trip in the opposite direction is a return if its window opens at most this much later.
+  // A trip can be tied to another by its places if its window opens at most this much later.
   return_within_minutes: Minutes,
 
   // How far back a review looks, and what it has to find there to call it a pattern.

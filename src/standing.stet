@@ -95,7 +95,7 @@ pub fn review_rider(history: History, policy: Policy, now: Moment) -> Review {
     }
   }
 
-  // A plain no-show does count, unless it's the return of a missed trip or another vehicle is
+  // A plain no-show does count, unless it's tied to a missed trip or another vehicle is
   // waiting.
   claim every trip in history.trips {
     if now - policy.review_days * 24h < trip.booking.closes <= now
