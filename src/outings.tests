@@ -5,12 +5,13 @@ import ./export { json_report }
 import ./history { History }
 import ./policy { Policy }
 import ./report { text_report }
-import ./samples { between, booked, canceled, day, example_policy, letter_on, no_show }
+import ./samples { between, booked, canceled, day, example_policy, homeward, letter_on, no_show }
+import ./samples { visited }
 import ./standing { Review, review_rider }
 import ./trips { Trip }
 
 data PrintedReview is Json { misses: Int, trips: Int, missed_trips: List<PrintedTrip> }
-data PrintedTrip { trip: Text, missed_outbound: Text?, counts: Bool }
+data PrintedTrip { trip: Text, missed_outbound: Text?, late_outbound: Text?, counts: Bool }
 
 fn review_of(trips: [Trip]) -> Review {
   review_rider(History { rider: "ann", trips }, example_policy(), day(25))
@@ -23,6 +24,7 @@ fn summary(trips: [Trip]) -> Text {
     var words = copy each.trip
     if each.counts { words += " counts" }
     if each.missed_outbound is some(name) { words += " after missed {name}" }
+    if each.late_outbound is some(name) { words += " after late {name}" }
     words
   })
 
@@ -83,4 +85,58 @@ test "an onward leg is only tied within the policy's time" {
     == "1 of 2: out counts, on after missed out"
   expect summary([out, between(no_show("on", day(1) + 12h + 1m), "clinic", "pharmacy")])
     == "2 of 2: out counts, on counts"
+}
+
+// The rider boards a vehicle that came this long after the window opened.
+fn ride(name: Str, opens: Moment, after: Duration) -> Trip {
+  visited(booked(name, opens), after, 5m, boarded: true)
+}
+
+fn missed_return() -> Trip { homeward(no_show("back", day(1) + 4h)) }
+
+test "a missed return doesn't count after a late ride out, and both reports say why" {
+  trips = [ride("a1", day(1), 31m), missed_return()]
+  expect summary(trips) == "0 of 2: back after late a1"
+  expect json_report(review_of(trips), example_policy())
+    .contains(`"outcome":"no_show","late_outbound":"a1","counts":false}`)
+  expect report_on(trips).ends_with("no-show, on the return of late ride a1\n")
+}
+
+test "boarding a vehicle that's early or on time clears nothing" {
+  for after in [-1m, 30m] {
+    expect summary([ride("out", day(1), after), missed_return()]) == "1 of 2: back counts"
+  }
+}
+
+test "of two vehicles, it's the one that the rider boarded that makes a ride late" {
+  second_was_late = visited(no_show("out", day(1)), 1h, 5m, boarded: true)
+  expect summary([second_was_late, missed_return()]) == "0 of 2: back after late out"
+
+  spare_was_late = visited(ride("out", day(1), 10m), 1h, 5m)
+  expect summary([spare_was_late, missed_return()]) == "1 of 2: back counts"
+}
+
+test "a return that's canceled in time after a late ride stays in the share" {
+  back = canceled(homeward(booked("back", day(1) + 4h)), -3h)
+  expect summary([ride("out", day(1), 31m), back]) == "0 of 2: "
+}
+
+test "a late ride lets its return off, even if its leaving is mistyped as years later" {
+  for out in [booked("out", day(1)), canceled(booked("out", day(1)), -5h)] {
+    expect review_of([visited(out, 1h, 36 * 365 * 24h, boarded: true), missed_return()]).misses == 0
+  }
+}
+
+test "a missed trip is named before a late ride, then the first to open, then by name" {
+  (late, missed) = (ride("a", day(1), 31m), booked("b", day(1) + 1h))
+  for (first, other, reason) in [
+    (missed, late, "missed b"),
+    (booked("c", day(1)), missed, "missed c"),
+    (missed, booked("c", day(1) + 1h), "missed b"),
+    (ride("c", day(1) - 1h, 31m), late, "late c"),
+    (late, ride("c", day(1), 31m), "late a"),
+  ] {
+    expect summary([first, other, missed_return()]).ends_with("back after {reason}")
+    expect summary([missed_return(), other, first]).ends_with("back after {reason}")
+  }
 }
