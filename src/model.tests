@@ -30,6 +30,9 @@ fn small_policy() -> Policy {
 // Every window is an hour long. `arrives` and `cancels` are hours since it opened.
 table Story     | arrives: Int? | waits: Int | cancels: Int? | is_missed: Bool | is_riders_fault: Bool {
   rode          | 0             | 0          | none          | false           | false
+  rode_early    | -1            | 0          | none          | false           | false
+  rode_last     | 1             | 0          | none          | false           | false
+  rode_late     | 2             | 0          | none          | false           | false
   stayed_in     | 0             | 1          | none          | true            | true
   slept_in      | 1             | 1          | none          | true            | true
   gave_up_late  | none          | 0          | -1            | true            | true
@@ -71,7 +74,7 @@ fn draw_world(seed: u32, rider: Name = "ann") -> World {
       name: "{rider}-t{slot}",
       opens: slot * 6,
       route: if rng.below(3) > 0 { :outward } else { Route.all[rng.below(5)] },
-      story: if rng.below(2) == 0 { :stayed_in } else { Story.all[rng.below(9)] },
+      story: if rng.below(2) == 0 { :stayed_in } else { Story.all[rng.below(Story.all.size)] },
       excused: if rng.below(10) == 0 { slot * 6 + rng.below(150) } else { none },
     })
   }
@@ -120,7 +123,8 @@ fn World.events(self) -> List<Event> {
     if each.story.arrives is some(after) {
       arrived = opens + after * 1h
       left = arrived + each.story.waits * 1h
-      events.push(:visit(Visit { trip, arrived, left, boarded: each.story == :rode }))
+      boarded = each.story is :rode | :rode_early | :rode_last | :rode_late
+      events.push(:visit(Visit { trip, arrived, left, boarded }))
     }
 
     if each.story.cancels is some(after) {
@@ -155,9 +159,9 @@ fn World.events(self) -> List<Event> {
   events
 }
 
-fn World.follows_a_miss(self, trip: ModelTrip) -> Bool {
+fn World.is_let_off(self, trip: ModelTrip) -> Bool {
   @trips.any(
-    other => other.story.is_missed
+    other => (other.story.is_missed or other.story == :rode_late)
       and (trip.route.from == other.route.to or trip.route.to == other.route.from)
       and 0 < trip.opens - other.opens <= 12
   )
@@ -169,10 +173,10 @@ fn World.pattern(self, as_of: Int, since: Int, listed: [Name], now: Int) -> List
   var misses = List<Name>(), trips = 0
   for trip in @trips {
     if not (as_of - 96 < trip.opens + 1 <= as_of) { continue }
-    if trip.story != :gave_up_early or @follows_a_miss(trip) { trips += 1 }
+    if trip.story != :gave_up_early or @is_let_off(trip) { trips += 1 }
     if trip.excused is some(at) and at <= now { continue }
     if trip.story.is_riders_fault
-        and not @follows_a_miss(trip)
+        and not @is_let_off(trip)
         and trip.opens > since
         and listed.has(trip.name) {
       misses.push(trip.name)

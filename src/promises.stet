@@ -8,7 +8,7 @@ import ./policy { Policy }
 import ./rules { Case, is_tied_to }
 import ./serving { parts_add_up }
 import ./standing { review_rider }
-import ./trips { Booking, Trip }
+import ./trips { Booking, Trip, Visit }
 
 // Says whether the event shows, by now, that the rider can't be blamed for this trip.
 spec fn clears(event: Event, booking: Booking, policy: Policy, now: Moment) -> Bool {
@@ -87,6 +87,19 @@ pub proof fn logged_appeal_holds_a_suspension(
 pub proof fn an_outing_counts_once(case: Case, outbound: Trip, later: Trip) {
   require case.history.trips.has(outbound), is_tied_to(later.booking, outbound.booking, case.policy)
   claim not (case.counts(outbound) and case.counts(later))
+}
+
+// Once a late vehicle has come for a rider who boards it, no trip that's tied to that ride counts,
+// for a warning or for any letter, whatever else is on record.
+pub proof fn a_late_ride_lets_tied_trips_off(case: Case, ride: Trip, visit: Visit, later: Trip) {
+  require case.history.trips.has(ride), ride.visits.has(visit)
+  require visit.boarded, ride.booking.closes < visit.arrived <= case.now
+  require is_tied_to(later.booking, ride.booking, case.policy)
+
+  claim not case.counts(later)
+  claim every finding in review_rider(case.history, case.policy, case.now).findings {
+    if finding.booking == later.booking { not finding.counts() }
+  }
 }
 
 // A miss can't support a letter if it supported an earlier one, even one given at the same moment.

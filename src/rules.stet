@@ -63,20 +63,28 @@ pub spec fn Case.is_riders_miss(self, trip: Trip) -> Bool {
       or @was_canceled_by(trip, trip.booking.closes))
 }
 
-pub spec fn Case.follows_a_miss(self, trip: Trip) -> Bool {
+pub spec fn Case.was_picked_up_late(self, trip: Trip) -> Bool {
+  opaque
+  any visit in trip.visits {
+    visit.boarded and trip.booking.closes < visit.arrived <= @now
+  }
+}
+
+pub spec fn Case.is_let_off(self, trip: Trip) -> Bool {
   any outbound in @history.trips {
-    @was_missed(outbound) and is_tied_to(trip.booking, outbound.booking, @policy)
+    (@was_missed(outbound) or @was_picked_up_late(outbound))
+      and is_tied_to(trip.booking, outbound.booking, @policy)
   }
 }
 
 pub spec fn Case.counts(self, trip: Trip) -> Bool {
   opaque
-  @is_riders_miss(trip) and not @follows_a_miss(trip)
+  @is_riders_miss(trip) and not @is_let_off(trip)
 }
 
 pub spec fn Case.is_in_share(self, trip: Trip) -> Bool {
   opaque
-  not @was_canceled_in_time(trip) or @follows_a_miss(trip)
+  not @was_canceled_in_time(trip) or @is_let_off(trip)
 }
 
 // Says whether a finding is the right verdict on this trip.

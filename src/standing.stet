@@ -95,8 +95,8 @@ pub fn review_rider(history: History, policy: Policy, now: Moment) -> Review {
     }
   }
 
-  // A plain no-show does count, unless it's tied to a missed trip or another vehicle is
-  // waiting.
+  // A plain no-show does count, unless it's tied to a missed trip or a late ride, or another
+  // vehicle is waiting.
   claim every trip in history.trips {
     if now - policy.review_days * 24h < trip.booking.closes <= now
         and trip.was_served_properly(policy)
@@ -105,7 +105,7 @@ pub fn review_rider(history: History, policy: Policy, now: Moment) -> Review {
         and not (any visit in trip.visits { visit.arrived <= now < visit.left })
         and trip.cancellations.is_empty()
         and trip.excuses.is_empty()
-        and not case.follows_a_miss(trip) {
+        and not case.is_let_off(trip) {
       any finding in result.findings { finding.booking == trip.booking and finding.counts() }
     }
   }

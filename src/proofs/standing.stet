@@ -350,7 +350,7 @@ proof fn no_shows_count(case: Case, findings: [Finding]) {
         and not (any visit in trip.visits { visit.arrived <= case.now < visit.left })
         and trip.cancellations.is_empty()
         and trip.excuses.is_empty()
-        and not case.follows_a_miss(trip) {
+        and not case.is_let_off(trip) {
       any finding in findings { finding.booking == trip.booking and finding.counts() }
     }
   }
