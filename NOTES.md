@@ -12,7 +12,6 @@ SPEC.md is silent on these. Each was settled in the rider's favor, unless it say
 - **Can a faulty letter be sent again?** No. After any letter, only later misses can support another.
 - **May a policy's steps fall, as in `[14, 7]`?** It's accepted, since the thresholds are the operator's. That can go against the rider: clearing an earlier letter puts a later one on a longer step, though never past what it announced. A rider who is back on the road can be suspended again by winning an appeal.
 - **One ride was booked twice, under two names.** Both count, against the rider, unless the operator cancels or excuses one.
-- **The ride out came hours late, and the rider then missed the return.** It counts, against the rider, unless it's excused.
 - **The rider gave up as the window closed, and no vehicle is on record.** It's a late cancellation, against the rider, even at the window's last moment.
 - **Can the next day's trip out be the return of a missed trip home?** Yes, if it's within `return_within_minutes`, even when the trip home gave `return_of`. With the example policy, a rider who misses 07:00 out and 19:00 back for 20 days running has one miss, and is never warned.
 - **An appeal is logged days after it was filed.** The clock stops at its filing, against the rider, who serves again the days that they were kept off in the meantime. The log can't say when a line was added.
@@ -26,6 +25,7 @@ SPEC.md is silent on these. Each was settled in the rider's favor, unless it say
 5. I'm only warned or suspended for a pattern: enough misses of my own, which are also a large enough share of my trips.
 6. A warning lists exactly the trips that count against me, and no suspension rests on a trip that my letter didn't list.
 7. I'm never suspended for longer than my letter said, or than the policy allows.
+8. A trip that's tied to a ride which picked me up late never counts against me.
 
 ## Other rules
 - Both ends of a window are inside it. A wait of exactly the policy's length is enough, and a cancellation exactly at the deadline is in time.
@@ -33,8 +33,9 @@ SPEC.md is silent on these. Each was settled in the rider's favor, unless it say
 - A trip belongs to the period in which its window closes.
 - A visit is known once the vehicle has come, and the trip doesn't count until it has left. Till then it's shown as `vehicle_waiting`, and treated as missed when a trip that's tied to it is judged.
 - A miss is "since the last letter" if its window opened after that letter was given, even if the letter is void or overturned. The share is still taken of the whole period's trips.
-- A trip that's tied to a missed one stays in the share even if it's canceled in time.
+- A trip that's tied to a missed one or a late ride stays in the share even if it's canceled in time.
 - Trips are tied pair by pair, so a trip can have several tied to it, and each can have more of its own. The time between them runs from one window's opening to the other's.
+- Where several trips would let one off, the reports name one: a missed trip before a late ride, then the first to open, then by name.
 - Places are compared without regard to case or outer spaces, so "12 Main St." isn't "12 Main St". The names of riders, trips, letters and appeals have to match exactly.
 - A letter is void if it's given more than a review period after the review that it reports.
 - Letters are judged afresh at each review, so a late excuse can lift a suspension, or lower the step of a later letter.

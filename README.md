@@ -88,7 +88,9 @@ with any mistake is refused, with its line. See [examples/log.jsonl](examples/lo
    while a vehicle is still at the door.
 2. **Outings.** A trip is tied to an earlier one if it names it in `return_of`. It's also tied if it
    opens later, within `return_within_minutes`, and either starts where that one ends or ends where
-   that one starts. A trip doesn't count if it's tied to one that was missed, whoever caused that.
+   that one starts. A trip doesn't count if it's tied to one that was missed, whoever caused that,
+   or to a late ride, where the rider boarded a vehicle that came after the window closed. The JSON
+   names that trip in `missed_outbound` or `late_outbound`.
 3. **Pattern.** The misses that count since the last letter are taken as a share of the period's
    trips, apart from those that the rider canceled in time.
 4. **Letters.** A pattern only makes a warning due. Send it, and log it once it has reached the rider.
@@ -115,7 +117,8 @@ go by what had happened by the time of the review.
 - A trip never counts if the log has a vehicle for it that came outside its window or left too soon,
   or is still at the door. Nor does one that was ridden, excused, canceled by the service or
   canceled in time.
-- Any other no-show or late cancellation does count, unless it's tied to a missed trip.
+- Any other no-show or late cancellation does count, unless it's tied to a missed trip or a late
+  ride. If it is, it never counts.
 - Trips are tied exactly as "How it decides" says. Two that are tied never both count, for a warning
   or for any letter.
 

@@ -29,6 +29,7 @@ data TripEntry {
   closes: Moment,
   outcome: Outcome,
   missed_outbound: Name?,
+  late_outbound: Name?,
   counts: Bool,
 }
 
@@ -62,7 +63,8 @@ fn trip_entry(finding: Finding, counts: Bool) -> TripEntry {
     opens: finding.booking.opens,
     closes: finding.booking.closes,
     outcome: finding.outcome,
-    missed_outbound: finding.missed_outbound,
+    missed_outbound: if finding.let_off_by is some(:missed(name)) { name } else { none },
+    late_outbound: if finding.let_off_by is some(:late(name)) { name } else { none },
     counts,
   }
 }

@@ -4,20 +4,19 @@ import ./policy { Policy }
 import ./rules { is_tied_to }
 import ./trips { Booking, Name, Outcome, Trip }
 
+// An earlier trip that lets the rider off a later one. Either it was missed, which left them with
+// no use for the later one, or it picked them up late, which made their day slip.
+pub type Outbound = missed(Name) | late(Name)
+
 // The verdict on one trip, in the light of the rider's other trips.
-pub data Finding {
-  booking: Booking,
-  outcome: Outcome,
-  // The missed outbound trip that left the rider with no use for this one.
-  missed_outbound: Name? = none,
-}
+pub data Finding { booking: Booking, outcome: Outcome, let_off_by: Outbound? = none }
 
-pub fn Finding.counts(self) -> Bool { @outcome.counts() and @missed_outbound is none }
+pub fn Finding.counts(self) -> Bool { @outcome.counts() and @let_off_by is none }
 
-// Says whether this is one of the trips that the share is taken of. The return of a missed trip is
-// one even if it was canceled in time, so that canceling it can't leave the rider worse off.
+// Says whether this is one of the trips that the share is taken of. A trip that's let off is one
+// even if it was canceled in time, so that canceling it can't leave the rider worse off.
 pub fn Finding.is_in_share(self) -> Bool {
-  @outcome != :canceled_in_time or @missed_outbound is not none
+  @outcome != :canceled_in_time or @let_off_by is not none
 }
 
 // A trip is tied to one that it names, or if it soon goes on from its end or back to its start.
@@ -34,17 +33,16 @@ fn is_tied(later: Booking, outbound: Booking, policy: Policy) -> Bool {
 
 fn is_same_place(a: Str, b: Str) -> Bool { a == b or unicode.name_key(a) == unicode.name_key(b) }
 
-pub spec fn follows_a_miss(trip: Trip, trips: [Trip], policy: Policy, now: Moment) -> Bool {
-  any outbound in trips {
-    outbound.outcome(policy, now).is_miss() and is_tied_to(trip.booking, outbound.booking, policy)
-  }
+spec fn lets_off(outbound: Trip, later: Booking, policy: Policy, now: Moment) -> Bool {
+  (outbound.outcome(policy, now).is_miss() or outbound.was_picked_up_late())
+    and is_tied_to(later, outbound.booking, policy)
 }
 
 // Says whether this is the verdict on `trip`, in the light of all of the rider's `trips`.
 pub spec fn Finding.is_about(self, trip: Trip, trips: [Trip], policy: Policy, now: Moment) -> Bool {
   opaque
   outcome = trip.outcome(policy, now)
-  is_let_off = follows_a_miss(trip, trips, policy, now)
+  is_let_off = any outbound in trips { lets_off(outbound, trip.booking, policy, now) }
   @booking == trip.booking
     and @counts() == (outcome.counts() and not is_let_off)
     and @is_in_share() == (outcome != :canceled_in_time or is_let_off)
@@ -59,35 +57,51 @@ pub fn judge(trips: [Trip], policy: Policy, now: Moment) -> List<Finding> {
 
   claim every at, finding in result { finding.is_about(trips[at], trips, policy, now) }
 
-  // A trip never counts if it's tied to one that was missed, whoever caused that.
+  // A trip never counts if it's tied to a late ride, or to a miss, whoever caused that.
   claim every later in result {
-    every outbound in trips {
-      if later.counts() and outbound.outcome(policy, now).is_miss() {
-        not is_tied_to(later.booking, outbound.booking, policy)
-      }
+    if later.counts() {
+      every outbound in trips { not lets_off(outbound, later.booking, policy, now) }
     }
   }
 
-  // Nothing else is let off as a return.
+  // Nothing else is let off, and the trip that's named is one that does it, for the reason given.
   claim every later in result {
-    if later.missed_outbound is some(name) {
+    if later.let_off_by is some(named) {
       any outbound in trips {
-        outbound.booking.trip == name
-          and outbound.outcome(policy, now).is_miss()
-          and is_tied_to(later.booking, outbound.booking, policy)
+        name = outbound.booking.trip
+        is_missed = outbound.outcome(policy, now).is_miss()
+        lets_off(outbound, later.booking, policy, now)
+          and named == (if is_missed { :missed(name) } else { :late(name) })
       }
     }
   }
 
-  missed = trips.filter(trip => trip.outcome(policy, now).is_miss())
-  trips.map(trip => judge_one(trip, missed, policy, now))
+  // Where several would let a trip off, the first in this order is named.
+  setbacks = trips
+    .filter_map(trip => setback_on(trip, policy, now))
+    .sorted_by(each => (each.outbound is :late(_), each.booking.opens, each.booking.trip[..]))
+  trips.map(trip => judge_one(trip, setbacks, policy, now))
 }
 
-fn judge_one(trip: Trip, missed: [Trip], policy: Policy, now: Moment) -> Finding {
+// A trip that lets off those that are tied to it.
+data Setback { booking: Booking, outbound: Outbound }
+
+fn setback_on(trip: Trip, policy: Policy, now: Moment) -> Setback? {
+  booking = trip.booking
+  if trip.outcome(policy, now).is_miss() {
+    Setback { booking, outbound: :missed(booking.trip) }
+  } else if trip.was_picked_up_late() {
+    Setback { booking, outbound: :late(booking.trip) }
+  } else {
+    none
+  }
+}
+
+fn judge_one(trip: Trip, setbacks: [Setback], policy: Policy, now: Moment) -> Finding {
   outcome = trip.outcome(policy, now)
   if outcome.counts() or outcome == :canceled_in_time {
-    if missed.first_where(each => is_tied(trip.booking, each.booking, policy)) is some(outbound) {
-      return Finding { booking: trip.booking, outcome, missed_outbound: outbound.booking.trip }
+    if setbacks.first_where(each => is_tied(trip.booking, each.booking, policy)) is some(setback) {
+      return Finding { booking: trip.booking, outcome, let_off_by: setback.outbound }
     }
   }
 

@@ -46,12 +46,11 @@ fn section(heading: Str, rows: [List<Text>]) -> Text {
 
 fn trip_row(finding: Finding, review: Review, local: Zone) -> List<Text> {
   booking = finding.booking
-  note = if finding.missed_outbound is some(outbound) {
-    ", on the return of missed trip {outbound}"
-  } else if finding.counts() and not review.period.is_fresh(finding) {
-    ", before the last letter"
-  } else {
-    ""
+  note = match finding.let_off_by {
+    some(:missed(outbound)) => ", on the return of missed trip {outbound}"
+    some(:late(outbound)) => ", on the return of late ride {outbound}"
+    none if finding.counts() and not review.period.is_fresh(finding) => ", before the last letter"
+    none => ""
   }
 
   [

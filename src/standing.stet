@@ -4,7 +4,7 @@ part proofs/standing
 import json { Json }
 import ./appeals { Appeal, Span, are_as_of }
 import ./history { History }
-import ./journeys { Finding, follows_a_miss, judge }
+import ./journeys { Finding, judge }
 import ./letters { Letter, Ruling, allowed_days, are_in_order, last_given, rule_on }
 import ./periods { Period }
 import ./policy { Days, Policy }

@@ -110,6 +110,11 @@ pub fn Trip.outcome(self, policy: Policy, now: Moment) -> Outcome {
   if canceled_first { :late_cancellation } else { :no_show }
 }
 
+// Says whether the rider boarded a vehicle that came after the window closed.
+pub fn Trip.was_picked_up_late(self) -> Bool {
+  @visits.any(visit => visit.boarded and visit.arrived > @booking.closes)
+}
+
 // Says whether, at this time, no vehicle had come and one could still come in the window.
 fn Trip.is_still_to_come(self, at: Moment) -> Bool {
   at <= @booking.closes and @visits.all(visit => at < visit.arrived)

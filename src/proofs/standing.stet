@@ -7,6 +7,7 @@ proof fn trip_is_judged(case: Case, trip: Trip, known: Trip) {
   claim known.outcome(case.policy, case.now).is_miss() == case.was_missed(trip)
   claim (known.outcome(case.policy, case.now) == :canceled_in_time)
     == case.was_canceled_in_time(trip)
+  claim known.was_picked_up_late() == case.was_picked_up_late(trip)
 }
 
 spec fn are_judged(case: Case, findings: [Finding]) -> Bool {
@@ -29,6 +30,7 @@ proof fn trips_are_judged(case: Case, known: [Trip], findings: [Finding]) {
       and known[at].outcome(case.policy, case.now).is_miss() == case.was_missed(trip)
       and (known[at].outcome(case.policy, case.now) == :canceled_in_time)
         == case.was_canceled_in_time(trip)
+      and known[at].was_picked_up_late() == case.was_picked_up_late(trip)
   } by {
     trip_is_judged(case, trip, known[at])
   }
