@@ -140,3 +140,13 @@ test "a missed trip is named before a late ride, then the first to open, then by
     expect summary([missed_return(), other, first]).ends_with("back after {reason}")
   }
 }
+
+test "a rider who waits out the whole window isn't blamed for giving up" {
+  waited = [canceled(booked("t", day(1)), 30m)]
+  expect summary(waited) == "0 of 1: t"
+  expect json_report(review_of(waited), example_policy()).contains(`"outcome":"no_vehicle"`)
+
+  gave_up = [canceled(booked("t", day(1)), 29m)]
+  expect summary(gave_up) == "1 of 1: t counts"
+  expect json_report(review_of(gave_up), example_policy()).contains(`"outcome":"late_cancellation"`)
+}

@@ -40,7 +40,8 @@ test "one faulty vehicle of two is enough" {
 test "a cancellation is in time, late, or after the service has already failed" {
   expect outcome_of(canceled(plain(), -2h)) == :canceled_in_time
   expect outcome_of(canceled(plain(), -2h + 1s)) == :late_cancellation
-  expect outcome_of(canceled(plain(), 30m)) == :late_cancellation
+  expect outcome_of(canceled(plain(), 30m - 1us)) == :late_cancellation
+  expect outcome_of(canceled(plain(), 30m)) == :no_vehicle
   expect outcome_of(canceled(plain(), 30m + 1s)) == :no_vehicle
   expect outcome_of(plain()) == :no_vehicle
 }
