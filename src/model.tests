@@ -37,6 +37,8 @@ table Story     | arrives: Int? | waits: Int | cancels: Int? | is_missed: Bool |
   slept_in      | 1             | 1          | none          | true            | true
   gave_up_late  | none          | 0          | -1            | true            | true
   gave_up_early | none          | 0          | -2            | false           | false
+  lost_patience | none          | 0          | 0             | true            | true
+  waited_it_out | none          | 0          | 1             | true            | false
   came_early    | -1            | 3          | none          | true            | false
   came_late     | 2             | 1          | none          | true            | false
   drove_off     | 0             | 0          | none          | true            | false

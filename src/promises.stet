@@ -57,6 +57,13 @@ proof fn nothing_clears(case: Case, trip: Trip, events: [Event]) {
   claim every event in events { not clears(event, trip.booking, case.policy, case.now) }
 }
 
+// A rider who kept their booking for the whole window, and had no vehicle, is never blamed.
+pub proof fn waiting_in_vain_never_counts(case: Case, trip: Trip) {
+  require every visit in trip.visits { visit.arrived > case.now }
+  require every each in trip.cancellations { each.at >= trip.booking.closes }
+  claim not case.counts(trip)
+}
+
 // A rider isn't suspended while the log has an undecided appeal against any letter of theirs.
 pub proof fn logged_appeal_holds_a_suspension(
   events: [Event],

@@ -60,7 +60,7 @@ pub spec fn Case.is_riders_miss(self, trip: Trip) -> Bool {
       }
     })
     and ((any visit in trip.visits { visit.left <= @now })
-      or @was_canceled_by(trip, trip.booking.closes))
+      or any each in trip.cancellations { each.at <= @now and each.at < trip.booking.closes })
 }
 
 pub spec fn Case.was_picked_up_late(self, trip: Trip) -> Bool {

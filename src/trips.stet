@@ -76,9 +76,9 @@ pub fn Trip.outcome(self, policy: Policy, now: Moment) -> Outcome {
       }
   }
 
-  // If no vehicle came, it only counts if the rider gave up the trip while one could still come.
+  // If no vehicle came, it only counts if the rider gave up the trip before the window closed.
   claim if result.counts() and @visits.is_empty() {
-    any cancellation in @cancellations { cancellation.at <= @booking.closes }
+    any cancellation in @cancellations { cancellation.at < @booking.closes }
   }
 
   // A plain no-show does count.
