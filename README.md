@@ -84,7 +84,7 @@ with any mistake is refused, with its line. See [examples/log.jsonl](examples/lo
 ## How it decides
 1. **Blame.** A no-show or a late cancellation is the rider's, unless it's excused, the service
    canceled, or any vehicle came outside the window or left too soon. If no vehicle is on record,
-   and the rider hadn't canceled by the window's close, the miss is the service's. Nothing counts
+   and the rider hadn't canceled before the window closed, the miss is the service's. Nothing counts
    while a vehicle is still at the door.
 2. **Outings.** A trip is tied to an earlier one if it names it in `return_of`. It's also tied if it
    opens later, within `return_within_minutes`, and either starts where that one ends or ends where
@@ -116,7 +116,7 @@ go by what had happened by the time of the review.
 **Trips**
 - A trip never counts if the log has a vehicle for it that came outside its window or left too soon,
   or is still at the door. Nor does one that was ridden, excused, canceled by the service or
-  canceled in time.
+  canceled in time, or one that the rider kept for the whole window with no vehicle on record.
 - Any other no-show or late cancellation does count, unless it's tied to a missed trip or a late
   ride. If it is, it never counts.
 - Trips are tied exactly as "How it decides" says. Two that are tied never both count, for a warning

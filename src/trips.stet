@@ -115,9 +115,9 @@ pub fn Trip.was_picked_up_late(self) -> Bool {
   @visits.any(visit => visit.boarded and visit.arrived > @booking.closes)
 }
 
-// Says whether, at this time, no vehicle had come and one could still come in the window.
+// Says whether, at this time, no vehicle had come and some of the window was left.
 fn Trip.is_still_to_come(self, at: Moment) -> Bool {
-  at <= @booking.closes and @visits.all(visit => at < visit.arrived)
+  at < @booking.closes and @visits.all(visit => at < visit.arrived)
 }
 
 // Says whether this is all that was known of `whole` at that time, and no more.
