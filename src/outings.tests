@@ -8,7 +8,7 @@ import ./report { text_report }
 import ./samples { between, booked, canceled, day, example_policy, homeward, letter_on, no_show }
 import ./samples { visited }
 import ./standing { Review, review_rider }
-import ./trips { Trip }
+import ./trips { Name, Trip }
 
 data PrintedReview is Json { misses: Int, trips: Int, missed_trips: List<PrintedTrip> }
 data PrintedTrip { trip: Text, missed_outbound: Text?, late_outbound: Text?, counts: Bool }
@@ -149,4 +149,56 @@ test "a rider who waits out the whole window isn't blamed for giving up" {
   gave_up = [canceled(booked("t", day(1)), 29m)]
   expect summary(gave_up) == "1 of 1: t counts"
   expect json_report(review_of(gave_up), example_policy()).contains(`"outcome":"late_cancellation"`)
+}
+
+// No-shows at 07:00 out and 19:00 back, on each of the first days.
+fn missed_commutes(days: Int, gives_return_of: Bool) -> List<Trip> {
+  var trips = List<Trip>()
+  for number in 1..=days {
+    out = Name("out{number}")
+    return_of: Name? = if gives_return_of { out } else { none }
+    trips.push(between(no_show(out, day(number) - 2h), "home", "work"))
+    trips.push(between(no_show("back{number}", day(number) + 10h), "work", "home", return_of))
+  }
+
+  trips
+}
+
+test "missed commutes are one miss a day, if each trip home names its trip out" {
+  expect summary(missed_commutes(2, true))
+    == "2 of 4: out1 counts, back1 after missed out1, out2 counts, back2 after missed out2"
+  review = review_of(missed_commutes(20, true))
+  expect (review.misses, review.trips, review.standing) == (20, 40, :warning_due)
+}
+
+test "without return_of, missed commutes make one chain" {
+  expect summary(missed_commutes(2, false))
+    == "1 of 4: out1 counts, back1 after missed out1, out2 after missed back1, "
+      + "back2 after missed out2"
+  expect review_of(missed_commutes(20, false)).misses == 1
+}
+
+// A ride to the clinic, and then `second`, which names it and ends at `to`, and a missed trip on.
+fn third_leg(second: Trip, to: Str, return_of: Name? = none) -> Text {
+  summary([
+    ride("first", day(1), 10m),
+    between(second, "clinic", to, return_of: "first"),
+    between(no_show("third", day(1) + 6h), to, "market", return_of),
+  ])
+}
+
+test "a trip that finishes an outing only lets off a later one that names it" {
+  missed = booked("second", day(1) + 3h)
+  expect third_leg(missed, "home") == "1 of 3: second, third counts"
+  expect third_leg(missed, " HOME") == "1 of 3: second, third counts"
+  expect third_leg(missed, "home", "second") == "0 of 3: second, third after missed second"
+
+  late = ride("second", day(1) + 3h, 31m)
+  expect third_leg(late, "home") == "1 of 3: third counts"
+  expect third_leg(late, "home", "second") == "0 of 3: third after late second"
+}
+
+test "a trip that names another but ends elsewhere doesn't finish the outing" {
+  expect third_leg(booked("second", day(1) + 3h), "pharmacy")
+    == "0 of 3: second, third after missed second"
 }
