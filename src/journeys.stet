@@ -1,7 +1,7 @@
 // Ties the later trips of an outing to the earlier ones, so that missing it counts at most once.
 import unicode
 import ./policy { Policy }
-import ./rules { is_tied_to }
+import ./rules { follows_by_places, is_tied_to }
 import ./trips { Booking, Name, Outcome, Trip }
 
 // An earlier trip that lets the rider off a later one. Either it was missed, which left them with
@@ -24,7 +24,7 @@ pub fn Finding.is_in_share(self) -> Bool {
 // into fixed outings could get out of step, as when a log begins with a journey home, and then
 // count both halves of one.
 fn is_tied(later: Booking, outbound: Booking, policy: Policy) -> Bool {
-  claim result == is_tied_to(later, outbound, policy)
+  claim result == (later.return_of == outbound.trip or follows_by_places(later, outbound, policy))
 
   later.return_of == outbound.trip
     or (outbound.opens < later.opens <= outbound.opens + policy.return_within_minutes * 1m
@@ -33,16 +33,22 @@ fn is_tied(later: Booking, outbound: Booking, policy: Policy) -> Bool {
 
 fn is_same_place(a: Str, b: Str) -> Bool { a == b or unicode.name_key(a) == unicode.name_key(b) }
 
-spec fn lets_off(outbound: Trip, later: Booking, policy: Policy, now: Moment) -> Bool {
+spec fn lets_off(
+  outbound: Trip,
+  later: Booking,
+  trips: [Trip],
+  policy: Policy,
+  now: Moment,
+) -> Bool {
   (outbound.outcome(policy, now).is_miss() or outbound.was_picked_up_late())
-    and is_tied_to(later, outbound.booking, policy)
+    and is_tied_to(later, outbound.booking, trips, policy)
 }
 
 // Says whether this is the verdict on `trip`, in the light of all of the rider's `trips`.
 pub spec fn Finding.is_about(self, trip: Trip, trips: [Trip], policy: Policy, now: Moment) -> Bool {
   opaque
   outcome = trip.outcome(policy, now)
-  is_let_off = any outbound in trips { lets_off(outbound, trip.booking, policy, now) }
+  is_let_off = any outbound in trips { lets_off(outbound, trip.booking, trips, policy, now) }
   @booking == trip.booking
     and @counts() == (outcome.counts() and not is_let_off)
     and @is_in_share() == (outcome != :canceled_in_time or is_let_off)
@@ -60,7 +66,7 @@ pub fn judge(trips: [Trip], policy: Policy, now: Moment) -> List<Finding> {
   // A trip never counts if it's tied to a late ride, or to a miss, whoever caused that.
   claim every later in result {
     if later.counts() {
-      every outbound in trips { not lets_off(outbound, later.booking, policy, now) }
+      every outbound in trips { not lets_off(outbound, later.booking, trips, policy, now) }
     }
   }
 
@@ -70,7 +76,7 @@ pub fn judge(trips: [Trip], policy: Policy, now: Moment) -> List<Finding> {
       any outbound in trips {
         name = outbound.booking.trip
         is_missed = outbound.outcome(policy, now).is_miss()
-        lets_off(outbound, later.booking, policy, now)
+        lets_off(outbound, later.booking, trips, policy, now)
           and named == (if is_missed { :missed(name) } else { :late(name) })
       }
     }

@@ -54,7 +54,15 @@ table Route | from: Str | to: Str {
 }
 
 // All of these times are in hours.
-data ModelTrip { name: Name, opens: Int, route: Route, story: Story, excused: Int? }
+data ModelTrip {
+  name: Name,
+  opens: Int,
+  route: Route,
+  return_of: Name?,
+  story: Story,
+  excused: Int?,
+}
+
 data ModelLetter { name: Name, as_of: Int, given: Int, trips: List<Name>, days: Days }
 data ModelAppeal { letter: Name, filed: Int, decided: Int, granted: Bool }
 
@@ -72,10 +80,14 @@ fn draw_world(seed: u32, rider: Name = "ann") -> World {
   var world = World { rider, trips: [], letters: [], appeals: [] }
   for slot in 0..70 {
     if rng.below(4) == 0 { continue }
+    recent = world.trips.last_items(3).map(trip => trip.name)
+    route: Route = if rng.below(3) > 0 { :outward } else { Route.all[rng.below(Route.all.size)] }
+    names_one = rng.below(if route == :outward { 12 } else { 2 }) == 0
     world.trips.push(ModelTrip {
       name: "{rider}-t{slot}",
       opens: slot * 6,
-      route: if rng.below(3) > 0 { :outward } else { Route.all[rng.below(5)] },
+      route,
+      return_of: if names_one { rng.choice(recent) } else { none },
       story: if rng.below(2) == 0 { :stayed_in } else { Story.all[rng.below(Story.all.size)] },
       excused: if rng.below(10) == 0 { slot * 6 + rng.below(150) } else { none },
     })
@@ -120,8 +132,16 @@ fn World.events(self) -> List<Event> {
   for each in @trips {
     trip = each.name
     opens = hour(each.opens)
-    (from, to) = (each.route.from, each.route.to)
-    events.push(:booking(Booking { trip, rider: @rider, from, to, opens, closes: opens + 1h }))
+    events.push(:booking(Booking {
+      trip,
+      rider: @rider,
+      from: each.route.from,
+      to: each.route.to,
+      opens,
+      closes: opens + 1h,
+      return_of: each.return_of,
+    }))
+
     if each.story.arrives is some(after) {
       arrived = opens + after * 1h
       left = arrived + each.story.waits * 1h
@@ -161,11 +181,18 @@ fn World.events(self) -> List<Event> {
   events
 }
 
+fn World.is_tied(self, trip: ModelTrip, other: ModelTrip) -> Bool {
+  if trip.return_of == other.name { return true }
+  0 < trip.opens - other.opens <= 12
+    and (trip.route.from == other.route.to or trip.route.to == other.route.from)
+    and not @trips.any(
+      named => other.return_of == named.name and other.route.to == named.route.from
+    )
+}
+
 fn World.is_let_off(self, trip: ModelTrip) -> Bool {
   @trips.any(
-    other => (other.story.is_missed or other.story == :rode_late)
-      and (trip.route.from == other.route.to or trip.route.to == other.route.from)
-      and 0 < trip.opens - other.opens <= 12
+    other => (other.story.is_missed or other.story == :rode_late) and @is_tied(trip, other)
   )
 }
 

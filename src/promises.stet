@@ -92,7 +92,8 @@ pub proof fn logged_appeal_holds_a_suspension(
 // Of two tied trips, a warning or a letter can only rest on one, since each needs its trips to
 // count. That holds for an old letter's period too, and for an outing that straddles two periods.
 pub proof fn an_outing_counts_once(case: Case, outbound: Trip, later: Trip) {
-  require case.history.trips.has(outbound), is_tied_to(later.booking, outbound.booking, case.policy)
+  require case.history.trips.has(outbound),
+    is_tied_to(later.booking, outbound.booking, case.history.trips, case.policy)
   claim not (case.counts(outbound) and case.counts(later))
 }
 
@@ -101,7 +102,7 @@ pub proof fn an_outing_counts_once(case: Case, outbound: Trip, later: Trip) {
 pub proof fn a_late_ride_lets_tied_trips_off(case: Case, ride: Trip, visit: Visit, later: Trip) {
   require case.history.trips.has(ride), ride.visits.has(visit)
   require visit.boarded, ride.booking.closes < visit.arrived <= case.now
-  require is_tied_to(later.booking, ride.booking, case.policy)
+  require is_tied_to(later.booking, ride.booking, case.history.trips, case.policy)
 
   claim not case.counts(later)
   claim every finding in review_rider(case.history, case.policy, case.now).findings {

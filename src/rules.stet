@@ -8,14 +8,27 @@ import ./policy { Days, Policy }
 import ./serving { Timer }
 import ./trips { Booking, Trip }
 
-// A trip is tied to one that it names, or if it soon goes on from its end or back to its start.
-pub spec fn is_tied_to(later: Booking, outbound: Booking, policy: Policy) -> Bool {
+// Says whether `later` soon goes on from where `outbound` ends, or back to where it starts.
+pub spec fn follows_by_places(later: Booking, outbound: Booking, policy: Policy) -> Bool {
   opaque
+  later.opens > outbound.opens
+    and later.opens - outbound.opens <= policy.return_within_minutes * 1m
+    and (unicode.name_key(later.from) == unicode.name_key(outbound.to)
+      or unicode.name_key(later.to) == unicode.name_key(outbound.from))
+}
+
+// Says whether it names one of the rider's `trips`, and ends where that one starts.
+pub spec fn finishes_outing(booking: Booking, trips: [Trip]) -> Bool {
+  opaque
+  any named in trips {
+    booking.return_of == named.booking.trip
+      and unicode.name_key(booking.to) == unicode.name_key(named.booking.from)
+  }
+}
+
+pub spec fn is_tied_to(later: Booking, outbound: Booking, trips: [Trip], policy: Policy) -> Bool {
   later.return_of == outbound.trip
-    or (later.opens > outbound.opens
-      and later.opens - outbound.opens <= policy.return_within_minutes * 1m
-      and (unicode.name_key(later.from) == unicode.name_key(outbound.to)
-        or unicode.name_key(later.to) == unicode.name_key(outbound.from)))
+    or (follows_by_places(later, outbound, policy) and not finishes_outing(outbound, trips))
 }
 
 // One rider's case at one time. The history may go on past `now`, and the rules ignore that part.
@@ -73,7 +86,7 @@ pub spec fn Case.was_picked_up_late(self, trip: Trip) -> Bool {
 pub spec fn Case.is_let_off(self, trip: Trip) -> Bool {
   any outbound in @history.trips {
     (@was_missed(outbound) or @was_picked_up_late(outbound))
-      and is_tied_to(trip.booking, outbound.booking, @policy)
+      and is_tied_to(trip.booking, outbound.booking, @history.trips, @policy)
   }
 }
 

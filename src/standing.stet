@@ -114,7 +114,7 @@ pub fn review_rider(history: History, policy: Policy, now: Moment) -> Review {
   claim every later in result.findings {
     every outbound in result.findings {
       if later.counts() and outbound.counts() {
-        not is_tied_to(later.booking, outbound.booking, policy)
+        not is_tied_to(later.booking, outbound.booking, history.trips, policy)
       }
     }
   }

@@ -331,7 +331,7 @@ proof fn only_misses_count(case: Case, findings: [Finding]) {
   claim every later in findings {
     every outbound in findings {
       if later.counts() and outbound.counts() {
-        not is_tied_to(later.booking, outbound.booking, case.policy)
+        not is_tied_to(later.booking, outbound.booking, case.history.trips, case.policy)
       }
     }
   }
