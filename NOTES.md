@@ -12,7 +12,6 @@ SPEC.md is silent on these. Each was settled in the rider's favor, unless it say
 - **Can a faulty letter be sent again?** No. After any letter, only later misses can support another.
 - **May a policy's steps fall, as in `[14, 7]`?** It's accepted, since the thresholds are the operator's. That can go against the rider: clearing an earlier letter puts a later one on a longer step, though never past what it announced. A rider who is back on the road can be suspended again by winning an appeal.
 - **One ride was booked twice, under two names.** Both count, against the rider, unless the operator cancels or excuses one.
-- **Can the next day's trip out be the return of a missed trip home?** Yes, if it's within `return_within_minutes`, even when the trip home gave `return_of`. With the example policy, a rider who misses 07:00 out and 19:00 back for 20 days running has one miss, and is never warned.
 - **An appeal is logged days after it was filed.** The clock stops at its filing, against the rider, who serves again the days that they were kept off in the meantime. The log can't say when a line was added.
 - **Does a suspension lapse if its appeal takes years?** No, against the rider. It starts `days_after_appeal` after the decision, which may be 0, and needs no new letter.
 

@@ -91,6 +91,12 @@ with any mistake is refused, with its line. See [examples/log.jsonl](examples/lo
    that one starts. A trip doesn't count if it's tied to one that was missed, whoever caused that,
    or to a late ride, where the rider boarded a vehicle that came after the window closed. The JSON
    names that trip in `missed_outbound` or `late_outbound`.
+
+   A trip that gives `return_of`, and ends where the trip that it names starts, finishes the outing.
+   No later trip is tied to it by places, only by naming it. So have each trip home name the first
+   trip of its outing. Without `return_of` the log can't say which way is home, so outings that are
+   close enough make one chain, in the rider's favor. Under the example policy, missing 07:00 out
+   and 19:00 back for 20 days is then one miss, and not 20.
 3. **Pattern.** The misses that count since the last letter are taken as a share of the period's
    trips, apart from those that the rider canceled in time.
 4. **Letters.** A pattern only makes a warning due. Send it, and log it once it has reached the rider.

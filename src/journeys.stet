@@ -1,7 +1,7 @@
 // Ties the later trips of an outing to the earlier ones, so that missing it counts at most once.
 import unicode
 import ./policy { Policy }
-import ./rules { follows_by_places, is_tied_to }
+import ./rules { finishes_outing, follows_by_places, is_tied_to }
 import ./trips { Booking, Name, Outcome, Trip }
 
 // An earlier trip that lets the rider off a later one. Either it was missed, which left them with
@@ -19,16 +19,12 @@ pub fn Finding.is_in_share(self) -> Bool {
   @outcome != :canceled_in_time or @let_off_by is not none
 }
 
-// A trip is tied to one that it names, or if it soon goes on from its end or back to its start.
-// Each pair is judged by itself, and a tied trip may be the outbound trip of another. Sorting trips
-// into fixed outings could get out of step, as when a log begins with a journey home, and then
-// count both halves of one.
-fn is_tied(later: Booking, outbound: Booking, policy: Policy) -> Bool {
-  claim result == (later.return_of == outbound.trip or follows_by_places(later, outbound, policy))
+// Says whether `later` soon goes on from where `outbound` ends, or back to where it starts.
+fn follows_on(later: Booking, outbound: Booking, policy: Policy) -> Bool {
+  claim result == follows_by_places(later, outbound, policy)
 
-  later.return_of == outbound.trip
-    or (outbound.opens < later.opens <= outbound.opens + policy.return_within_minutes * 1m
-      and (is_same_place(later.from, outbound.to) or is_same_place(later.to, outbound.from)))
+  outbound.opens < later.opens <= outbound.opens + policy.return_within_minutes * 1m
+    and (is_same_place(later.from, outbound.to) or is_same_place(later.to, outbound.from))
 }
 
 fn is_same_place(a: Str, b: Str) -> Bool { a == b or unicode.name_key(a) == unicode.name_key(b) }
@@ -82,31 +78,83 @@ pub fn judge(trips: [Trip], policy: Policy, now: Moment) -> List<Finding> {
     }
   }
 
-  // Where several would let a trip off, the first in this order is named.
-  setbacks = trips
-    .filter_map(trip => setback_on(trip, policy, now))
-    .sorted_by(each => (each.outbound is :late(_), each.booking.opens, each.booking.trip[..]))
+  setbacks = find_setbacks(trips, policy, now)
   trips.map(trip => judge_one(trip, setbacks, policy, now))
 }
 
 // A trip that lets off those that are tied to it.
-data Setback { booking: Booking, outbound: Outbound }
+data Setback { booking: Booking, outbound: Outbound, finishes_outing: Bool }
 
-fn setback_on(trip: Trip, policy: Policy, now: Moment) -> Setback? {
-  booking = trip.booking
-  if trip.outcome(policy, now).is_miss() {
-    Setback { booking, outbound: :missed(booking.trip) }
-  } else if trip.was_picked_up_late() {
-    Setback { booking, outbound: :late(booking.trip) }
-  } else {
-    none
+spec fn Setback.is_about(self, trip: Trip, trips: [Trip], policy: Policy, now: Moment) -> Bool {
+  name = trip.booking.trip
+  @booking == trip.booking
+    and @outbound == (if trip.outcome(policy, now).is_miss() { :missed(name) } else { :late(name) })
+    and @finishes_outing == finishes_outing(trip.booking, trips)
+}
+
+// Where several would let a trip off, the first in this list is the one to name.
+fn find_setbacks(trips: [Trip], policy: Policy, now: Moment) -> List<Setback> {
+  claim every setback in result {
+    any trip in trips {
+      went_wrong(trip, policy, now) and setback.is_about(trip, trips, policy, now)
+    }
   }
+
+  claim every trip in trips {
+    if went_wrong(trip, policy, now) {
+      any setback in result { setback.is_about(trip, trips, policy, now) }
+    }
+  }
+
+  troubled = trips.filter(trip => went_wrong(trip, policy, now))
+  starts = starts_named_by(troubled, trips)
+  troubled
+    .map(trip => setback_on(trip, starts, policy, now))
+    .sorted_by(each => (each.outbound is :late(_), each.booking.opens, each.booking.trip[..]))
+}
+
+fn went_wrong(trip: Trip, policy: Policy, now: Moment) -> Bool {
+  trip.outcome(policy, now).is_miss() or trip.was_picked_up_late()
+}
+
+fn setback_on(trip: Trip, starts: Starts, policy: Policy, now: Moment) -> Setback {
+  name = trip.booking.trip
+  Setback {
+    booking: trip.booking,
+    outbound: if trip.outcome(policy, now).is_miss() { :missed(name) } else { :late(name) },
+    finishes_outing: ends_at_named_start(trip.booking, starts),
+  }
+}
+
+// Trips by name, each with the key of the place where it starts.
+type Starts = Set<(Name, Text)>
+
+// Has only the trips that `naming` refers to, since keys for all of them would slow a large log.
+fn starts_named_by(naming: [Trip], trips: [Trip]) -> Starts {
+  claim every trip in naming {
+    ends_at_named_start(trip.booking, result) == finishes_outing(trip.booking, trips)
+  }
+
+  names = Set.of(naming.filter_map(trip => trip.booking.return_of))
+  named = trips.filter(trip => names.has(trip.booking.trip))
+  Set.of(named.map(trip => (trip.booking.trip, unicode.name_key(trip.booking.from))))
+}
+
+fn ends_at_named_start(booking: Booking, starts: Starts) -> Bool {
+  booking.return_of is some(name) and starts.has((name, unicode.name_key(booking.to)))
+}
+
+// Each pair is judged by itself, and a tied trip may be the outbound trip of another. Sorting trips
+// into fixed outings could get out of step, as when a log begins with a journey home, and then
+// count both halves of one. Only `return_of` can show which way is home.
+fn Setback.ties(self, later: Booking, policy: Policy) -> Bool {
+  later.return_of == @booking.trip or (not @finishes_outing and follows_on(later, @booking, policy))
 }
 
 fn judge_one(trip: Trip, setbacks: [Setback], policy: Policy, now: Moment) -> Finding {
   outcome = trip.outcome(policy, now)
   if outcome.counts() or outcome == :canceled_in_time {
-    if setbacks.first_where(each => is_tied(trip.booking, each.booking, policy)) is some(setback) {
+    if setbacks.first_where(each => each.ties(trip.booking, policy)) is some(setback) {
       return Finding { booking: trip.booking, outcome, let_off_by: setback.outbound }
     }
   }

@@ -8,7 +8,7 @@ import ./journeys { Finding, judge }
 import ./letters { Letter, Ruling, allowed_days, are_in_order, last_given, rule_on }
 import ./periods { Period }
 import ./policy { Days, Policy }
-import ./rules { Case, is_tied_to }
+import ./rules { Case, finishes_outing, is_tied_to }
 import ./serving { Timer, ignores_the_future, never_runs_backward, runs_between, stops_between }
 import ./trips { Name, Trip }
 

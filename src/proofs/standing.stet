@@ -34,6 +34,13 @@ proof fn trips_are_judged(case: Case, known: [Trip], findings: [Finding]) {
   } by {
     trip_is_judged(case, trip, known[at])
   }
+
+  prove every trip in case.history.trips {
+    finishes_outing(trip.booking, known) == finishes_outing(trip.booking, case.history.trips)
+  } by {
+    unfold finishes_outing(trip.booking, known)
+    unfold finishes_outing(trip.booking, case.history.trips)
+  }
 }
 
 proof fn appeals_are_over(case: Case, known: [Appeal], rulings: [Ruling], span: Span) {
