@@ -87,6 +87,16 @@ test "each refusal, and its exit code" with scenarios {
   })
 }
 
+test "a policy whose steps fall is refused, with no review" with scenarios {
+  falling = policy_file.replace("[0, 7, 14]", "[0, 14, 7]")
+  files = [("policy", falling[..]), ("log", log_file)]
+  scenarios.run(main, autostart: false, files: files, () => {
+    result = run_command("policy log --json")
+    expect (result.exit_code, result.stdout) == (1, "")
+    expect result.stderr.contains("suspension_days")
+  })
+}
+
 // Changes one byte of the example's log, or truncates it there.
 test "a damaged log is reviewed or refused, with no panic or hang" (position: u16, new_byte: u8?) {
   var log = copy log_file

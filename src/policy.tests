@@ -36,3 +36,11 @@ test "a policy that can't be fair, or is mistyped, is refused" {
   expect refusal("[0, 7, 14]", "[-1]").contains("suspension_days")
   expect refusal(`"min_misses"`, `"min_trips": 9, "min_misses"`).contains("isn't allowed here")
 }
+
+test "steps may stay level, but may not fall" {
+  for steps in ["[14, 7]", "[0, 14, 7]", "[7, 0, 14]", "[0, 7, 14, 13]"] {
+    expect refusal("[0, 7, 14]", steps).contains("suspension_days")
+  }
+
+  for steps in ["[7]", "[0, 0]", "[7, 7, 14]"] { expect refusal("[0, 7, 14]", steps) == "accepted" }
+}
