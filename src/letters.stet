@@ -132,6 +132,10 @@ pub spec fn are_in_order(rulings: [Ruling], letters: [Letter]) -> Bool {
   }
 }
 
+pub fn sort_letters(letters: [Letter]) -> List<Letter> {
+  letters.sorted_by(letter => (letter.given, letter.letter[..]))
+}
+
 // Rules on one rider's letters, in the order in which they were given.
 pub fn rule_on(
   letters: [Letter],
@@ -141,6 +145,7 @@ pub fn rule_on(
 ) -> List<Ruling> {
   claim result.size == letters.size
   claim are_in_order(result, letters)
+  claim result.map(ruling => ruling.letter) == sort_letters(letters)
   claim every at, ruling in result {
     ruling.effect.is_due(ruling.letter, result[..at], findings, appeals, policy)
   }
@@ -157,7 +162,7 @@ pub fn rule_on(
   }
 
   var rulings = List<Ruling>()
-  in_order = letters.sorted_by(letter => (letter.given, letter.letter[..]))
+  in_order = sort_letters(letters)
   for at, letter in in_order {
     invariant rulings.map(ruling => ruling.letter) == in_order[..at]
 

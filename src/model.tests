@@ -7,7 +7,7 @@ import ./appeals { Decision }
 import ./events { Event, Filing, read_log, sort_into_histories }
 import ./export { json_report }
 import ./letters { Letter }
-import ./policy { Days, Policy }
+import ./policy { Days, Policy, parse_policy }
 import ./report { text_report }
 import ./standing { Review, review_rider }
 import ./trips { Booking, Cancellation, Excuse, Name, Visit }
@@ -348,6 +348,41 @@ test "neither an excuse nor a faulty vehicle ever makes things worse" (seed: u32
     (was, now_is) = (review_at(before, now), review_at(after, now))
     expect is_suspended(was) or not is_suspended(now_is)
     expect listed(now_is).all(name => listed(was).has(name))
+  }
+}
+
+type Step = Int where 0 <= it <= 4
+
+// Reviews the world as it would be if one of its appeals were decided this way.
+fn World.reviews_if(self, appeal: Int, granted: Bool, policy: Policy) -> List<Review> {
+  var appeals = copy @appeals
+  appeals[appeal].granted = granted
+  [history] =
+    sort_into_histories(World { ..self, appeals }.events()) else panic("there's one rider")
+  review_hours().map(now => review_rider(history, policy, hour(now)))
+}
+
+test "under any policy that's accepted, winning an appeal is never worse" (
+  seed: u32,
+  steps: [Step; 3],
+) {
+  source = json.encode(small_policy()).replace("[0,2,3]", "[{steps[0]},{steps[1]},{steps[2]}]")
+  policy = parse_policy(source) catch _ {
+    expect steps[1] < steps[0] or steps[2] < steps[1]
+    return
+  }
+
+  expect policy.suspension_days[0] == steps[0]
+  world = draw_world(seed)
+  for appeal in 0..world.appeals.size {
+    after_loss = world.reviews_if(appeal, false, policy)
+    for at, won in world.reviews_if(appeal, true, policy) {
+      lost = after_loss[at]
+      expect (won.warning?.suspension_days else 0) <= (lost.warning?.suspension_days else 0)
+      if won.standing is :suspended(span) {
+        expect lost.standing is :suspended(other) and span.until <= other.until
+      }
+    }
   }
 }
 

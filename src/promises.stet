@@ -1,12 +1,15 @@
 // Harm that must never come to a rider, as lemmas that nothing has to call. Those that require
 // `is_whole_history` start from the log, since `read_log` proves that of each history.
+part proofs/promises
+
+import ./appeals { Appeal, Decision }
 import ./events { Event, Filing }
 import ./history { History }
 import ./letters { Letter }
 import ./logged { decisions_on, filings_in, is_whole_history, is_whole_trip, letters_in }
 import ./policy { Policy }
 import ./rules { Case, is_tied_to }
-import ./serving { parts_add_up }
+import ./serving { Timer, parts_add_up }
 import ./standing { review_rider }
 import ./trips { Booking, Trip, Visit }
 
@@ -144,4 +147,41 @@ pub proof fn never_longer_than_announced(
   timer = Case { history, policy, now: letter.given }.timer(letter)
   prove every now in moments { timer.is_serving(letter.suspension_days * 24h, now) }
   parts_add_up(timer, letter.suspension_days * 24h, moments)
+}
+
+// Says whether two cases differ only in that the rider won some appeals that they lost in `lost`.
+spec fn is_won_instead(won: Case, lost: Case) -> Bool {
+  won == Case { ..lost, history: History { ..lost.history, appeals: won.history.appeals } }
+    and are_won_instead(won.history.appeals, lost.history.appeals)
+}
+
+spec fn are_won_instead(won: [Appeal], lost: [Appeal]) -> Bool {
+  won.size == lost.size and every at, appeal in lost {
+    won[at] == appeal
+      or (appeal.decision is some(decision)
+        and won[at] == Appeal { ..appeal, decision: Decision { ..decision, granted: true } })
+  }
+}
+
+// Winning an appeal never lengthens any letter's suspension, or the one that the next may announce.
+// Nor does it keep the rider off at any moment when losing would have let them ride.
+pub proof fn winning_never_hurts(won: Case, lost: Case) {
+  require is_won_instead(won, lost), won.now < won.now + 1us
+
+  spec after_win = review_rider(won.history, won.policy, won.now)
+  spec after_loss = review_rider(lost.history, lost.policy, lost.now)
+  claim if after_win.standing is :suspended(_) { after_loss.standing is :suspended(_) }
+  claim if after_win.warning is some(warning) and after_loss.warning is some(other) {
+    warning.suspension_days <= other.suspension_days
+  }
+
+  letters = after_win.rulings.map(ruling => ruling.letter)
+  prove letters == after_loss.rulings.map(ruling => ruling.letter)
+  prove every at, letter in letters {
+    if won.suspends(letter, letters[..at]) { lost.suspends(letter, letters[..at]) }
+  } by {
+    suspends_no_longer(won, lost, letter, letters[..at])
+  }
+
+  step_is_no_higher(won, lost, won.now, letters)
 }

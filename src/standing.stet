@@ -5,7 +5,7 @@ import json { Json }
 import ./appeals { Appeal, Span, are_as_of }
 import ./history { History }
 import ./journeys { Finding, judge }
-import ./letters { Letter, Ruling, allowed_days, are_in_order, last_given, rule_on }
+import ./letters { Letter, Ruling, allowed_days, are_in_order, last_given, rule_on, sort_letters }
 import ./periods { Period }
 import ./policy { Days, Policy }
 import ./rules { Case, finishes_outing, is_tied_to }
@@ -156,6 +156,9 @@ pub fn review_rider(history: History, policy: Policy, now: Moment) -> Review {
   claim every at, ruling in result.rulings {
     ruling.effect.stands() == case.stands(ruling.letter, letters[..at])
   }
+
+  // Their order depends only on the letters, so two reviews can be compared letter by letter.
+  claim letters == sort_letters(history.letters.filter(letter => letter.given <= now))
 
   // One and the same letter stands, gave the notice and sets the length, at the rider's own step.
   claim every at, ruling in result.rulings {
