@@ -10,7 +10,6 @@ SPEC.md is silent on these. Each was settled in the rider's favor, unless it say
 - **Which trips is the share taken of?** Misses that don't count stay among the rider's trips, so a failure of the service can't raise the share. Trips that the rider canceled in time are left out, against the rider, or booking and canceling would hide any pattern.
 - **Is there a deadline for an appeal?** No. Any appeal in the log holds every suspension of that rider, even one that has begun.
 - **Can a faulty letter be sent again?** No. After any letter, only later misses can support another.
-- **May a policy's steps fall, as in `[14, 7]`?** It's accepted, since the thresholds are the operator's. That can go against the rider: clearing an earlier letter puts a later one on a longer step, though never past what it announced. A rider who is back on the road can be suspended again by winning an appeal.
 - **One ride was booked twice, under two names.** Both count, against the rider, unless the operator cancels or excuses one.
 - **An appeal is logged days after it was filed.** The clock stops at its filing, against the rider, who serves again the days that they were kept off in the meantime. The log can't say when a line was added.
 - **Does a suspension lapse if its appeal takes years?** No, against the rider. It starts `days_after_appeal` after the decision, which may be 0, and needs no new letter.
@@ -24,6 +23,7 @@ SPEC.md is silent on these. Each was settled in the rider's favor, unless it say
 6. A warning lists exactly the trips that count against me, and no suspension rests on a trip that my letter didn't list.
 7. I'm never suspended for longer than my letter said, or than the policy allows.
 8. A trip that's tied to a ride which picked me up late never counts against me.
+9. Winning an appeal never leaves me with a longer suspension than losing it would.
 
 ## Other rules
 - Both ends of a window are inside it. A wait of exactly the policy's length is enough, and a cancellation exactly at the deadline is in time.

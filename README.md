@@ -64,7 +64,7 @@ Every field is required. See [examples/policy.json](examples/policy.json).
 | `min_misses`, `min_percent` | A pattern has to reach both. At least 2 misses, and a percent with up to two decimals. |
 | `notice_days` | The time from giving a letter to its suspension. At least 1. |
 | `days_after_appeal` | The time from an appeal's decision to any suspension. |
-| `suspension_days` | The longest suspension for a first letter, a second and so on. 0 is a warning alone, and the last one repeats. |
+| `suspension_days` | The longest suspension for a first letter, a second and so on. 0 is a warning alone, and the last one repeats. No step may be shorter than the one before it. |
 | `record_days` | How long a letter that stands raises the step of later ones. |
 
 ## The log
@@ -146,6 +146,9 @@ go by what had happened by the time of the review.
 - A suspended rider's standing ends just when they may ride again, unless more is logged.
 - However many appeals break it up, the time for which a letter suspends a rider adds up to no more
   than it said.
+- Winning an appeal never keeps a rider off at any time when losing it, at the same moment, would
+  have let them ride. Nor does it raise the step of a warning that's due. This too leaves out the
+  last moment that a clock can show.
 
 **Where the proofs stop**
 - They take the JSON decoder's reading of a line, and the `unicode` library's comparison of two
@@ -162,8 +165,8 @@ go by what had happened by the time of the review.
   with a slow model, on generated logs that two riders share.
 - The reason that's given for a trip that doesn't count or a letter that's void, the order of riders
   and trips, and which standing a rider has if they aren't suspended.
-- That an excuse or a late vehicle never leaves a rider worse off, under a policy whose steps rise,
-  and that a letter which copies a warning stands.
+- That an excuse or a late vehicle never leaves a rider worse off, and that a letter which copies a
+  warning stands.
 
 The ranges of numbers and the order of times within an event are checked as they're read. Nothing
 can check that the log is true or complete, so log appeals and excuses promptly.

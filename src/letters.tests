@@ -74,14 +74,15 @@ test "only a recent letter that stands raises the step" {
   expect effects([first(), letter_on("x", 369, [365, 366, 367], 7)], trips)[1] == :warning
 }
 
-// NOTES.md asks whether such a policy should be refused.
-test "if the steps fall, a won appeal can lengthen a later suspension, up to what was announced" {
-  policy = Policy { ..example_policy(), suspension_days: [14, 7] }
-  findings = judge(six_misses(), policy, long_after())
+test "a won appeal shortens a later suspension, unless the steps are level" {
   won = decided("first", day(5), day(6), granted: true)
-  expect rule_on([first(), second(10)], findings, [], policy)[1].effect == suspension(22, 29)
-  expect rule_on([first(), second(10)], findings, [won], policy)[1].effect == suspension(22, 32)
-  expect rule_on([first(), second(7)], findings, [won], policy)[1].effect == suspension(22, 29)
+  for (first_step, until) in [(7, 29), (14, 32)] {
+    policy = Policy { ..example_policy(), suspension_days: [first_step, 14] }
+    findings = judge(six_misses(), policy, long_after())
+    expect rule_on([first(), second(10)], findings, [], policy)[1].effect == suspension(22, 32)
+    expect rule_on([first(), second(10)], findings, [won], policy)[1].effect
+      == suspension(22, until)
+  }
 }
 
 test "an appeal against any letter holds the suspension" {

@@ -26,7 +26,8 @@ pub data Policy is Json {
   days_after_appeal: Days,
 
   // The suspension for a first letter, a second and so on, where 0 is a warning alone. The last one
-  // repeats. An earlier letter raises the step for `record_days`.
+  // repeats. An earlier letter raises the step for `record_days`. If a step were shorter than the
+  // one before it, overturning that letter could lengthen a later suspension.
   suspension_days: List<Days>,
   record_days: Days,
 }
@@ -34,7 +35,8 @@ pub data Policy is Json {
     review_days >= 1, "review_days must be at least 1",
     min_misses >= 2, "min_misses must be at least 2, since one miss isn't a pattern",
     notice_days >= 1, "notice_days must be at least 1, to leave time for an appeal",
-    suspension_days.size >= 1, "suspension_days needs at least one step"
+    suspension_days.size >= 1, "suspension_days needs at least one step",
+    suspension_days.is_sorted(), "no step of suspension_days may be shorter than the one before it"
 
 // An unknown name is refused, since it's likely a threshold that the operator believes is in force.
 pub fn parse_policy(source: [u8]) -> Policy { json.decode_strict<Policy>(source) }
