@@ -1,18 +1,10 @@
 # Notes
 
 ## Open questions
-SPEC.md is silent on these. Each was settled in the rider's favor, unless it says otherwise.
+Each of these follows the owner's rules for ties to the letter, but may not be what was meant.
 
-- **A vehicle came early, and then waited well into the window.** Many operators count that miss. SPEC.md says "never", so it doesn't count.
-- **The rider canceled at the door, and the driver left at once.** The vehicle left too soon, so it doesn't count.
-- **Two vehicles were sent, and only one was at fault.** It doesn't count.
-- **Is a late cancellation a miss?** Yes, against the rider, since the log has cancellations and operators usually count them.
-- **Which trips is the share taken of?** Misses that don't count stay among the rider's trips, so a failure of the service can't raise the share. Trips that the rider canceled in time are left out, against the rider, or booking and canceling would hide any pattern.
-- **Is there a deadline for an appeal?** No. Any appeal in the log holds every suspension of that rider, even one that has begun.
-- **Can a faulty letter be sent again?** No. After any letter, only later misses can support another.
-- **One ride was booked twice, under two names.** Both count, against the rider, unless the operator cancels or excuses one.
-- **An appeal is logged days after it was filed.** The clock stops at its filing, against the rider, who serves again the days that they were kept off in the meantime. The log can't say when a line was added.
-- **Does a suspension lapse if its appeal takes years?** No, against the rider. It starts `days_after_appeal` after the decision, which may be 0, and needs no new letter.
+- **Should a trip home finish the outing if it names the leg before it, and not the first?** It doesn't, since it doesn't end where that leg starts. So the next morning's trip can still be tied to it, in the rider's favor.
+- **Should a tie reach across a leg that was canceled in time?** It doesn't, against the rider. If they miss home to clinic, cancel clinic to pharmacy in time and miss pharmacy to market, that's two misses.
 
 ## Rules that must always hold
 1. A miss never counts against me if the vehicle came outside its window or left too soon.
@@ -27,17 +19,23 @@ SPEC.md is silent on these. Each was settled in the rider's favor, unless it say
 
 ## Other rules
 - Both ends of a window are inside it. A wait of exactly the policy's length is enough, and a cancellation exactly at the deadline is in time.
+- A vehicle that came early clears the miss, even if it then waited well into the window. So does one that left at once when the rider canceled at the door. If two were sent, a fault in either is enough.
+- A ride that's booked twice, under two names, counts twice unless the operator cancels or excuses one.
 - A rider who boards any vehicle has missed nothing, however late it was.
 - A trip belongs to the period in which its window closes.
 - A visit is known once the vehicle has come, and the trip doesn't count until it has left. Till then it's shown as `vehicle_waiting`, and treated as missed when a trip that's tied to it is judged.
 - A miss is "since the last letter" if its window opened after that letter was given, even if the letter is void or overturned. The share is still taken of the whole period's trips.
+- Misses that don't count stay in the share, so a failure of the service can't raise it.
 - A trip that's tied to a missed one or a late ride stays in the share even if it's canceled in time.
 - Trips are tied pair by pair, so a trip can have several tied to it, and each can have more of its own. The time between them runs from one window's opening to the other's.
 - Where several trips would let one off, the reports name one: a missed trip before a late ride, then the first to open, then by name.
 - Places are compared without regard to case or outer spaces, so "12 Main St." isn't "12 Main St". The names of riders, trips, letters and appeals have to match exactly.
+- A faulty letter can't be sent again. After any letter, only later misses can support another.
 - A letter is void if it's given more than a review period after the review that it reports.
 - Letters are judged afresh at each review, so a late excuse can lift a suspension, or lower the step of a later letter.
 - Letters that are given at the same moment are taken in order of name, so only the first can stand.
+- There's no deadline for an appeal. Any appeal in the log holds every suspension of that rider, even one that has begun.
+- A suspension doesn't lapse, however long its appeal takes. It starts `days_after_appeal` after the decision, which may be 0, and needs no new letter.
 - A letter may be appealed more than once. A withdrawn appeal is logged as a decision that isn't granted.
 - Days that were served before an appeal aren't served again, and suspensions that overlap run at the same time.
 - If an appeal breaks up a suspension, only its last stretch is shown. The report for people leaves out seconds.

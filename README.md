@@ -78,8 +78,12 @@ with any mistake is refused, with its line. See [examples/log.jsonl](examples/lo
 | `cancellation` | `trip`, `at`, and `by`, which is `rider` or `service` |
 | `excuse` | One that the operator has accepted: `trip`, `at`, `reason` |
 | `letter` | `letter`, `rider`, `as_of` (the time of its review), `given` (when it reached the rider), the `trips` that it lists, and any `suspension_days` that it announces |
-| `appeal` | `appeal`, `letter`, `at` |
+| `appeal` | `appeal`, `letter`, `at` (when the office logs it) |
 | `decision` | `appeal`, `at`, and `granted`, true or false |
+
+An appeal's `at` is when the office logs it, and never an earlier date such as a postmark. That way,
+the days that a rider was kept off always count as served. The operator has to keep to this, since
+the program can't check it.
 
 ## How it decides
 1. **Blame.** A no-show or a late cancellation is the rider's, unless it's excused, the service
@@ -105,7 +109,7 @@ with any mistake is refused, with its line. See [examples/log.jsonl](examples/lo
 5. **Suspension.** A letter that stands leads to the shorter of the suspension that it announced and
    the policy's step, after the notice period. An appeal stops the clock, even partway through.
 
-NOTES.md has the finer points, and the questions that the spec leaves open.
+NOTES.md has the finer points, and any questions that are still open.
 
 ## What's proved
 The proofs run from the log's lines to each rider's `Review`, for every policy and time. They're
@@ -153,7 +157,7 @@ go by what had happened by the time of the review.
 **Where the proofs stop**
 - They take the JSON decoder's reading of a line, and the `unicode` library's comparison of two
   places, as given.
-- They go by the times in the log, and not by when a line was added. If an appeal is logged late,
+- They go by the times in the log, and not by when a line was added. If an appeal is backdated,
   the days that the rider was kept off in the meantime aren't counted as served.
 - They cover calls that return, so they don't rule out a panic or running out of memory.
 - If you build a `History` yourself, it's up to you to put all of the rider's events in it.
@@ -163,10 +167,12 @@ go by what had happened by the time of the review.
   and exit codes.
 - Both kinds of report. Whether a rider may ride, and the trips that a warning lists, are compared
   with a slow model, on generated logs that two riders share.
-- The reason that's given for a trip that doesn't count or a letter that's void, the order of riders
-  and trips, and which standing a rider has if they aren't suspended.
+- The reason that's given for a trip that doesn't count or a letter that's void, which of several
+  trips is named as letting one off, the order of riders and trips, and which standing a rider has
+  if they aren't suspended.
 - That an excuse or a late vehicle never leaves a rider worse off, and that a letter which copies a
   warning stands.
 
-The ranges of numbers and the order of times within an event are checked as they're read. Nothing
-can check that the log is true or complete, so log appeals and excuses promptly.
+The ranges of numbers, the order of a policy's steps and the order of times within an event are
+checked as they're read. Nothing can check that the log is true or complete, so log appeals and
+excuses promptly.
