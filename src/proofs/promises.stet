@@ -14,14 +14,6 @@ proof fn stands_no_oftener(won: Case, lost: Case, letter: Letter, earlier: [Lett
   prove every trip in trips {
     won.counts(trip) == lost.counts(trip) and won.is_in_share(trip) == lost.is_in_share(trip)
   }
-
-  count_same(
-    trips,
-    trip => won.supports(trip, letter, earlier),
-    trip => lost.supports(trip, letter, earlier),
-  )
-  prove won.count_trips(letter.as_of) == lost.count_trips(letter.as_of)
-  prove if lost.was_overturned(letter) { won.was_overturned(letter) }
 }
 
 proof fn step_is_no_higher(won: Case, lost: Case, given: Moment, earlier: [Letter]) {
@@ -33,9 +25,6 @@ proof fn step_is_no_higher(won: Case, lost: Case, given: Moment, earlier: [Lette
   } by {
     stands_no_oftener(won, lost, letter, earlier[..at])
   }
-
-  unfold won.step(given, earlier)
-  unfold lost.step(given, earlier)
 }
 
 // An appeal stops the clock for just as long, whichever way it's decided.

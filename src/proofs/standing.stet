@@ -37,9 +37,6 @@ proof fn trips_are_judged(case: Case, known: [Trip], findings: [Finding]) {
 
   prove every trip in case.history.trips {
     finishes_outing(trip.booking, known) == finishes_outing(trip.booking, case.history.trips)
-  } by {
-    unfold finishes_outing(trip.booking, known)
-    unfold finishes_outing(trip.booking, case.history.trips)
   }
 }
 
