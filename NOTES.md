@@ -1,10 +1,7 @@
 # Notes
 
 ## Open questions
-Each of these follows the owner's rules for ties to the letter, but may not be what was meant.
-
-- **Should a trip home finish the outing if it names the leg before it, and not the first?** It doesn't, since it doesn't end where that leg starts. So the next morning's trip can still be tied to it, in the rider's favor.
-- **Should a tie reach across a leg that was canceled in time?** It doesn't, against the rider. If they miss home to clinic, cancel clinic to pharmacy in time and miss pharmacy to market, that's two misses.
+- **Should a lost letter that turns up after all still start the count again?** It does, since every rule treats a delivery as `given`. It's void for coming too late, and if it arrives before a newer letter, that one is void too, in the rider's favor.
 
 ## Rules that must always hold
 1. A miss never counts against me if the vehicle came outside its window or left too soon.
@@ -16,6 +13,9 @@ Each of these follows the owner's rules for ties to the letter, but may not be w
 7. I'm never suspended for longer than my letter said, or than the policy allows.
 8. A trip that's tied to a ride which picked me up late never counts against me.
 9. Winning an appeal never leaves me with a longer suspension than losing it would.
+10. If a drafted letter is logged and reaches me by the time that it was drafted for, and nothing else happens after its review, it stands, and its suspension has exactly the dates that it gave.
+11. However early my letter comes, its suspension never starts before the date that it gave.
+12. A letter that hasn't reached me never suspends me or raises my step.
 
 ## Other rules
 - Both ends of a window are inside it. A wait of exactly the policy's length is enough, and a cancellation exactly at the deadline is in time.
@@ -28,10 +28,16 @@ Each of these follows the owner's rules for ties to the letter, but may not be w
 - Misses that don't count stay in the share, so a failure of the service can't raise it.
 - A trip that's tied to a missed one or a late ride stays in the share even if it's canceled in time.
 - Trips are tied pair by pair, so a trip can have several tied to it, and each can have more of its own. The time between them runs from one window's opening to the other's.
+- A trip home that names the leg before it, and not the outing's first, doesn't finish the outing. So the next morning's trip can still be tied to it.
+- A tie doesn't reach across a leg that was canceled in time. A rider who misses home to clinic, cancels clinic to pharmacy in time and misses pharmacy to market has two misses.
 - Where several trips would let one off, the reports name one: a missed trip before a late ride, then the first to open, then by name.
 - Places are compared without regard to case or outer spaces, so "12 Main St." isn't "12 Main St". The names of riders, trips, letters and appeals have to match exactly.
 - A faulty letter can't be sent again. After any letter, only later misses can support another.
 - A letter is void if it's given more than a review period after the review that it reports.
+- A letter is still in the post exactly a review period after its `as_of`. Once it's lost, no report shows it unless it's delivered.
+- A letter whose `as_of` is after `--at` isn't in the post yet, so it doesn't stop a draft, though its name is taken.
+- A draft gives the dates of its own suspension, even if another runs into it. They have seconds if they aren't on the minute.
+- Under rule 10, a vehicle that leaves after the review is something else happening, even if it came before.
 - Letters are judged afresh at each review, so a late excuse can lift a suspension, or lower the step of a later letter.
 - Letters that are given at the same moment are taken in order of name, so only the first can stand.
 - There's no deadline for an appeal. Any appeal in the log holds every suspension of that rider, even one that has begun.
