@@ -4,6 +4,7 @@ import ./appeals { Appeal, Span, schedule }
 import ./journeys { Finding }
 import ./periods { Period }
 import ./policy { Days, Policy, days }
+import ./rules { clock_start }
 import ./serving { Timer }
 import ./trips { Name }
 
@@ -16,6 +17,8 @@ pub data Letter is Json {
   given: Moment,
   trips: List<Name>,
   suspension_days: Days = 0,
+  // The date that it gives for the start of its suspension.
+  suspension_from: Moment? = none,
 } where as_of <= given, "the letter was given before the review that it reports"
 
 pub type Effect =
@@ -54,6 +57,7 @@ pub fn Letter.is_founded(self, last_letter: Moment?, findings: [Finding], policy
 pub spec fn Letter.allows(self, span: Span, appeals: [Appeal], policy: Policy) -> Bool {
   @suspension_days > 0
     and span.from >= @given + policy.notice_days * 24h
+    and (@suspension_from is none or (@suspension_from is some(date) and span.from >= date))
     and span.until <= span.from + @suspension_days * 24h
     and (any step in policy.suspension_days { span.until <= span.from + step * 24h })
     and every appeal in appeals {
@@ -86,8 +90,12 @@ pub spec fn Effect.is_due(
 ) -> Bool {
   opaque
   length = min(letter.suspension_days, allowed_days(earlier, letter.given, policy)) * 24h
-  start = letter.given + policy.notice_days * 24h
-  timer = Timer { start, appeals, grace: policy.days_after_appeal * 24h }
+  timer = Timer {
+    start: clock_start(letter, policy),
+    appeals,
+    grace: policy.days_after_appeal * 24h,
+  }
+
   @stands()
       == (not (any appeal in appeals { appeal.overturns(letter.letter) })
         and letter.given - letter.as_of <= policy.review_days * 24h
@@ -118,7 +126,8 @@ fn Letter.effect(
   length = min(@suspension_days, allowed_days(earlier, @given, policy))
   if length == 0 { return :warning }
 
-  earliest = @given + days(policy.notice_days)
+  end_of_notice = @given + days(policy.notice_days)
+  earliest = if @suspension_from is some(date) { max(date, end_of_notice) } else { end_of_notice }
   span = schedule(earliest, days(length), appeals, days(policy.days_after_appeal)) else return :held
   :suspension(span)
 }

@@ -31,6 +31,24 @@ test "a suspension is the shorter of what was announced and what's allowed" {
   expect effects([first(), second(90)], six_misses())[1] == suspension(22, 29)
 }
 
+test "a suspension waits for the date that was announced, and for the notice period" {
+  for (announced, from) in [(1, 22), (22, 22), (25, 25)] {
+    dated = Letter { ..second(), suspension_from: day(announced) }
+    expect effects([first(), dated], six_misses())[1] == suspension(from, from + 7)
+  }
+
+  expect effects([Letter { ..first(), suspension_from: day(25) }], six_misses()) == [:warning]
+}
+
+test "an appeal stops the clock of a suspension that has a date" {
+  letters = [first(), Letter { ..second(), suspension_from: day(25) }]
+  expect effects(letters, six_misses(), [pending("second", day(23))])[1] == :held
+  for (filed, decided_on, from, until) in [(9, 21, 25, 32), (23, 24, 27, 34), (27, 30, 33, 38)] {
+    appeal = decided("second", day(filed), day(decided_on))
+    expect effects(letters, six_misses(), [appeal])[1] == suspension(from, until)
+  }
+}
+
 test "a miss that wasn't listed can't stand in for one that's excused" {
   var trips = no_shows([1, 2, 3, 4])
   trips[0] = excused(trips[0])

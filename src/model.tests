@@ -63,7 +63,7 @@ data ModelTrip {
   excused: Int?,
 }
 
-data ModelLetter { name: Name, as_of: Int, given: Int, trips: List<Name>, days: Days }
+data ModelLetter { name: Name, as_of: Int, given: Int, trips: List<Name>, days: Days, from: Int? }
 data ModelAppeal { letter: Name, filed: Int, decided: Int, granted: Bool }
 
 data World {
@@ -108,6 +108,7 @@ fn draw_world(seed: u32, rider: Name = "ann") -> World {
       given,
       trips,
       days: rng.below(5),
+      from: if rng.below(3) == 0 { as_of + rng.below(72) } else { none },
     })
 
     if rng.below(3) > 0 { continue }
@@ -166,6 +167,7 @@ fn World.events(self) -> List<Event> {
       given: hour(each.given),
       trips: each.trips,
       suspension_days: each.days,
+      suspension_from: each.from.map(from => hour(from)),
     }))
   }
 
@@ -229,6 +231,7 @@ fn World.expected(self, now: Int) -> (Bool, List<Name>) {
     on_record.push(letter.given)
     var hours_left = 24 * min(Int(letter.days), [0, 2, 3, 3][earlier])
     for at in letter.given + 24..now + 1 {
+      if letter.from is some(from) and at < from { continue }
       if hours_left == 0 or @appeals.any(each => each.filed <= at < each.decided + 24) { continue }
       hours_left -= 1
       if at == now { is_suspended = true }

@@ -179,9 +179,15 @@ pub spec fn Case.sentence(self, letter: Letter, earlier: [Letter]) -> Duration {
   min(letter.suspension_days, @step(letter.given, earlier)) * 24h
 }
 
+// A suspension's clock waits for the end of the notice period, and for any date that was announced.
+pub spec fn clock_start(letter: Letter, policy: Policy) -> Moment {
+  end_of_notice = letter.given + policy.notice_days * 24h
+  if letter.suspension_from is some(date) and date > end_of_notice { date } else { end_of_notice }
+}
+
 pub spec fn Case.timer(self, letter: Letter) -> Timer {
   Timer {
-    start: letter.given + @policy.notice_days * 24h,
+    start: clock_start(letter, @policy),
     appeals: @history.appeals,
     grace: @policy.days_after_appeal * 24h,
   }

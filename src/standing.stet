@@ -130,6 +130,13 @@ pub fn review_rider(history: History, policy: Policy, now: Moment) -> Review {
     }
   }
 
+  // However early a letter comes, its suspension never starts before the date that it gave.
+  claim every ruling in result.rulings {
+    if ruling.effect is :suspension(span) and ruling.letter.suspension_from is some(date) {
+      date <= span.from
+    }
+  }
+
   claim if result.standing is :suspended(span) {
     span.from <= now < span.until and starts_with_one_running(span, result.rulings, now)
   }
