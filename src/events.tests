@@ -5,6 +5,10 @@ const visit = `{"type":"visit","trip":"t","arrived":"2026-03-01T04:10:00-05:00",
 const cancellation = `{"type":"cancellation","trip":"t","at":"2026-03-01T09:00:00Z","by":"rider"}`
 const excuse = `{"type":"excuse","trip":"t","at":"2026-03-02T09:00:00Z","reason":"in hospital"}`
 const letter = `{"type":"letter","letter":"w","rider":"ann","as_of":"2026-03-02T09:00:00Z","given":"2026-03-03T09:00:00Z","trips":["t"]}`
+
+const sent =
+  `{"type":"letter","letter":"w","rider":"ann","as_of":"2026-03-02T09:00:00Z","trips":["t"]}`
+
 const appeal = `{"type":"appeal","appeal":"a","letter":"w","at":"2026-03-04T09:00:00Z"}`
 const decision = `{"type":"decision","appeal":"a","at":"2026-03-05T09:00:00Z","granted":true}`
 
@@ -23,6 +27,12 @@ test "every kind of event reaches its rider, in any order" {
   expect ann.letters[0].suspension_days == 0
   expect ann.appeals[0].overturns("w")
   expect read_log(whole_log.reversed().join("\r\n\r\n")) == [ann]
+}
+
+test "a letter may leave out when it was given, and can still be appealed" {
+  [ann] = read_log([booking, sent, appeal].join("\n")) else panic("there's one rider")
+  expect ann.letters[0].given is none
+  expect ann.appeals.size == 1
 }
 
 test "riders are kept apart, and sorted by name" {

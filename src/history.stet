@@ -1,6 +1,7 @@
 // All that's on record about one rider.
 import ./appeals { Appeal, are_as_of }
 import ./letters { Letter }
+import ./rules { given_by }
 import ./trips { Name, Trip }
 
 pub data History {
@@ -15,13 +16,15 @@ pub data History {
 pub fn History.as_of(self, now: Moment) -> History {
   claim result.trips.size == @trips.size
   claim every at, trip in result.trips { trip.is_as_of(@trips[at], now) }
-  claim result.letters == @letters.filter(letter => letter.given <= now)
+  claim result.letters.filter_map(letter => letter.if_given()) == given_by(@letters, now)
   claim are_as_of(result.appeals, @appeals, now)
 
   History {
     rider: @rider,
     trips: @trips.map(trip => trip_as_of(trip, now)),
-    letters: @letters.filter(letter => letter.given <= now),
+    letters: @letters
+      .filter(letter => letter.as_of <= now)
+      .map(letter => letter_as_of(letter, now)),
     appeals: @appeals
       .filter(appeal => appeal.filed <= now)
       .map(appeal => appeal_as_of(appeal, now)),
@@ -41,6 +44,12 @@ fn trip_as_of(trip: Trip, now: Moment) -> Trip {
     cancellations: trip.cancellations.filter(cancellation => cancellation.at <= now),
     excuses: trip.excuses.filter(excuse => excuse.at <= now),
   }
+}
+
+fn letter_as_of(letter: Letter, now: Moment) -> Letter {
+  if letter.given is some(given) and given > now { return Letter { ..letter, given: none } }
+
+  letter
 }
 
 fn appeal_as_of(appeal: Appeal, now: Moment) -> Appeal {

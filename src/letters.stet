@@ -12,14 +12,39 @@ import ./trips { Name }
 pub data Letter is Json {
   letter: Name,
   rider: Name,
-  // The time of the review that it reports, and when it reached the rider.
+  // The time of the review that it reports, and when it reached the rider, if it has.
   as_of: Moment,
-  given: Moment,
+  given: Moment? = none,
   trips: List<Name>,
   suspension_days: Days = 0,
   // The date that it gives for the start of its suspension.
   suspension_from: Moment? = none,
-} where as_of <= given, "the letter was given before the review that it reports"
+}
+  where given is none or (given is some(at) and as_of <= at),
+    "the letter was given before the review that it reports"
+
+// A letter that has reached its rider. No other kind can be ruled on.
+pub data GivenLetter {
+  letter: Name,
+  rider: Name,
+  as_of: Moment,
+  given: Moment,
+  trips: List<Name>,
+  suspension_days: Days = 0,
+  suspension_from: Moment? = none,
+}
+
+pub fn Letter.if_given(self) -> GivenLetter? {
+  GivenLetter {
+    letter: @letter,
+    rider: @rider,
+    as_of: @as_of,
+    given: try @given,
+    trips: @trips,
+    suspension_days: @suspension_days,
+    suspension_from: @suspension_from,
+  }
+}
 
 pub type Effect =
   | overturned        // The rider won an appeal against it.
@@ -38,7 +63,7 @@ pub fn Effect.stands(self) -> Bool {
   }
 }
 
-pub data Ruling { letter: Letter, effect: Effect }
+pub data Ruling { letter: GivenLetter, effect: Effect }
 
 pub spec fn Ruling.suspends_at(self, now: Moment) -> Bool {
   @effect is :suspension(span) and span.from <= now < span.until
@@ -46,7 +71,12 @@ pub spec fn Ruling.suspends_at(self, now: Moment) -> Bool {
 
 // Says whether the listed trips make a pattern by themselves. One that doesn't count is struck out,
 // and a miss that the rider wasn't told of can't take its place.
-pub fn Letter.is_founded(self, last_letter: Moment?, findings: [Finding], policy: Policy) -> Bool {
+pub fn GivenLetter.is_founded(
+  self,
+  last_letter: Moment?,
+  findings: [Finding],
+  policy: Policy,
+) -> Bool {
   period = Period { as_of: @as_of, last_letter }
   misses =
     findings.count(finding => period.may_list(finding, policy) and @trips.has(finding.booking.trip))
@@ -54,7 +84,7 @@ pub fn Letter.is_founded(self, last_letter: Moment?, findings: [Finding], policy
 }
 
 // What the rider is owed before and during the suspension that this letter announces.
-pub spec fn Letter.allows(self, span: Span, appeals: [Appeal], policy: Policy) -> Bool {
+pub spec fn GivenLetter.allows(self, span: Span, appeals: [Appeal], policy: Policy) -> Bool {
   @suspension_days > 0
     and span.from >= @given + policy.notice_days * 24h
     and (@suspension_from is none or (@suspension_from is some(date) and span.from >= date))
@@ -82,7 +112,7 @@ pub fn Ruling.is_on_record(self, at: Moment, policy: Policy) -> Bool {
 // Says whether this is the effect of `letter`, given the rulings before it.
 pub spec fn Effect.is_due(
   self,
-  letter: Letter,
+  letter: GivenLetter,
   earlier: [Ruling],
   findings: [Finding],
   appeals: [Appeal],
@@ -108,7 +138,7 @@ pub spec fn Effect.is_due(
     }
 }
 
-fn Letter.effect(
+fn GivenLetter.effect(
   self,
   earlier: [Ruling],
   findings: [Finding],
@@ -133,7 +163,7 @@ fn Letter.effect(
 }
 
 // Says whether these are rulings on just those letters, by time and then by name.
-pub spec fn are_in_order(rulings: [Ruling], letters: [Letter]) -> Bool {
+pub spec fn are_in_order(rulings: [Ruling], letters: [GivenLetter]) -> Bool {
   is_permutation(rulings.map(ruling => ruling.letter), letters) and every at, ruling in rulings {
     every earlier in rulings[..at] {
       (earlier.letter.given, earlier.letter.letter) <= (ruling.letter.given, ruling.letter.letter)
@@ -141,13 +171,13 @@ pub spec fn are_in_order(rulings: [Ruling], letters: [Letter]) -> Bool {
   }
 }
 
-pub fn sort_letters(letters: [Letter]) -> List<Letter> {
+pub fn sort_letters(letters: [GivenLetter]) -> List<GivenLetter> {
   letters.sorted_by(letter => (letter.given, letter.letter[..]))
 }
 
 // Rules on one rider's letters, in the order in which they were given.
 pub fn rule_on(
-  letters: [Letter],
+  letters: [GivenLetter],
   findings: [Finding],
   appeals: [Appeal],
   policy: Policy,

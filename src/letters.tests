@@ -3,9 +3,14 @@ import ./samples { day, decided, example_policy, excused, letter_on, long_after,
 import ./samples { pending, rides }
 import ./trips { Trip }
 
-fn effects(letters: [Letter], trips: [Trip], appeals: [Appeal] = []) -> List<Effect> {
-  policy = example_policy()
-  rule_on(letters, judge(trips, policy, long_after()), appeals, policy).map(ruling => ruling.effect)
+fn effects(
+  letters: [Letter],
+  trips: [Trip],
+  appeals: [Appeal] = [],
+  policy: Policy = example_policy(),
+) -> List<Effect> {
+  given = letters.filter_map(letter => letter.if_given())
+  rule_on(given, judge(trips, policy, long_after()), appeals, policy).map(ruling => ruling.effect)
 }
 
 fn suspension(from: Int, until: Int) -> Effect {
@@ -96,10 +101,8 @@ test "a won appeal shortens a later suspension, unless the steps are level" {
   won = decided("first", day(5), day(6), granted: true)
   for (first_step, until) in [(7, 29), (14, 32)] {
     policy = Policy { ..example_policy(), suspension_days: [first_step, 14] }
-    findings = judge(six_misses(), policy, long_after())
-    expect rule_on([first(), second(10)], findings, [], policy)[1].effect == suspension(22, 32)
-    expect rule_on([first(), second(10)], findings, [won], policy)[1].effect
-      == suspension(22, until)
+    expect effects([first(), second(10)], six_misses(), [], policy)[1] == suspension(22, 32)
+    expect effects([first(), second(10)], six_misses(), [won], policy)[1] == suspension(22, until)
   }
 }
 

@@ -5,7 +5,7 @@ part proofs/promises
 import ./appeals { Appeal, Decision }
 import ./events { Event, Filing }
 import ./history { History }
-import ./letters { Letter }
+import ./letters { GivenLetter, Letter }
 import ./logged { decisions_on, filings_in, is_whole_history, is_whole_trip, letters_in }
 import ./policy { Policy }
 import ./rules { Case, is_tied_to }
@@ -117,7 +117,7 @@ pub proof fn a_late_ride_lets_tied_trips_off(case: Case, ride: Trip, visit: Visi
 pub proof fn no_miss_is_punished_twice(
   case: Case,
   trip: Trip,
-  letters: [Letter],
+  letters: [GivenLetter],
   first: Size,
   second: Size,
 ) {
@@ -131,7 +131,7 @@ pub proof fn no_miss_is_punished_twice(
 pub proof fn never_longer_than_announced(
   history: History,
   policy: Policy,
-  letter: Letter,
+  letter: GivenLetter,
   moments: [Moment],
 ) {
   require every at in 1..moments.size { moments[at - 1] < moments[at] }
@@ -147,6 +147,28 @@ pub proof fn never_longer_than_announced(
   timer = Case { history, policy, now: letter.given }.timer(letter)
   prove every now in moments { timer.is_serving(letter.suspension_days * 24h, now) }
   parts_add_up(timer, letter.suspension_days * 24h, moments)
+}
+
+// Rule 12: only a letter that has reached the rider is ruled on, and so can suspend them.
+pub proof fn only_given_letters_suspend(history: History, policy: Policy, now: Moment) {
+  claim every ruling in review_rider(history, policy, now).rulings {
+    any letter in history.letters {
+      letter.letter == ruling.letter.letter and letter.given is some(given) and given <= now
+    }
+  }
+}
+
+// Nor does logging any other letter keep the rider off, or change their count or their step.
+pub proof fn letter_on_its_way_changes_nothing(without: Case, logged: Case, letter: Letter) {
+  require not (letter.given is some(given) and given <= without.now)
+  require logged.history.letters == without.history.letters + [letter]
+  require logged
+    == Case { ..without, history: History { ..without.history, letters: logged.history.letters } }
+
+  spec before = review_rider(without.history, without.policy, without.now)
+  spec after = review_rider(logged.history, logged.policy, logged.now)
+  claim after.rulings == before.rulings and after.standing == before.standing
+  claim after.misses == before.misses and after.warning == before.warning
 }
 
 // Says whether two cases differ only in that the rider won some appeals that they lost in `lost`.

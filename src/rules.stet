@@ -3,7 +3,7 @@
 import unicode
 import ./history { History }
 import ./journeys { Finding }
-import ./letters { Letter }
+import ./letters { GivenLetter, Letter }
 import ./policy { Days, Policy }
 import ./serving { Timer }
 import ./trips { Booking, Trip }
@@ -29,6 +29,27 @@ pub spec fn finishes_outing(booking: Booking, trips: [Trip]) -> Bool {
 pub spec fn is_tied_to(later: Booking, outbound: Booking, trips: [Trip], policy: Policy) -> Bool {
   later.return_of == outbound.trip
     or (follows_by_places(later, outbound, policy) and not finishes_outing(outbound, trips))
+}
+
+pub spec fn given_at(letter: Letter, given: Moment) -> GivenLetter {
+  GivenLetter {
+    letter: letter.letter,
+    rider: letter.rider,
+    as_of: letter.as_of,
+    given,
+    trips: letter.trips,
+    suspension_days: letter.suspension_days,
+    suspension_from: letter.suspension_from,
+  }
+}
+
+// Returns the letters that had reached the rider by this time.
+pub spec fn given_by(letters: [Letter], now: Moment) -> [GivenLetter] {
+  letters.filter_map(letter => if letter.given is some(given) and given <= now {
+    given_at(letter, given)
+  } else {
+    none
+  })
 }
 
 // One rider's case at one time. The history may go on past `now`, and the rules ignore that part.
@@ -121,24 +142,26 @@ pub spec fn Case.is_pattern(self, misses: Int, as_of: Moment) -> Bool {
     and misses * 100 * 100 >= @policy.min_percent.units * @count_trips(as_of)
 }
 
+pub spec fn Case.given_letters(self) -> [GivenLetter] { given_by(@history.letters, @now) }
+
 // Says whether a warning would have to list this trip now.
 pub spec fn Case.must_list(self, trip: Trip) -> Bool {
-  @counts(trip) and @is_in_period(trip, @now) and every letter in @history.letters {
-    if letter.given <= @now { trip.booking.opens > letter.given }
-  }
+  @counts(trip)
+    and @is_in_period(trip, @now)
+    and every letter in @given_letters() { trip.booking.opens > letter.given }
 }
 
 pub spec fn Case.is_last_letter(self, last: Moment?) -> Bool {
   if last is some(given) {
     given <= @now
-      and (any letter in @history.letters { letter.given == given })
-      and every letter in @history.letters { letter.given <= given or letter.given > @now }
+      and (any letter in @given_letters() { letter.given == given })
+      and every letter in @given_letters() { letter.given <= given }
   } else {
-    every letter in @history.letters { letter.given > @now }
+    @given_letters().is_empty()
   }
 }
 
-pub spec fn Case.was_overturned(self, letter: Letter) -> Bool {
+pub spec fn Case.was_overturned(self, letter: GivenLetter) -> Bool {
   any appeal in @history.appeals {
     appeal.letter == letter.letter
       and appeal.filed <= @now
@@ -149,14 +172,14 @@ pub spec fn Case.was_overturned(self, letter: Letter) -> Bool {
 }
 
 // From here on, `earlier` is the letters that came before the one in question, in order.
-pub spec fn Case.supports(self, trip: Trip, letter: Letter, earlier: [Letter]) -> Bool {
+pub spec fn Case.supports(self, trip: Trip, letter: GivenLetter, earlier: [GivenLetter]) -> Bool {
   letter.trips.has(trip.booking.trip)
     and @counts(trip)
     and @is_in_period(trip, letter.as_of)
     and every each in earlier { trip.booking.opens > each.given }
 }
 
-pub spec fn Case.stands(self, letter: Letter, earlier: [Letter]) -> Bool {
+pub spec fn Case.stands(self, letter: GivenLetter, earlier: [GivenLetter]) -> Bool {
   opaque
   not @was_overturned(letter)
     and letter.given - letter.as_of <= @policy.review_days * 24h
@@ -164,7 +187,7 @@ pub spec fn Case.stands(self, letter: Letter, earlier: [Letter]) -> Bool {
 }
 
 // Returns the policy's step for a letter that's given at this time.
-pub spec fn Case.step(self, given: Moment, earlier: [Letter]) -> Days {
+pub spec fn Case.step(self, given: Moment, earlier: [GivenLetter]) -> Days {
   opaque
   on_record = range_list(0, earlier.size).count(
     at => @stands(earlier[at], earlier[..at])
@@ -174,18 +197,18 @@ pub spec fn Case.step(self, given: Moment, earlier: [Letter]) -> Days {
 }
 
 // Returns how long a letter suspends the rider for, in all.
-pub spec fn Case.sentence(self, letter: Letter, earlier: [Letter]) -> Duration {
+pub spec fn Case.sentence(self, letter: GivenLetter, earlier: [GivenLetter]) -> Duration {
   if not @stands(letter, earlier) { return 0s }
   min(letter.suspension_days, @step(letter.given, earlier)) * 24h
 }
 
 // A suspension's clock waits for the end of the notice period, and for any date that was announced.
-pub spec fn clock_start(letter: Letter, policy: Policy) -> Moment {
+pub spec fn clock_start(letter: GivenLetter, policy: Policy) -> Moment {
   end_of_notice = letter.given + policy.notice_days * 24h
   if letter.suspension_from is some(date) and date > end_of_notice { date } else { end_of_notice }
 }
 
-pub spec fn Case.timer(self, letter: Letter) -> Timer {
+pub spec fn Case.timer(self, letter: GivenLetter) -> Timer {
   Timer {
     start: clock_start(letter, @policy),
     appeals: @history.appeals,
@@ -194,7 +217,7 @@ pub spec fn Case.timer(self, letter: Letter) -> Timer {
 }
 
 // Says whether the rider is serving this letter's suspension now.
-pub spec fn Case.suspends(self, letter: Letter, earlier: [Letter]) -> Bool {
+pub spec fn Case.suspends(self, letter: GivenLetter, earlier: [GivenLetter]) -> Bool {
   opaque
   @timer(letter).is_serving(@sentence(letter, earlier), @now)
 }

@@ -5,7 +5,9 @@ import json { Json }
 import ./appeals { Appeal, Span, are_as_of }
 import ./history { History }
 import ./journeys { Finding, judge }
-import ./letters { Letter, Ruling, allowed_days, are_in_order, last_given, rule_on, sort_letters }
+import ./letters {
+  GivenLetter, Ruling, allowed_days, are_in_order, last_given, rule_on, sort_letters,
+}
 import ./periods { Period }
 import ./policy { Days, Policy }
 import ./rules { Case, finishes_outing, is_tied_to }
@@ -123,7 +125,7 @@ pub fn review_rider(history: History, policy: Policy, now: Moment) -> Review {
   // said.
   claim every ruling in result.rulings {
     if ruling.effect is :suspension(span) {
-      history.letters.has(ruling.letter)
+      case.given_letters().has(ruling.letter)
         and ruling.letter.given + policy.notice_days * 24h <= span.from
         and span.until <= span.from + ruling.letter.suspension_days * 24h
         and any step in policy.suspension_days { span.until <= span.from + step * 24h }
@@ -159,13 +161,13 @@ pub fn review_rider(history: History, policy: Policy, now: Moment) -> Review {
 
   // There's a ruling on each letter that has been given, and it stands just if the rules say so.
   spec letters = result.rulings.map(ruling => ruling.letter)
-  claim are_in_order(result.rulings, history.letters.filter(letter => letter.given <= now))
+  claim are_in_order(result.rulings, case.given_letters())
   claim every at, ruling in result.rulings {
     ruling.effect.stands() == case.stands(ruling.letter, letters[..at])
   }
 
   // Their order depends only on the letters, so two reviews can be compared letter by letter.
-  claim letters == sort_letters(history.letters.filter(letter => letter.given <= now))
+  claim letters == sort_letters(case.given_letters())
 
   // One and the same letter stands, gave the notice and sets the length, at the rider's own step.
   claim every at, ruling in result.rulings {
@@ -258,7 +260,8 @@ pub fn review_rider(history: History, policy: Policy, now: Moment) -> Review {
   known = history.as_of(now)
   all_findings = judge(known.trips, policy, now)
   proof trips_are_judged(case, known.trips, all_findings)
-  rulings = rule_on(known.letters, all_findings, known.appeals, policy)
+  given = known.letters.filter_map(letter => letter.if_given())
+  rulings = rule_on(given, all_findings, known.appeals, policy)
 
   period = Period { as_of: now, last_letter: last_given(rulings) }
   findings = all_findings

@@ -1,3 +1,4 @@
+import ./letters { Letter }
 import ./samples { booked, canceled, day, decided, example_policy, excused, letter_on, no_shows }
 import ./samples { pending, rides, visited }
 
@@ -40,6 +41,21 @@ test "no number of misses suspends a rider who has had no letter" {
   history = History { rider: "ann", trips: no_shows([1, 2, 3, 4, 5, 6, 7, 8, 9]) }
   expect standing_at(history, day(30)) == :warning_due
   expect standing_at(history, day(99)) == :clear
+}
+
+test "a letter that hasn't been given changes no count, step or standing" {
+  var history = twice_warned()
+  history.letters[1] = Letter { ..history.letters[1], given: none }
+  expect standing_at(history, day(23)) == :warning_due
+  expect listed(review_at(history, day(23))) == "m5 m6 m7"
+  expect review_at(history, day(23)).warning?.suspension_days == 7
+}
+
+test "an appeal against a letter that hasn't been given holds a suspension" {
+  var history = twice_warned([decided("third", day(21), day(40))])
+  history.letters.push(Letter { ..letter_on("third", 20, [], 14), given: none })
+  expect standing_at(history, day(25)) == :appeal_pending
+  expect standing_at(history, day(43)) == :suspended(span(43, 50))
 }
 
 test "a warning lists the misses since the last letter, in order, with the next step" {

@@ -1,7 +1,7 @@
 // The lemmas that compare winning an appeal with losing it.
 part of promises
 
-proof fn stands_no_oftener(won: Case, lost: Case, letter: Letter, earlier: [Letter]) {
+proof fn stands_no_oftener(won: Case, lost: Case, letter: GivenLetter, earlier: [GivenLetter]) {
   require is_won_instead(won, lost)
   claim if won.stands(letter, earlier) { lost.stands(letter, earlier) }
 
@@ -16,7 +16,7 @@ proof fn stands_no_oftener(won: Case, lost: Case, letter: Letter, earlier: [Lett
   }
 }
 
-proof fn step_is_no_higher(won: Case, lost: Case, given: Moment, earlier: [Letter]) {
+proof fn step_is_no_higher(won: Case, lost: Case, given: Moment, earlier: [GivenLetter]) {
   require is_won_instead(won, lost)
   claim won.step(given, earlier) <= lost.step(given, earlier)
 
@@ -38,7 +38,7 @@ proof fn timers_agree(won: Timer, lost: Timer, until: Moment) {
   if until > lost.start { timers_agree(won, lost, until - 1us) }
 }
 
-proof fn suspends_no_longer(won: Case, lost: Case, letter: Letter, earlier: [Letter]) {
+proof fn suspends_no_longer(won: Case, lost: Case, letter: GivenLetter, earlier: [GivenLetter]) {
   require is_won_instead(won, lost)
   claim if won.suspends(letter, earlier) { lost.suspends(letter, earlier) }
 

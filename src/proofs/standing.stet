@@ -57,7 +57,7 @@ proof fn appeals_are_over(case: Case, known: [Appeal], rulings: [Ruling], span: 
 }
 
 proof fn last_letter_is_found(case: Case, rulings: [Ruling]) {
-  require are_in_order(rulings, case.history.letters.filter(letter => letter.given <= case.now))
+  require are_in_order(rulings, case.given_letters())
   claim case.is_last_letter(last_given(rulings))
 }
 
@@ -124,7 +124,7 @@ proof fn period_is_counted(case: Case, all: [Finding], period: Period, findings:
   )
 }
 
-spec fn letters_of(rulings: [Ruling]) -> [Letter] { rulings.map(ruling => ruling.letter) }
+spec fn letters_of(rulings: [Ruling]) -> [GivenLetter] { rulings.map(ruling => ruling.letter) }
 
 spec fn stand_rightly(case: Case, rulings: [Ruling]) -> Bool {
   every at, ruling in rulings {
@@ -179,7 +179,7 @@ proof fn step_is_found(case: Case, earlier: [Ruling], given: Moment) {
 
 proof fn letters_are_judged(case: Case, findings: [Finding], appeals: [Appeal], rulings: [Ruling]) {
   require are_judged(case, findings), are_as_of(appeals, case.history.appeals, case.now)
-  require are_in_order(rulings, case.history.letters.filter(letter => letter.given <= case.now))
+  require are_in_order(rulings, case.given_letters())
   require every at, ruling in rulings {
     ruling.effect.is_due(ruling.letter, rulings[..at], findings, appeals, case.policy)
   }
@@ -207,7 +207,7 @@ proof fn letters_are_judged(case: Case, findings: [Finding], appeals: [Appeal], 
   }
 }
 
-spec fn is_served_rightly(case: Case, ruling: Ruling, earlier: [Letter]) -> Bool {
+spec fn is_served_rightly(case: Case, ruling: Ruling, earlier: [GivenLetter]) -> Bool {
   now = case.now
   timer = case.timer(ruling.letter)
   (now == now + 1us or ruling.suspends_at(now) == case.suspends(ruling.letter, earlier))
@@ -363,14 +363,14 @@ proof fn no_shows_count(case: Case, findings: [Finding]) {
 }
 
 proof fn notice_was_given(case: Case, appeals: [Appeal], rulings: [Ruling]) {
-  require are_in_order(rulings, case.history.letters.filter(letter => letter.given <= case.now))
+  require are_in_order(rulings, case.given_letters())
   require every ruling in rulings {
     if ruling.effect is :suspension(each) { ruling.letter.allows(each, appeals, case.policy) }
   }
 
   claim every ruling in rulings {
     if ruling.effect is :suspension(span) {
-      case.history.letters.has(ruling.letter)
+      case.given_letters().has(ruling.letter)
         and ruling.letter.given + case.policy.notice_days * 24h <= span.from
         and span.until <= span.from + ruling.letter.suspension_days * 24h
         and any step in case.policy.suspension_days { span.until <= span.from + step * 24h }
