@@ -12,7 +12,11 @@ import ./logged {
   are_histories_of, are_read_from, bookings_in, filings_in, is_whole_appeal, is_whole_history,
 }
 import ./logged { decisions_on, fits, has_distinct_names, is_consistent, is_whole_trip, letters_in }
+import ./logged { deliveries_of, is_whole_letter }
 import ./trips { Booking, Cancellation, Excuse, Name, Trip, Visit }
+
+// Supplies `given` for a letter that was logged without it.
+pub data Delivery is Json { letter: Name, at: Moment }
 
 pub data Filing is Json { appeal: Name, letter: Name, at: Moment }
 
@@ -22,6 +26,7 @@ pub type Event =
   | cancellation(Cancellation)
   | excuse(Excuse)
   | letter(Letter)
+  | delivery(Delivery)
   | appeal(Filing)
   | decision(Decision)
 
@@ -35,6 +40,8 @@ pub type Problem =
   | unknown(Kind, Name)
   | other_rider(trip: Name)
   | return_not_later(outbound: Name)
+  | given_twice(letter: Name)
+  | delivered_too_soon(letter: Name)
   | decided_twice(appeal: Name)
   | decided_too_soon(appeal: Name)
 
@@ -45,6 +52,8 @@ pub fn Problem.message(self) -> Text {
     :unknown(kind, name) => "the log has no {kind.name} {json.quote(name)}"
     :other_rider(trip) => "trip {json.quote(trip)} is another rider's"
     :return_not_later(outbound) => "a return has to be later than trip {json.quote(outbound)}"
+    :given_twice(letter) => "letter {json.quote(letter)} has already been given"
+    :delivered_too_soon(letter) => "letter {json.quote(letter)} is delivered before its review"
     :decided_twice(appeal) => "appeal {json.quote(appeal)} already has a decision"
     :decided_too_soon(appeal) => "appeal {json.quote(appeal)} is decided before it's filed"
   }
@@ -90,7 +99,7 @@ pub fn sort_into_histories(events: [Event]) -> List<History> {
   var records = Records {}
   for at, event in events {
     invariant hold_trips(records.trips, events[..at], [])
-    invariant hold_letters(records.letters, events[..at])
+    invariant hold_letters(records.letters, events[..at], [])
     invariant hold_appeals(records.appeals, events[..at], [])
 
     proof if not records.has_room_for(event) { repeat_is_a_mistake(records, events, at) }
@@ -99,7 +108,7 @@ pub fn sort_into_histories(events: [Event]) -> List<History> {
 
   for at, event in events {
     invariant hold_trips(records.trips, events, events[..at])
-    invariant hold_letters(records.letters, events)
+    invariant hold_letters(records.letters, events, events[..at])
     invariant hold_appeals(records.appeals, events, events[..at])
     invariant every done in events[..at] { fits(done, events) }
 
@@ -131,7 +140,7 @@ fn Records.declare(edit self, event: Event) {
       appeal = Appeal { letter: filing.letter, filed: filing.at }
       add_new(edit @appeals, :appeal, filing.appeal, appeal)
     }
-    :visit(_) | :cancellation(_) | :excuse(_) | :decision(_) => {}
+    :visit(_) | :cancellation(_) | :excuse(_) | :delivery(_) | :decision(_) => {}
   }
 }
 
@@ -154,6 +163,7 @@ fn Records.connect(edit self, event: Event) {
     :cancellation(cancellation) => @trip(cancellation.trip).cancellations.push(cancellation)
     :excuse(excuse) => @trip(excuse.trip).excuses.push(excuse)
     :letter(letter) => for name in letter.trips { _ = @booking_of(letter.rider, name) }
+    :delivery(delivery) => @deliver(delivery)
     :appeal(filing) => if not @letters.has(filing.letter) {
       fail Problem.unknown(:letter, filing.letter)
     }
@@ -169,6 +179,13 @@ fn Records.booking_of(self, rider: Name, name: Name) -> read Booking {
   trip = @trip(name)
   if trip.booking.rider != rider { fail Problem.other_rider(name) }
   trip.booking
+}
+
+fn Records.deliver(edit self, delivery: Delivery) {
+  edit letter = @letters.get(delivery.letter) else fail Problem.unknown(:letter, delivery.letter)
+  if letter.given is not none { fail Problem.given_twice(delivery.letter) }
+  if delivery.at < letter.as_of { fail Problem.delivered_too_soon(delivery.letter) }
+  letter.given = delivery.at
 }
 
 fn Records.decide(edit self, decision: Decision) {

@@ -9,6 +9,7 @@ const letter = `{"type":"letter","letter":"w","rider":"ann","as_of":"2026-03-02T
 const sent =
   `{"type":"letter","letter":"w","rider":"ann","as_of":"2026-03-02T09:00:00Z","trips":["t"]}`
 
+const delivery = `{"type":"delivery","letter":"w","at":"2026-03-03T09:00:00Z"}`
 const appeal = `{"type":"appeal","appeal":"a","letter":"w","at":"2026-03-04T09:00:00Z"}`
 const decision = `{"type":"decision","appeal":"a","at":"2026-03-05T09:00:00Z","granted":true}`
 
@@ -33,6 +34,21 @@ test "a letter may leave out when it was given, and can still be appealed" {
   [ann] = read_log([booking, sent, appeal].join("\n")) else panic("there's one rider")
   expect ann.letters[0].given is none
   expect ann.appeals.size == 1
+}
+
+test "a delivery supplies that time, before or after its letter's line" {
+  expected = read_log([booking, letter].join("\n"))
+  expect read_log([booking, sent, delivery].join("\n")) == expected
+  expect read_log([delivery, booking, sent].join("\n")) == expected
+}
+
+test "a letter is given once, and not before its review" {
+  expect refusal([booking, delivery]) == `2: the log has no letter "w"`
+  expect refusal([booking, delivery, letter]) == `2: letter "w" has already been given`
+  expect refusal([booking, sent, delivery, delivery]) == `4: letter "w" has already been given`
+  expect refusal([booking, sent, delivery.replace("03T09:00", "02T09:00")]) == "accepted"
+  expect refusal([booking, sent, delivery.replace("03T09:00", "02T08:59")])
+    == `3: letter "w" is delivered before its review`
 }
 
 test "riders are kept apart, and sorted by name" {
@@ -82,7 +98,7 @@ test "times that run backward are refused" {
 test "a line that doesn't say just what's expected is refused" {
   expect refusal([booking, "\{"]) == `2: must be JSON, but ends too soon`
   expect refusal([booking, excuse.replace("excuse", "excused")])
-    == `2: "type": must be booking, visit, cancellation, excuse, letter, appeal or decision`
+    == `2: "type": must be booking, visit, cancellation, excuse, letter, delivery, appeal or decision`
   expect refusal([booking, visit.replace(`,"boarded":false`, "")]) == `2: "boarded": is needed`
   expect refusal([booking.replace(`"from"`, `"returns":"s","from"`)])
     == `1: returns isn't allowed here. Did you mean return_of?`

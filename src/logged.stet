@@ -1,7 +1,7 @@
 // What the log says about each rider. The claims on `sort_into_histories` are stated with these.
 import json
 import ./appeals { Appeal, Decision }
-import ./events { Event, Filing }
+import ./events { Delivery, Event, Filing }
 import ./history { History }
 import ./letters { Letter }
 import ./trips { Booking, Cancellation, Excuse, Name, Trip, Visit }
@@ -42,6 +42,14 @@ pub spec fn excuses_for(trip: Name, events: [Event]) -> [Excuse] {
   events.filter_map(event => if event is :excuse(each) and each.trip == trip { each } else { none })
 }
 
+pub spec fn deliveries_of(letter: Name, events: [Event]) -> [Delivery] {
+  events.filter_map(event => if event is :delivery(each) and each.letter == letter {
+    each
+  } else {
+    none
+  })
+}
+
 pub spec fn decisions_on(appeal: Name, events: [Event]) -> [Decision] {
   events.filter_map(event => if event is :decision(each) and each.appeal == appeal {
     each
@@ -55,6 +63,17 @@ pub spec fn is_whole_trip(trip: Trip, events: [Event]) -> Bool {
   trip.visits == visits_to(trip.booking.trip, events)
     and trip.cancellations == cancellations_of(trip.booking.trip, events)
     and trip.excuses == excuses_for(trip.booking.trip, events)
+}
+
+// Says whether the letter is just as it was logged, but for the time that its delivery supplies.
+pub spec fn is_whole_letter(letter: Letter, logged: Letter, events: [Event]) -> Bool {
+  deliveries = deliveries_of(logged.letter, events)
+  Letter { ..letter, given: none } == Letter { ..logged, given: none }
+    and if deliveries.is_empty() {
+      letter.given == logged.given
+    } else {
+      deliveries.size == 1 and logged.given is none and letter.given == deliveries[0].at
+    }
 }
 
 pub spec fn is_whole_appeal(appeal: Appeal, filing: Filing, events: [Event]) -> Bool {
@@ -71,12 +90,14 @@ pub spec fn is_whole_appeal(appeal: Appeal, filing: Filing, events: [Event]) -> 
 // Says whether the history has all that the log says of its rider, once each, and nothing else.
 pub spec fn is_whole_history(history: History, events: [Event]) -> Bool {
   opaque
+  letters = letters_in(events).filter(letter => letter.rider == history.rider)
   filings = filings_in(events)
     .filter(filing => any letter in history.letters { letter.letter == filing.letter })
   history.trips.map(trip => trip.booking)
       == bookings_in(events).filter(each => each.rider == history.rider)
     and (every trip in history.trips { is_whole_trip(trip, events) })
-    and history.letters == letters_in(events).filter(letter => letter.rider == history.rider)
+    and history.letters.size == letters.size
+    and (every at, letter in history.letters { is_whole_letter(letter, letters[at], events) })
     and history.appeals.size == filings.size
     and every at, appeal in history.appeals { is_whole_appeal(appeal, filings[at], events) }
 }
@@ -114,6 +135,9 @@ pub spec fn fits(event: Event, events: [Event]) -> Bool {
     :letter(letter) => every name in letter.trips {
       any booking in bookings_in(events) { booking.trip == name and booking.rider == letter.rider }
     }
+    :delivery(delivery) => any letter in letters_in(events) {
+      letter.letter == delivery.letter and letter.given is none and letter.as_of <= delivery.at
+    }
     :appeal(filing) => any letter in letters_in(events) { letter.letter == filing.letter }
     :decision(decision) => any filing in filings_in(events) {
       filing.appeal == decision.appeal and filing.at <= decision.at
@@ -131,5 +155,6 @@ pub spec fn has_distinct_names(events: [Event]) -> Bool {
 pub spec fn is_consistent(events: [Event]) -> Bool {
   has_distinct_names(events)
     and (every event in events { fits(event, events) })
+    and (every letter in letters_in(events) { deliveries_of(letter.letter, events).size <= 1 })
     and every filing in filings_in(events) { decisions_on(filing.appeal, events).size <= 1 }
 }

@@ -4,7 +4,7 @@ import json
 import random
 import zone
 import ./appeals { Decision }
-import ./events { Event, Filing, read_log, sort_into_histories }
+import ./events { Delivery, Event, Filing, read_log, sort_into_histories }
 import ./export { json_report }
 import ./letters { Letter }
 import ./policy { Days, Policy, parse_policy }
@@ -160,11 +160,16 @@ fn World.events(self) -> List<Event> {
   }
 
   for each in @letters {
+    has_delivery = each.given % 2 == 0
+    if has_delivery {
+      events.push(:delivery(Delivery { letter: each.name, at: hour(each.given) }))
+    }
+
     events.push(:letter(Letter {
       letter: each.name,
       rider: @rider,
       as_of: hour(each.as_of),
-      given: hour(each.given),
+      given: if has_delivery { none } else { hour(each.given) },
       trips: each.trips,
       suspension_days: each.days,
       suspension_from: each.from.map(from => hour(from)),

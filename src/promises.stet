@@ -25,7 +25,7 @@ spec fn clears(event: Event, booking: Booking, policy: Policy, now: Moment) -> B
         or visit.left - visit.arrived < policy.wait_minutes * 1m)
     :excuse(excuse) => excuse.trip == booking.trip and excuse.at <= now
     :cancellation(each) => each.trip == booking.trip and each.at <= now and each.by == :service
-    :booking(_) | :letter(_) | :appeal(_) | :decision(_) => false
+    :booking(_) | :letter(_) | :delivery(_) | :appeal(_) | :decision(_) => false
   }
 }
 

@@ -11,9 +11,11 @@ spec fn hold_trips(trips: Map<Text, Trip>, declared: [Event], connected: [Event]
   }
 }
 
-spec fn hold_letters(letters: Map<Text, Letter>, declared: [Event]) -> Bool {
-  letters.values() == letters_in(declared)
-    and every name, letter in letters { letter.letter == name }
+spec fn hold_letters(letters: Map<Text, Letter>, declared: [Event], connected: [Event]) -> Bool {
+  logged = letters_in(declared)
+  letters.size == logged.size and every at, entry in letters.entry_list() {
+    entry.key == logged[at].letter and is_whole_letter(entry.value, logged[at], connected)
+  }
 }
 
 spec fn hold_appeals(appeals: Map<Text, Appeal>, declared: [Event], connected: [Event]) -> Bool {
@@ -25,7 +27,7 @@ spec fn hold_appeals(appeals: Map<Text, Appeal>, declared: [Event], connected: [
 
 spec fn Records.hold(self, declared: [Event], connected: [Event]) -> Bool {
   hold_trips(@trips, declared, connected)
-    and hold_letters(@letters, declared)
+    and hold_letters(@letters, declared, connected)
     and hold_appeals(@appeals, declared, connected)
 }
 
@@ -109,6 +111,13 @@ proof fn history_is_whole(records: Records, events: [Event], history: History) {
     each => each.rider == history.rider,
     (trip, booking) => trip.booking == booking,
   )
+  filters_match(
+    records.letters.values(),
+    letters_in(events),
+    letter => letter.rider == history.rider,
+    logged => logged.rider == history.rider,
+    (letter, logged) => is_whole_letter(letter, logged, events),
+  )
   prove every appeal in records.appeals.values() {
     is_against(appeal, history.rider, records.letters)
       == any letter in history.letters { letter.letter == appeal.letter }
@@ -137,7 +146,7 @@ spec fn Records.has_room_for(self, event: Event) -> Bool {
     :booking(booking) => not @trips.has(booking.trip)
     :letter(letter) => not @letters.has(letter.letter)
     :appeal(filing) => not @appeals.has(filing.appeal)
-    :visit(_) | :cancellation(_) | :excuse(_) | :decision(_) => true
+    :visit(_) | :cancellation(_) | :excuse(_) | :delivery(_) | :decision(_) => true
   }
 }
 
@@ -156,6 +165,9 @@ spec fn Records.can_connect(self, event: Event) -> Bool {
     :letter(letter) => every name in letter.trips {
       @trips.get(name) is some(trip) and trip.booking.rider == letter.rider
     }
+    :delivery(delivery) => @letters.get(delivery.letter) is some(letter)
+      and letter.given is none
+      and letter.as_of <= delivery.at
     :appeal(filing) => @letters.has(filing.letter)
     :decision(decision) => @appeals.get(decision.appeal) is some(appeal)
       and appeal.decision is none
@@ -184,6 +196,13 @@ proof fn event_is_checked(records: Records, events: [Event], at: Size) {
     fits(events[at], events)
   } else {
     not is_consistent(events)
+  }
+
+  if events[at] is :delivery(delivery) {
+    // The whole log has this delivery as well as those before it.
+    prove events == events[..at] + [events[at]] + events[at + 1..]
+    prove deliveries_of(delivery.letter, events).size
+      > deliveries_of(delivery.letter, events[..at]).size
   }
 
   if events[at] is :decision(decision) {
