@@ -16,6 +16,7 @@ data RiderEntry is Json {
   warning: WarningEntry?,
   missed_trips: List<TripEntry>,
   letters: List<LetterEntry>,
+  in_post: List<Name>?,
 }
 
 data WarningEntry { trips: List<Name>, suspension_days: Days }
@@ -52,6 +53,7 @@ pub fn json_report(review: Review, policy: Policy) -> Text {
       letter: ruling.letter.letter,
       effect: ruling.effect,
     }),
+    in_post: if review.in_post.is_empty() { none } else { review.in_post },
   })
 }
 

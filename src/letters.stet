@@ -46,6 +46,15 @@ pub fn Letter.if_given(self) -> GivenLetter? {
   }
 }
 
+// Returns the names of the letters that are on their way, in order. The letters are as they were
+// known at `now`. One that would come too late to stand is taken as lost.
+pub fn names_in_post(letters: [Letter], policy: Policy, now: Moment) -> List<Name> {
+  letters
+    .filter(letter => letter.given is none and now <= letter.as_of + days(policy.review_days))
+    .map(letter => letter.letter)
+    .sorted()
+}
+
 pub type Effect =
   | overturned        // The rider won an appeal against it.
   | stale             // It came more than a review period after its review.

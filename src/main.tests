@@ -152,3 +152,14 @@ test "JSON says when a rider may not ride" with scenarios {
         + "\}\}]\}\n"
   })
 }
+
+test "both reports end with any letters that are in the post" with scenarios {
+  with_tool(() => {
+    arguments = "policy log --rider ben --at 2026-03-12T00:00:00Z"
+    expect run_command("{arguments} --json").stdout
+      .ends_with(`"letters":[{"letter":"L1","effect":{"type":"warning"}}],"in_post":["L2"]}` + "\n")
+    expect run_command(arguments).stdout.ends_with(
+      "  Letters:\n    L1  given 2026-02-11 12:00 UTC  a warning alone\n    L2  in the post\n"
+    )
+  })
+}

@@ -53,6 +53,9 @@ table Route | from: Str | to: Str {
   to_shop   | "home"    | "shop"
 }
 
+// Later than any review.
+const no_hour = 1_000_000
+
 // All of these times are in hours.
 data ModelTrip {
   name: Name,
@@ -63,6 +66,7 @@ data ModelTrip {
   excused: Int?,
 }
 
+// A letter that's never delivered is given at `no_hour`.
 data ModelLetter { name: Name, as_of: Int, given: Int, trips: List<Name>, days: Days, from: Int? }
 data ModelAppeal { letter: Name, filed: Int, decided: Int, granted: Bool }
 
@@ -105,7 +109,7 @@ fn draw_world(seed: u32, rider: Name = "ann") -> World {
     world.letters.push(ModelLetter {
       name: "{rider}-w{number}",
       as_of,
-      given,
+      given: if rng.below(12) == 0 { no_hour } else { given },
       trips,
       days: rng.below(5),
       from: if rng.below(3) == 0 { as_of + rng.below(72) } else { none },
@@ -160,7 +164,8 @@ fn World.events(self) -> List<Event> {
   }
 
   for each in @letters {
-    has_delivery = each.given % 2 == 0
+    is_given = each.given != no_hour
+    has_delivery = is_given and each.given % 2 == 0
     if has_delivery {
       events.push(:delivery(Delivery { letter: each.name, at: hour(each.given) }))
     }
@@ -169,7 +174,7 @@ fn World.events(self) -> List<Event> {
       letter: each.name,
       rider: @rider,
       as_of: hour(each.as_of),
-      given: if has_delivery { none } else { hour(each.given) },
+      given: if is_given and not has_delivery { hour(each.given) } else { none },
       trips: each.trips,
       suspension_days: each.days,
       suspension_from: each.from.map(from => hour(from)),
@@ -246,6 +251,12 @@ fn World.expected(self, now: Int) -> (Bool, List<Name>) {
   (is_suspended, @pattern(now, since, @trips.map(trip => trip.name), now))
 }
 
+fn World.in_post(self, now: Int) -> List<Name> {
+  @letters
+    .filter(letter => letter.as_of <= now < letter.given and now - letter.as_of <= 96)
+    .map(letter => letter.name)
+}
+
 fn review_hours() -> List<Int> { List.filled_by(33, step => 5 + 18 * step) }
 
 fn review_at(events: [Event], now: Int) -> Review {
@@ -267,6 +278,7 @@ test "the library agrees with the model, whatever the order of events" (seed: u3
   for now in review_hours() {
     review = review_at(events, now)
     expect (is_suspended(review), listed(review)) == world.expected(now)
+    expect review.in_post == world.in_post(now)
   }
 }
 

@@ -29,7 +29,9 @@ pub fn text_report(review: Review, policy: Policy, local: Zone) -> Text {
   )
   report += section("Not counted", removed.map(finding => trip_row(finding, review, local)))
 
-  report + section("Letters", review.rulings.map(ruling => letter_row(ruling, local)))
+  var letters = review.rulings.map(ruling => letter_row(ruling, local))
+  for name in review.in_post { letters.push([name, "in the post"]) }
+  report + section("Letters", letters)
 }
 
 fn letter_row(ruling: Ruling, local: Zone) -> List<Text> {

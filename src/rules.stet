@@ -144,6 +144,12 @@ pub spec fn Case.is_pattern(self, misses: Int, as_of: Moment) -> Bool {
 
 pub spec fn Case.given_letters(self) -> [GivenLetter] { given_by(@history.letters, @now) }
 
+pub spec fn Case.is_in_post(self, letter: Letter) -> Bool {
+  letter.as_of <= @now
+    and @now - letter.as_of <= @policy.review_days * 24h
+    and not (letter.given is some(given) and given <= @now)
+}
+
 // Says whether a warning would have to list this trip now.
 pub spec fn Case.must_list(self, trip: Trip) -> Bool {
   @counts(trip)

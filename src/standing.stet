@@ -6,7 +6,7 @@ import ./appeals { Appeal, Span, are_as_of }
 import ./history { History }
 import ./journeys { Finding, judge }
 import ./letters {
-  GivenLetter, Ruling, allowed_days, are_in_order, last_given, rule_on, sort_letters,
+  GivenLetter, Ruling, allowed_days, are_in_order, last_given, names_in_post, rule_on, sort_letters,
 }
 import ./periods { Period }
 import ./policy { Days, Policy }
@@ -41,6 +41,8 @@ pub data Review {
   // This is there whenever the misses make a pattern, whatever the standing.
   warning: Warning?,
   rulings: List<Ruling>,
+  // The letters that are on their way, in order of name. They have no ruling yet.
+  in_post: List<Name>,
 }
 
 // Says whether the rider is kept off for all of this span, and may ride as soon as it ends.
@@ -166,7 +168,16 @@ pub fn review_rider(history: History, policy: Policy, now: Moment) -> Review {
     ruling.effect.stands() == case.stands(ruling.letter, letters[..at])
   }
 
-  // Their order depends only on the letters, so two reviews can be compared letter by letter.
+  // A letter is in the post from its review until it's given or lost.
+  claim every letter in history.letters {
+    if case.is_in_post(letter) { result.in_post.has(letter.letter) }
+  }
+
+  claim every name in result.in_post {
+    any letter in history.letters { letter.letter == name and case.is_in_post(letter) }
+  }
+
+  // The order of the rulings depends only on the letters, so two reviews can be compared.
   claim letters == sort_letters(case.given_letters())
 
   // One and the same letter stands, gave the notice and sets the length, at the rider's own step.
@@ -289,7 +300,18 @@ pub fn review_rider(history: History, policy: Policy, now: Moment) -> Review {
   standing = decide_standing(rulings, known.appeals, warning is not none, policy, now)
   proof if standing is :suspended(span) { appeals_are_over(case, known.appeals, rulings, span) }
 
-  Review { rider: history.rider, period, standing, findings, misses, trips, warning, rulings }
+  in_post = names_in_post(known.letters, policy, now)
+  Review {
+    rider: history.rider,
+    period,
+    standing,
+    findings,
+    misses,
+    trips,
+    warning,
+    rulings,
+    in_post,
+  }
 }
 
 fn decide_standing(

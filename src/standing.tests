@@ -51,6 +51,22 @@ test "a letter that hasn't been given changes no count, step or standing" {
   expect review_at(history, day(23)).warning?.suspension_days == 7
 }
 
+test "a letter of either form is in the post from its review until it's given or lost" {
+  letters = [
+    Letter { ..letter_on("never", 4, []), given: none },
+    Letter { ..letter_on("late", 4, []), given: day(40) },
+    Letter { ..letter_on("soon", 4, []), given: day(6) },
+  ]
+
+  history = History { rider: "ann", letters }
+  expect review_at(history, day(4) - 1us).in_post.is_empty()
+  expect review_at(history, day(4)).in_post == ["late", "never", "soon"]
+  expect review_at(history, day(6) - 1us).in_post == ["late", "never", "soon"]
+  expect review_at(history, day(6)).in_post == ["late", "never"]
+  expect review_at(history, day(34)).in_post == ["late", "never"]
+  expect review_at(history, day(34) + 1us).in_post.is_empty()
+}
+
 test "an appeal against a letter that hasn't been given holds a suspension" {
   var history = twice_warned([decided("third", day(21), day(40))])
   history.letters.push(Letter { ..letter_on("third", 20, [], 14), given: none })
