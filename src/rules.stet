@@ -177,6 +177,27 @@ pub spec fn Case.was_overturned(self, letter: GivenLetter) -> Bool {
   }
 }
 
+pub spec fn Case.has_pending_appeal(self) -> Bool {
+  any appeal in @history.appeals {
+    appeal.filed <= @now and not (appeal.decision is some(decision) and decision.at <= @now)
+  }
+}
+
+// Says whether `from` is the first moment, from `earliest` on, that's long enough after each
+// decision so far.
+pub spec fn Case.is_first_clear_moment(self, from: Moment, earliest: Moment) -> Bool {
+  grace = @policy.days_after_appeal * 24h
+  from >= earliest
+    and (every appeal in @history.appeals {
+      if appeal.filed <= @now and appeal.decision is some(decision) and decision.at <= @now {
+        decision.at + grace <= from
+      }
+    })
+    and (from == earliest or any appeal in @history.appeals {
+      appeal.decision is some(decision) and decision.at <= @now and decision.at + grace == from
+    })
+}
+
 // From here on, `earlier` is the letters that came before the one in question, in order.
 pub spec fn Case.supports(self, trip: Trip, letter: GivenLetter, earlier: [GivenLetter]) -> Bool {
   letter.trips.has(trip.booking.trip)
