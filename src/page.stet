@@ -1,0 +1,89 @@
+// Writes a drafted letter as a page for its rider.
+import printf { replace_control_chars }
+import unicode
+import zone { Zone }
+import ./drafts { Draft }
+import ./journeys { Finding }
+import ./policy { Days, Policy }
+
+// `appeal_to` may be an address of several lines.
+pub fn letter_page(draft: Draft, policy: Policy, appeal_to: Str, local: Zone) -> Text {
+  letter = draft.letter
+  period = in_days(policy.review_days)
+  percent = policy.min_percent.text().without_trailing_zeros()
+  trips = unicode.format_table(draft.misses.map(miss => trip_row(miss, local)), [])
+  """
+    Letter {replace_control_chars(letter.letter)}
+
+    Dear {replace_control_chars(letter.rider)},
+
+    We are writing about some rides that you booked with us.
+    In the {period} up to {when(letter.as_of, local)},
+    {draft.misses.size} of your {draft.trips} trips count as missed:
+
+    {indented(trips)}
+
+    A no-show means that our vehicle came on time and waited, but you did not
+    board. A late cancellation means that you canceled after our deadline.
+
+    We send this letter when a rider has at least {policy.min_misses} misses in {period},
+    and they make up at least {percent}% of that rider's trips.
+
+    {consequence(draft, policy, local)}
+
+    If you had a reason for a miss, or our records are wrong, please tell us.
+    You may explain any miss, or appeal this letter, by contacting:
+
+    {indented(appeal_to)}
+
+    You keep riding while an appeal is pending.
+
+    Thank you for riding with us.
+
+    """
+}
+
+fn trip_row(miss: Finding, local: Zone) -> List<Text> {
+  booking = miss.booking
+  [
+    booking.trip,
+    when(booking.opens, local),
+    "{booking.from} to {booking.to}",
+    miss.outcome.description,
+  ]
+}
+
+fn consequence(draft: Draft, policy: Policy, local: Zone) -> Text {
+  if draft.letter.suspension_days == 0 {
+    return "This letter is only a warning. It does not suspend your rides."
+  }
+
+  length = in_days(draft.letter.suspension_days)
+  match draft.dates {
+    some(dates) => """
+      We are sorry to say that your rides will be suspended for {length},
+      from {when(dates.from, local)} until {when(dates.until, local)}.
+      Late delivery of this letter, or an appeal, can put these dates back.
+      The suspension will not start any sooner.
+      """
+    none => """
+      We are sorry to say that your rides will be suspended for {length}.
+      There are no dates yet, because you have an appeal pending.
+      The suspension will not start before that appeal is decided, or until
+      {in_days(policy.notice_days)} after this letter reaches you. Late delivery or another appeal
+      can put it back.
+      """
+  }
+}
+
+fn indented(text: Str) -> Text {
+  text.lines().map(line => "  {replace_control_chars(line)}").join("\n")
+}
+
+fn in_days(count: Days) -> Text { count.with_noun("day", "days") }
+
+// A letter's dates are a promise, so they aren't rounded to the minute as a report's are.
+fn when(moment: Moment, local: Zone) -> Text {
+  is_on_the_minute = local.format("%S%.f", moment) == "00"
+  local.format(if is_on_the_minute { "%Y-%m-%d %H:%M %Z" } else { "%Y-%m-%d %T%.f %Z" }, moment)
+}

@@ -1,0 +1,93 @@
+import ./appeals { Appeal }
+import ./drafts { draft_letter }
+import ./history { History }
+import ./samples { between, booked, canceled, day, example_policy, letter_on, no_shows, pending }
+import ./samples { rides }
+
+// She was warned on day 4, and has missed three more trips by day 8.
+fn warned(appeals: [Appeal] = []) -> History {
+  gave_up = canceled(between(booked("m7", day(7)), "home", "market"), -1h)
+  History {
+    rider: "ann",
+    trips: no_shows([1, 2, 3, 5, 6]) + [gave_up] + rides([1]),
+    letters: [letter_on("first", 4, [1, 2, 3])],
+    appeals,
+  }
+}
+
+fn page_for(
+  history: History,
+  policy: Policy = example_policy(),
+  deliver_by: Moment = day(10),
+) -> Text {
+  draft = draft_letter(history, policy, day(8), deliver_by, Set()) else panic("a warning is due")
+  letter_page(draft, policy, "Rider Services\n1 Depot Road", Zone.new_utc())
+}
+
+test "a page says all that a rider needs to know" {
+  expect page_for(warned()) == """
+    Letter ann-1
+
+    Dear ann,
+
+    We are writing about some rides that you booked with us.
+    In the 30 days up to 2026-03-08 09:00 UTC,
+    3 of your 7 trips count as missed:
+
+      m5  2026-03-05 09:00 UTC  home to clinic  no-show
+      m6  2026-03-06 09:00 UTC  home to clinic  no-show
+      m7  2026-03-07 09:00 UTC  home to market  late cancellation
+
+    A no-show means that our vehicle came on time and waited, but you did not
+    board. A late cancellation means that you canceled after our deadline.
+
+    We send this letter when a rider has at least 3 misses in 30 days,
+    and they make up at least 20% of that rider's trips.
+
+    We are sorry to say that your rides will be suspended for 7 days,
+    from 2026-03-24 09:00 UTC until 2026-03-31 09:00 UTC.
+    Late delivery of this letter, or an appeal, can put these dates back.
+    The suspension will not start any sooner.
+
+    If you had a reason for a miss, or our records are wrong, please tell us.
+    You may explain any miss, or appeal this letter, by contacting:
+
+      Rider Services
+      1 Depot Road
+
+    You keep riding while an appeal is pending.
+
+    Thank you for riding with us.
+
+    """
+}
+
+test "a warning alone announces no suspension" {
+  page = page_for(History { ..warned(), letters: [] })
+  expect page.contains("6 of your 7 trips") and page.contains("only a warning")
+  expect not page.contains("suspended")
+}
+
+test "while an appeal is pending, a page gives the length and no dates" {
+  page = page_for(warned([pending("first", day(5))]))
+  expect page.contains("suspended for 7 days.\nThere are no dates yet")
+  expect page.contains("14 days after this letter reaches you")
+  expect page.count("UTC") == 4
+}
+
+test "neither a threshold nor a date is rounded" {
+  policy = Policy { ..example_policy(), min_percent: 33.3, suspension_days: [1] }
+  page = page_for(warned(), policy, day(10) + 30.5s)
+  expect page.contains("at least 33.3% of")
+  expect page.contains(
+    "1 day,\nfrom 2026-03-24 09:00:30.500 UTC until 2026-03-25 09:00:30.500 UTC."
+  )
+}
+
+test "a name from the log can't forge a line or a page" {
+  var history = History { ..warned(), rider: "ann\n\u{c}Dear ben" }
+  history.trips[3] = between(history.trips[3], "home\n", "\u{c}\u{1b}[2J")
+  page = page_for(history)
+  expect page.lines().size == page_for(warned()).lines().size
+  expect not page.has(12) and not page.has(27)
+}
