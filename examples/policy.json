@@ -8,5 +8,6 @@
   "notice_days": 14,
   "days_after_appeal": 3,
   "suspension_days": [0, 7, 14],
-  "record_days": 365
+  "record_days": 365,
+  "appeal_to": "Rider Services, 555-0100"
 }

@@ -1,5 +1,7 @@
-// Writes a review as JSON, for a booking or a mailing system to read.
+// Writes a review or a draft as JSON, for a booking or a mailing system to read.
 import json { Json }
+import ./drafts { Draft }
+import ./events { Event }
 import ./journeys { Finding }
 import ./letters { Effect }
 import ./policy { Days, Policy }
@@ -56,6 +58,9 @@ pub fn json_report(review: Review, policy: Policy) -> Text {
     in_post: if review.in_post.is_empty() { none } else { review.in_post },
   })
 }
+
+// Returns the line that adds this letter to the log.
+pub fn log_line(draft: Draft) -> Text { json.encode(Event.letter(draft.letter)) }
 
 fn trip_entry(finding: Finding, counts: Bool) -> TripEntry {
   TripEntry {

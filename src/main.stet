@@ -1,54 +1,51 @@
 // missed-rides POLICY LOG
 //
-// Reads the operator's policy and log, and prints each rider's review.
+// Reads the operator's policy and log, and prints each rider's review, or drafts their letters.
 import cli
 import io
 import json
 import system
 import time
 import zone
+import ./drafts { draft_letter, is_deliverable, letter_names }
 import ./events { read_log }
-import ./export { json_report }
+import ./export { json_report, log_line }
 import ./history { History }
-import ./policy { parse_policy }
+import ./page { letter_page }
+import ./policy { Policy, parse_policy }
 import ./report { text_report }
 import ./standing { review_rider }
 
+const form_feed = "\u{c}"
+
 // Reviews missed rides, and prints each rider's standing.
 data Options {
-  policy: cli.File,     // the thresholds, as JSON
-  log: cli.FileOrDash,  // one JSON event on each line, or - for standard input
-  at: time.Timestamp?,  // review as of this time, such as 2026-03-31T17:00:00Z, and not now
-  rider: Text?,         // review only this rider
-  as_json: Bool,        // print one JSON object for each rider
+  policy: cli.File,        // the thresholds, as JSON
+  log: cli.FileOrDash,     // one JSON event on each line, or - for standard input
+  at: time.Timestamp?,     // review as of this time, such as 2026-03-31T17:00:00Z, and not now
+  draft: time.Timestamp?,  // print the letters that are due at --at, for delivery by this time
+  rider: Text?,            // review only this rider
+  as_json: Bool,           // print one JSON object for each rider
 }
 
 Options is cli.Cli {
-  policy as "POLICY", log as "LOG", at as "--at TIME", rider as "--rider NAME", as_json as "--json"
+  policy as "POLICY",
+  log as "LOG",
+  at as "--at TIME",
+  draft as "--draft TIME",
+  rider as "--rider NAME",
+  as_json as "--json"
 }
 
 // The ways that a run can fail. Each one holds the message for the user.
-type Failure = refused(Text) | read_failed(Text) | write_failed(Text)
+type Failure = refused(Text) | bad_option(Text) | read_failed(Text) | write_failed(Text)
 
 fn run(options: Options) {
   policy_source = io.read(options.policy.path()) catch e { fail Failure.read_failed("{e}") }
   policy = parse_policy(policy_source) catch e { fail Failure.refused("the policy: {e}") }
+  if options.draft is some(deliver_by) { return print_drafts(options, policy, deliver_by.moment()) }
 
-  log = io.reader_or_stdin(options.log.path()).read_all() catch e {
-    fail Failure.read_failed("{e}")
-  }
-
-  var histories = read_log(log) catch e {
-    fail Failure.refused("line {e.line} of the log: {e.problem.message()}")
-  }
-
-  if options.rider is some(name) {
-    histories.retain(history => history.rider == name)
-    if histories.is_empty() {
-      fail Failure.refused("the log has no rider {json.quote(name)}")
-    }
-  }
-
+  histories = chosen_riders(read_histories(options.log), options.rider)
   now = options.at?.moment() else Clock.now()
   if options.as_json {
     return print_each("", histories, history => {
@@ -56,16 +53,61 @@ fn run(options: Options) {
     })
   }
 
-  local = zone.local(system.time_zone()) catch e { fail Failure.read_failed("{e}") }
+  local = local_zone()
   print_each("Review as of {time.format(now)}\n", histories, history => {
     "\n" + text_report(review_rider(history, policy, now), policy, local)
   })
 }
 
-fn print_each(title: Str, histories: [History], report: fn(History) -> Text) {
+fn print_drafts(options: Options, policy: Policy, deliver_by: Moment) {
+  now = options.at?.moment() else fail Failure.bad_option("--draft needs --at")
+  if not is_deliverable(deliver_by, policy, now) {
+    fail Failure.bad_option("--draft can't be before --at, or more than review_days after it")
+  }
+
+  appeal_to = policy.appeal_to else fail Failure.refused("the policy: drafting needs appeal_to")
+
+  everyone = read_histories(options.log)
+  taken = letter_names(everyone)
+  drafts = chosen_riders(everyone, options.rider)
+    .filter_map(history => draft_letter(history, policy, now, deliver_by, taken))
+  if options.as_json {
+    return print_each("", drafts, draft => log_line(draft) + "\n")
+  }
+
+  local = local_zone()
+  print_each("", drafts, draft => letter_page(draft, policy, appeal_to, local), between: form_feed)
+}
+
+fn read_histories(file: cli.FileOrDash) -> List<History> {
+  log = io.reader_or_stdin(file.path()).read_all() catch e { fail Failure.read_failed("{e}") }
+  read_log(log) catch e {
+    fail Failure.refused("line {e.line} of the log: {e.problem.message()}")
+  }
+}
+
+fn chosen_riders(take histories: List<History>, rider: Text?) -> List<History> {
+  if rider is some(name) {
+    histories.retain(history => history.rider == name)
+    if histories.is_empty() {
+      fail Failure.refused("the log has no rider {json.quote(name)}")
+    }
+  }
+
+  histories
+}
+
+fn local_zone() -> zone.Zone {
+  zone.local(system.time_zone()) catch e { fail Failure.read_failed("{e}") }
+}
+
+fn print_each<T>(title: Str, items: [T], report: fn(T) -> Text, between: Str = "") {
   io.with_stdout(add => {
     add(title)
-    for history in histories { add(report(history)) }
+    for at, item in items {
+      if at > 0 { add(between) }
+      add(report(item))
+    }
   }) catch e {
     fail Failure.write_failed("the output is incomplete: {e.text()}")
   }
@@ -81,7 +123,7 @@ fn main() -> u8 {
   run(options) catch failure {
     return match failure {
       :refused(message) => report_error(1, message)
-      :read_failed(message) => report_error(2, message)
+      :bad_option(message) | :read_failed(message) => report_error(2, message)
       :write_failed(message) => report_error(3, message)
     }
   }

@@ -1,10 +1,11 @@
 // These tests run the real main on a simulated machine.
 import tasks
-import server/scenarios { CommandResult, run_command, start_command }
+import server/scenarios { CommandResult, run_command, start_command, write_file }
 
 const policy_file: [u8] = embed "../examples/policy.json"
 const log_file: [u8] = embed "../examples/log.jsonl"
 const report_file: [u8] = embed "../examples/report.txt"
+const letter_file: [u8] = embed "../examples/letter.txt"
 
 fn with_tool(scene: fn(), settings: [Str] = []) {
   files = [("policy", policy_file), ("log", log_file)]
@@ -161,5 +162,59 @@ test "both reports end with any letters that are in the post" with scenarios {
     expect run_command(arguments).stdout.ends_with(
       "  Letters:\n    L1  given 2026-02-11 12:00 UTC  a warning alone\n    L2  in the post\n"
     )
+  })
+}
+
+const bens_draft = "--at 2026-03-11T00:00:00Z --draft 2026-03-14T00:00:00Z"
+
+test "the example's letter, as a page and as a line for the log" with scenarios {
+  line = `{"type":"letter","letter":"ben-1","rider":"ben","as_of":"2026-03-11T00:00:00.000Z",`
+    + `"trips":["b4","b5","b6"],"suspension_days":7,"suspension_from":"2026-03-28T00:00:00.000Z"}`
+  with_tool(() => {
+    expect run_command("policy log {bens_draft}")
+      == CommandResult { stdout: letter_file.utf8_lossy() }
+    expect run_command("policy log {bens_draft} --json") == CommandResult { stdout: line + "\n" }
+    expect run_command("policy log {bens_draft} --rider ann") == CommandResult {}
+  })
+}
+
+test "a letter isn't drafted again once its line is in the log" with scenarios {
+  with_tool(() => {
+    log = concat([log_file, run_command("policy log {bens_draft} --json").stdout])
+    expect run_command("policy - {bens_draft}", input: log) == CommandResult {}
+  })
+}
+
+test "pages are in order of name and in local time, with a form feed between" with scenarios {
+  log = log_file.utf8_lossy()
+    .lines()
+    .filter(line => not line.contains("L2") and not line.contains("A1"))
+    .join("\n")
+  with_tool(settings: ["TZ=JST-9"], scene: () => {
+    printed =
+      run_command("policy - --at 2026-03-31T12:00:00Z --draft 2026-04-01T20:00:00Z", input: log)
+    pages = printed.stdout.split('\u{c}').list()
+    expect pages.map(page => page.cut('\n').0).join(", ") == "Letter ann-1, Letter ben-1"
+    expect pages[0].contains("a1  2026-03-02 18:00 JST  home to clinic  no-show")
+    expect pages[1].contains("from 2026-04-16 05:00 JST until 2026-04-23 05:00 JST")
+  })
+}
+
+test "each refusal to draft, and its exit code" with scenarios {
+  out_of_range = refused(2, "--draft can't be before --at, or more than review_days after it")
+  with_tool(() => {
+    expect run_command("policy log --draft 2026-03-14T00:00:00Z")
+      == refused(2, "--draft needs --at")
+    for deliver_by in ["2026-03-10T23:59:59Z", "2026-04-10T00:00:01Z"] {
+      expect run_command("policy log --at 2026-03-11T00:00:00Z --draft {deliver_by}")
+        == out_of_range
+    }
+
+    expect run_command("policy log {bens_draft} --rider al")
+      == refused(1, `the log has no rider "al"`)
+
+    write_file("policy", policy_file.replace(`"Rider Services, 555-0100"`, "null"))
+    expect run_command("policy - {bens_draft}", input: "")
+      == refused(1, "the policy: drafting needs appeal_to")
   })
 }

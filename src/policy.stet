@@ -7,6 +7,8 @@ pub type Minutes = Int where 0 <= it <= 36_500 * 24 * 60
 
 pub type Percent = Decimal(2) where 0 <= it <= 100
 
+pub type Address = Text where not it.is_blank(), "can't be blank"
+
 pub data Policy is Json {
   // How long a vehicle has to wait, from its arrival.
   wait_minutes: Minutes,
@@ -30,6 +32,9 @@ pub data Policy is Json {
   // one before it, overturning that letter could lengthen a later suspension.
   suspension_days: List<Days>,
   record_days: Days,
+
+  // Where to appeal. Only drafting needs it.
+  appeal_to: Address? = none,
 }
   where wait_minutes >= 1, "wait_minutes must be at least 1",
     review_days >= 1, "review_days must be at least 1",

@@ -44,3 +44,9 @@ test "steps may stay level, but may not fall" {
 
   for steps in ["[7]", "[0, 0]", "[7, 7, 14]"] { expect refusal("[0, 7, 14]", steps) == "accepted" }
 }
+
+test "where to appeal may be left out, but may not be blank" {
+  expect parse_policy(example).appeal_to == "Rider Services, 555-0100"
+  expect example_with(",\n  \"appeal_to\": \"Rider Services, 555-0100\"", "").appeal_to is none
+  expect refusal("Rider Services, 555-0100", " ").contains(`"appeal_to": can't be blank`)
+}
