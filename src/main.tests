@@ -218,3 +218,175 @@ test "each refusal to draft, and its exit code" with scenarios {
       == refused(1, "the policy: drafting needs appeal_to")
   })
 }
+
+// The rest of these are the owner's cases for drafts and the post. Dates are in 2026, as "01-31".
+fn midnight(date: Str) -> Text { "2026-{date}T00:00:00.000Z" }
+
+// Returns the lines for a trip from home to the clinic on each date, named as in "a1".
+fn trips_on(rider: Str, dates: [Str], first: Int = 1, boarded: Bool = false) -> Text {
+  var lines = ""
+  for at, date in dates {
+    trip = "{rider[..1]}{first + at}"
+    lines += "\{\"type\":\"booking\",\"trip\":\"{trip}\",\"rider\":\"{rider}\","
+      + `"from":"home","to":"clinic",`
+      + "\"opens\":\"2026-{date}T09:00:00Z\",\"closes\":\"2026-{date}T09:30:00Z\"\}\n"
+    lines += "\{\"type\":\"visit\",\"trip\":\"{trip}\",\"arrived\":\"2026-{date}T09:10:00Z\","
+      + "\"left\":\"2026-{date}T09:15:00Z\",\"boarded\":{boarded}\}\n"
+  }
+
+  lines
+}
+
+// Returns the line for a letter that lists three of the rider's trips, with these further fields.
+fn letter_line(name: Str, rider: Str, as_of: Str, first: Int, fields: Str = "") -> Text {
+  trips = json.encode([0, 1, 2].map(at => "{rider[..1]}{first + at}"))
+  "\{\"type\":\"letter\",\"letter\":\"{name}\",\"rider\":\"{rider}\","
+    + "\"as_of\":\"{midnight(as_of)}\",\"trips\":{trips}{fields}\}\n"
+}
+
+fn given(date: Str) -> Text { ",\"given\":\"{midnight(date)}\"" }
+
+fn week_from(date: Str) -> Text {
+  ",\"suspension_days\":7,\"suspension_from\":\"{midnight(date)}\""
+}
+
+const no_suspension = `,"suspension_days":0`
+
+fn delivery_line(letter: Str, date: Str) -> Text {
+  "\{\"type\":\"delivery\",\"letter\":\"{letter}\",\"at\":\"{midnight(date)}\"\}\n"
+}
+
+fn first_pattern(rider: Str) -> Text { trips_on(rider, ["01-02", "01-03", "01-04"]) }
+
+// A pattern, a letter about it, and another pattern.
+fn warned_by(letter: Str, rider: Str) -> Text {
+  first_pattern(rider)
+    + letter_line(letter, rider, "01-06", 1, given("01-07"))
+    + trips_on(rider, ["01-12", "01-13", "01-14"], first: 4)
+}
+
+fn drafting(log: Str, at: Str, deliver_by: Str, options: Str = "--json") -> CommandResult {
+  run_command("policy - --at {midnight(at)} --draft {midnight(deliver_by)} {options}", input: log)
+}
+
+test "each rider with a warning due gets a letter, at their own step" with scenarios {
+  log = trips_on("ann", ["01-12", "01-13", "01-14"])
+    + trips_on("ann", ["01-12"], first: 4)
+      .replace("T09", "T13")
+      .replace(`"from":"home","to":"clinic"`, `"from":"clinic","to":"home"`)
+    + warned_by("ben-1", "ben")
+    + trips_on("cy", ["01-12"])
+    + trips_on("cy", ["01-13"], first: 2, boarded: true)
+  with_tool(() => {
+    expect drafting(log, "01-16", "01-19") == CommandResult {
+      stdout: letter_line("ann-1", "ann", "01-16", 1, no_suspension)
+        + letter_line("ben-2", "ben", "01-16", 4, week_from("02-02")),
+    }
+  })
+}
+
+test "one rider's draft avoids the others' names, and her record has lapsed by delivery"
+    with scenarios {
+  log = warned_by("ann-3", "ann") + warned_by("ann-1", "ben")
+  with_tool(() => {
+    write_file("policy", policy_file.replace("365", "12"))
+    expect drafting(log, "01-16", "01-19", "--rider ann --json")
+      == CommandResult { stdout: letter_line("ann-2", "ann", "01-16", 4, no_suspension) }
+  })
+}
+
+test "a pending appeal leaves out a draft's dates, and a recent decision puts them back"
+    with scenarios {
+  appeals = [
+    `{"type":"appeal","appeal":"A1","letter":"L1","at":"2026-01-08T00:00:00Z"}`,
+    `{"type":"appeal","appeal":"A2","letter":"L2","at":"2026-01-08T00:00:00Z"}`,
+    `{"type":"decision","appeal":"A2","at":"2026-01-15T00:00:00Z","granted":false}`,
+  ]
+
+  log = warned_by("L1", "ann") + warned_by("L2", "ben") + appeals.join("\n")
+  policy =
+    policy_file.replace(`notice_days": 14`, `notice_days": 2`).replace(`appeal": 3`, `appeal": 5`)
+  with_tool(() => {
+    write_file("policy", policy)
+    expect drafting(log, "01-16", "01-16") == CommandResult {
+      stdout: letter_line("ann-1", "ann", "01-16", 4, `,"suspension_days":7`)
+        + letter_line("ben-1", "ben", "01-16", 4, week_from("01-20")),
+    }
+  })
+}
+
+test "a letter in the post stops a draft, and a lost one doesn't" with scenarios {
+  february: List<Str> = ["02-01", "02-02", "02-03"]
+  log = first_pattern("ann")
+    + letter_line("ann-1", "ann", "01-06", 1)
+    + trips_on("ann", february, first: 4)
+    + first_pattern("ben")
+    + letter_line("ben-1", "ben", "01-05", 1).replace("T00:00", "T23:59")
+    + trips_on("ben", february, first: 4)
+    + trips_on("cy", february)
+    + letter_line("L1", "cy", "02-04", 1, given("02-06"))
+  with_tool(() => {
+    expect drafting(log, "02-05", "03-07")
+      == CommandResult { stdout: letter_line("ben-2", "ben", "02-05", 4, no_suspension) }
+  })
+}
+
+// Returns the JSON for the trips of `first_pattern`.
+fn missed_trips(rider: Str, counts: Bool) -> Text {
+  entries = [1, 2, 3].map(
+    number => "\{\"trip\":\"{rider[..1]}{number}\",\"from\":\"home\",\"to\":\"clinic\","
+      + "\"opens\":\"2026-01-0{number + 1}T09:00:00.000Z\","
+      + "\"closes\":\"2026-01-0{number + 1}T09:30:00.000Z\","
+      + "\"outcome\":\"no_show\",\"counts\":{counts}\}"
+  )
+  "\"missed_trips\":[{entries.join(",")}]"
+}
+
+fn suspension_ahead(rider: Str, from: Str, until: Str) -> Text {
+  span = "\"from\":\"{midnight(from)}\",\"until\":\"{midnight(until)}\""
+  "\{\"rider\":\"{rider}\",\"as_of\":\"{midnight("01-22")}\",\"may_ride\":true,"
+    + "\"standing\":\{\"type\":\"suspension_ahead\",{span}\},\"misses\":0,\"trips\":3,"
+    + "{missed_trips(rider, false)},"
+    + "\"letters\":[\{\"letter\":\"{rider}-1\",\"effect\":\{\"type\":\"suspension\",{span}\}\}]\}\n"
+}
+
+test "a letter that comes early, one that comes late, and one that hasn't come" with scenarios {
+  var log = delivery_line("ann-1", "01-07") + delivery_line("ben-1", "01-11")
+  for rider in ["ann", "ben", "cy"] {
+    log += first_pattern(rider) + letter_line("{rider}-1", rider, "01-06", 1, week_from("01-23"))
+  }
+
+  still_due = `{"rider":"cy","as_of":"2026-01-22T00:00:00.000Z","may_ride":true,`
+    + `"standing":{"type":"warning_due"},"misses":3,"trips":3,`
+    + `"warning":{"trips":["c1","c2","c3"],"suspension_days":7},`
+    + missed_trips("cy", true)
+    + `,"letters":[],"in_post":["cy-1"]}`
+  with_tool(() => {
+    write_file("policy", policy_file.replace("[0, 7, 14]", "[7]"))
+    expect run_command("policy - --at {midnight("01-22")} --json", input: log) == CommandResult {
+      stdout: suspension_ahead("ann", "01-23", "01-30")
+        + suspension_ahead("ben", "01-25", "02-01")
+        + "{still_due}\n",
+    }
+  })
+}
+
+test "a second delivery, a time that's too late and a policy with no address are refused"
+    with scenarios {
+  log = first_pattern("ann")
+  twice = log + letter_line("L1", "ann", "01-06", 1, given("01-07")) + delivery_line("L1", "01-08")
+  with_tool(() => {
+    expect run_command("policy - --at {midnight("01-11")} --json", input: twice)
+      == refused(1, `line 8 of the log: letter "L1" has already been given`)
+    expect run_command(
+      "policy - --at {midnight("01-06")} --draft 2026-02-05T00:01:00Z --json",
+      input: log,
+    ) == refused(2, "--draft can't be before --at, or more than review_days after it")
+
+    write_file(
+      "policy",
+      policy_file.replace(",\n  \"appeal_to\": \"Rider Services, 555-0100\"", ""),
+    )
+    expect drafting(log, "01-06", "01-09") == refused(1, "the policy: drafting needs appeal_to")
+  })
+}
