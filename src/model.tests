@@ -4,9 +4,10 @@ import json
 import random
 import zone
 import ./appeals { Decision }
+import ./drafts { Draft, draft_letter, letter_names }
 import ./events { Delivery, Event, Filing, read_log, sort_into_histories }
-import ./export { json_report }
-import ./letters { Letter }
+import ./export { json_report, log_line }
+import ./letters { Effect, Letter }
 import ./policy { Days, Policy, parse_policy }
 import ./report { text_report }
 import ./standing { Review, review_rider }
@@ -227,9 +228,13 @@ fn World.pattern(self, as_of: Int, since: Int, listed: [Name], now: Int) -> List
   if misses.size >= 2 and misses.size * 4 >= trips { misses } else { [] }
 }
 
-// Returns whether the rider is suspended, and the trips of any warning that's due.
-fn World.expected(self, now: Int) -> (Bool, List<Name>) {
-  var since = -1, on_record = List<Int>(), is_suspended = false
+fn step_after(standing: [ModelLetter], given: Int) -> Days {
+  [0, 2, 3][min(standing.count(letter => given - letter.given < 8 * 24), 2)]
+}
+
+// Returns the letters that stand, each cut down to its step, and when the last of all was given.
+fn World.record(self, now: Int) -> (List<ModelLetter>, Int) {
+  var since = -1, standing = List<ModelLetter>()
   for letter in @letters.filter(each => each.given <= now) {
     is_founded = not @pattern(letter.as_of, since, letter.trips, now).is_empty()
     since = letter.given
@@ -237,18 +242,52 @@ fn World.expected(self, now: Int) -> (Bool, List<Name>) {
       @appeals.any(each => each.letter == letter.name and each.granted and each.decided <= now)
     if is_won or not is_founded or letter.given - letter.as_of > 96 { continue }
 
-    earlier = on_record.count(given => letter.given - given < 8 * 24)
-    on_record.push(letter.given)
-    var hours_left = 24 * min(Int(letter.days), [0, 2, 3, 3][earlier])
+    days = min(letter.days, step_after(standing, letter.given))
+    standing.push(ModelLetter { ..letter, days })
+  }
+
+  (standing, since)
+}
+
+fn World.is_held(self, at: Int) -> Bool {
+  @appeals.any(each => each.filed <= at < each.decided + 24)
+}
+
+// Returns whether the rider is suspended, and the trips of any warning that's due.
+fn World.expected(self, now: Int) -> (Bool, List<Name>) {
+  (standing, since) = @record(now)
+  var is_suspended = false
+  for letter in standing {
+    var hours_left = 24 * letter.days
     for at in letter.given + 24..now + 1 {
       if letter.from is some(from) and at < from { continue }
-      if hours_left == 0 or @appeals.any(each => each.filed <= at < each.decided + 24) { continue }
+      if hours_left == 0 or @is_held(at) { continue }
       hours_left -= 1
       if at == now { is_suspended = true }
     }
   }
 
   (is_suspended, @pattern(now, since, @trips.map(trip => trip.name), now))
+}
+
+// Returns the letter that's drafted at `now`, if any.
+fn World.draft(self, now: Int, deliver_by: Int) -> Letter? {
+  trips = @expected(now).1
+  if trips.is_empty() or not @in_post(now).is_empty() { return none }
+
+  days = step_after(@record(now).0, deliver_by)
+  known = @left_alone_from(now)
+  var from = deliver_by + 24
+  while known.is_held(from) { from += 1 }
+  has_dates = days > 0 and known.appeals.all(appeal => appeal.decided <= now)
+  Letter {
+    letter: "{@rider}-1",
+    rider: @rider,
+    as_of: hour(now),
+    trips,
+    suspension_days: days,
+    suspension_from: if has_dates { hour(from) } else { none },
+  }
 }
 
 fn World.in_post(self, now: Int) -> List<Name> {
@@ -417,5 +456,70 @@ test "a letter that copies the warning stands" (seed: u32, days_in_mail: u8) {
     given = now + 24 * Int(days_in_mail % 5)
     letter = Letter { letter: "w", rider: "ann", as_of: hour(now), given: hour(given), trips }
     expect review_at(known + [:letter(letter)], given).rulings[0].effect == :warning
+  }
+}
+
+fn draft_at(events: [Event], policy: Policy, now: Int, deliver_by: Int) -> Draft? {
+  histories = sort_into_histories(events)
+  draft_letter(histories[0], policy, hour(now), hour(deliver_by), letter_names(histories))
+}
+
+type HoursInPost = Int where 0 <= it <= 96
+
+test "drafts agree with the model" (seed: u32, allowed: HoursInPost) {
+  world = draw_world(seed)
+  events = world.events()
+  for now in review_hours() {
+    expect draft_at(events, small_policy(), now, now + allowed)?.letter
+      == world.draft(now, now + allowed)
+  }
+}
+
+test "many of the model's worlds reach a draft with dates, and some one with the length alone" {
+  drafts = List
+    .filled_by(100, seed => draw_world(u32(seed)))
+    .flat_map(world => review_hours().filter_map(now => world.draft(now, now + 24)))
+  expect drafts.count(draft => draft.suspension_from is not none) >= 50
+  expect drafts.count(draft => draft.suspension_days > 0 and draft.suspension_from is none) >= 10
+}
+
+fn has_happened(event: Event, now: Moment) -> Bool {
+  match event {
+    :booking(_) => true
+    :visit(visit) => visit.left <= now
+    :cancellation(cancellation) => cancellation.at <= now
+    :excuse(excuse) => excuse.at <= now
+    :letter(letter) => (letter.given else now) <= now
+    :delivery(delivery) => delivery.at <= now
+    :appeal(filing) => filing.at <= now
+    :decision(decision) => decision.at <= now
+  }
+}
+
+test "a draft that's logged and comes in time stands, with just the dates that it gave" (
+  seed: u32,
+  allowed: HoursInPost,
+  taken: HoursInPost,
+  days_after_appeal: Step,
+) {
+  policy = Policy { ..small_policy(), days_after_appeal }
+  events = draw_world(seed).events()
+  for now in review_hours() {
+    draft = draft_at(events, policy, now, now + allowed) else continue
+    given = hour(now + min(taken, allowed))
+    delivery = Delivery { letter: draft.letter.letter, at: given }
+    added: List<Event> = [json.decode_strict<Event>(log_line(draft)), :delivery(delivery)]
+    [history] = sort_into_histories(added + events.filter(event => has_happened(event, hour(now))))
+      else panic("there's one rider")
+
+    promised: Effect = match draft.dates {
+      some(dates) => :suspension(dates)
+      none => if draft.letter.suspension_days == 0 { :warning } else { :held }
+    }
+
+    for later in [given, given + 1000h] {
+      ruling = review_rider(history, policy, later).rulings.last() else panic("it has been given")
+      expect (ruling.letter.letter, ruling.effect) == (draft.letter.letter, promised)
+    }
   }
 }

@@ -1,6 +1,6 @@
 #!/bin/sh
-# Reviews a year of a city's rides with the built program, $PROGRAM, and then one rider who has far
-# more misses than anyone could. It runs in an empty folder.
+# Reviews a year of a city's rides with the built program, $PROGRAM, and drafts its letters. Then it
+# takes one rider who has far more misses than anyone could. It runs in an empty folder.
 set -eu
 
 policy=$(dirname "$0")/../examples/policy.json
@@ -22,10 +22,26 @@ write_log() {
   }'
 }
 
-write_log 2500 0 | "$PROGRAM" "$policy" - --at 2026-12-30T00:00:00Z --json > out
+write_log 2500 0 > log
+"$PROGRAM" "$policy" log --at 2026-12-30T00:00:00Z --json > out
 [ "$(wc -l < out)" -eq 2500 ]
 [ "$(grep -c '"warning_due"},"misses":10,"trips":20,' out)" -eq 250 ]
 [ "$(grep -c '"clear"},"misses":0,"trips":20,' out)" -eq 2250 ]
 
-write_log 500 1 | "$PROGRAM" "$policy" - --at 2026-12-30T00:00:00Z > out
+draft() { "$PROGRAM" "$policy" log --at 2026-12-30T00:00:00Z --draft 2027-01-04T00:00:00Z "$@"; }
+
+[ "$(draft | tr -cd '\f' | wc -c)" -eq 249 ]
+draft --json > lines
+[ "$(wc -l < lines)" -eq 250 ]
+cat lines >> log
+draft > out
+[ ! -s out ]
+
+write_log 500 1 > log
+"$PROGRAM" "$policy" log --at 2026-12-30T00:00:00Z > out
 grep -qF 'Misses that count: 500. Trips in the period: 10000.' out
+
+# That's 5% of their trips, so it takes a stricter policy to give them a letter.
+sed 's/"min_percent": 20/"min_percent": 5/' "$policy" > strict
+policy=strict
+[ "$(draft | grep -c 'to clinic  *no-show')" -eq 500 ]
