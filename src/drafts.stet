@@ -3,9 +3,10 @@ import ./appeals { Span, schedule }
 import ./history { History }
 import ./journeys { Finding }
 import ./letters { Letter, allowed_days, sort_letters }
-import ./policy { Policy, days }
+import ./policy { Days, Policy, days }
 import ./rules { Case }
-import ./standing { review_rider }
+import ./serving { Timer, stops_between }
+import ./standing { review_rider, step_is_found }
 import ./trips { Name }
 
 pub data Draft {
@@ -88,21 +89,14 @@ pub fn draft_letter(
 
   review = review_rider(history, policy, now)
   warning = try review.warning
+  prove if review.in_post.first() is some(name) { review.in_post.has(name) }
   if not review.in_post.is_empty() { return none }
+
+  proof step_is_found(case, review.rulings, deliver_by)
 
   // A letter may have left the rider's record by then, so this can be less than the warning's step.
   suspension_days = allowed_days(review.rulings, deliver_by, policy)
-  dates: Span? = if suspension_days == 0 {
-    none
-  } else {
-    schedule(
-      deliver_by + days(policy.notice_days),
-      days(suspension_days),
-      history.as_of(now).appeals,
-      days(policy.days_after_appeal),
-    )
-  }
-
+  dates = dates_if_given(history, policy, now, deliver_by, suspension_days)
   letter = Letter {
     letter: first_free_name(history.rider, taken),
     rider: history.rider,
@@ -113,6 +107,33 @@ pub fn draft_letter(
   }
 
   Draft { letter, misses: warning.trips, trips: review.trips, dates }
+}
+
+// Returns the dates of a suspension whose letter is given at `given`, by what's known at `now`.
+fn dates_if_given(
+  history: History,
+  policy: Policy,
+  now: Moment,
+  given: Moment,
+  length: Days,
+) -> Span? {
+  require now <= given
+
+  spec case = Case { history, policy, now }
+  claim (result is not none) == (length > 0 and not case.has_pending_appeal())
+  claim if result is some(dates) {
+    case.is_first_clear_moment(dates.from, given + policy.notice_days * 24h)
+      and dates.until == dates.from + length * 24h
+  }
+
+  appeals = history.as_of(now).appeals
+  if length == 0 or appeals.any(appeal => appeal.decision is none) { return none }
+
+  earliest = given + days(policy.notice_days)
+  dates = schedule(earliest, days(length), appeals, days(policy.days_after_appeal))
+  spec timer = Timer { start: earliest, appeals, grace: days(policy.days_after_appeal) }
+  proof if dates is some(span) { stops_between(timer, earliest, span.from) }
+  dates
 }
 
 // Two riders never get the same name, since all that's before its last hyphen is the rider's.

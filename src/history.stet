@@ -17,8 +17,17 @@ pub fn History.as_of(self, now: Moment) -> History {
   claim result.trips.size == @trips.size
   claim every at, trip in result.trips { trip.is_as_of(@trips[at], now) }
   claim result.letters.filter_map(letter => letter.if_given()) == given_by(@letters, now)
+  claim every letter in @letters {
+    letter.as_of > now or result.letters.has(letter_as_of(letter, now))
+  }
+
+  claim every each in result.letters {
+    any letter in @letters { letter.as_of <= now and each == letter_as_of(letter, now) }
+  }
+
   claim are_as_of(result.appeals, @appeals, now)
 
+  proof given_letters_are_kept(@letters, now)
   History {
     rider: @rider,
     trips: @trips.map(trip => trip_as_of(trip, now)),
@@ -46,7 +55,7 @@ fn trip_as_of(trip: Trip, now: Moment) -> Trip {
   }
 }
 
-fn letter_as_of(letter: Letter, now: Moment) -> Letter {
+pub fn letter_as_of(letter: Letter, now: Moment) -> Letter {
   if letter.given is some(given) and given > now { return Letter { ..letter, given: none } }
 
   letter
@@ -58,4 +67,14 @@ fn appeal_as_of(appeal: Appeal, now: Moment) -> Appeal {
   }
 
   appeal
+}
+
+proof fn given_letters_are_kept(letters: [Letter], now: Moment) {
+  claim letters
+      .filter(letter => letter.as_of <= now)
+      .map(letter => letter_as_of(letter, now))
+      .filter_map(letter => letter.if_given())
+    == given_by(letters, now)
+
+  if letters.size > 0 { given_letters_are_kept(letters[..letters.size - 1], now) }
 }

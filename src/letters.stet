@@ -32,7 +32,7 @@ pub data GivenLetter {
   trips: List<Name>,
   suspension_days: Days = 0,
   suspension_from: Moment? = none,
-}
+} where as_of <= given
 
 pub fn Letter.if_given(self) -> GivenLetter? {
   GivenLetter {
@@ -49,6 +49,20 @@ pub fn Letter.if_given(self) -> GivenLetter? {
 // Returns the names of the letters that are on their way, in order. The letters are as they were
 // known at `now`. One that would come too late to stand is taken as lost.
 pub fn names_in_post(letters: [Letter], policy: Policy, now: Moment) -> List<Name> {
+  claim every letter in letters {
+    if letter.given is none and now - letter.as_of <= policy.review_days * 24h {
+      result.has(letter.letter)
+    }
+  }
+
+  claim every name in result {
+    any letter in letters {
+      letter.letter == name
+        and letter.given is none
+        and now - letter.as_of <= policy.review_days * 24h
+    }
+  }
+
   letters
     .filter(letter => letter.given is none and now <= letter.as_of + days(policy.review_days))
     .map(letter => letter.letter)

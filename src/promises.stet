@@ -205,5 +205,9 @@ pub proof fn winning_never_hurts(won: Case, lost: Case) {
     suspends_no_longer(won, lost, letter, letters[..at])
   }
 
+  prove every at, ruling in after_win.rulings {
+    if ruling.suspends_at(won.now) { after_loss.rulings[at].suspends_at(lost.now) }
+  }
+
   step_is_no_higher(won, lost, won.now, letters)
 }

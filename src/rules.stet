@@ -32,6 +32,8 @@ pub spec fn is_tied_to(later: Booking, outbound: Booking, trips: [Trip], policy:
 }
 
 pub spec fn given_at(letter: Letter, given: Moment) -> GivenLetter {
+  require letter.as_of <= given
+
   GivenLetter {
     letter: letter.letter,
     rider: letter.rider,
