@@ -1,17 +1,18 @@
 // Harm that must never come to a rider, as lemmas that nothing has to call. Those that require
 // `is_whole_history` start from the log, since `read_log` proves that of each history.
-part proofs/promises
+part proofs/promises, proofs/drafts
 
 import ./appeals { Appeal, Decision }
+import ./drafts { Draft, draft_letter, is_deliverable }
 import ./events { Event, Filing }
 import ./history { History }
-import ./letters { GivenLetter, Letter }
+import ./letters { GivenLetter, Letter, sort_letters }
 import ./logged { decisions_on, filings_in, is_whole_history, is_whole_trip, letters_in }
 import ./policy { Policy }
-import ./rules { Case, is_tied_to }
+import ./rules { Case, clock_start, given_at, given_by, is_tied_to }
 import ./serving { Timer, parts_add_up }
 import ./standing { review_rider }
-import ./trips { Booking, Trip, Visit }
+import ./trips { Booking, Name, Trip, Visit }
 
 // Says whether the event shows, by now, that the rider can't be blamed for this trip.
 spec fn clears(event: Event, booking: Booking, policy: Policy, now: Moment) -> Bool {
@@ -147,6 +148,75 @@ pub proof fn never_longer_than_announced(
   timer = Case { history, policy, now: letter.given }.timer(letter)
   prove every now in moments { timer.is_serving(letter.suspension_days * 24h, now) }
   parts_add_up(timer, letter.suspension_days * 24h, moments)
+}
+
+// Says whether the history has nothing after this time, apart from bookings.
+spec fn ends_by(history: History, now: Moment) -> Bool {
+  (every trip in history.trips {
+    (every visit in trip.visits { visit.left <= now })
+      and (every each in trip.cancellations { each.at <= now })
+      and every excuse in trip.excuses { excuse.at <= now }
+  })
+    and (every letter in history.letters { not (letter.given is some(given) and given > now) })
+    and every appeal in history.appeals {
+      appeal.filed <= now and not (appeal.decision is some(decision) and decision.at > now)
+    }
+}
+
+// Says whether all that happens between the two cases is that this letter is logged, and is given.
+spec fn only_adds(later: Case, case: Case, letter: Letter, given: Moment) -> Bool {
+  ends_by(case.history, case.now)
+    and letter.as_of == case.now
+    and case.now <= given <= later.now
+    and later.policy == case.policy
+    and later.history.trips == case.history.trips
+    and later.history.appeals == case.history.appeals
+    and later.history.letters == case.history.letters + [Letter { ..letter, given }]
+}
+
+// Rule 10: if a draft is logged and comes in time, and nothing else happens, then at every later
+// review it stands, and its suspension has exactly the dates that it gave.
+pub proof fn a_draft_keeps_its_word(
+  case: Case,
+  deliver_by: Moment,
+  taken: Set<Name>,
+  draft: Draft,
+  given: Moment,
+  later: Case,
+) {
+  require is_deliverable(deliver_by, case.policy, case.now)
+  require draft_letter(case.history, case.policy, case.now, deliver_by, taken) returns _
+    and draft_letter(case.history, case.policy, case.now, deliver_by, taken) == draft
+  require given <= deliver_by, only_adds(later, case, draft.letter, given)
+
+  // A log's letters have distinct names, `letter_names` has them all, and each appeal names one.
+  require case.history.letters.all_distinct(letter => letter.letter)
+  require every appeal in case.history.appeals { taken.has(appeal.letter) }
+
+  spec rulings = review_rider(later.history, later.policy, later.now).rulings
+  claim rulings.last() is some(ruling)
+    and ruling.letter == given_at(draft.letter, given)
+    and ruling.effect.stands()
+  claim if rulings.last() is some(ruling) and draft.dates is some(dates) {
+    ruling.effect == :suspension(dates)
+  }
+
+  letter = given_at(draft.letter, given)
+  earlier = sort_letters(case.given_letters())
+  draft_lists_the_misses(case, draft)
+  new_letter_comes_last(case, later, draft.letter, given)
+  prove rulings.map(ruling => ruling.letter) == earlier + [letter]
+  prove rulings.map(ruling => ruling.letter)[..earlier.size] == earlier
+  prove rulings[earlier.size].letter == letter
+  copied_warning_stands(case, later, draft.letter, given, earlier)
+  step_is_no_lower(case, later, draft.letter, given, deliver_by, earlier)
+  prove later.sentence(letter, earlier) == draft.letter.suspension_days * 24h
+  prove later.runs_straight(rulings[earlier.size], earlier)
+  if draft.dates is some(dates) {
+    prove clock_start(letter, later.policy) == dates.from
+    prove later.are_appeals_over_by(dates.from)
+    unfold later.runs_straight(rulings[earlier.size], earlier)
+  }
 }
 
 // Rule 12: only a letter that has reached the rider is ruled on, and so can suspend them.

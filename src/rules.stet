@@ -1,9 +1,10 @@
 // The rules of NOTES.md, in terms of what's on a rider's record. The claims on `review_rider` are
 // stated with these. They call none of the code that they judge, so one slip can't change both.
 import unicode
+import ./appeals { Span }
 import ./history { History }
 import ./journeys { Finding }
-import ./letters { GivenLetter, Letter }
+import ./letters { GivenLetter, Letter, Ruling }
 import ./policy { Days, Policy }
 import ./serving { Timer }
 import ./trips { Booking, Trip }
@@ -185,6 +186,18 @@ pub spec fn Case.has_pending_appeal(self) -> Bool {
   }
 }
 
+// Says whether every appeal so far was decided long enough before this time.
+pub spec fn Case.are_appeals_over_by(self, at: Moment) -> Bool {
+  every appeal in @history.appeals {
+    if appeal.filed <= @now {
+      appeal.filed <= at
+        and appeal.decision is some(decision)
+        and decision.at <= @now
+        and decision.at + @policy.days_after_appeal * 24h <= at
+    }
+  }
+}
+
 // Says whether `from` is the first moment, from `earliest` on, that's long enough after each
 // decision so far.
 pub spec fn Case.is_first_clear_moment(self, from: Moment, earliest: Moment) -> Bool {
@@ -242,6 +255,19 @@ pub spec fn Case.timer(self, letter: GivenLetter) -> Timer {
     start: clock_start(letter, @policy),
     appeals: @history.appeals,
     grace: @policy.days_after_appeal * 24h,
+  }
+}
+
+// Says whether the effect is one unbroken suspension, if there's a sentence and no appeal in its
+// way.
+pub spec fn Case.runs_straight(self, ruling: Ruling, earlier: [GivenLetter]) -> Bool {
+  opaque
+  from = clock_start(ruling.letter, @policy)
+  length = @sentence(ruling.letter, earlier)
+  if length > 0s and @are_appeals_over_by(from) {
+    ruling.effect == :suspension(Span { from, until: from + length })
+  } else {
+    true
   }
 }
 

@@ -221,6 +221,9 @@ pub fn review_rider(history: History, policy: Policy, now: Moment) -> Review {
     }
   }
 
+  // Unless an appeal is in its way, it runs straight through from when its clock starts.
+  claim every at, ruling in result.rulings { case.runs_straight(ruling, letters[..at]) }
+
   claim if result.warning is some(warning) { warning.suspension_days == case.step(now, letters) }
 
   // A suspension comes from a letter whose listed trips still make a pattern.
@@ -283,6 +286,7 @@ pub fn review_rider(history: History, policy: Policy, now: Moment) -> Review {
   trips = findings.count(finding => finding.is_in_share())
   proof letters_are_judged(case, all_findings, known.appeals, rulings)
   proof sentences_are_served(case, all_findings, known.appeals, rulings)
+  proof sentences_run_straight(case, all_findings, known.appeals, rulings)
   proof notice_was_given(case, known.appeals, rulings)
   proof step_is_found(case, rulings, now)
   proof last_letter_is_found(case, rulings)

@@ -286,6 +286,40 @@ proof fn sentences_are_served(
   }
 }
 
+proof fn sentence_runs_straight(
+  case: Case,
+  findings: [Finding],
+  appeals: [Appeal],
+  earlier: [Ruling],
+  ruling: Ruling,
+) {
+  require are_as_of(appeals, case.history.appeals, case.now), stand_rightly(case, earlier)
+  require ruling.effect.is_due(ruling.letter, earlier, findings, appeals, case.policy)
+  require ruling.effect.stands() == case.stands(ruling.letter, letters_of(earlier))
+  claim case.runs_straight(ruling, letters_of(earlier))
+
+  step_is_found(case, earlier, ruling.letter.given)
+  unfold are_as_of(appeals, case.history.appeals, case.now)
+  unfold ruling.effect.is_due(ruling.letter, earlier, findings, appeals, case.policy)
+  unfold case.runs_straight(ruling, letters_of(earlier))
+}
+
+proof fn sentences_run_straight(
+  case: Case,
+  findings: [Finding],
+  appeals: [Appeal],
+  rulings: [Ruling],
+) {
+  require are_as_of(appeals, case.history.appeals, case.now), stand_rightly(case, rulings)
+  require every at, ruling in rulings {
+    ruling.effect.is_due(ruling.letter, rulings[..at], findings, appeals, case.policy)
+  }
+
+  claim every at, ruling in rulings { case.runs_straight(ruling, letters_of(rulings)[..at]) } by {
+    sentence_runs_straight(case, findings, appeals, rulings[..at], ruling)
+  }
+}
+
 proof fn period_is_judged(case: Case, all: [Finding], period: Period, findings: [Finding]) {
   require are_judged(case, all), period.as_of == case.now
   require is_permutation(findings, all.filter(each => period.covers(each, case.policy)))

@@ -1,0 +1,157 @@
+// The lemmas that follow a drafted letter from its review to its ruling.
+part of promises
+
+spec fn lists_the_misses(case: Case, letter: Letter) -> Bool {
+  every trip in case.history.trips {
+    if case.must_list(trip) { letter.trips.has(trip.booking.trip) }
+  }
+}
+
+spec fn is_warning_due(case: Case) -> Bool {
+  case.is_pattern(case.history.trips.filter(trip => case.must_list(trip)).size, case.now)
+}
+
+proof fn draft_lists_the_misses(case: Case, draft: Draft) {
+  require is_permutation(
+    draft.misses.map(each => each.booking),
+    case.history.trips.filter(trip => case.must_list(trip)).map(trip => trip.booking),
+  )
+  require draft.letter.trips == draft.misses.map(each => each.booking.trip)
+  claim lists_the_misses(case, draft.letter)
+
+  prove every trip in case.history.trips {
+    if case.must_list(trip) { draft.misses.map(each => each.booking).has(trip.booking) }
+  }
+}
+
+proof fn verdicts_stay(case: Case, later: Case, letter: Letter, given: Moment) {
+  require only_adds(later, case, letter, given)
+  claim every trip in case.history.trips {
+    later.counts(trip) == case.counts(trip) and later.is_in_share(trip) == case.is_in_share(trip)
+  }
+
+  prove every trip in case.history.trips {
+    later.was_canceled_in_time(trip) == case.was_canceled_in_time(trip)
+  }
+
+  prove every trip in case.history.trips {
+    later.was_missed(trip) == case.was_missed(trip)
+      and later.was_picked_up_late(trip) == case.was_picked_up_late(trip)
+  }
+
+  prove every trip in case.history.trips { later.is_riders_miss(trip) == case.is_riders_miss(trip) }
+}
+
+proof fn no_more_are_given(letters: [Letter], now: Moment, later: Moment) {
+  require now <= later,
+    every letter in letters { not (letter.given is some(given) and given > now) }
+  claim given_by(letters, later) == given_by(letters, now)
+
+  if letters.size > 0 { no_more_are_given(letters[..letters.size - 1], now, later) }
+}
+
+// A miss that's listed came after every letter so far, and before the new one.
+proof fn new_letter_comes_last(case: Case, later: Case, letter: Letter, given: Moment) {
+  require only_adds(later, case, letter, given), is_warning_due(case)
+  require case.history.letters.all_distinct(each => each.letter)
+  claim sort_letters(later.given_letters())
+    == sort_letters(case.given_letters()) + [given_at(letter, given)]
+
+  no_more_are_given(case.history.letters, case.now, later.now)
+  prove later.given_letters() == case.given_letters() + [given_at(letter, given)]
+  prove any trip in case.history.trips { case.must_list(trip) }
+  prove every each in case.given_letters() { each.given < given }
+
+  names_stay_distinct(case.history.letters, case.now)
+  latest_sorts_last(case.given_letters(), given_at(letter, given))
+}
+
+spec fn comes_before(a: GivenLetter, b: GivenLetter) -> Bool {
+  (a.given, a.letter) < (b.given, b.letter)
+}
+
+proof fn names_stay_distinct(letters: [Letter], now: Moment) {
+  require letters.all_distinct(letter => letter.letter)
+  claim given_by(letters, now).all_distinct(letter => letter.letter)
+
+  if letters.size > 0 { names_stay_distinct(letters[..letters.size - 1], now) }
+}
+
+proof fn latest_sorts_last(letters: [GivenLetter], latest: GivenLetter) {
+  require letters.size < Size.max_items(), every each in letters { each.given < latest.given }
+  require letters.all_distinct(letter => letter.letter)
+  claim sort_letters(letters + [latest]) == sort_letters(letters) + [latest]
+
+  in_order = sort_letters(letters)
+  prove in_order.all_distinct(letter => letter.letter)
+  prove every at in 1..in_order.size { comes_before(in_order[at - 1], in_order[at]) }
+  prove every each in in_order { comes_before(each, latest) }
+  prove is_permutation(in_order + [latest], letters + [latest])
+  permutation_sorted(
+    sort_letters(letters + [latest]),
+    in_order + [latest],
+    (a, b) => comes_before(a, b),
+  )
+}
+
+proof fn copied_warning_stands(
+  case: Case,
+  later: Case,
+  letter: Letter,
+  given: Moment,
+  earlier: [GivenLetter],
+) {
+  require only_adds(later, case, letter, given),
+    is_warning_due(case),
+    lists_the_misses(case, letter)
+  require every each in earlier { case.given_letters().has(each) }
+  require given - case.now <= case.policy.review_days * 24h
+  require every appeal in case.history.appeals { appeal.letter != letter.letter }
+  claim later.stands(given_at(letter, given), earlier)
+
+  verdicts_stay(case, later, letter, given)
+  prove later.count_trips(case.now) == case.count_trips(case.now)
+  prove every trip in case.history.trips {
+    if case.must_list(trip) { later.supports(trip, given_at(letter, given), earlier) }
+  }
+
+  prove case.history.trips.count(trip => case.must_list(trip))
+    <= later.history.trips.count(trip => later.supports(trip, given_at(letter, given), earlier))
+  unfold later.stands(given_at(letter, given), earlier)
+}
+
+proof fn old_letter_stays(
+  case: Case,
+  later: Case,
+  letter: Letter,
+  given: Moment,
+  other: GivenLetter,
+  earlier: [GivenLetter],
+) {
+  require only_adds(later, case, letter, given)
+  claim later.stands(other, earlier) == case.stands(other, earlier)
+
+  verdicts_stay(case, later, letter, given)
+  prove later.count_trips(other.as_of) == case.count_trips(other.as_of)
+  prove later.history.trips.count(trip => later.supports(trip, other, earlier))
+    == case.history.trips.count(trip => case.supports(trip, other, earlier))
+}
+
+// A letter that comes early finds no fewer on the record.
+proof fn step_is_no_lower(
+  case: Case,
+  later: Case,
+  letter: Letter,
+  given: Moment,
+  deliver_by: Moment,
+  earlier: [GivenLetter],
+) {
+  require only_adds(later, case, letter, given), given <= deliver_by
+  claim case.step(deliver_by, earlier) <= later.step(given, earlier)
+
+  prove every at, other in earlier {
+    later.stands(other, earlier[..at]) == case.stands(other, earlier[..at])
+  } by {
+    old_letter_stays(case, later, letter, given, other, earlier[..at])
+  }
+}
