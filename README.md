@@ -2,7 +2,8 @@
 
 A library, with a small command, that reviews missed door-to-door rides. From the operator's policy
 and log, it decides who caused each miss, ties returns to their outbound trips and looks for a
-pattern. It gives each rider's standing, and the exact trips that a warning has to list.
+pattern. It gives each rider's standing and the exact trips that a warning has to list, and drafts
+the letter.
 
 ## The command
 
@@ -29,6 +30,28 @@ That prints [examples/report.txt](examples/report.txt), with times in your own z
 the policy, the log or the rider's name is refused, with 2 for a bad option or a file that can't be
 read, and with 3 if output was lost. Half a million trips take about a second and 650 MB.
 
+## Drafting letters
+
+    tmp/main examples/policy.json examples/log.jsonl \
+      --at 2026-03-11T00:00:00Z --draft 2026-03-14T00:00:00Z
+
+That prints [examples/letter.txt](examples/letter.txt) in place of the review, for delivery by the
+time after `--draft`. Each rider with a warning due gets a page, whatever their standing, unless a
+letter of theirs is in the post. The pages are in order of name and in local time, with a form feed
+between them. If there are none, nothing is printed.
+
+1. Print the pages, and send them.
+2. Run the same command with `--json`, which prints each letter's line, and add those to the log.
+   Write them to another file first. From then on, those letters are in the post.
+3. When a letter reaches its rider, log a `delivery`.
+
+A letter is named RIDER-N, with the lowest N that no letter in the log has. It announces the step
+that the rider's record allows at the time of delivery, with the dates that the suspension would have
+if it were given then. While an appeal of theirs is pending, it gives the length alone.
+
+Drafting exits with 2 if `--at` is missing, or the time of delivery is before it or more than
+`review_days` after it. It exits with 1 if the policy has no `appeal_to`.
+
 ## The library
 It uses no files and no clock. From a module in src/:
 
@@ -51,9 +74,13 @@ If your events are already values, call `sort_into_histories` in place of `read_
 the verdict on each trip of the period, any warning that's due, a ruling on each letter, and a
 standing: `suspended`, `appeal_pending`, `suspension_ahead`, `warning_due`, `warned` or `clear`,
 whichever applies first. If one suspension runs into another, the standing gives the end of the last.
+Its `in_post` names the letters that are on their way.
+
+To draft, call `draft_letter` in src/drafts.stet, with the `letter_names` of every history and a time
+that `is_deliverable` accepts. `letter_page` and `log_line` write the `Draft` that it returns.
 
 ## The policy
-Every field is required. See [examples/policy.json](examples/policy.json).
+Every field but `appeal_to` is required. See [examples/policy.json](examples/policy.json).
 
 | Field | Meaning |
 |-|-|
@@ -66,6 +93,7 @@ Every field is required. See [examples/policy.json](examples/policy.json).
 | `days_after_appeal` | The time from an appeal's decision to any suspension. |
 | `suspension_days` | The longest suspension for a first letter, a second and so on. 0 is a warning alone, and the last one repeats. No step may be shorter than the one before it. |
 | `record_days` | How long a letter that stands raises the step of later ones. |
+| `appeal_to` | Where to appeal, as text that isn't blank. It may have several lines. Only drafting needs it. |
 
 ## The log
 One JSON object on each line, in any order, with times such as `2026-03-02T09:00:00-05:00`. A log
@@ -77,7 +105,8 @@ with any mistake is refused, with its line. See [examples/log.jsonl](examples/lo
 | `visit` | A vehicle's arrival and wait: `trip`, `arrived`, `left`, and `boarded`, true or false |
 | `cancellation` | `trip`, `at`, and `by`, which is `rider` or `service` |
 | `excuse` | One that the operator has accepted: `trip`, `at`, `reason` |
-| `letter` | `letter`, `rider`, `as_of` (the time of its review), `given` (when it reached the rider), the `trips` that it lists, and any `suspension_days` that it announces |
+| `letter` | `letter`, `rider`, `as_of` (the time of its review), the `trips` that it lists, and optionally `given` (when it reached the rider), the `suspension_days` that it announces and `suspension_from`, the start that it announces |
+| `delivery` | Supplies `given` for a letter that has none: `letter`, and `at`, which can't be before the letter's `as_of`. A letter has at most one |
 | `appeal` | `appeal`, `letter`, `at` (when the office logs it) |
 | `decision` | `appeal`, `at`, and `granted`, true or false |
 
@@ -103,25 +132,32 @@ the program can't check it.
    and 19:00 back for 20 days is then one miss, and not 20.
 3. **Pattern.** The misses that count since the last letter are taken as a share of the period's
    trips, apart from those that the rider canceled in time.
-4. **Letters.** A pattern only makes a warning due. Send it, and log it once it has reached the rider.
-   It stands as long as the trips that it lists make a pattern, and no appeal overturns it. Don't log
-   courtesy reminders, since every letter starts the count again.
-5. **Suspension.** A letter that stands leads to the shorter of the suspension that it announced and
-   the policy's step, after the notice period. An appeal stops the clock, even partway through.
+4. **Letters.** A pattern only makes a warning due. Once a letter is given, it stands as long as the
+   trips that it lists make a pattern, and no appeal overturns it. Don't log courtesy reminders,
+   since every letter that's given starts the count again.
+5. **The post.** A letter is in the post from its `as_of` until it's given, or until more than
+   `review_days` have passed, when it's taken as lost. Until it's given it changes no count, step or
+   standing, though an appeal against it holds suspensions like any other. The report lists it as "in
+   the post", and the JSON ends with `in_post` if there are any.
+6. **Suspension.** A letter that stands leads to the shorter of the suspension that it announced and
+   the policy's step. Its clock starts at the end of the notice period, or at `suspension_from` if
+   that's later. An appeal stops the clock, even partway through.
 
 NOTES.md has the finer points, and any questions that are still open.
 
 ## What's proved
-The proofs run from the log's lines to each rider's `Review`, for every policy and time. They're
-stated with definitions of their own, in src/rules.stet, src/serving.stet and src/logged.stet, and
-go by what had happened by the time of the review.
+The proofs run from the log's lines to each rider's `Review` and `Draft`, for every policy and time.
+They're stated with definitions of their own, in src/rules.stet, src/serving.stet and
+src/logged.stet, and go by what had happened by the time of the review.
 
 **The log**
 - If a log is accepted, no line was skipped unless it's blank. Each rider has one history, with all
   of their bookings, visits, cancellations, excuses, letters, appeals and decisions, and no others.
-- `sort_into_histories` refuses events exactly when a name is used twice, an appeal is decided twice
-  or before it's filed, or a reference is to something that's missing, another rider's or, for a
-  return, not earlier. That `read_log` accepts every well-formed log is only tested.
+  A letter has the time of its delivery as `given`.
+- `sort_into_histories` refuses events exactly when a name is used twice, a letter is given twice or
+  before its review, an appeal is decided twice or before it's filed, or a reference is to something
+  that's missing, another rider's or, for a return, not earlier. That `read_log` accepts every
+  well-formed log is only tested.
 
 **Trips**
 - A trip never counts if the log has a vehicle for it that came outside its window or left too soon,
@@ -138,10 +174,12 @@ go by what had happened by the time of the review.
 - It lists just those misses, once each, and gives the step that the rider's record allows.
 
 **Letters and suspensions**
-- A letter stands exactly when it isn't overturned or too late, and the trips that it lists make a
-  pattern in its own period. No miss supports two letters.
+- A letter that hasn't reached the rider has no ruling, never suspends them, and changes neither
+  their count nor their step. A review names exactly the letters that are in the post.
+- One that has reached them stands exactly when it isn't overturned or too late, and the trips that
+  it lists make a pattern in its own period. No miss supports two letters.
 - A suspension comes from one letter that stands, and that same letter announced it and was given at
-  least the notice period before it began.
+  least the notice period before it began. It never starts before the letter's `suspension_from`.
 - A rider is never suspended while the log has a pending appeal against any letter of theirs, or
   until `days_after_appeal` has passed since each decision.
 - Otherwise they're suspended exactly until they've served the shorter of what the letter announced
@@ -153,6 +191,16 @@ go by what had happened by the time of the review.
 - Winning an appeal never keeps a rider off at any time when losing it, at the same moment, would
   have let them ride. Nor does it raise the step of a warning that's due. This too leaves out the
   last moment that a clock can show.
+
+**Drafts**
+- A rider gets a draft exactly when a warning is due and no letter of theirs is in the post. Its name
+  isn't in the log. It lists just the warning's misses, and announces the step that their record
+  allows at the time of delivery.
+- Its suspension has dates exactly when no appeal is pending. They start as soon as the notice period
+  and the decisions so far allow.
+- If its letter is added to the end of the rider's history and given by that time, and nothing else
+  happens after its review, then at every review from then on it stands, and its suspension has
+  exactly the dates that the draft gave. Writing it as a page or a line is only tested.
 
 **Where the proofs stop**
 - They take the JSON decoder's reading of a line, and the `unicode` library's comparison of two
@@ -167,11 +215,13 @@ go by what had happened by the time of the review.
   and exit codes.
 - Both kinds of report. Whether a rider may ride, and the trips that a warning lists, are compared
   with a slow model, on generated logs that two riders share.
+- A draft's page, its line for the log, and that its name has the lowest free number. Drafts are
+  compared with the model too, and their lines are read back into generated logs and delivered.
 - The reason that's given for a trip that doesn't count or a letter that's void, which of several
-  trips is named as letting one off, the order of riders and trips, and which standing a rider has
-  if they aren't suspended.
+  trips is named as letting one off, the order of riders, trips and letters in the post, and which
+  standing a rider has if they aren't suspended.
 - That an excuse or a late vehicle never leaves a rider worse off, and that a letter which copies a
-  warning stands.
+  warning by hand stands.
 
 The ranges of numbers, the order of a policy's steps and the order of times within an event are
 checked as they're read. Nothing can check that the log is true or complete, so log appeals and
