@@ -6,7 +6,7 @@ import ./letters { Letter, allowed_days, sort_letters }
 import ./policy { Days, Policy, days }
 import ./rules { Case }
 import ./serving { Timer, stops_between }
-import ./standing { review_rider, step_is_found }
+import ./standing { review_rider }
 import ./trips { Name }
 
 pub data Draft {
@@ -91,8 +91,6 @@ pub fn draft_letter(
   warning = try review.warning
   prove if review.in_post.first() is some(name) { review.in_post.has(name) }
   if not review.in_post.is_empty() { return none }
-
-  proof step_is_found(case, review.rulings, deliver_by)
 
   // A letter may have left the rider's record by then, so this can be less than the warning's step.
   suspension_days = allowed_days(review.rulings, deliver_by, policy)

@@ -9,7 +9,7 @@ import ./history { History }
 import ./letters { GivenLetter, Letter, sort_letters }
 import ./logged { decisions_on, filings_in, is_whole_history, is_whole_trip, letters_in }
 import ./policy { Policy }
-import ./rules { Case, clock_start, given_at, given_by, is_tied_to }
+import ./rules { Case, given_at, given_by, is_tied_to }
 import ./serving { Timer, parts_add_up }
 import ./standing { review_rider }
 import ./trips { Booking, Name, Trip, Visit }
@@ -210,13 +210,10 @@ pub proof fn a_draft_keeps_its_word(
   prove rulings[earlier.size].letter == letter
   copied_warning_stands(case, later, draft.letter, given, earlier)
   step_is_no_lower(case, later, draft.letter, given, deliver_by, earlier)
+
+  // So the step doesn't cut it short, and no appeal is left to move it.
   prove later.sentence(letter, earlier) == draft.letter.suspension_days * 24h
   prove later.runs_straight(rulings[earlier.size], earlier)
-  if draft.dates is some(dates) {
-    prove clock_start(letter, later.policy) == dates.from
-    prove later.are_appeals_over_by(dates.from)
-    unfold later.runs_straight(rulings[earlier.size], earlier)
-  }
 }
 
 // Rule 12: only a letter that has reached the rider is ruled on, and so can suspend them.

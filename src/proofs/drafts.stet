@@ -18,10 +18,6 @@ proof fn draft_lists_the_misses(case: Case, draft: Draft) {
   )
   require draft.letter.trips == draft.misses.map(each => each.booking.trip)
   claim lists_the_misses(case, draft.letter)
-
-  prove every trip in case.history.trips {
-    if case.must_list(trip) { draft.misses.map(each => each.booking).has(trip.booking) }
-  }
 }
 
 proof fn verdicts_stay(case: Case, later: Case, letter: Letter, given: Moment) {
@@ -29,17 +25,6 @@ proof fn verdicts_stay(case: Case, later: Case, letter: Letter, given: Moment) {
   claim every trip in case.history.trips {
     later.counts(trip) == case.counts(trip) and later.is_in_share(trip) == case.is_in_share(trip)
   }
-
-  prove every trip in case.history.trips {
-    later.was_canceled_in_time(trip) == case.was_canceled_in_time(trip)
-  }
-
-  prove every trip in case.history.trips {
-    later.was_missed(trip) == case.was_missed(trip)
-      and later.was_picked_up_late(trip) == case.was_picked_up_late(trip)
-  }
-
-  prove every trip in case.history.trips { later.is_riders_miss(trip) == case.is_riders_miss(trip) }
 }
 
 proof fn no_more_are_given(letters: [Letter], now: Moment, later: Moment) {
@@ -58,9 +43,7 @@ proof fn new_letter_comes_last(case: Case, later: Case, letter: Letter, given: M
     == sort_letters(case.given_letters()) + [given_at(letter, given)]
 
   no_more_are_given(case.history.letters, case.now, later.now)
-  prove later.given_letters() == case.given_letters() + [given_at(letter, given)]
   prove any trip in case.history.trips { case.must_list(trip) }
-  prove every each in case.given_letters() { each.given < given }
 
   names_stay_distinct(case.history.letters, case.now)
   latest_sorts_last(case.given_letters(), given_at(letter, given))
@@ -83,10 +66,6 @@ proof fn latest_sorts_last(letters: [GivenLetter], latest: GivenLetter) {
   claim sort_letters(letters + [latest]) == sort_letters(letters) + [latest]
 
   in_order = sort_letters(letters)
-  prove in_order.all_distinct(letter => letter.letter)
-  prove every at in 1..in_order.size { comes_before(in_order[at - 1], in_order[at]) }
-  prove every each in in_order { comes_before(each, latest) }
-  prove is_permutation(in_order + [latest], letters + [latest])
   permutation_sorted(
     sort_letters(letters + [latest]),
     in_order + [latest],
@@ -114,10 +93,6 @@ proof fn copied_warning_stands(
   prove every trip in case.history.trips {
     if case.must_list(trip) { later.supports(trip, given_at(letter, given), earlier) }
   }
-
-  prove case.history.trips.count(trip => case.must_list(trip))
-    <= later.history.trips.count(trip => later.supports(trip, given_at(letter, given), earlier))
-  unfold later.stands(given_at(letter, given), earlier)
 }
 
 proof fn old_letter_stays(
@@ -133,8 +108,6 @@ proof fn old_letter_stays(
 
   verdicts_stay(case, later, letter, given)
   prove later.count_trips(other.as_of) == case.count_trips(other.as_of)
-  prove later.history.trips.count(trip => later.supports(trip, other, earlier))
-    == case.history.trips.count(trip => case.supports(trip, other, earlier))
 }
 
 // A letter that comes early finds no fewer on the record.

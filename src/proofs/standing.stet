@@ -124,9 +124,9 @@ proof fn period_is_counted(case: Case, all: [Finding], period: Period, findings:
   )
 }
 
-pub spec fn letters_of(rulings: [Ruling]) -> [GivenLetter] { rulings.map(ruling => ruling.letter) }
+spec fn letters_of(rulings: [Ruling]) -> [GivenLetter] { rulings.map(ruling => ruling.letter) }
 
-pub spec fn stand_rightly(case: Case, rulings: [Ruling]) -> Bool {
+spec fn stand_rightly(case: Case, rulings: [Ruling]) -> Bool {
   every at, ruling in rulings {
     ruling.effect.stands() == case.stands(ruling.letter, letters_of(rulings)[..at])
   }
@@ -172,7 +172,7 @@ proof fn letter_is_judged(
   unfold case.stands(letter, letters_of(earlier))
 }
 
-pub proof fn step_is_found(case: Case, earlier: [Ruling], given: Moment) {
+proof fn step_is_found(case: Case, earlier: [Ruling], given: Moment) {
   require stand_rightly(case, earlier)
   claim allowed_days(earlier, given, case.policy) == case.step(given, letters_of(earlier))
 }
@@ -299,9 +299,6 @@ proof fn sentence_runs_straight(
   claim case.runs_straight(ruling, letters_of(earlier))
 
   step_is_found(case, earlier, ruling.letter.given)
-  unfold are_as_of(appeals, case.history.appeals, case.now)
-  unfold ruling.effect.is_due(ruling.letter, earlier, findings, appeals, case.policy)
-  unfold case.runs_straight(ruling, letters_of(earlier))
 }
 
 proof fn sentences_run_straight(
