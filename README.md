@@ -193,14 +193,15 @@ src/logged.stet, and go by what had happened by the time of the review.
   last moment that a clock can show.
 
 **Drafts**
-- A rider gets a draft exactly when a warning is due and no letter of theirs is in the post. Its name
-  isn't in the log. It lists just the warning's misses, and announces the step that their record
-  allows at the time of delivery.
+- A rider gets a draft exactly when a warning is due and no letter of theirs is in the post. It lists
+  just the warning's misses, and announces the step that their record allows at the time of delivery.
+  No history that was given to `letter_names` has a letter of its name.
 - Its suspension has dates exactly when no appeal is pending. They start as soon as the notice period
   and the decisions so far allow.
 - If its letter is added to the end of the rider's history and given by that time, and nothing else
   happens after its review, then at every review from then on it stands, and its suspension has
-  exactly the dates that the draft gave. Writing it as a page or a line is only tested.
+  exactly the dates that the draft gave. This takes as given that the history's letters have distinct
+  names and that each appeal names one of them, as `read_log` checks.
 
 **Where the proofs stop**
 - They take the JSON decoder's reading of a line, and the `unicode` library's comparison of two
@@ -215,8 +216,9 @@ src/logged.stet, and go by what had happened by the time of the review.
   and exit codes.
 - Both kinds of report. Whether a rider may ride, and the trips that a warning lists, are compared
   with a slow model, on generated logs that two riders share.
-- A draft's page, its line for the log, and that its name has the lowest free number. Drafts are
-  compared with the model too, and their lines are read back into generated logs and delivered.
+- A draft's page, its line for the log, and that the command names it with the lowest number that's
+  free in the whole log. Drafts are compared with the model too, and their lines are read back into
+  generated logs and delivered.
 - The reason that's given for a trip that doesn't count or a letter that's void, which of several
   trips is named as letting one off, the order of riders, trips and letters in the post, and which
   standing a rider has if they aren't suspended.
