@@ -1,7 +1,8 @@
 # Notes
 
 ## Open questions
-- **Should a lost letter that turns up after all still start the count again?** It does, since every rule treats a delivery as `given`. It's void for coming too late, and if it arrives before a newer letter, that one is void too, in the rider's favor.
+- **With `day_start_hour`, should a rider be let off the part of a day that an appeal leaves over?** They are. An appeal partway through a service day leaves, say, 4 days and 18 hours to serve. The suspension has to end on the hour (rule 13) and can't run over (rule 7), so it runs for 4 more days. However many appeals there are, less than a day is let off in all.
+- **What end should be shown if an appeal leaves less than a day to serve?** The rider rides from the moment of the appeal, which isn't on the hour, and the suspension never starts again. It's shown as held until the decision, and then as ending at the start of the appeal's service day. If its last stretch began that same day, its start and end are the same.
 
 ## Rules that must always hold
 1. A miss never counts against me if the vehicle came outside its window or left too soon.
@@ -16,6 +17,8 @@
 10. If a drafted letter is logged and reaches me by the time that it was drafted for, and nothing else happens after its review, it stands, and its suspension has exactly the dates that it gave.
 11. However early my letter comes, its suspension never starts before the date that it gave.
 12. A letter that hasn't reached me never suspends me or raises my step.
+13. With `day_start_hour`, every start and end that I'm shown for a suspension falls on that hour.
+14. Without `day_start_hour`, no suspension waits for a service day or is cut short for one.
 
 ## Other rules
 - Both ends of a window are inside it. A wait of exactly the policy's length is enough, and a cancellation exactly at the deadline is in time.
@@ -35,13 +38,15 @@
 - A faulty letter can't be sent again. After any letter, only later misses can support another.
 - A letter is void if it's given more than a review period after the review that it reports.
 - A letter is still in the post exactly a review period after its `as_of`. Once it's lost, no report shows it unless it's delivered.
+- A lost letter that turns up after all is void for coming too late, but still starts the count again. If it arrives before a newer letter, that one is void too, in the rider's favor.
 - A letter whose `as_of` is after `--at` isn't in the post yet, so it doesn't stop a draft, though its name is taken.
 - A draft gives the dates of its own suspension, even if another runs into it. They have seconds if they aren't on the minute.
 - Under rule 10, a vehicle that leaves after the review is something else happening, even if it came before.
 - Letters are judged afresh at each review, so a late excuse can lift a suspension, or lower the step of a later letter.
 - Letters that are given at the same moment are taken in order of name, so only the first can stand.
 - There's no deadline for an appeal. Any appeal in the log holds every suspension of that rider, even one that has begun.
-- A suspension doesn't lapse, however long its appeal takes. It starts `days_after_appeal` after the decision, which may be 0, and needs no new letter.
+- A suspension doesn't lapse, however long its appeal takes. It starts `days_after_appeal` after the decision, which may be 0, or with the next service day after that, and needs no new letter.
+- An appeal, or an excuse that lifts a suspension, lets the rider ride at once, even partway through a service day. After an appeal they ride for the rest of that day, however soon it's decided.
 - A letter may be appealed more than once. A withdrawn appeal is logged as a decision that isn't granted.
 - Days that were served before an appeal aren't served again, and suspensions that overlap run at the same time.
 - If an appeal breaks up a suspension, only its last stretch is shown. The report for people leaves out seconds.
