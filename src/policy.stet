@@ -5,6 +5,8 @@ import json { Json }
 pub type Days = Int where 0 <= it <= 36_500
 pub type Minutes = Int where 0 <= it <= 36_500 * 24 * 60
 
+pub type Hour = Int where 0 <= it <= 23
+
 pub type Percent = Decimal(2) where 0 <= it <= 100
 
 pub type Address = Text where not it.is_blank(), "can't be blank"
@@ -32,6 +34,10 @@ pub data Policy is Json {
   // one before it, overturning that letter could lengthen a later suspension.
   suspension_days: List<Days>,
   record_days: Days,
+
+  // The hour, in UTC, at which each service day begins. Suspensions start and end only then. If
+  // it's left out, they may do so at any time.
+  day_start_hour: Hour? = none,
 
   // Where to appeal. Only drafting needs it.
   appeal_to: Address? = none,

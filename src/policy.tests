@@ -50,3 +50,14 @@ test "where to appeal may be left out, but may not be blank" {
   expect example_with(",\n  \"appeal_to\": \"Rider Services, 555-0100\"", "").appeal_to is none
   expect refusal("Rider Services, 555-0100", " ").contains(`"appeal_to": can't be blank`)
 }
+
+test "the hour at which a service day begins may be left out, or be a whole one from 0 to 23" {
+  expect parse_policy(example).day_start_hour is none
+  for hour in [0, 8, 23] {
+    expect example_with("365", "365, \"day_start_hour\": {hour}").day_start_hour == hour
+  }
+
+  for hour in ["-1", "24", "8.5", "1e30", "99999999999999999999", `"8"`] {
+    expect refusal("365", "365, \"day_start_hour\": {hour}").contains("day_start_hour")
+  }
+}
