@@ -1,5 +1,7 @@
 // Appeals, and how they hold a suspension.
 import json { Json }
+import ./policy { Hour }
+import ./service_days { next_day_start }
 import ./serving { Timer, runs_between, stops_between }
 import ./trips { Name }
 
@@ -54,8 +56,15 @@ pub spec fn Span.is_last_of(self, timer: Timer, length: Duration) -> Bool {
 }
 
 // Returns the last stretch of a suspension, or none if it's waiting for a decision. Its clock stops
-// when an appeal is filed, and starts again `grace` after the decision.
-pub fn schedule(earliest: Moment, length: Duration, appeals: [Appeal], grace: Duration) -> Span? {
+// when an appeal is filed, and starts again `grace` after the decision. Each start waits for a
+// service day to begin.
+pub fn schedule(
+  earliest: Moment,
+  length: Duration,
+  appeals: [Appeal],
+  grace: Duration,
+  day_start: Hour?,
+) -> Span? {
   require length >= 0s
 
   claim if result is some(span) { span.from >= earliest and span.until <= span.from + length }
@@ -75,7 +84,7 @@ pub fn schedule(earliest: Moment, length: Duration, appeals: [Appeal], grace: Du
   claim if appeals.is_empty() { result == Span { from: earliest, until: earliest + length } }
 
   in_order = appeals.sorted_by(appeal => appeal.filed)
-  var from = earliest, remaining = length
+  var from = next_day_start(earliest, day_start), remaining = length
   for at, appeal in in_order {
     invariant every done in in_order[..at] {
       done.decision is some(decided) and decided.at + grace <= from
@@ -96,7 +105,7 @@ pub fn schedule(earliest: Moment, length: Duration, appeals: [Appeal], grace: Du
     }
 
     proof stops_between(timer, from, max(from, decision.at + grace))
-    from = max(from, decision.at + grace)
+    from = next_day_start(max(from, decision.at + grace), day_start)
   }
 
   Span { from, until: from + remaining }

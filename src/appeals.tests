@@ -1,7 +1,10 @@
 import ./samples { day, decided, pending }
 
 // Schedules seven days from day 10, with one day's grace after a decision.
-fn week_with(appeals: [Appeal]) -> Span? { schedule(day(10), 7 * 24h, appeals, 24h) }
+fn week_with(appeals: [Appeal], day_start: Hour? = none) -> Span? {
+  schedule(day(10), 7 * 24h, appeals, 24h, day_start)
+}
+
 fn span(from: Int, until: Int) -> Span { Span { from: day(from), until: day(until) } }
 
 test "a pending appeal holds a suspension until its very end" {
@@ -31,4 +34,19 @@ test "a suspension ends when a day-by-day count says so" (drawn: List<(Small, Sm
 
   appeals = holds.map(((filed, wait)) => decided("w", day(filed), day(filed + wait)))
   expect week_with(appeals)?.until == day(today)
+}
+
+// In the rest of these, service days begin at 09:00, as `day` does.
+test "a start waits for a service day, unless it's on the hour" {
+  expect schedule(day(10), 7 * 24h, [], 24h, 9) == span(10, 17)
+  expect schedule(day(10) + 1us, 7 * 24h, [], 24h, 9) == span(11, 18)
+  expect week_with([decided("w", day(2), day(20))], 9) == span(21, 28)
+  expect week_with([decided("w", day(2), day(20) + 1us)], 9) == span(22, 29)
+}
+
+test "nothing is served while a suspension waits for its service day" {
+  appeal = decided("w", day(10) + 5h, day(20))
+  expect schedule(day(10) + 1h, 7 * 24h, [appeal], 24h, 9) == span(21, 28)
+  expect week_with([decided("w", day(2), day(18) + 1h), decided("w", day(19) + 5h, day(20))], 9)
+    == span(21, 28)
 }

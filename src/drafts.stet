@@ -128,8 +128,9 @@ fn dates_if_given(
   if length == 0 or appeals.any(appeal => appeal.decision is none) { return none }
 
   earliest = given + days(policy.notice_days)
-  dates = schedule(earliest, days(length), appeals, days(policy.days_after_appeal))
-  spec timer = Timer { start: earliest, appeals, grace: days(policy.days_after_appeal) }
+  grace = days(policy.days_after_appeal)
+  dates = schedule(earliest, days(length), appeals, grace, policy.day_start_hour)
+  spec timer = Timer { start: earliest, appeals, grace }
   proof if dates is some(span) { stops_between(timer, earliest, span.from) }
   dates
 }

@@ -71,6 +71,13 @@ test "a recent decision can put the dates back, but an appeal that isn't known y
   expect drafted(warned([pending("first", day(9))]), policy)?.dates == span(24, 31)
 }
 
+test "a draft's dates wait for a service day" {
+  policy = Policy { ..example_policy(), day_start_hour: 8 }
+  draft = drafted(warned(), policy) else panic("a warning is due")
+  expect draft.dates == Span { from: day(25) - 1h, until: day(32) - 1h }
+  expect draft.letter.suspension_from == day(25) - 1h
+}
+
 test "a name has the lowest number that no rider's letter has, even a later one" {
   ann = History { rider: "ann", letters: [letter_on("ann-1", 1, []), letter_on("ann-4", 1, [])] }
   ben = History {

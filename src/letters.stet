@@ -181,7 +181,8 @@ fn GivenLetter.effect(
 
   end_of_notice = @given + days(policy.notice_days)
   earliest = if @suspension_from is some(date) { max(date, end_of_notice) } else { end_of_notice }
-  span = schedule(earliest, days(length), appeals, days(policy.days_after_appeal)) else return :held
+  grace = days(policy.days_after_appeal)
+  span = schedule(earliest, days(length), appeals, grace, policy.day_start_hour) else return :held
   :suspension(span)
 }
 

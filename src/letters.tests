@@ -45,6 +45,15 @@ test "a suspension waits for the date that was announced, and for the notice per
   expect effects([Letter { ..first(), suspension_from: day(25) }], six_misses()) == [:warning]
 }
 
+test "the end of the notice and an announced date both wait for a service day" {
+  policy = Policy { ..example_policy(), day_start_hour: 9 }
+  late_in_the_day = Letter { ..second(), given: day(8) + 2h }
+  expect effects([first(), late_in_the_day], six_misses(), [], policy)[1] == suspension(23, 30)
+
+  dated = Letter { ..second(), suspension_from: day(25) + 2h }
+  expect effects([first(), dated], six_misses(), [], policy)[1] == suspension(26, 33)
+}
+
 test "an appeal stops the clock of a suspension that has a date" {
   letters = [first(), Letter { ..second(), suspension_from: day(25) }]
   expect effects(letters, six_misses(), [pending("second", day(23))])[1] == :held
