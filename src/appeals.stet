@@ -1,7 +1,7 @@
 // Appeals, and how they hold a suspension.
 import json { Json }
 import ./policy { Hour }
-import ./service_days { next_day_start }
+import ./service_days { in_whole_days, next_day_start }
 import ./serving { Timer, runs_between, stops_between }
 import ./trips { Name }
 
@@ -57,7 +57,8 @@ pub spec fn Span.is_last_of(self, timer: Timer, length: Duration) -> Bool {
 
 // Returns the last stretch of a suspension, or none if it's waiting for a decision. Its clock stops
 // when an appeal is filed, and starts again `grace` after the decision. Each start waits for a
-// service day to begin.
+// service day to begin. A part of a day that's left at the end isn't served, since finishing that
+// day would take longer than `length`.
 pub fn schedule(
   earliest: Moment,
   length: Duration,
@@ -95,12 +96,21 @@ pub fn schedule(
     // What has been served and what remains always make up the length.
     invariant timer.served(from) + remaining.micros() == length.micros()
 
-    if appeal.filed >= from + remaining { break }
+    until = from + in_whole_days(remaining, day_start)
+    if appeal.filed >= until { break }
 
     decision = try appeal.decision
     if appeal.filed > from {
       proof runs_between(timer, from, appeal.filed)
-      remaining -= appeal.filed - from
+      served = appeal.filed - from
+      remaining -= served
+
+      // An appeal on the last day leaves nothing to start again, so this stretch is the last.
+      if in_whole_days(remaining, day_start) == 0s {
+        if appeals.any(each => each.filed < until and each.decision is none) { return none }
+        return Span { from, until: from + in_whole_days(served, day_start) }
+      }
+
       from = appeal.filed
     }
 
@@ -108,5 +118,5 @@ pub fn schedule(
     from = next_day_start(max(from, decision.at + grace), day_start)
   }
 
-  Span { from, until: from + remaining }
+  Span { from, until: from + in_whole_days(remaining, day_start) }
 }

@@ -50,3 +50,38 @@ test "nothing is served while a suspension waits for its service day" {
   expect week_with([decided("w", day(2), day(18) + 1h), decided("w", day(19) + 5h, day(20))], 9)
     == span(21, 28)
 }
+
+test "the part of a day that an appeal leaves over isn't served" {
+  expect week_with([decided("w", day(12), day(20))], 9) == span(21, 26)
+  expect week_with([decided("w", day(12) + 1us, day(20))], 9) == span(21, 25)
+  expect week_with([decided("w", day(13) - 1us, day(20))], 9) == span(21, 25)
+
+  // So it's over before this second appeal.
+  expect week_with([decided("w", day(12) + 6h, day(20)), pending("w", day(25))], 9) == span(21, 25)
+}
+
+test "parts of days that were served add up" {
+  first = decided("w", day(12) + 6h, day(20))
+  expect week_with([first, decided("w", day(22) + 18h, day(30))], 9) == span(31, 34)
+  expect week_with([first, decided("w", day(22) + 19h, day(30))], 9) == span(31, 33)
+}
+
+test "an appeal that's decided at once still frees the rest of its service day" {
+  appeal = decided("w", day(12) + 6h, day(12) + 6h)
+  expect schedule(day(10), 7 * 24h, [appeal], 0s, 9) == span(13, 17)
+}
+
+test "after an appeal on its last day, a suspension never starts again" {
+  last_day = decided("w", day(16) + 6h, day(20))
+  expect week_with([last_day], 9) == span(10, 16)
+  expect week_with([last_day, pending("w", day(17))], 9) == span(10, 16)
+  expect week_with([decided("w", day(16), day(20))], 9) == span(21, 22)
+  expect schedule(day(10), 24h, [decided("w", day(10) + 6h, day(20))], 24h, 9) == span(10, 10)
+}
+
+test "an appeal that's pending on the last day holds it, in whatever order they're listed" {
+  (over, waiting) = (decided("w", day(16) + 6h, day(20)), pending("w", day(16) + 6h))
+  expect week_with([waiting], 9) is none
+  expect week_with([waiting, over], 9) is none
+  expect week_with([over, waiting], 9) is none
+}

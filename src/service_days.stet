@@ -8,3 +8,8 @@ pub fn next_day_start(at: Moment, day_start: Hour?) -> Moment {
   elapsed = at - (Moment.epoch() + hour * 1h)
   at + (elapsed.round_up(24h) - elapsed)
 }
+
+// Returns as much of this length as makes whole service days.
+pub fn in_whole_days(length: Duration, day_start: Hour?) -> Duration {
+  if day_start is none { length } else { length.round_down(24h) }
+}

@@ -160,3 +160,14 @@ test "if an appeal makes two suspensions start together, the later end is shown"
   history = thrice_warned(12, [decided("second", day(13), day(30))])
   expect standing_at(history, day(31)) == :suspension_ahead(span(33, 47))
 }
+
+test "a rider who appeals on their last service day rides at once, and isn't suspended again" {
+  policy = Policy { ..example_policy(), days_after_appeal: 0, day_start_hour: 9 }
+  history = twice_warned([decided("second", day(28) + 2h, day(28) + 4h)])
+  expect review_rider(history, policy, day(28) + 1h).standing == :suspended(span(22, 29))
+  expect review_rider(history, policy, day(28) + 2h).standing == :appeal_pending
+  for now in [day(28) + 4h, day(29), day(30)] {
+    review = review_rider(history, policy, now)
+    expect (review.standing, review.rulings[1].effect) == (:warned, :suspension(span(22, 28)))
+  }
+}
