@@ -219,7 +219,7 @@ test "each refusal to draft, and its exit code" with scenarios {
   })
 }
 
-// The rest of these are the owner's cases for drafts and the post. Dates are in 2026, as "01-31".
+// Next are the owner's cases for drafts and the post. Dates are in 2026, as "01-31".
 fn midnight(date: Str) -> Text { "2026-{date}T00:00:00.000Z" }
 
 // Returns the lines for a trip from home to the clinic on each date, named as in "a1".
@@ -388,5 +388,149 @@ test "a second delivery, a time that's too late and a policy with no address are
       policy_file.replace(",\n  \"appeal_to\": \"Rider Services, 555-0100\"", ""),
     )
     expect drafting(log, "01-06", "01-09") == refused(1, "the policy: drafting needs appeal_to")
+  })
+}
+
+// The rest of these are the owner's cases for service days. Times are in 2026, as "01-31T08:00".
+fn utc(clock: Str) -> Text { "2026-{clock}:00.000Z" }
+
+fn policy_at_hour(hour: Int?, steps: Str = "[7]") -> List<u8> {
+  field = if hour is some(number) { ", \"day_start_hour\": {number}" } else { "" }
+  policy_file.replace("[0, 7, 14]", "{steps}{field}")
+}
+
+// A pattern, and a letter about it that announces a week.
+fn given_a_week(rider: Str, given_at: Str, from: Str? = none) -> Text {
+  date = if from is some(clock) { ",\"suspension_from\":\"{utc(clock)}\"" } else { "" }
+  fields = ",\"given\":\"{utc(given_at)}\",\"suspension_days\":7{date}"
+  first_pattern(rider) + letter_line("{rider}-1", rider, "01-06", 1, fields)
+}
+
+fn lost_appeal(rider: Str, filed: Str, decided: Str) -> Text {
+  "\{\"type\":\"appeal\",\"appeal\":\"{rider}\",\"letter\":\"{rider}-1\",\"at\":\"{utc(filed)}\"\}\n"
+    + "\{\"type\":\"decision\",\"appeal\":\"{rider}\",\"at\":\"{utc(decided)}\",\"granted\":false\}\n"
+}
+
+// Each row has a rider, their standing, and the start and end of their one suspension.
+fn expect_review(log: Str, hour: Int?, now: Str, rows: [(Str, Str, Str, Str)]) {
+  var stdout = ""
+  for (rider, standing, from, until) in rows {
+    span = "\"from\":\"{utc(from)}\",\"until\":\"{utc(until)}\""
+    dates = if standing == "warned" { "" } else { ",{span}" }
+    stdout += "\{\"rider\":\"{rider}\",\"as_of\":\"{utc(now)}\","
+      + "\"may_ride\":{standing != "suspended"},\"standing\":\{\"type\":\"{standing}\"{dates}\},"
+      + "\"misses\":0,\"trips\":3,{missed_trips(rider, false)},\"letters\":"
+      + "[\{\"letter\":\"{rider}-1\",\"effect\":\{\"type\":\"suspension\",{span}\}\}]\}\n"
+  }
+
+  write_file("policy", policy_at_hour(hour))
+  expect run_command("policy - --at {utc(now)} --json", input: log) == CommandResult { stdout }
+}
+
+test "letters that are given after, on and just before the hour" with scenarios {
+  log = given_a_week("ann", "01-07T11:00")
+    + given_a_week("ben", "01-07T08:00")
+    + given_a_week("cy", "01-07T07:59")
+  with_tool(() => {
+    expect_review(log, 8, "01-21T13:00", [
+      ("ann", "suspension_ahead", "01-22T08:00", "01-29T08:00"),
+      ("ben", "suspended", "01-21T08:00", "01-28T08:00"),
+      ("cy", "suspended", "01-21T08:00", "01-28T08:00"),
+    ])
+  })
+}
+
+test "the first day back begins on the hour" with scenarios {
+  log = given_a_week("ann", "01-07T08:01") + given_a_week("ben", "01-07T08:00")
+  with_tool(() => {
+    expect_review(log, 8, "01-28T08:00", [
+      ("ann", "suspended", "01-22T08:00", "01-29T08:00"),
+      ("ben", "warned", "01-21T08:00", "01-28T08:00"),
+    ])
+  })
+}
+
+test "an announced date and a late letter both wait for midnight" with scenarios {
+  log = given_a_week("ann", "01-07T00:00", from: "01-23T15:00")
+    + given_a_week("ben", "01-10T00:30", from: "01-23T00:00")
+  with_tool(() => {
+    expect_review(log, 0, "01-22T00:00", [
+      ("ann", "suspension_ahead", "01-24T00:00", "01-31T00:00"),
+      ("ben", "suspension_ahead", "01-25T00:00", "02-01T00:00"),
+    ])
+  })
+}
+
+test "the time after a decision runs on to a service day" with scenarios {
+  log = given_a_week("ann", "01-07T11:00")
+    + lost_appeal("ann", "01-11T00:00", "01-20T15:00")
+    + given_a_week("ben", "01-07T11:00")
+    + lost_appeal("ben", "01-21T14:00", "01-23T08:00")
+  with_tool(() => {
+    expect_review(log, 8, "01-24T00:00", [
+      ("ann", "suspension_ahead", "01-24T08:00", "01-31T08:00"),
+      ("ben", "suspension_ahead", "01-26T08:00", "02-02T08:00"),
+    ])
+  })
+}
+
+test "with no hour, a suspension starts at any time of day" with scenarios {
+  log = given_a_week("ann", "01-07T11:00")
+  with_tool(() => {
+    expect_review(log, none, "01-21T13:00", [("ann", "suspended", "01-21T11:00", "01-28T11:00")])
+  })
+}
+
+fn second_letter(from: Str) -> Text {
+  letter_line(
+    "ann-2",
+    "ann",
+    "01-16",
+    4,
+    ",\"suspension_days\":7,\"suspension_from\":\"{utc(from)}\"",
+  )
+}
+
+test "a draft's line starts on the hour, and a warning alone has no date" with scenarios {
+  log = warned_by("ann-1", "ann") + trips_on("ben", ["01-12", "01-13", "01-14"])
+  with_tool(() => {
+    write_file("policy", policy_at_hour(8, "[0, 7, 14]"))
+    arguments = "policy - --at {midnight("01-16")} --draft {utc("01-19T17:00")} --json"
+    expect run_command(arguments, input: log) == CommandResult {
+      stdout: second_letter("02-03T08:00") + letter_line("ben-1", "ben", "01-16", 1, no_suspension),
+    }
+  })
+}
+
+test "a recent decision puts a draft's date back to a service day" with scenarios {
+  log = warned_by("ann-1", "ann") + lost_appeal("ann", "01-08T00:00", "01-15T23:30")
+  policy = policy_at_hour(23, "[0, 7, 14]")
+    .replace(`notice_days": 14`, `notice_days": 2`)
+    .replace(`appeal": 3`, `appeal": 5`)
+  with_tool(() => {
+    write_file("policy", policy)
+    expect drafting(log, "01-16", "01-16") == CommandResult { stdout: second_letter("01-21T23:00") }
+  })
+}
+
+test "an hour of 24 is refused, with no review" with scenarios {
+  with_tool(() => {
+    write_file("policy", policy_at_hour(24, "[0, 7, 14]"))
+    result = run_command("policy - --at {midnight("01-06")} --json", input: first_pattern("ann"))
+    expect (result.exit_code, result.stdout) == (1, "")
+    expect result.stderr.contains("day_start_hour")
+  })
+}
+
+test "the report and the page keep to the hour in UTC when the clocks change" with scenarios {
+  dates = "from 2026-03-05 03:00 EST until 2026-03-12 04:00 EDT"
+  with_tool(settings: ["TZ=EST5EDT,M3.2.0,M11.1.0"], scene: () => {
+    write_file("policy", policy_at_hour(8))
+    log = given_a_week("ann", "01-07T11:00", from: "03-04T11:00")
+    report = run_command("policy - --at {midnight("03-01")}", input: log).stdout
+    expect report.contains("ann: may ride, but will be suspended {dates}\n")
+    expect report.ends_with("suspension {dates}\n")
+    expect drafting(first_pattern("ann").replace("-01-", "-02-"), "02-06", "02-19", "").stdout
+      .contains("suspended for 7 days,\n{dates}.\n")
   })
 }
