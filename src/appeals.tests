@@ -85,3 +85,27 @@ test "an appeal that's pending on the last day holds it, in whatever order they'
   expect week_with([waiting, over], 9) is none
   expect week_with([over, waiting], 9) is none
 }
+
+type HoursAway = Int where 0 <= it <= 300
+
+test "over six days of seven are served, and only an appeal changes things off the hour" (
+  drawn: List<(HoursAway, Small)>,
+) {
+  appeals = drawn.first_items(5)
+    .map(((filed, wait)) => decided("w", day(10) + filed * 1h, day(10) + (filed + wait) * 1h))
+  var served = 0, was_off = false
+  for hours in 0..600 {
+    now = day(10) + hours * 1h
+    shown =
+      week_with(appeals.filter(appeal => appeal.filed <= now), 9) else panic("all are decided")
+    is_off = shown.from <= now < shown.until
+    if is_off != was_off {
+      expect hours % 24 == 0 or (was_off and appeals.any(appeal => appeal.filed == now))
+    }
+
+    served += Int(is_off)
+    was_off = is_off
+  }
+
+  expect 6 * 24 < served <= 7 * 24
+}

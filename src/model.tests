@@ -8,12 +8,12 @@ import ./drafts { Draft, draft_letter, letter_names }
 import ./events { Delivery, Event, Filing, read_log, sort_into_histories }
 import ./export { json_report, log_line }
 import ./letters { Effect, Letter }
-import ./policy { Days, Policy, parse_policy }
+import ./policy { Days, Hour, Policy, parse_policy }
 import ./report { text_report }
 import ./standing { Review, review_rider }
 import ./trips { Booking, Cancellation, Excuse, Name, Visit }
 
-fn small_policy() -> Policy {
+fn small_policy(day_start_hour: Hour? = none) -> Policy {
   Policy {
     wait_minutes: 60,
     late_cancellation_minutes: 120,
@@ -25,6 +25,7 @@ fn small_policy() -> Policy {
     days_after_appeal: 1,
     suspension_days: [0, 2, 3],
     record_days: 8,
+    day_start_hour,
   }
 }
 
@@ -76,13 +77,14 @@ data World {
   trips: List<ModelTrip>,
   letters: List<ModelLetter>,
   appeals: List<ModelAppeal>,
+  day_start: Hour?,
 }
 
 // A trip is booked in most slots of 6 hours, and reviews fall on the hour before a slot, when every
 // vehicle has left. Generated lists would be too short to reach a suspension, so this takes a seed.
-fn draw_world(seed: u32, rider: Name = "ann") -> World {
+fn draw_world(seed: u32, rider: Name = "ann", day_start: Hour? = none) -> World {
   var rng = random.new(seed)
-  var world = World { rider, trips: [], letters: [], appeals: [] }
+  var world = World { rider, trips: [], letters: [], appeals: [], day_start }
   for slot in 0..70 {
     if rng.below(4) == 0 { continue }
     recent = world.trips.last_items(3).map(trip => trip.name)
@@ -253,15 +255,24 @@ fn World.is_held(self, at: Int) -> Bool {
   @appeals.any(each => each.filed <= at < each.decided + 24)
 }
 
+fn World.may_start_at(self, at: Int) -> Bool { @day_start is none or @day_start == at % 24 }
+
 // Returns whether the rider is suspended, and the trips of any warning that's due.
 fn World.expected(self, now: Int) -> (Bool, List<Name>) {
   (standing, since) = @record(now)
   var is_suspended = false
   for letter in standing {
-    var hours_left = 24 * letter.days
+    var hours_left = 24 * letter.days, is_off = false
     for at in letter.given + 24..now + 1 {
       if letter.from is some(from) and at < from { continue }
-      if hours_left == 0 or @is_held(at) { continue }
+
+      // A service day is only begun if all of it can be served.
+      if @may_start_at(at) {
+        is_off = hours_left >= if @day_start is none { 1 } else { 24 }
+      }
+
+      if @is_held(at) { is_off = false }
+      if not is_off { continue }
       hours_left -= 1
       if at == now { is_suspended = true }
     }
@@ -278,7 +289,7 @@ fn World.draft(self, now: Int, deliver_by: Int) -> Letter? {
   days = step_after(@record(now).0, deliver_by)
   known = @left_alone_from(now)
   var from = deliver_by + 24
-  while known.is_held(from) { from += 1 }
+  while known.is_held(from) or not @may_start_at(from) { from += 1 }
   has_dates = days > 0 and known.appeals.all(appeal => appeal.decided <= now)
   Letter {
     letter: "{@rider}-1",
@@ -298,9 +309,9 @@ fn World.in_post(self, now: Int) -> List<Name> {
 
 fn review_hours() -> List<Int> { List.filled_by(33, step => 5 + 18 * step) }
 
-fn review_at(events: [Event], now: Int) -> Review {
+fn review_at(events: [Event], now: Int, day_start: Hour? = none) -> Review {
   [history] = sort_into_histories(events) else panic("there's one rider")
-  review_rider(history, small_policy(), hour(now))
+  review_rider(history, small_policy(day_start), hour(now))
 }
 
 fn is_suspended(review: Review) -> Bool { review.standing is :suspended(_) }
@@ -310,12 +321,15 @@ fn listed(review: Review) -> List<Name> {
   warning.trips.map(finding => finding.booking.trip)
 }
 
-test "the library agrees with the model, whatever the order of events" (seed: u32) {
-  world = draw_world(seed)
+test "the library agrees with the model, whatever the order of events" (
+  seed: u32,
+  day_start: Hour?,
+) {
+  world = draw_world(seed, day_start: day_start)
   var events = world.events(), rng = random.new(seed)
   rng.shuffle(edit events)
   for now in review_hours() {
-    review = review_at(events, now)
+    review = review_at(events, now, day_start)
     expect (is_suspended(review), listed(review)) == world.expected(now)
     expect review.in_post == world.in_post(now)
   }
@@ -336,15 +350,46 @@ fn World.left_alone_from(self, now: Int) -> World {
   }
 }
 
-test "if nothing more happens, a rider may ride again just when their standing says" (seed: u32) {
-  world = draw_world(seed)
+test "if nothing more happens, a rider may ride again just when their standing says" (
+  seed: u32,
+  day_start: Hour?,
+) {
+  world = draw_world(seed, day_start: day_start)
   events = world.events()
   for now in review_hours() {
-    if review_at(events, now).standing is :suspended(span) | :suspension_ahead(span) {
+    if review_at(events, now, day_start).standing is :suspended(span) | :suspension_ahead(span) {
       future = world.left_alone_from(now)
       var at = max(now, span.from.seconds() / 3600)
       while future.expected(at).0 { at += 1 }
       expect hour(at) == span.until
+    }
+  }
+}
+
+test "every start and end is on the hour, and a suspension that's ahead has days in it" (
+  seed: u32,
+  day_start: Hour,
+) {
+  events = draw_world(seed).events()
+  for now in review_hours() {
+    review = review_at(events, now, day_start)
+    var spans = review.rulings.filter_map(ruling => if ruling.effect is :suspension(span) {
+      span
+    } else {
+      none
+    })
+
+    if review.standing is :suspended(span) | :suspension_ahead(span) {
+      expect span.from < span.until
+      spans.push(span)
+    }
+
+    if draft_at(events, small_policy(day_start), now, now)?.dates is some(dates) {
+      spans.push(dates)
+    }
+
+    for at in spans.flat_map(span => [span.from, span.until]) {
+      expect at - at.round_down(24h) == day_start * 1h
     }
   }
 }
@@ -366,14 +411,14 @@ fn listed_in(report: Str) -> List<Name> {
   trips
 }
 
-test "both reports agree with the model, for riders who share a log" (seed: u32) {
-  worlds = [draw_world(seed, "ann"), draw_world(seed +% 1, "ben")]
+test "both reports agree with the model, for riders who share a log" (seed: u32, day_start: Hour?) {
+  worlds = [draw_world(seed, "ann", day_start), draw_world(seed +% 1, "ben", day_start)]
   var events = worlds.flat_map(world => world.events()), rng = random.new(seed)
   rng.shuffle(edit events)
   histories = read_log(events.map(event => json.encode(event)).join("\n"))
   expect histories.size == worlds.size
 
-  policy = small_policy()
+  policy = small_policy(day_start)
   for at, world in worlds {
     for now in 5..600 by 54 {
       (suspended, trips) = world.expected(now)
@@ -397,14 +442,27 @@ test "many of the model's worlds reach a warning and a suspension" {
     >= 50
 }
 
-test "neither an excuse nor a faulty vehicle ever makes things worse" (seed: u32, is_excuse: Bool) {
+test "some of the model's worlds have an appeal partway through a service day of a suspension" {
+  worlds = List.filled_by(200, seed => draw_world(u32(seed), day_start: 8))
+  expect worlds.count(
+    world => world.appeals.any(
+      appeal => not world.may_start_at(appeal.filed) and world.expected(appeal.filed - 1).0
+    )
+  ) >= 10
+}
+
+test "neither an excuse nor a faulty vehicle ever makes things worse" (
+  seed: u32,
+  is_excuse: Bool,
+  day_start: Hour?,
+) {
   var world = draw_world(seed)
   before = world.events()
   edit trip = world.trips[Int(seed) % world.trips.size]
   if is_excuse { trip.excused = trip.opens } else { trip.story = :came_late }
   after = world.events()
   for now in 5..600 by 30 {
-    (was, now_is) = (review_at(before, now), review_at(after, now))
+    (was, now_is) = (review_at(before, now, day_start), review_at(after, now, day_start))
     expect is_suspended(was) or not is_suspended(now_is)
     expect listed(now_is).all(name => listed(was).has(name))
   }
@@ -424,8 +482,10 @@ fn World.reviews_if(self, appeal: Int, granted: Bool, policy: Policy) -> List<Re
 test "under any policy that's accepted, winning an appeal is never worse" (
   seed: u32,
   steps: [Step; 3],
+  day_start: Hour?,
 ) {
-  source = json.encode(small_policy()).replace("[0,2,3]", "[{steps[0]},{steps[1]},{steps[2]}]")
+  source =
+    json.encode(small_policy(day_start)).replace("[0,2,3]", "[{steps[0]},{steps[1]},{steps[2]}]")
   policy = parse_policy(source) catch _ {
     expect steps[1] < steps[0] or steps[2] < steps[1]
     return
@@ -466,11 +526,11 @@ fn draft_at(events: [Event], policy: Policy, now: Int, deliver_by: Int) -> Draft
 
 type HoursInPost = Int where 0 <= it <= 96
 
-test "drafts agree with the model" (seed: u32, allowed: HoursInPost) {
-  world = draw_world(seed)
+test "drafts agree with the model" (seed: u32, allowed: HoursInPost, day_start: Hour?) {
+  world = draw_world(seed, day_start: day_start)
   events = world.events()
   for now in review_hours() {
-    expect draft_at(events, small_policy(), now, now + allowed)?.letter
+    expect draft_at(events, small_policy(day_start), now, now + allowed)?.letter
       == world.draft(now, now + allowed)
   }
 }
@@ -501,8 +561,9 @@ test "a draft that's logged and comes in time stands, with just the dates that i
   allowed: HoursInPost,
   taken: HoursInPost,
   days_after_appeal: Step,
+  day_start: Hour?,
 ) {
-  policy = Policy { ..small_policy(), days_after_appeal }
+  policy = Policy { ..small_policy(day_start), days_after_appeal }
   events = draw_world(seed).events()
   for now in review_hours() {
     draft = draft_at(events, policy, now, now + allowed) else continue
