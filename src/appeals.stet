@@ -2,7 +2,7 @@
 import json { Json }
 import ./policy { Hour }
 import ./service_days { in_whole_days, next_day_start }
-import ./serving { Timer, runs_between, stops_between }
+import ./serving { Timer, after_waiting, day_length, is_on_the_hour, runs_between, stops_between }
 import ./trips { Name }
 
 pub data Decision is Json { appeal: Name, at: Moment, granted: Bool }
@@ -42,16 +42,30 @@ pub spec fn Appeal.is_clear_of(self, span: Span, grace: Duration) -> Bool {
   @filed >= span.until or (@decision is some(decision) and decision.at + grace <= span.from)
 }
 
-// Says whether this is the stretch in which the timer reaches `length`.
+pub spec fn Span.is_on_the_hour(self, day_start: Hour?) -> Bool {
+  is_on_the_hour(@from, day_start) and is_on_the_hour(@until, day_start)
+}
+
+// Says whether this is the stretch in which the timer comes within a service day of `length`. It
+// either runs out, or is cut short by an appeal on its last day.
 pub spec fn Span.is_last_of(self, timer: Timer, length: Duration) -> Bool {
+  day = day_length(timer.day_start)
   left = length.micros() - timer.served(@from)
+  whole_days = if timer.day_start is none { left } else { left - left % 24h.micros() }
   0 <= left <= length.micros()
-    and @until == @from + left * 1us
-    and @from >= timer.start
-    and (every appeal in timer.appeals { appeal.is_clear_of(self, timer.grace) })
+    and timer.start <= @from <= @until <= @from + left * 1us
+    and @is_on_the_hour(timer.day_start)
+    and (@until == @from + whole_days * 1us or any appeal in timer.appeals {
+      @until <= appeal.filed
+        and appeal.filed - @until < day
+        and timer.served(appeal.filed) + day.micros() > length.micros()
+    })
+    and (every appeal in timer.appeals {
+      appeal.filed >= @until
+        or (appeal.decision is some(decision) and timer.restart(appeal.filed, decision) <= @from)
+    })
     and (@from == timer.start or any appeal in timer.appeals {
-      @from == appeal.filed
-        or (appeal.decision is some(decision) and @from == decision.at + timer.grace)
+      appeal.decision is some(decision) and @from == timer.restart(appeal.filed, decision)
     })
 }
 
@@ -73,8 +87,9 @@ pub fn schedule(
     every appeal in appeals { appeal.is_clear_of(span, grace) }
   }
 
-  // What was served before this stretch, and the stretch itself, make up the whole length.
-  spec timer = Timer { start: earliest, appeals, grace }
+  // What was served before this stretch, and the stretch itself, make up the whole length, to
+  // within a service day.
+  spec timer = Timer { start: after_waiting(earliest, day_start), appeals, grace, day_start }
   claim if result is some(span) { span.is_last_of(timer, length) }
 
   // Nothing but an appeal puts it off.
@@ -82,16 +97,18 @@ pub fn schedule(
     any appeal in appeals { appeal.decision is none }
   }
 
-  claim if appeals.is_empty() { result == Span { from: earliest, until: earliest + length } }
+  claim if appeals.is_empty() and (day_start is none or length % 24h == 0s) {
+    result == Span { from: timer.start, until: timer.start + length }
+  }
 
   in_order = appeals.sorted_by(appeal => appeal.filed)
   var from = next_day_start(earliest, day_start), remaining = length
   for at, appeal in in_order {
     invariant every done in in_order[..at] {
-      done.decision is some(decided) and decided.at + grace <= from
+      done.decision is some(decided) and timer.restart(done.filed, decided) <= from
     }
 
-    invariant from >= earliest and remaining >= 0s
+    invariant from >= timer.start and is_on_the_hour(from, day_start) and remaining >= 0s
 
     // What has been served and what remains always make up the length.
     invariant timer.served(from) + remaining.micros() == length.micros()
@@ -114,7 +131,7 @@ pub fn schedule(
       from = appeal.filed
     }
 
-    proof stops_between(timer, from, max(from, decision.at + grace))
+    proof stops_between(timer, from, max(from, timer.restart(appeal.filed, decision)))
     from = next_day_start(max(from, decision.at + grace), day_start)
   }
 

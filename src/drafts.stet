@@ -5,7 +5,7 @@ import ./journeys { Finding }
 import ./letters { Letter, allowed_days, sort_letters }
 import ./policy { Days, Policy, days }
 import ./rules { Case }
-import ./serving { Timer, stops_between }
+import ./serving { Timer, after_waiting, stops_between }
 import ./standing { review_rider }
 import ./trips { Name }
 
@@ -87,6 +87,10 @@ pub fn draft_letter(
       and dates.until == dates.from + draft.letter.suspension_days * 24h
   }
 
+  claim if result is some(draft) and draft.dates is some(dates) {
+    dates.is_on_the_hour(policy.day_start_hour)
+  }
+
   review = review_rider(history, policy, now)
   warning = try review.warning
   prove if review.in_post.first() is some(name) { review.in_post.has(name) }
@@ -130,8 +134,14 @@ fn dates_if_given(
   earliest = given + days(policy.notice_days)
   grace = days(policy.days_after_appeal)
   dates = schedule(earliest, days(length), appeals, grace, policy.day_start_hour)
-  spec timer = Timer { start: earliest, appeals, grace }
-  proof if dates is some(span) { stops_between(timer, earliest, span.from) }
+  spec timer = Timer {
+    start: after_waiting(earliest, policy.day_start_hour),
+    appeals,
+    grace,
+    day_start: policy.day_start_hour,
+  }
+
+  proof if dates is some(span) { stops_between(timer, timer.start, span.from) }
   dates
 }
 

@@ -111,6 +111,7 @@ pub spec fn GivenLetter.allows(self, span: Span, appeals: [Appeal], policy: Poli
   @suspension_days > 0
     and span.from >= @given + policy.notice_days * 24h
     and (@suspension_from is none or (@suspension_from is some(date) and span.from >= date))
+    and span.is_on_the_hour(policy.day_start_hour)
     and span.until <= span.from + @suspension_days * 24h
     and (any step in policy.suspension_days { span.until <= span.from + step * 24h })
     and every appeal in appeals {
@@ -147,6 +148,7 @@ pub spec fn Effect.is_due(
     start: clock_start(letter, policy),
     appeals,
     grace: policy.days_after_appeal * 24h,
+    day_start: policy.day_start_hour,
   }
 
   @stands()

@@ -8,7 +8,7 @@ import ./events { Event, Filing }
 import ./history { History }
 import ./letters { GivenLetter, Letter, sort_letters }
 import ./logged { decisions_on, filings_in, is_whole_history, is_whole_trip, letters_in }
-import ./policy { Policy }
+import ./policy { Hour, Policy }
 import ./rules { Case, given_at, given_by, is_tied_to }
 import ./serving { Timer, parts_add_up }
 import ./standing { review_rider }
@@ -148,6 +148,24 @@ pub proof fn never_longer_than_announced(
   timer = Case { history, policy, now: letter.given }.timer(letter)
   prove every now in moments { timer.is_serving(letter.suspension_days * 24h, now) }
   parts_add_up(timer, letter.suspension_days * 24h, moments)
+}
+
+// Nobody is stranded: if a rider is suspended at some time in a service day, their suspension
+// covers that day from its first moment to its last. `number` counts the days since 1970.
+pub proof fn a_suspension_covers_the_whole_day(
+  history: History,
+  policy: Policy,
+  now: Moment,
+  hour: Hour,
+  number: Int,
+  day_began: Moment,
+) {
+  require policy.day_start_hour == hour, day_began.micros() == (number * 24 + hour) * 1h.micros()
+  require day_began <= now < day_began + 24h
+
+  claim if review_rider(history, policy, now).standing is :suspended(span) {
+    span.from <= day_began and day_began + 24h <= span.until
+  }
 }
 
 // Says whether the history has nothing after this time, apart from bookings.

@@ -6,7 +6,7 @@ import ./history { History }
 import ./journeys { Finding }
 import ./letters { GivenLetter, Letter, Ruling }
 import ./policy { Days, Policy }
-import ./serving { Timer }
+import ./serving { Timer, after_waiting }
 import ./trips { Booking, Trip }
 
 // Says whether `later` soon goes on from where `outbound` ends, or back to where it starts.
@@ -198,18 +198,21 @@ pub spec fn Case.are_appeals_over_by(self, at: Moment) -> Bool {
   }
 }
 
-// Says whether `from` is the first moment, from `earliest` on, that's long enough after each
-// decision so far.
+// Says whether `from` is the first start of a service day, from `earliest` on, that's long enough
+// after each decision so far.
 pub spec fn Case.is_first_clear_moment(self, from: Moment, earliest: Moment) -> Bool {
   grace = @policy.days_after_appeal * 24h
+  day_start = @policy.day_start_hour
   from >= earliest
     and (every appeal in @history.appeals {
       if appeal.filed <= @now and appeal.decision is some(decision) and decision.at <= @now {
         decision.at + grace <= from
       }
     })
-    and (from == earliest or any appeal in @history.appeals {
-      appeal.decision is some(decision) and decision.at <= @now and decision.at + grace == from
+    and (from == after_waiting(earliest, day_start) or any appeal in @history.appeals {
+      appeal.decision is some(decision)
+        and decision.at <= @now
+        and from == after_waiting(decision.at + grace, day_start)
     })
 }
 
@@ -244,10 +247,17 @@ pub spec fn Case.sentence(self, letter: GivenLetter, earlier: [GivenLetter]) -> 
   min(letter.suspension_days, @step(letter.given, earlier)) * 24h
 }
 
-// A suspension's clock waits for the end of the notice period, and for any date that was announced.
+// A suspension's clock waits for the end of the notice period, for any date that was announced, and
+// then for a service day to begin.
 pub spec fn clock_start(letter: GivenLetter, policy: Policy) -> Moment {
   end_of_notice = letter.given + policy.notice_days * 24h
-  if letter.suspension_from is some(date) and date > end_of_notice { date } else { end_of_notice }
+  earliest = if letter.suspension_from is some(date) and date > end_of_notice {
+    date
+  } else {
+    end_of_notice
+  }
+
+  after_waiting(earliest, policy.day_start_hour)
 }
 
 pub spec fn Case.timer(self, letter: GivenLetter) -> Timer {
@@ -255,6 +265,7 @@ pub spec fn Case.timer(self, letter: GivenLetter) -> Timer {
     start: clock_start(letter, @policy),
     appeals: @history.appeals,
     grace: @policy.days_after_appeal * 24h,
+    day_start: @policy.day_start_hour,
   }
 }
 

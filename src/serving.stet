@@ -1,13 +1,47 @@
 // What it means to serve a suspension, moment by moment, and why the parts add up. It's only for
 // claims, and knows nothing of how `schedule` works.
-import ./appeals { Appeal, are_as_of }
+import ./appeals { Appeal, Decision, are_as_of }
+import ./policy { Hour }
 
-// A suspension's clock runs from `start`, except from each appeal until `grace` after its decision.
-pub spec data Timer { start: Moment, appeals: [Appeal], grace: Duration }
+// If the policy has no `day_start`, each microsecond is a service day of its own.
+pub spec fn day_length(day_start: Hour?) -> Duration {
+  if day_start is none { 1us } else { 24h }
+}
+
+// Returns the time since this service day began.
+pub spec fn time_into_day(at: Moment, day_start: Hour?) -> Duration {
+  hour = day_start else return 0s
+  (at.micros() - (hour * 1h).micros()).floor_mod(24h.micros()) * 1us
+}
+
+pub spec fn rest_of_day(at: Moment, day_start: Hour?) -> Duration {
+  day_length(day_start) - time_into_day(at, day_start)
+}
+
+// A time that would be past the last moment that a clock can show stops there, whatever the hour.
+pub spec fn is_on_the_hour(at: Moment, day_start: Hour?) -> Bool {
+  time_into_day(at, day_start) == 0s or at == at + 1us
+}
+
+// Returns when a suspension starts, if it would otherwise start at this time.
+pub spec fn after_waiting(at: Moment, day_start: Hour?) -> Moment {
+  claim is_on_the_hour(result, day_start) and at <= result and result - at < day_length(day_start)
+
+  if time_into_day(at, day_start) == 0s { at } else { at + rest_of_day(at, day_start) }
+}
+
+// A suspension's clock runs from `start`, except from each appeal until a service day begins, at
+// least `grace` after its decision.
+pub spec data Timer { start: Moment, appeals: [Appeal], grace: Duration, day_start: Hour? }
+
+pub spec fn Timer.restart(self, filed: Moment, decision: Decision) -> Moment {
+  after_waiting(max(filed, decision.at + @grace), @day_start)
+}
 
 pub spec fn Timer.is_running(self, at: Moment) -> Bool {
   at >= @start and every appeal in @appeals {
-    at < appeal.filed or (appeal.decision is some(decision) and at >= decision.at + @grace)
+    at < appeal.filed
+      or (appeal.decision is some(decision) and at >= @restart(appeal.filed, decision))
   }
 }
 
@@ -19,8 +53,9 @@ pub spec fn Timer.served(self, until: Moment) -> Int {
   if until <= @start { 0 } else { @served(until - 1us) + Int(@is_running(until - 1us)) }
 }
 
+// A rider is only kept off if the rest of the service day fits in `length`.
 pub spec fn Timer.is_serving(self, length: Duration, at: Moment) -> Bool {
-  @is_running(at) and @served(at) < length.micros()
+  @is_running(at) and @served(at) + rest_of_day(at, @day_start).micros() <= length.micros()
 }
 
 pub proof fn runs_between(timer: Timer, from: Moment, until: Moment) {
@@ -55,9 +90,21 @@ pub proof fn never_runs_backward(timer: Timer, from: Moment, until: Moment) {
   if from < until { never_runs_backward(timer, from, until - 1us) }
 }
 
+// A clock that's running has run since the service day began.
+pub proof fn runs_from_day_start(timer: Timer, at: Moment) {
+  require is_on_the_hour(timer.start, timer.day_start), timer.is_running(at), at < at + 1us
+
+  spec elapsed = time_into_day(at, timer.day_start)
+  claim timer.is_running(at - elapsed)
+  claim timer.served(at) == timer.served(at - elapsed) + elapsed.micros()
+
+  runs_between(timer, at - elapsed, at)
+}
+
 // Only the appeals that were known by a time matter until then.
 pub proof fn ignores_the_future(known: Timer, whole: Timer, now: Moment, until: Moment) {
   require known.start == whole.start, known.grace == whole.grace, whole.grace >= 0s
+  require known.day_start == whole.day_start
   require are_as_of(known.appeals, whole.appeals, now), until <= now
   decreases (until - whole.start).micros()
   claim known.is_running(until) == whole.is_running(until)

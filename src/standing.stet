@@ -11,7 +11,10 @@ import ./letters {
 import ./periods { Period }
 import ./policy { Days, Policy }
 import ./rules { Case, finishes_outing, is_tied_to }
-import ./serving { Timer, ignores_the_future, never_runs_backward, runs_between, stops_between }
+import ./serving {
+  Timer, day_length, ignores_the_future, is_on_the_hour, never_runs_backward, runs_between,
+  runs_from_day_start, stops_between, time_into_day,
+}
 import ./trips { Name, Trip }
 
 // The first of these that applies. A rider may ride in all but the first. A span starts with one
@@ -52,6 +55,13 @@ spec fn is_unbroken_to_its_end(span: Span, rulings: [Ruling]) -> Bool {
       any ruling in rulings { ruling.suspends_at(at) }
     }
   }) and every ruling in rulings { not ruling.suspends_at(span.until) }
+}
+
+// Says whether what's been served and the rest of this span fall short of `length` by less than a
+// service day.
+spec fn ends_in_full(timer: Timer, span: Span, length: Duration, now: Moment) -> Bool {
+  total = timer.served(now) + (span.until - max(now, span.from)).micros()
+  0 <= length.micros() - total < day_length(timer.day_start).micros()
 }
 
 // Says whether the span starts when a suspension that's running now did.
@@ -145,6 +155,15 @@ pub fn review_rider(history: History, policy: Policy, now: Moment) -> Review {
     span.from <= now < span.until and starts_with_one_running(span, result.rulings, now)
   }
 
+  // Every start and end falls on the hour at which service days begin, if the policy has one.
+  claim every ruling in result.rulings {
+    if ruling.effect is :suspension(span) { span.is_on_the_hour(policy.day_start_hour) }
+  }
+
+  claim if result.standing is :suspended(span) | :suspension_ahead(span) {
+    span.is_on_the_hour(policy.day_start_hour)
+  }
+
   // A rider is never suspended while an appeal is pending.
   claim if result.standing is :suspended(_) {
     every appeal in history.appeals {
@@ -213,11 +232,16 @@ pub fn review_rider(history: History, policy: Policy, now: Moment) -> Review {
     }
   }
 
-  // Nor does a letter's suspension, running or still to come, end before the sentence is served.
+  // Nor does a letter's suspension, running or still to come, end before the sentence is served,
+  // apart from part of a service day. If the policy has no such days, nothing is let off.
   claim every at, ruling in result.rulings {
     if ruling.effect is :suspension(span) and now < span.until < span.until + 1us {
-      case.timer(ruling.letter).served(now) + (span.until - max(now, span.from)).micros()
-        == case.sentence(ruling.letter, letters[..at]).micros()
+      ends_in_full(
+        case.timer(ruling.letter),
+        span,
+        case.sentence(ruling.letter, letters[..at]),
+        now,
+      )
     }
   }
 
@@ -331,6 +355,13 @@ fn decide_standing(
 
   claim if result is :suspended(span) | :suspension_ahead(span) {
     is_unbroken_to_its_end(span, rulings)
+  }
+
+  claim if result is :suspended(span) | :suspension_ahead(span) {
+    (any ruling in rulings { ruling.effect is :suspension(own) and own.from == span.from })
+      and any ruling in rulings {
+        ruling.effect is :suspension(own) and own.until == span.until
+      }
   }
 
   claim (result is :suspended(_)) == any ruling in rulings { ruling.suspends_at(now) }

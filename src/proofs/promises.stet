@@ -31,6 +31,7 @@ proof fn step_is_no_higher(won: Case, lost: Case, given: Moment, earlier: [Given
 proof fn timers_agree(won: Timer, lost: Timer, until: Moment) {
   require won.start == lost.start,
     won.grace == lost.grace,
+    won.day_start == lost.day_start,
     are_won_instead(won.appeals, lost.appeals)
   decreases (until - lost.start).micros()
   claim won.is_running(until) == lost.is_running(until) and won.served(until) == lost.served(until)

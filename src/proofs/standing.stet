@@ -219,8 +219,7 @@ spec fn is_served_rightly(case: Case, ruling: Ruling, earlier: [GivenLetter]) ->
       true
     }
     and if ruling.effect is :suspension(span) and now < span.until < span.until + 1us {
-      timer.served(now) + (span.until - max(now, span.from)).micros()
-        == case.sentence(ruling.letter, earlier).micros()
+      ends_in_full(timer, span, case.sentence(ruling.letter, earlier), now)
     } else {
       true
     }
@@ -229,20 +228,29 @@ spec fn is_served_rightly(case: Case, ruling: Ruling, earlier: [GivenLetter]) ->
 // Once every appeal has been filed, a timer's last stretch is just when it's still serving.
 proof fn last_stretch(timer: Timer, length: Duration, span: Span, now: Moment) {
   require span.is_last_of(timer, length), every appeal in timer.appeals { appeal.filed <= now }
+  require is_on_the_hour(timer.start, timer.day_start)
   claim if span.from <= now < span.until {
     timer.is_running(now) and timer.served(now) + (span.until - now).micros() <= length.micros()
   }
 
-  claim if timer.is_serving(length, now) and now < now + 1us { span.from <= now < span.until }
-  claim if now < span.until < span.until + 1us {
-    timer.served(now) + (span.until - max(now, span.from)).micros() == length.micros()
+  claim if now < now + 1us {
+    timer.is_serving(length, now) == (span.from <= now < span.until)
   }
+
+  claim if now < span.until < span.until + 1us { ends_in_full(timer, span, length, now) }
 
   if now < span.from { stops_between(timer, now, span.from) }
   if span.from <= now < span.until { runs_between(timer, span.from, now) }
-  if span.until <= now {
+  if span.until <= now and timer.is_running(now) and now < now + 1us {
+    day_began = now - time_into_day(now, timer.day_start)
     runs_between(timer, span.from, span.until)
-    never_runs_backward(timer, span.until, now)
+    runs_from_day_start(timer, now)
+    never_runs_backward(timer, span.until, day_began)
+    prove every appeal in timer.appeals {
+      timer.served(appeal.filed) <= timer.served(day_began)
+    } by {
+      never_runs_backward(timer, appeal.filed, day_began)
+    }
   }
 }
 
@@ -262,6 +270,8 @@ proof fn sentence_is_served(
   known = Timer { ..case.timer(letter), appeals }
   step_is_found(case, earlier, letter.given)
   ignores_the_future(known, case.timer(letter), case.now, case.now)
+  prove known.is_serving(case.sentence(letter, letters_of(earlier)), case.now)
+    == case.suspends(letter, letters_of(earlier))
 
   if ruling.effect is :suspension(span) {
     last_stretch(known, case.sentence(letter, letters_of(earlier)), span, case.now)
