@@ -97,8 +97,6 @@ pub proof fn runs_from_day_start(timer: Timer, at: Moment) {
   spec elapsed = time_into_day(at, timer.day_start)
   claim timer.is_running(at - elapsed)
   claim timer.served(at) == timer.served(at - elapsed) + elapsed.micros()
-
-  runs_between(timer, at - elapsed, at)
 }
 
 // Only the appeals that were known by a time matter until then.

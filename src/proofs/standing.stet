@@ -270,8 +270,6 @@ proof fn sentence_is_served(
   known = Timer { ..case.timer(letter), appeals }
   step_is_found(case, earlier, letter.given)
   ignores_the_future(known, case.timer(letter), case.now, case.now)
-  prove known.is_serving(case.sentence(letter, letters_of(earlier)), case.now)
-    == case.suspends(letter, letters_of(earlier))
 
   if ruling.effect is :suspension(span) {
     last_stretch(known, case.sentence(letter, letters_of(earlier)), span, case.now)
