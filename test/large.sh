@@ -37,6 +37,13 @@ cat lines >> log
 draft > out
 [ ! -s out ]
 
+# With service days, a notice period that ends at 11:00 runs on to 08:00 the next day.
+sed 's/\[0, 7, 14\]/[7], "day_start_hour": 8/' "$policy" > hourly
+sed '/"letter"/s/"suspension_days":0/"suspension_days":7,"given":"2027-01-04T11:00:00Z"/' log |
+  "$PROGRAM" hourly - --at 2027-01-18T13:00:00Z --json > out
+ahead='"suspension_ahead","from":"2027-01-19T08:00:00.000Z","until":"2027-01-26T08:00:00.000Z"'
+[ "$(grep -cF "$ahead" out)" -eq 250 ]
+
 write_log 500 1 > log
 "$PROGRAM" "$policy" log --at 2026-12-30T00:00:00Z > out
 grep -qF 'Misses that count: 500. Trips in the period: 10000.' out
