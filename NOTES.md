@@ -46,7 +46,7 @@
 - Letters that are given at the same moment are taken in order of name, so only the first can stand.
 - There's no deadline for an appeal. Any appeal in the log holds every suspension of that rider, even one that has begun.
 - A suspension doesn't lapse, however long its appeal takes. It starts `days_after_appeal` after the decision, which may be 0, or with the next service day after that, and needs no new letter.
-- An appeal, or an excuse that lifts a suspension, lets the rider ride at once, even partway through a service day. After an appeal they ride for the rest of that day, however soon it's decided.
+- An appeal, or an excuse that lifts a suspension, lets the rider ride at once. If an appeal comes partway through a service day, they ride for the rest of that day, however soon it's decided.
 - A letter may be appealed more than once. A withdrawn appeal is logged as a decision that isn't granted.
 - Days that were served before an appeal aren't served again, and suspensions that overlap run at the same time.
 - If an appeal breaks up a suspension, only its last stretch is shown. The report for people leaves out seconds.

@@ -80,7 +80,7 @@ To draft, call `draft_letter` in src/drafts.stet, with the `letter_names` of eve
 that `is_deliverable` accepts. `letter_page` and `log_line` write the `Draft` that it returns.
 
 ## The policy
-Every field but `appeal_to` is required. See [examples/policy.json](examples/policy.json).
+Every field but `day_start_hour` and `appeal_to` is required. See [examples/policy.json](examples/policy.json).
 
 | Field | Meaning |
 |-|-|
@@ -93,6 +93,7 @@ Every field but `appeal_to` is required. See [examples/policy.json](examples/pol
 | `days_after_appeal` | The time from an appeal's decision to any suspension. |
 | `suspension_days` | The longest suspension for a first letter, a second and so on. 0 is a warning alone, and the last one repeats. No step may be shorter than the one before it. |
 | `record_days` | How long a letter that stands raises the step of later ones. |
+| `day_start_hour` | The hour in UTC, from 0 to 23, at which each service day begins. Pick one when no rides run, such as 8 for New York. It doesn't move when the clocks change. Without it, a suspension may start and end at any time. |
 | `appeal_to` | Where to appeal, as text that isn't blank. It may have several lines. Only drafting needs it. |
 
 ## The log
@@ -142,6 +143,10 @@ the program can't check it.
 6. **Suspension.** A letter that stands leads to the shorter of the suspension that it announced and
    the policy's step. Its clock starts at the end of the notice period, or at `suspension_from` if
    that's later. An appeal stops the clock, even partway through.
+7. **Service days.** With `day_start_hour`, a suspension that would start partway through a service
+   day, at first or after an appeal, waits for the next one. It ends on that hour too. With hour 8,
+   seven days from Monday at 11:00 UTC run from Tuesday at 08:00 until the next Tuesday at 08:00. If
+   appeals leave part of a day to serve, the rider is let off that part.
 
 NOTES.md has the finer points, and any questions that are still open.
 
@@ -183,8 +188,13 @@ src/logged.stet, and go by what had happened by the time of the review.
 - A rider is never suspended while the log has a pending appeal against any letter of theirs, or
   until `days_after_appeal` has passed since each decision.
 - Otherwise they're suspended exactly until they've served the shorter of what the letter announced
-  and the step that their record allows at that review. Only the last moment that a clock can show,
-  some 18,000 years from now, is left out.
+  and the step that their record allows at that review. With `day_start_hour`, each start waits for
+  the next service day, and a day that wouldn't fit in what's left isn't begun. Without it, nothing
+  waits and nothing is let off. Only the last moment that a clock can show, some 18,000 years from
+  now, is left out.
+- With `day_start_hour`, every start and end of a suspension, in a standing, a ruling or a draft,
+  falls on that hour, unless it's that last moment. A suspended rider's standing covers the whole of
+  the service day.
 - A suspended rider's standing ends just when they may ride again, unless more is logged.
 - However many appeals break it up, the time for which a letter suspends a rider adds up to no more
   than it said.
@@ -196,8 +206,8 @@ src/logged.stet, and go by what had happened by the time of the review.
 - A rider gets a draft exactly when a warning is due and no letter of theirs is in the post. It lists
   just the warning's misses, and announces the step that their record allows at the time of delivery.
   No history that was given to `letter_names` has a letter of its name.
-- Its suspension has dates exactly when no appeal is pending. They start as soon as the notice period
-  and the decisions so far allow.
+- Its suspension has dates exactly when no appeal is pending. They start as soon as the notice period,
+  the decisions so far and any `day_start_hour` allow.
 - If its letter is added to the end of the rider's history and given by that time, and nothing else
   happens after its review, then at every review from then on it stands, and its suspension has
   exactly the dates that the draft gave. This takes as given that the history's letters have distinct
@@ -222,6 +232,8 @@ src/logged.stet, and go by what had happened by the time of the review.
 - The reason that's given for a trip that doesn't count or a letter that's void, which of several
   trips is named as letting one off, the order of riders, trips and letters in the post, and which
   standing a rider has if they aren't suspended.
+- What's shown for a suspension after an appeal on its last service day. Its dates are proved to be
+  on the hour.
 - That an excuse or a late vehicle never leaves a rider worse off, and that a letter which copies a
   warning by hand stands.
 
