@@ -151,9 +151,9 @@ the program can't check it.
 NOTES.md has the finer points, and any questions that are still open.
 
 ## What's proved
-The proofs run from the log's lines to each rider's `Review` and `Draft`, for every policy and time.
-They're stated with definitions of their own, in src/rules.stet, src/serving.stet and
-src/logged.stet, and go by what had happened by the time of the review.
+The proofs run from the log's lines to each rider's `Review` and `Draft`, for any one policy. They go
+by what had happened by the time of the review. "Where the proofs stop", below, applies to them all.
+Their terms are defined apart from the code, in src/rules.stet, src/serving.stet and src/logged.stet.
 
 **The log**
 - If a log is accepted, no line was skipped unless it's blank. Each rider has one history, with all
@@ -187,39 +187,42 @@ src/logged.stet, and go by what had happened by the time of the review.
   least the notice period before it began. It never starts before the letter's `suspension_from`.
 - A rider is never suspended while the log has a pending appeal against any letter of theirs, or
   until `days_after_appeal` has passed since each decision.
-- Otherwise they're suspended exactly until they've served the shorter of what the letter announced
-  and the step that their record allows at that review. With `day_start_hour`, each start waits for
-  the next service day, and a day that wouldn't fit in what's left isn't begun. Without it, nothing
-  waits and nothing is let off. Only the last moment that a clock can show, some 18,000 years from
-  now, is left out.
+- Apart from those waits, a suspension runs until the rider has served its length. That's the shorter
+  of what the letter announced and the step that their record allows at that review.
+- With `day_start_hour`, a suspension waits for a service day to begin, at first and after an appeal.
+  If less than a day is left to serve, the rider is let off it. Without the hour, nothing waits for
+  a service day and nothing is let off.
 - With `day_start_hour`, every start and end of a suspension, in a standing, a ruling or a draft,
-  falls on that hour, unless it's that last moment. A suspended rider's standing covers the whole of
-  the service day.
+  falls on that hour. So a suspended rider's dates take in the whole of the current service day.
 - A suspended rider's standing ends just when they may ride again, unless more is logged.
 - However many appeals break it up, the time for which a letter suspends a rider adds up to no more
   than it said.
-- Winning an appeal never keeps a rider off at any time when losing it, at the same moment, would
-  have let them ride. Nor does it raise the step of a warning that's due. This too leaves out the
-  last moment that a clock can show.
+- A rider who wins an appeal may ride whenever they could have if the same decision had gone against
+  them. Nor does winning raise the step of a warning that's due.
 
 **Drafts**
 - A rider gets a draft exactly when a warning is due and no letter of theirs is in the post. It lists
   just the warning's misses, and announces the step that their record allows at the time of delivery.
-  No history that was given to `letter_names` has a letter of its name.
+  Its name isn't that of any letter in the histories that were passed to `letter_names`.
 - Its suspension has dates exactly when no appeal is pending. They start as soon as the notice period,
   the decisions so far and any `day_start_hour` allow.
-- If its letter is added to the end of the rider's history and given by that time, and nothing else
-  happens after its review, then at every review from then on it stands, and its suspension has
-  exactly the dates that the draft gave. This takes as given that the history's letters have distinct
-  names and that each appeal names one of them, as `read_log` checks.
+- A draft that's added to the end of the rider's history and delivered in time stands, and its
+  suspension has exactly the dates that it gave. That holds as long as nothing else happens after
+  its review.
 
 **Where the proofs stop**
+- They assume that the policy never changes. If it does, old letters are judged by the new one, and
+  a rider can serve more than their letter said. Setting or changing `day_start_hour` moves a
+  suspension that's running, and raising `notice_days` can bring back one that's over.
+- They go by the times in the log, and not by when a line was added. If an appeal is backdated,
+  the days that the rider was kept off in the meantime aren't counted as served. If a delivery or a
+  decision is logged late, a rider can become suspended partway through a service day.
 - They take the JSON decoder's reading of a line, and the `unicode` library's comparison of two
   places, as given.
-- They go by the times in the log, and not by when a line was added. If an appeal is backdated,
-  the days that the rider was kept off in the meantime aren't counted as served.
-- They cover calls that return, so they don't rule out a panic or running out of memory.
-- If you build a `History` yourself, it's up to you to put all of the rider's events in it.
+- They cover calls that return, so they don't rule out a panic or running out of memory. Some leave
+  out the last moment that a clock can show, some 18,000 years from now.
+- If you build a `History` yourself, it's up to you to put all of the rider's events in it. Its
+  letters need distinct names, and each appeal has to name one of them, as `read_log` checks.
 
 ## What's only tested
 - Reading the policy and each line's JSON, the messages for a refused log, and the command's options
@@ -229,14 +232,16 @@ src/logged.stet, and go by what had happened by the time of the review.
 - A draft's page, its line for the log, and that the command names it with the lowest number that's
   free in the whole log. Drafts are compared with the model too, and their lines are read back into
   generated logs and delivered.
-- The reason that's given for a trip that doesn't count or a letter that's void, which of several
-  trips is named as letting one off, the order of riders, trips and letters in the post, and which
-  standing a rider has if they aren't suspended.
+- The reason that's given for a missed trip or a void letter, and which of several trips is named as
+  letting one off.
+- Which standing a rider has if they aren't suspended, and that a suspension shown as ahead is their
+  next one.
+- The order of riders, trips and letters in the post.
 - What's shown for a suspension after an appeal on its last service day. Its dates are proved to be
   on the hour.
 - That an excuse or a late vehicle never leaves a rider worse off, and that a letter which copies a
   warning by hand stands.
 
 The ranges of numbers, the order of a policy's steps and the order of times within an event are
-checked as they're read. Nothing can check that the log is true or complete, so log appeals and
-excuses promptly.
+checked as they're read. Nothing can check that the log is true or complete, so log deliveries,
+appeals, decisions and excuses promptly.
