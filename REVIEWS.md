@@ -48,3 +48,62 @@ given on 2026-03-09 at 11:00. Times are in UTC.
    middle one is canceled in time. A ride that's booked twice counts twice too.
 7. **Giving up on a vehicle that hasn't come counts as a miss.** A rider who waits from 19:00, and
    cancels at 19:29 with no vehicle on record, has a late cancellation. At 19:30 they'd have none.
+
+## 2027-01-07, at a8a52b8
+**Two bugs found, both in drafting.** This review looked where the one above didn't. The policy is the
+example's unless it says otherwise, and times are in UTC.
+
+### Bugs
+1. **A rider can be suspended by a letter whose page said that it was only a warning.** It happens if
+   a visit is logged late, between steps 1 and 2 of README.md's "Drafting letters".
+   - Input: examples/log.jsonl without line 17 (b1's visit) and lines 29 to 31 (L2 and its appeal).
+     Print the page with `--at 2026-03-11T00:00:00Z --draft 2026-03-14T00:00:00Z`. Put line 17 back.
+     Run the same command with `--json`, and log its line, and a delivery at 2026-03-14T00:00:00Z.
+     Review at 2026-03-29T00:00:00Z.
+   - Right answer: ben may ride (rules 3 and 7). His page says "This letter is only a warning. It
+     does not suspend your rides."
+   - What it did: the line has the page's name, `ben-1`, but announces 7 days. He's "suspended until
+     2026-04-04 00:00 UTC". Each run is right for the log that it read, but the operator followed
+     README.md, and neither it nor the program warns that the page and the line can differ.
+   - Rule 6 breaks in the same way, with steps of `[7]`. A page lists three no-shows, a fourth's
+     visit is logged before step 2, and one of the three is later excused. The letter should be void,
+     but the rider is suspended on the trip that their page didn't list.
+   - If the late visit is a rider's third miss, they get a line and no page. A letter that was never
+     printed is then "in the post", and stops their next draft.
+2. **A tab in `appeal_to` spoils the contact details on every page.** This one is minor.
+   - Input: `"appeal_to": "Rider Services\nPhone:\t555-0100"`, with README.md's drafting command.
+   - Right answer: a page that's ready to send, or else a refused policy. README.md allows any text
+     that isn't blank.
+   - What it did: it printed `Phone:�555-0100`, with U+FFFD, and exited with 0. The invisible marks
+     U+200E and U+200F, which are common in Hebrew and Arabic text, are printed as U+FFFD too. So a
+     rider's name with such a mark is right in the report, but spoiled after "Dear".
+
+### What was tried
+- 60,000 reviews against a separate model of blame, ties and the share, with times at each edge,
+  several vehicles and mixed offsets. Every reason, named outbound trip and warning agrees. So do the
+  trips in the report for people and on 4,300 pages. Adding an excuse, a late vehicle or a service
+  cancellation never raised a count or a share.
+- Local times for every hour of two years, in seven zones with odd rules. They agree with Python's.
+- Drafts with fractions of a second, followed through delivery. The years 1 and 9999, nulls, repeated
+  and reordered keys, CRLF, a byte-order mark, UTF-16 and Latin-1. Each was read rightly or refused.
+- README.md's library sample, from a caller of my own, at generated times.
+- Four million trips, in a log of 1.1 GB: 7 seconds and about 5 GB.
+
+### For the owner to decide
+These follow from the rules as they're written, worst first. Each was seen.
+
+1. **Trips during a suspension can earn the next one.** With steps of `[7, 14]`, a suspended rider
+   still has three bookings in their week off, and cancels each an hour ahead. Those count, and the
+   drafted letter suspends them for 14 more days. It's the same if a vehicle comes and they don't
+   board. Should a trip count if they weren't allowed to take it?
+2. **Canceling the way out in time can be worse than not turning up.** A rider takes ten trips, and
+   misses both halves of three outings. That's 3 of 16, and no warning. If they cancel each outbound
+   trip in time but forget its return, it's 3 of 13, and a warning is due. Excusing the outbound
+   trips clears the returns in the first case, and not in the second.
+3. **A stray space in a rider's name can make a pattern.** With three misses booked as `"ann"` and
+   20 rides as `"ann "`, a warning is due for 3 of 3, though it's really 3 of 23.
+4. **A late ride home doesn't clear the trip that it made them miss.** The 12:00 ride home gives
+   `return_of`, and comes at 14:30. The rider's 14:00 pickup from home counts as their no-show, since
+   the ride home finished the outing.
+5. **An appeal with a mistyped year is ignored without a word.** Dated 2062 for 2026, it's accepted,
+   the report doesn't show it, and the rider is suspended.
