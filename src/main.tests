@@ -1,6 +1,6 @@
 // These tests run the real main on a simulated machine.
 import tasks
-import server/scenarios { CommandResult, run_command, start_command, write_file }
+import server/scenarios { CommandResult, read_file, run_command, start_command, write_file }
 
 const policy_file: [u8] = embed "../examples/policy.json"
 const log_file: [u8] = embed "../examples/log.jsonl"
@@ -391,7 +391,7 @@ test "a second delivery, a time that's too late and a policy with no address are
   })
 }
 
-// The rest of these are the owner's cases for service days. Times are in 2026, as "01-31T08:00".
+// Next are the owner's cases for service days. Times are in 2026, as "01-31T08:00".
 fn utc(clock: Str) -> Text { "2026-{clock}:00.000Z" }
 
 fn policy_at_hour(hour: Int?, steps: Str = "[7]") -> List<u8> {
@@ -532,5 +532,74 @@ test "the report and the page keep to the hour in UTC when the clocks change" wi
     expect report.ends_with("suspension {dates}\n")
     expect drafting(first_pattern("ann").replace("-01-", "-02-"), "02-06", "02-19", "").stdout
       .contains("suspended for 7 days,\n{dates}.\n")
+  })
+}
+
+// The rest of these are about keeping each letter's word, and trips that a rider couldn't take.
+const anns_page = """
+  Letter ann-1
+
+  Dear ann,
+
+  We are writing about some rides that you booked with us.
+  In the 30 days up to 2026-01-06 00:00 UTC,
+  3 of your 3 trips count as missed:
+
+    a1  2026-01-02 09:00 UTC  home to clinic  no-show
+    a2  2026-01-03 09:00 UTC  home to clinic  no-show
+    a3  2026-01-04 09:00 UTC  home to clinic  no-show
+
+  A no-show means that our vehicle came on time and waited, but you did not
+  board. A late cancellation means that you canceled after our deadline.
+
+  We send this letter when a rider has at least 3 misses in 30 days,
+  and they make up at least 20% of that rider's trips.
+
+  This letter is only a warning. It does not suspend your rides.
+
+  If you had a reason for a miss, or our records are wrong, please tell us.
+  You may explain any miss, or appeal this letter, by contacting:
+
+    Rider Services, 555-0100
+
+  You keep riding while an appeal is pending.
+
+  Thank you for riding with us.
+
+  """
+
+const anns_line = `{"type":"letter","letter":"ann-1","rider":"ann",`
+  + `"as_of":"2026-01-06T00:00:00.000Z","trips":["a1","a2","a3"],"suspension_days":0}`
+  + "\n"
+
+test "one run saves a letter's line and prints its page" with scenarios {
+  with_tool(() => {
+    expect drafting(first_pattern("ann"), "01-06", "01-09", "--lines new.jsonl")
+      == CommandResult { stdout: anns_page }
+    expect read_file("new.jsonl") == anns_line
+  })
+}
+
+test "a file of lines is never replaced" with scenarios {
+  with_tool(() => {
+    write_file("new.jsonl", "kept\n")
+    result = drafting(first_pattern("ann"), "01-06", "01-09", "--lines new.jsonl")
+    expect (result.exit_code, result.stdout) == (2, "")
+    expect result.stderr.contains("new.jsonl")
+    expect read_file("new.jsonl") == "kept\n"
+  })
+}
+
+test "a page that's only a warning suspends nobody, though a visit is logged late" with scenarios {
+  // Until the first trip's visit is logged, her first letter is void, and doesn't raise her step.
+  log = warned_by("L1", "ann")
+  early = log.replace(log.lines()[1], "").utf8_lossy()
+  with_tool(() => {
+    expect drafting(early, "01-16", "01-19", "--lines new").stdout.contains("only a warning")
+
+    lines = read_file("new") else panic("the lines were saved")
+    later = log + lines + delivery_line("ann-1", "01-19")
+    expect run_command("policy - --at {midnight("02-03")}", input: later).stdout
+      .ends_with("ann-1  given 2026-01-19 00:00 UTC  a warning alone\n")
   })
 }
