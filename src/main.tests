@@ -1,6 +1,9 @@
 // These tests run the real main on a simulated machine.
 import tasks
 import server/scenarios { CommandResult, read_file, run_command, start_command, write_file }
+import ./events { Event }
+import ./model { draw_log, hour, small_policy }
+import ./policy { Hour }
 
 const policy_file: [u8] = embed "../examples/policy.json"
 const log_file: [u8] = embed "../examples/log.jsonl"
@@ -601,5 +604,57 @@ test "a page that's only a warning suspends nobody, though a visit is logged lat
     later = log + lines + delivery_line("ann-1", "01-19")
     expect run_command("policy - --at {midnight("02-03")}", input: later).stdout
       .ends_with("ann-1  given 2026-01-19 00:00 UTC  a warning alone\n")
+  })
+}
+
+// What a letter tells its rider.
+data Word { name: Text, trips: List<Text>, days: Int, start: Moment? }
+
+// Returns the text from the first `before` to the next `after`.
+fn between(text: Str, before: Str, after: Str) -> Str? {
+  rest = try text.cut_text(before).1
+  rest.cut_text(after).0
+}
+
+fn word_of_page(page: Str) -> Word {
+  rows = between(page, "count as missed:\n\n", "\n\n") else panic("every page lists trips")
+  length = between(page, "will be suspended for ", " day") else "0"
+  start = between(page, ",\nfrom ", " UTC until") else ""
+  seconds = if start.count(":") == 1 { ":00" } else { "" }
+  Word {
+    name: between(page, "Letter ", "\n") else panic("every page has a name"),
+    trips: rows.lines().map(row => row.trim().cut(' ').0),
+    days: length.to_int() else panic("a length is a number"),
+    start: time.parse("{start.replace(" ", "T")}{seconds}Z"),
+  }
+}
+
+fn word_of_line(line: Str) -> Word {
+  :letter(letter) = json.decode_strict<Event>(line) else panic("every line is a letter")
+  Word {
+    name: letter.letter,
+    trips: letter.trips.map(trip => Text(trip)),
+    days: letter.suspension_days,
+    start: letter.suspension_from,
+  }
+}
+
+test "the saved lines give just the names, trips, lengths and starts that the pages did" (
+  seed: u32,
+  day_start: Hour?,
+  micros_in_post: u32,
+) with scenarios {
+  policy = Policy { ..small_policy(day_start), appeal_to: "the depot" }
+  log = draw_log(seed, ["ann", "ben", "cy"])
+  with_tool(() => {
+    write_file("policy", json.encode(policy))
+    for now in 59..400 by 108 {
+      arguments = "policy - --at {hour(now)} --draft {hour(now) + micros_in_post * 1us}"
+      pages = run_command("{arguments} --lines new{now}", input: log).stdout.split('\u{c}').list()
+      lines = read_file("new{now}") else panic("there's a file, even if no letter is due")
+      expect lines.lines().map(line => word_of_line(line))
+        == pages.filter(page => not page.is_empty()).map(page => word_of_page(page))
+      expect lines == run_command("{arguments} --json", input: log).stdout
+    }
   })
 }

@@ -13,7 +13,7 @@ import ./report { text_report }
 import ./standing { Review, review_rider }
 import ./trips { Booking, Cancellation, Excuse, Name, Visit }
 
-fn small_policy(day_start_hour: Hour? = none) -> Policy {
+pub fn small_policy(day_start_hour: Hour? = none) -> Policy {
   Policy {
     wait_minutes: 60,
     late_cancellation_minutes: 120,
@@ -133,7 +133,7 @@ fn draw_world(seed: u32, rider: Name = "ann", day_start: Hour? = none) -> World 
   world
 }
 
-fn hour(number: Int) -> Moment { Moment.epoch() + number * 1h }
+pub fn hour(number: Int) -> Moment { Moment.epoch() + number * 1h }
 
 fn World.events(self) -> List<Event> {
   var events = List<Event>()
@@ -194,6 +194,16 @@ fn World.events(self) -> List<Event> {
   }
 
   events
+}
+
+// Returns a log with a world for each of these riders.
+pub fn draw_log(seed: u32, riders: [Name]) -> Text {
+  var lines = List<Text>()
+  for at, rider in riders {
+    lines += draw_world(seed +% u32(at), rider).events().map(event => json.encode(event))
+  }
+
+  lines.join("\n")
 }
 
 fn World.is_tied(self, trip: ModelTrip, other: ModelTrip) -> Bool {
