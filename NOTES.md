@@ -19,6 +19,7 @@
 12. A letter that hasn't reached me never suspends me or raises my step.
 13. With `day_start_hour`, every start and end that I'm shown for a suspension falls on that hour.
 14. Without `day_start_hour`, no suspension waits for a service day or is cut short for one.
+15. With `--lines`, my letter's line has just the name, trips, length and start that my page gave.
 
 ## Other rules
 - Both ends of a window are inside it. A wait of exactly the policy's length is enough, and a cancellation exactly at the deadline is in time.
@@ -41,6 +42,7 @@
 - A lost letter that turns up after all is void for coming too late, but still starts the count again. If it arrives before a newer letter, that one is void too, in the rider's favor.
 - A letter whose `as_of` is after `--at` isn't in the post yet, so it doesn't stop a draft, though its name is taken.
 - A draft gives the dates of its own suspension, even if another runs into it. They have seconds if they aren't on the minute.
+- If the pages can't all be printed, the file from `--lines` stays.
 - Under rule 10, a vehicle that leaves after the review is something else happening, even if it came before.
 - Letters are judged afresh at each review, so a late excuse can lift a suspension, or lower the step of a later letter.
 - Letters that are given at the same moment are taken in order of name, so only the first can stand.

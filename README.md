@@ -33,24 +33,30 @@ read, and with 3 if output was lost. Half a million trips take about a second an
 ## Drafting letters
 
     tmp/main examples/policy.json examples/log.jsonl \
-      --at 2026-03-11T00:00:00Z --draft 2026-03-14T00:00:00Z
+      --at 2026-03-11T00:00:00Z --draft 2026-03-14T00:00:00Z --lines new.jsonl
 
 That prints [examples/letter.txt](examples/letter.txt) in place of the review, for delivery by the
 time after `--draft`. Each rider with a warning due gets a page, whatever their standing, unless a
 letter of theirs is in the post. The pages are in order of name and in local time, with a form feed
 between them. If there are none, nothing is printed.
 
-1. Print the pages, and send them.
-2. Run the same command with `--json`, which prints each letter's line, and add those to the log.
-   Write them to another file first. From then on, those letters are in the post.
+1. Run it once, with `--lines` and a new file. It saves each letter's line there, and then prints the
+   same letters' pages. If no letter is due, the file is empty.
+2. Send the pages, and add that file's lines to the log. From then on, those letters are in the post.
 3. When a letter reaches its rider, log a `delivery`.
+
+Always take the pages and the lines from one run, since the log can change between two. If a run is
+cut short, or its pages are lost, throw away both and start again. With `--json` in place of
+`--lines`, it prints the lines and no pages.
 
 A letter is named RIDER-N, with the lowest N that no letter in the log has. It announces the step
 that the rider's record allows at the time of delivery, with the dates that the suspension would have
 if it were given then. While an appeal of theirs is pending, it gives the length alone.
 
 Drafting exits with 2 if `--at` is missing, or the time of delivery is before it or more than
-`review_days` after it. It exits with 1 if the policy has no `appeal_to`.
+`review_days` after it. It also does if the file for `--lines` exists or can't be written, or that
+option comes with `--json` or without `--draft`. It exits with 1 if the policy has no `appeal_to`.
+A run that's refused prints no page and leaves no file.
 
 ## The library
 It uses no files and no clock. From a module in src/:
@@ -232,6 +238,8 @@ Their terms are defined apart from the code, in src/rules.stet, src/serving.stet
 - A draft's page, its line for the log, and that the command names it with the lowest number that's
   free in the whole log. Drafts are compared with the model too, and their lines are read back into
   generated logs and delivered.
+- That `--lines` saves just the names, trips, lengths and starts that the pages give, on generated
+  logs, and leaves no file if the run is refused or the disk fails.
 - The reason that's given for a missed trip or a void letter, and which of several trips is named as
   letting one off.
 - Which standing a rider has if they aren't suspended, and that a suspension shown as ahead is their

@@ -24,24 +24,28 @@ data Options {
   log: cli.FileOrDash,     // one JSON event on each line, or - for standard input
   at: time.Timestamp?,     // review as of this time, such as 2026-03-31T17:00:00Z, and not now
   draft: time.Timestamp?,  // print the letters that are due at --at, for delivery by this time
+  lines: cli.File?,        // first save those letters' lines for the log, in this new file
   rider: Text?,            // review only this rider
   as_json: Bool,           // print one JSON object for each rider
 }
+  where lines is none or draft is not none, "--lines needs --draft",
+    lines is none or not as_json, "--lines can't be used with --json"
 
 Options is cli.Cli {
   policy as "POLICY",
   log as "LOG",
   at as "--at TIME",
   draft as "--draft TIME",
+  lines as "--lines FILE",
   rider as "--rider NAME",
   as_json as "--json"
 }
 
 // The ways that a run can fail. Each one holds the message for the user.
-type Failure = refused(Text) | bad_option(Text) | read_failed(Text) | write_failed(Text)
+type Failure = refused(Text) | bad_option(Text) | bad_file(Text) | write_failed(Text)
 
 fn run(options: Options) {
-  policy_source = io.read(options.policy.path()) catch e { fail Failure.read_failed("{e}") }
+  policy_source = io.read(options.policy.path()) catch e { fail Failure.bad_file("{e}") }
   policy = parse_policy(policy_source) catch e { fail Failure.refused("the policy: {e}") }
   if options.draft is some(deliver_by) { return print_drafts(options, policy, deliver_by.moment()) }
 
@@ -71,16 +75,34 @@ fn print_drafts(options: Options, policy: Policy, deliver_by: Moment) {
   taken = letter_names(everyone)
   drafts = chosen_riders(everyone, options.rider)
     .filter_map(history => draft_letter(history, policy, now, deliver_by, taken))
-  if options.as_json {
-    return print_each("", drafts, draft => log_line(draft) + "\n")
+  lines = drafts.map(draft => log_line(draft) + "\n")
+  if options.as_json { return print_each("", lines, line => line) }
+
+  // The file is saved after all that could refuse the run, and before any page is printed.
+  local = local_zone()
+  if options.lines is some(file) {
+    save_lines(file.path(), lines.join("")) catch e { fail Failure.bad_file("{e}") }
   }
 
-  local = local_zone()
   print_each("", drafts, draft => letter_page(draft, policy, appeal_to, local), between: form_feed)
 }
 
+// A line with no page would be a letter that was never sent, so a failure takes the file away
+// again. `io.save_new` can leave it, if its last sync fails.
+fn save_lines(path: Path, lines: Str) {
+  file = io.create_new(path, replacing: none)
+  {
+    file.add(lines)
+    file.sync()
+    io.sync_parent(path)
+  } catch e {
+    io.remove(path, durable: false)
+    fail e
+  }
+}
+
 fn read_histories(file: cli.FileOrDash) -> List<History> {
-  log = io.reader_or_stdin(file.path()).read_all() catch e { fail Failure.read_failed("{e}") }
+  log = io.reader_or_stdin(file.path()).read_all() catch e { fail Failure.bad_file("{e}") }
   read_log(log) catch e {
     fail Failure.refused("line {e.line} of the log: {e.problem.message()}")
   }
@@ -98,7 +120,7 @@ fn chosen_riders(take histories: List<History>, rider: Text?) -> List<History> {
 }
 
 fn local_zone() -> zone.Zone {
-  zone.local(system.time_zone()) catch e { fail Failure.read_failed("{e}") }
+  zone.local(system.time_zone()) catch e { fail Failure.bad_file("{e}") }
 }
 
 fn print_each<T>(title: Str, items: [T], report: fn(T) -> Text, between: Str = "") {
@@ -123,7 +145,7 @@ fn main() -> u8 {
   run(options) catch failure {
     return match failure {
       :refused(message) => report_error(1, message)
-      :bad_option(message) | :read_failed(message) => report_error(2, message)
+      :bad_option(message) | :bad_file(message) => report_error(2, message)
       :write_failed(message) => report_error(3, message)
     }
   }

@@ -593,6 +593,61 @@ test "a file of lines is never replaced" with scenarios {
   })
 }
 
+test "with no letter due, the file of lines is empty" with scenarios {
+  with_tool(() => {
+    expect run_command("policy log {bens_draft} --rider ann --lines new") == CommandResult {}
+    expect read_file("new") == ""
+  })
+}
+
+test "a run that's refused prints no page, and leaves no file of lines" with scenarios {
+  (arguments, exit_code) = each(
+    ("policy log {bens_draft} --json", 2),
+    ("policy log --at 2026-03-11T00:00:00Z", 2),
+    ("policy log --draft 2026-03-14T00:00:00Z", 2),
+    ("policy missing {bens_draft}", 2),
+    ("policy log {bens_draft} --rider al", 1),
+    ("policy policy {bens_draft}", 1),
+    ("log log {bens_draft}", 1),
+  )
+  with_tool(() => {
+    result = run_command("{arguments} --lines new")
+    expect (result.exit_code, result.stdout) == (exit_code, "")
+    expect read_file("new") is none
+  })
+}
+
+test "an unknown time zone leaves no file of lines" with scenarios {
+  with_tool(settings: ["TZ=Nowhere"], scene: () => {
+    expect run_command("policy log {bens_draft} --lines new").exit_code == 2
+    expect read_file("new") is none
+  })
+}
+
+test "if the lines can't be saved, no page is printed and no file is left" with scenarios {
+  fault: scenarios.DiskFault = if each(true, false) { :full } else { :error_after(each(0..8)) }
+  with_tool(() => {
+    scenarios.set_disk_fault(fault, optional: true)
+    result = drafting(first_pattern("ann"), "01-06", "01-09", "--lines new.jsonl")
+    scenarios.set_disk_fault(:ok)
+    if result.exit_code == 0 {
+      expect (result.stdout, read_file("new.jsonl")) == (anns_page, anns_line)
+    } else {
+      expect (result.exit_code, result.stdout, read_file("new.jsonl")) == (2, "", none)
+      expect result.stderr.contains("new.jsonl")
+    }
+  })
+}
+
+test "of two runs that name one file, only the one that saves it prints pages" with scenarios {
+  with_tool(() => {
+    scenarios.check_concurrent(
+      "policy log {bens_draft} --lines new",
+      "policy log {bens_draft} --lines new --rider ann",
+    )
+  })
+}
+
 test "a page that's only a warning suspends nobody, though a visit is logged late" with scenarios {
   // Until the first trip's visit is logged, her first letter is void, and doesn't raise her step.
   log = warned_by("L1", "ann")

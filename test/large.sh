@@ -30,8 +30,8 @@ write_log 2500 0 > log
 
 draft() { "$PROGRAM" "$policy" log --at 2026-12-30T00:00:00Z --draft 2027-01-04T00:00:00Z "$@"; }
 
-[ "$(draft | tr -cd '\f' | wc -c)" -eq 249 ]
-draft --json > lines
+[ "$(draft --lines lines | tr -cd '\f' | wc -c)" -eq 249 ]
+draft --json | cmp lines -
 [ "$(wc -l < lines)" -eq 250 ]
 cat lines >> log
 draft > out

@@ -31,6 +31,24 @@ echo '{"type":"excuse"}' > bad
 expect_exit 1 "$PROGRAM" "$examples/policy.json" bad
 expect_text err 'line 1 of the log'
 
+draft() {
+  "$PROGRAM" "$examples/policy.json" "$examples/log.jsonl" \
+    --at 2026-03-11T00:00:00Z --draft 2026-03-14T00:00:00Z "$@"
+}
+
+mkdir sent
+expect_exit 0 draft --lines sent/new.jsonl
+diff "$examples/letter.txt" out
+draft --json | diff sent/new.jsonl -
+
+ln -s nowhere link
+for file in sent/new.jsonl sent link missing/new.jsonl; do
+  expect_exit 2 draft --lines "$file"
+  expect_text err "$file"
+  [ ! -s out ]
+done
+[ ! -e nowhere ]
+
 # A report that's cut short might leave out a rider, so it can't look like a success.
 if [ -c /dev/full ]; then
   expect_exit 3 sh -c '"$@" > /dev/full' sh "$PROGRAM" "$examples/policy.json" "$examples/log.jsonl"
