@@ -24,7 +24,7 @@ pub fn small_policy(day_start_hour: Hour? = none) -> Policy {
     notice_days: 1,
     days_after_appeal: 1,
     suspension_days: [0, 2, 3],
-    record_days: 8,
+    record_days: 12,
     day_start_hour,
   }
 }
@@ -85,7 +85,7 @@ data World {
 fn draw_world(seed: u32, rider: Name = "ann", day_start: Hour? = none) -> World {
   var rng = random.new(seed)
   var world = World { rider, trips: [], letters: [], appeals: [], day_start }
-  for slot in 0..70 {
+  for slot in 0..100 {
     if rng.below(4) == 0 { continue }
     recent = world.trips.last_items(3).map(trip => trip.name)
     route: Route = if rng.below(3) > 0 { :outward } else { Route.all[rng.below(Route.all.size)] }
@@ -100,9 +100,10 @@ fn draw_world(seed: u32, rider: Name = "ann", day_start: Hour? = none) -> World 
     })
   }
 
+  // Misses don't count in the days that a letter announces, so many letters announce none.
   var given = 0
   for number in 0..6 {
-    as_of = given + 36 + rng.below(48)
+    as_of = given + 72 + rng.below(48)
     given = as_of + if rng.below(10) == 0 { 90 + rng.below(12) } else { rng.below(12) }
     var trips = List<Name>()
     for trip in world.trips {
@@ -114,7 +115,7 @@ fn draw_world(seed: u32, rider: Name = "ann", day_start: Hour? = none) -> World 
       as_of,
       given: if rng.below(12) == 0 { no_hour } else { given },
       trips,
-      days: rng.below(5),
+      days: if number % 2 == 0 and rng.below(4) > 0 { 0 } else { 1 + rng.below(4) },
       from: if rng.below(3) == 0 { as_of + rng.below(72) } else { none },
     })
 
@@ -232,7 +233,8 @@ fn World.pattern(self, as_of: Int, since: Int, listed: [Name], now: Int) -> List
     if trip.story.is_riders_fault
         and not @is_let_off(trip)
         and trip.opens > since
-        and listed.has(trip.name) {
+        and listed.has(trip.name)
+        and not @letters.any(letter => @keeps_off(letter, trip.opens)) {
       misses.push(trip.name)
     }
   }
@@ -241,7 +243,7 @@ fn World.pattern(self, as_of: Int, since: Int, listed: [Name], now: Int) -> List
 }
 
 fn step_after(standing: [ModelLetter], given: Int) -> Days {
-  [0, 2, 3][min(standing.count(letter => given - letter.given < 8 * 24), 2)]
+  [0, 2, 3][min(standing.count(letter => given - letter.given < 12 * 24), 2)]
 }
 
 // Returns the letters that stand, each cut down to its step, and when the last of all was given.
@@ -267,27 +269,29 @@ fn World.is_held(self, at: Int) -> Bool {
 
 fn World.may_start_at(self, at: Int) -> Bool { @day_start is none or @day_start == at % 24 }
 
+// Says whether the letter has the rider off at this hour, if it stands for all of its days.
+fn World.keeps_off(self, letter: ModelLetter, now: Int) -> Bool {
+  var hours_left = 24 * letter.days, is_off = false
+  for at in letter.given + 24..now + 1 {
+    if hours_left == 0 { return false }
+    if letter.from is some(from) and at < from { continue }
+
+    // A service day is only begun if all of it can be served.
+    if @may_start_at(at) {
+      is_off = hours_left >= if @day_start is none { 1 } else { 24 }
+    }
+
+    if @is_held(at) { is_off = false }
+    if is_off { hours_left -= 1 }
+  }
+
+  is_off
+}
+
 // Returns whether the rider is suspended, and the trips of any warning that's due.
 fn World.expected(self, now: Int) -> (Bool, List<Name>) {
   (standing, since) = @record(now)
-  var is_suspended = false
-  for letter in standing {
-    var hours_left = 24 * letter.days, is_off = false
-    for at in letter.given + 24..now + 1 {
-      if letter.from is some(from) and at < from { continue }
-
-      // A service day is only begun if all of it can be served.
-      if @may_start_at(at) {
-        is_off = hours_left >= if @day_start is none { 1 } else { 24 }
-      }
-
-      if @is_held(at) { is_off = false }
-      if not is_off { continue }
-      hours_left -= 1
-      if at == now { is_suspended = true }
-    }
-  }
-
+  is_suspended = standing.any(letter => @keeps_off(letter, now))
   (is_suspended, @pattern(now, since, @trips.map(trip => trip.name), now))
 }
 
@@ -317,7 +321,7 @@ fn World.in_post(self, now: Int) -> List<Name> {
     .map(letter => letter.name)
 }
 
-fn review_hours() -> List<Int> { List.filled_by(33, step => 5 + 18 * step) }
+fn review_hours() -> List<Int> { List.filled_by(40, step => 5 + 18 * step) }
 
 fn review_at(events: [Event], now: Int, day_start: Hour? = none) -> Review {
   [history] = sort_into_histories(events) else panic("there's one rider")

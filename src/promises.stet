@@ -114,6 +114,19 @@ pub proof fn a_late_ride_lets_tied_trips_off(case: Case, ride: Trip, visit: Visi
   }
 }
 
+// Rule 16: if the rider was suspended when a trip's window opened, it never counts, for a warning or
+// for any letter, whatever has happened to that suspension since.
+pub proof fn a_trip_while_suspended_never_counts(case: Case, trip: Trip) {
+  require trip.booking.opens <= case.now
+  require review_rider(case.history, case.policy, trip.booking.opens) returns _
+    and review_rider(case.history, case.policy, trip.booking.opens).standing is :suspended(_)
+
+  claim not case.counts(trip)
+  claim every finding in review_rider(case.history, case.policy, case.now).findings {
+    if finding.booking == trip.booking { not finding.counts() }
+  }
+}
+
 // A miss can't support a letter if it supported an earlier one, even one given at the same moment.
 pub proof fn no_miss_is_punished_twice(
   case: Case,
