@@ -20,6 +20,7 @@
 13. With `day_start_hour`, every start and end that I'm shown for a suspension falls on that hour.
 14. Without `day_start_hour`, no suspension waits for a service day or is cut short for one.
 15. With `--lines`, my letter's line has just the name, trips, length and start that my page gave.
+16. A trip whose window opened while I was suspended never counts against me under that policy, even if an appeal or an excuse later lifts the suspension.
 
 ## Other rules
 - Both ends of a window are inside it. A wait of exactly the policy's length is enough, and a cancellation exactly at the deadline is in time.
@@ -30,6 +31,8 @@
 - A visit is known once the vehicle has come, and the trip doesn't count until it has left. Till then it's shown as `vehicle_waiting`, and treated as missed when a trip that's tied to it is judged.
 - A miss is "since the last letter" if its window opened after that letter was given, even if the letter is void or overturned. The share is still taken of the whole period's trips.
 - Misses that don't count stay in the share, so a failure of the service can't raise it.
+- A letter's announced days include their start, but not their end. An appeal stops them, so a miss while it's pending counts. Even if it's granted, the days that were left then follow, though the rider may ride in them.
+- Like an excused trip, one that's `in_suspension` lets off the trips that are tied to it, and the reports name no trip as letting it off.
 - A trip that's tied to a missed one or a late ride stays in the share even if it's canceled in time.
 - Trips are tied pair by pair, so a trip can have several tied to it, and each can have more of its own. The time between them runs from one window's opening to the other's.
 - A trip home that names the leg before it, and not the outing's first, doesn't finish the outing. So the next morning's trip can still be tied to it.

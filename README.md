@@ -126,6 +126,11 @@ the program can't check it.
    canceled, or any vehicle came outside the window or left too soon. If no vehicle is on record,
    and the rider hadn't canceled before the window closed, the miss is the service's. Nothing counts
    while a vehicle is still at the door.
+
+   A no-show or late cancellation that isn't excused is `in_suspension` if its window opens while a
+   given letter would keep the rider off, had it stood for all the days that it announced. It's
+   treated like an excused one. Those days follow 6 and 7 below, and apply even if the letter is
+   void, overturned or shortened.
 2. **Outings.** A trip is tied to an earlier one if it names it in `return_of`. It's also tied if it
    opens later, within `return_within_minutes`, and either starts where that one ends or ends where
    that one starts. A trip doesn't count if it's tied to one that was missed, whoever caused that,
@@ -175,7 +180,9 @@ Their terms are defined apart from the code, in src/rules.stet, src/serving.stet
   or is still at the door. Nor does one that was ridden, excused, canceled by the service or
   canceled in time, or one that the rider kept for the whole window with no vehicle on record.
 - Any other no-show or late cancellation does count, unless it's tied to a missed trip or a late
-  ride. If it is, it never counts.
+  ride, or its window opened in the days that a given letter announced. Then it never counts.
+- If a review at the opening of a trip's window has the rider suspended, that trip never counts, for
+  a warning or for any letter, even if an appeal or an excuse later lifts the suspension.
 - Trips are tied exactly as "How it decides" says. Two that are tied never both count, for a warning
   or for any letter.
 

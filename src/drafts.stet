@@ -133,7 +133,7 @@ fn dates_if_given(
 
   earliest = given + days(policy.notice_days)
   grace = days(policy.days_after_appeal)
-  dates = schedule(earliest, days(length), appeals, grace, policy.day_start_hour)
+  dates = schedule(earliest, days(length), appeals, grace, policy.day_start_hour).last
   spec timer = Timer {
     start: after_waiting(earliest, policy.day_start_hour),
     appeals,

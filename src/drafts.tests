@@ -43,10 +43,10 @@ test "there's no draft without a pattern, or while a letter is in the post" {
 }
 
 test "a suspended rider gets a letter too, with the dates of its own suspension" {
-  policy = Policy { ..example_policy(), notice_days: 1, suspension_days: [30] }
+  policy = Policy { ..example_policy(), notice_days: 4, suspension_days: [30] }
   history = History { ..warned(), letters: [letter_on("first", 4, [1, 2, 3], 30)] }
-  expect review_rider(history, policy, day(8)).standing == :suspended(span(5, 35))
-  expect drafted(history, policy)?.dates == span(11, 41)
+  expect review_rider(history, policy, day(8)).standing == :suspended(span(8, 38))
+  expect drafted(history, policy)?.dates == span(14, 44)
 }
 
 test "the step is the one at the time of delivery" {

@@ -1,5 +1,6 @@
 // Ties the later trips of an outing to the earlier ones, so that missing it counts at most once.
 import unicode
+import ./appeals { Span }
 import ./policy { Policy }
 import ./rules { finishes_outing, follows_by_places, is_tied_to }
 import ./trips { Booking, Name, Outcome, Trip }
@@ -8,7 +9,7 @@ import ./trips { Booking, Name, Outcome, Trip }
 // no use for the later one, or it picked them up late, which made their day slip.
 pub type Outbound = missed(Name) | late(Name)
 
-// The verdict on one trip, in the light of the rider's other trips.
+// The verdict on one trip, in the light of the rider's other trips and announced suspensions.
 pub data Finding { booking: Booking, outcome: Outcome, let_off_by: Outbound? = none }
 
 pub fn Finding.counts(self) -> Bool { @outcome.counts() and @let_off_by is none }
@@ -40,24 +41,41 @@ spec fn lets_off(
     and is_tied_to(later, outbound.booking, trips, policy)
 }
 
+// A window that's still to open isn't in a suspension yet, since an appeal may come first.
+pub fn opened_during(booking: Booking, announced: [Span], now: Moment) -> Bool {
+  booking.opens <= now and announced.any(span => span.has(booking.opens))
+}
+
 // Says whether this is the verdict on `trip`, in the light of all of the rider's `trips`.
-pub spec fn Finding.is_about(self, trip: Trip, trips: [Trip], policy: Policy, now: Moment) -> Bool {
+pub spec fn Finding.is_about(
+  self,
+  trip: Trip,
+  trips: [Trip],
+  announced: [Span],
+  policy: Policy,
+  now: Moment,
+) -> Bool {
   opaque
   outcome = trip.outcome(policy, now)
   is_let_off = any outbound in trips { lets_off(outbound, trip.booking, trips, policy, now) }
   @booking == trip.booking
-    and @counts() == (outcome.counts() and not is_let_off)
+    and @counts()
+      == (outcome.counts() and not is_let_off and not opened_during(trip.booking, announced, now))
     and @is_in_share() == (outcome != :canceled_in_time or is_let_off)
 }
 
-// Returns a finding for each of one rider's trips, in the same order.
-pub fn judge(trips: [Trip], policy: Policy, now: Moment) -> List<Finding> {
+// Returns a finding for each of one rider's trips, in the same order. `announced` has the
+// suspensions that their letters announced.
+pub fn judge(trips: [Trip], announced: [Span], policy: Policy, now: Moment) -> List<Finding> {
   claim result.size == trips.size
   claim every at, finding in result {
-    finding.booking == trips[at].booking and finding.outcome == trips[at].outcome(policy, now)
+    outcome = trips[at].outcome(policy, now)
+    is_in_suspension = outcome.counts() and opened_during(finding.booking, announced, now)
+    finding.booking == trips[at].booking
+      and finding.outcome == (if is_in_suspension { :in_suspension } else { outcome })
   }
 
-  claim every at, finding in result { finding.is_about(trips[at], trips, policy, now) }
+  claim every at, finding in result { finding.is_about(trips[at], trips, announced, policy, now) }
 
   // A trip never counts if it's tied to a late ride, or to a miss, whoever caused that.
   claim every later in result {
@@ -79,7 +97,7 @@ pub fn judge(trips: [Trip], policy: Policy, now: Moment) -> List<Finding> {
   }
 
   setbacks = find_setbacks(trips, policy, now)
-  trips.map(trip => judge_one(trip, setbacks, policy, now))
+  trips.map(trip => judge_one(trip, setbacks, announced, policy, now))
 }
 
 // A trip that lets off those that are tied to it.
@@ -151,8 +169,18 @@ fn Setback.ties(self, later: Booking, policy: Policy) -> Bool {
   later.return_of == @booking.trip or (not @finishes_outing and follows_on(later, @booking, policy))
 }
 
-fn judge_one(trip: Trip, setbacks: [Setback], policy: Policy, now: Moment) -> Finding {
+fn judge_one(
+  trip: Trip,
+  setbacks: [Setback],
+  announced: [Span],
+  policy: Policy,
+  now: Moment,
+) -> Finding {
   outcome = trip.outcome(policy, now)
+  if outcome.counts() and opened_during(trip.booking, announced, now) {
+    return Finding { booking: trip.booking, outcome: :in_suspension }
+  }
+
   if outcome.counts() or outcome == :canceled_in_time {
     if setbacks.first_where(each => each.ties(trip.booking, policy)) is some(setback) {
       return Finding { booking: trip.booking, outcome, let_off_by: setback.outbound }

@@ -2,7 +2,7 @@ import ./samples { between, booked, canceled, day, example_policy, excused, home
 import ./samples { no_show, ridden }
 
 fn counted(trips: [Trip]) -> Text {
-  judge(trips, example_policy(), long_after())
+  judge(trips, [], example_policy(), long_after())
     .filter(f => f.counts())
     .map(f => f.booking.trip)
     .join(" ")
@@ -52,6 +52,7 @@ test "an earlier journey home doesn't put the pairs out of step" {
 
 test "canceling the return of a missed trip doesn't raise the share" {
   back = canceled(homeward(booked("back", day(1) + 5h)), -4h)
-  expect judge([no_show("out", day(1)), back], example_policy(), long_after())[1].is_in_share()
-  expect not judge([ridden("out", day(1)), back], example_policy(), long_after())[1].is_in_share()
+  expect judge([no_show("out", day(1)), back], [], example_policy(), long_after())[1].is_in_share()
+  expect not judge([ridden("out", day(1)), back], [], example_policy(), long_after())[1]
+    .is_in_share()
 }

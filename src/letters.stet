@@ -1,11 +1,10 @@
 // Checks each letter that the operator gave a rider, and works out what follows from it.
 import json { Json }
-import ./appeals { Appeal, Span, schedule }
+import ./appeals { Appeal, Schedule, Span, schedule }
 import ./journeys { Finding }
 import ./periods { Period }
 import ./policy { Days, Policy, days }
-import ./rules { clock_start }
-import ./serving { Timer }
+import ./rules { timer_for }
 import ./trips { Name }
 
 // A warning, which is also the notice of any suspension that it announces.
@@ -144,13 +143,7 @@ pub spec fn Effect.is_due(
 ) -> Bool {
   opaque
   length = min(letter.suspension_days, allowed_days(earlier, letter.given, policy)) * 24h
-  timer = Timer {
-    start: clock_start(letter, policy),
-    appeals,
-    grace: policy.days_after_appeal * 24h,
-    day_start: policy.day_start_hour,
-  }
-
+  timer = timer_for(letter, appeals, policy)
   @stands()
       == (not (any appeal in appeals { appeal.overturns(letter.letter) })
         and letter.given - letter.as_of <= policy.review_days * 24h
@@ -181,11 +174,38 @@ fn GivenLetter.effect(
   length = min(@suspension_days, allowed_days(earlier, @given, policy))
   if length == 0 { return :warning }
 
+  span = @schedule_for(length, appeals, policy).last else return :held
+  :suspension(span)
+}
+
+fn GivenLetter.schedule_for(self, length: Days, appeals: [Appeal], policy: Policy) -> Schedule {
   end_of_notice = @given + days(policy.notice_days)
   earliest = if @suspension_from is some(date) { max(date, end_of_notice) } else { end_of_notice }
-  grace = days(policy.days_after_appeal)
-  span = schedule(earliest, days(length), appeals, grace, policy.day_start_hour) else return :held
-  :suspension(span)
+  schedule(earliest, days(length), appeals, days(policy.days_after_appeal), policy.day_start_hour)
+}
+
+pub spec fn are_announced_by(
+  spans: [Span],
+  letters: [GivenLetter],
+  appeals: [Appeal],
+  policy: Policy,
+) -> Bool {
+  opaque
+  every at: Moment {
+    (any span in spans { span.has(at) }) == any letter in letters {
+      timer_for(letter, appeals, policy).keeps_off(letter.suspension_days * 24h, at)
+    }
+  }
+}
+
+// Returns when these letters would keep the rider off, had each stood for all the days that it
+// announced. It ignores the rulings, so that lifting a suspension can't make its trips count.
+pub fn announced_spans(letters: [GivenLetter], appeals: [Appeal], policy: Policy) -> List<Span> {
+  claim are_announced_by(result, letters, appeals, policy)
+
+  letters.flat_map(
+    letter => letter.schedule_for(letter.suspension_days, appeals, policy).stretches()
+  )
 }
 
 // Says whether these are rulings on just those letters, by time and then by name.

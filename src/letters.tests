@@ -10,7 +10,8 @@ fn effects(
   policy: Policy = example_policy(),
 ) -> List<Effect> {
   given = letters.filter_map(letter => letter.if_given())
-  rule_on(given, judge(trips, policy, long_after()), appeals, policy).map(ruling => ruling.effect)
+  findings = judge(trips, announced_spans(given, appeals, policy), policy, long_after())
+  rule_on(given, findings, appeals, policy).map(ruling => ruling.effect)
 }
 
 fn suspension(from: Int, until: Int) -> Effect {

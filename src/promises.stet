@@ -114,8 +114,8 @@ pub proof fn a_late_ride_lets_tied_trips_off(case: Case, ride: Trip, visit: Visi
   }
 }
 
-// Rule 16: if the rider was suspended when a trip's window opened, it never counts, for a warning or
-// for any letter, whatever has happened to that suspension since.
+// Rule 16: if the rider was suspended when a trip's window opened, it never counts, for a warning
+// or for any letter, whatever has happened to that suspension since.
 pub proof fn a_trip_while_suspended_never_counts(case: Case, trip: Trip) {
   require trip.booking.opens <= case.now
   require review_rider(case.history, case.policy, trip.booking.opens) returns _
@@ -124,6 +124,17 @@ pub proof fn a_trip_while_suspended_never_counts(case: Case, trip: Trip) {
   claim not case.counts(trip)
   claim every finding in review_rider(case.history, case.policy, case.now).findings {
     if finding.booking == trip.booking { not finding.counts() }
+  }
+
+  // A letter that suspended them then has still been given, and announced at least as many days.
+  opens = trip.booking.opens
+  prove any letter in given_by(case.history.letters, opens) {
+    case.timer(letter).keeps_off(letter.suspension_days * 24h, opens)
+  }
+
+  prove every letter in given_by(case.history.letters, opens) { case.given_letters().has(letter) }
+  prove every each in case.history.trips {
+    if each.booking == trip.booking { case.was_in_suspension(each) and not case.counts(each) }
   }
 }
 

@@ -1,7 +1,7 @@
 // The rules of NOTES.md, in terms of what's on a rider's record. The claims on `review_rider` are
 // stated with these. They call none of the code that they judge, so one slip can't change both.
 import unicode
-import ./appeals { Span }
+import ./appeals { Appeal, Span }
 import ./history { History }
 import ./journeys { Finding }
 import ./letters { GivenLetter, Letter, Ruling }
@@ -114,9 +114,18 @@ pub spec fn Case.is_let_off(self, trip: Trip) -> Bool {
   }
 }
 
+// Says whether its window opened while a given letter would keep the rider off, had that letter
+// stood for all the days that it announced.
+pub spec fn Case.was_in_suspension(self, trip: Trip) -> Bool {
+  opaque
+  trip.booking.opens <= @now and any letter in @given_letters() {
+    @timer(letter).keeps_off(letter.suspension_days * 24h, trip.booking.opens)
+  }
+}
+
 pub spec fn Case.counts(self, trip: Trip) -> Bool {
   opaque
-  @is_riders_miss(trip) and not @is_let_off(trip)
+  @is_riders_miss(trip) and not @is_let_off(trip) and not @was_in_suspension(trip)
 }
 
 pub spec fn Case.is_in_share(self, trip: Trip) -> Bool {
@@ -260,13 +269,17 @@ pub spec fn clock_start(letter: GivenLetter, policy: Policy) -> Moment {
   after_waiting(earliest, policy.day_start_hour)
 }
 
-pub spec fn Case.timer(self, letter: GivenLetter) -> Timer {
+pub spec fn timer_for(letter: GivenLetter, appeals: [Appeal], policy: Policy) -> Timer {
   Timer {
-    start: clock_start(letter, @policy),
-    appeals: @history.appeals,
-    grace: @policy.days_after_appeal * 24h,
-    day_start: @policy.day_start_hour,
+    start: clock_start(letter, policy),
+    appeals,
+    grace: policy.days_after_appeal * 24h,
+    day_start: policy.day_start_hour,
   }
+}
+
+pub spec fn Case.timer(self, letter: GivenLetter) -> Timer {
+  timer_for(letter, @history.appeals, @policy)
 }
 
 // Says whether the effect is one unbroken suspension, if there's a sentence and no appeal in its

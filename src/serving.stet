@@ -58,6 +58,15 @@ pub spec fn Timer.is_serving(self, length: Duration, at: Moment) -> Bool {
   @is_running(at) and @served(at) + rest_of_day(at, @day_start).micros() <= length.micros()
 }
 
+// The same, but for the last moment that a clock can show, which no span can have in it.
+pub spec fn Timer.keeps_off(self, length: Duration, at: Moment) -> Bool {
+  opaque
+
+  claim if result { @is_running(at) }
+
+  at < at + 1us and @is_serving(length, at)
+}
+
 pub proof fn runs_between(timer: Timer, from: Moment, until: Moment) {
   require from <= until,
     every at: Moment {
@@ -97,6 +106,41 @@ pub proof fn runs_from_day_start(timer: Timer, at: Moment) {
   spec elapsed = time_into_day(at, timer.day_start)
   claim timer.is_running(at - elapsed)
   claim timer.served(at) == timer.served(at - elapsed) + elapsed.micros()
+}
+
+// A clock that starts on the hour keeps the rider off for as many whole days as are left to serve.
+pub proof fn keeps_off_between(timer: Timer, length: Duration, from: Moment, until: Moment) {
+  spec left = length.micros() - timer.served(from)
+
+  require is_on_the_hour(from, timer.day_start)
+  require (until - from).micros()
+    <= if timer.day_start is none { left } else { left - left % 24h.micros() }
+  require every at: Moment {
+    if from <= at < until { timer.is_running(at) }
+  }
+
+  claim every at: Moment {
+    if from <= at < until { timer.keeps_off(length, at) }
+  } by {
+    if from <= at < until { runs_between(timer, from, at) }
+  }
+}
+
+// Once less than a service day is left to serve, and that day is over, the rider may always ride.
+pub proof fn is_over_from(timer: Timer, length: Duration, end: Moment) {
+  require is_on_the_hour(timer.start, timer.day_start)
+  require is_on_the_hour(end, timer.day_start) or not timer.is_running(end)
+  require end == end + 1us
+    or timer.served(end) + day_length(timer.day_start).micros() > length.micros()
+
+  claim every at: Moment {
+    if end <= at { not timer.keeps_off(length, at) }
+  } by {
+    if end <= at < at + 1us and timer.is_running(at) {
+      runs_from_day_start(timer, at)
+      never_runs_backward(timer, end, at - time_into_day(at, timer.day_start))
+    }
+  }
 }
 
 // Only the appeals that were known by a time matter until then.

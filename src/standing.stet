@@ -4,9 +4,10 @@ part proofs/standing
 import json { Json }
 import ./appeals { Appeal, Span, are_as_of }
 import ./history { History }
-import ./journeys { Finding, judge }
+import ./journeys { Finding, judge, opened_during }
 import ./letters {
-  GivenLetter, Ruling, allowed_days, are_in_order, last_given, names_in_post, rule_on, sort_letters,
+  GivenLetter, Ruling, allowed_days, announced_spans, are_announced_by, are_in_order, last_given,
+  names_in_post, rule_on, sort_letters,
 }
 import ./periods { Period }
 import ./policy { Days, Policy }
@@ -109,8 +110,8 @@ pub fn review_rider(history: History, policy: Policy, now: Moment) -> Review {
     }
   }
 
-  // A plain no-show does count, unless it's tied to a missed trip or a late ride, or another
-  // vehicle is waiting.
+  // A plain no-show does count, unless it's tied to a missed trip or a late ride, it was in an
+  // announced suspension, or another vehicle is waiting.
   claim every trip in history.trips {
     if now - policy.review_days * 24h < trip.booking.closes <= now
         and trip.was_served_properly(policy)
@@ -119,7 +120,8 @@ pub fn review_rider(history: History, policy: Policy, now: Moment) -> Review {
         and not (any visit in trip.visits { visit.arrived <= now < visit.left })
         and trip.cancellations.is_empty()
         and trip.excuses.is_empty()
-        and not case.is_let_off(trip) {
+        and not case.is_let_off(trip)
+        and not case.was_in_suspension(trip) {
       any finding in result.findings { finding.booking == trip.booking and finding.counts() }
     }
   }
@@ -255,7 +257,12 @@ pub fn review_rider(history: History, policy: Policy, now: Moment) -> Review {
     if ruling.effect is :suspension(_) {
       ruling.letter.is_founded(
         last_given(result.rulings[..at]),
-        judge(history.as_of(now).trips, policy, now),
+        judge(
+          history.as_of(now).trips,
+          announced_spans(case.given_letters(), history.as_of(now).appeals, policy),
+          policy,
+          now,
+        ),
         policy,
       )
     }
@@ -296,9 +303,11 @@ pub fn review_rider(history: History, policy: Policy, now: Moment) -> Review {
   }
 
   known = history.as_of(now)
-  all_findings = judge(known.trips, policy, now)
-  proof trips_are_judged(case, known.trips, all_findings)
   given = known.letters.filter_map(letter => letter.if_given())
+  announced = announced_spans(given, known.appeals, policy)
+  all_findings = judge(known.trips, announced, policy, now)
+  proof suspensions_are_found(case, known.appeals, announced)
+  proof trips_are_judged(case, known.trips, announced, all_findings)
   rulings = rule_on(given, all_findings, known.appeals, policy)
 
   period = Period { as_of: now, last_letter: last_given(rulings) }

@@ -1,6 +1,7 @@
 import ./letters { Letter }
 import ./samples { booked, canceled, day, decided, example_policy, excused, letter_on, no_shows }
-import ./samples { pending, rides, visited }
+import ./samples { homeward, no_show, pending, ridden, rides, visited }
+import ./trips { Outcome }
 
 fn review_at(history: History, now: Moment) -> Review {
   review_rider(history, example_policy(), now)
@@ -170,4 +171,54 @@ test "a rider who appeals on their last service day rides at once, and isn't sus
     review = review_rider(history, policy, now)
     expect (review.standing, review.rulings[1].effect) == (:warned, :suspension(span(22, 28)))
   }
+}
+
+// Returns the outcome of one more trip, in the review on the day after it.
+fn outcome_in(take history: History, trip: Trip, policy: Policy = example_policy()) -> Outcome? {
+  history.trips.push(trip)
+  review_rider(history, policy, trip.booking.opens + 24h).findings.last()?.outcome
+}
+
+test "only a miss that would be the rider's is put down to a suspension" {
+  trip = booked("t", day(23))
+  expect outcome_in(twice_warned(), no_show("t", day(23))) == :in_suspension
+  expect outcome_in(twice_warned(), canceled(trip, -1h)) == :in_suspension
+  expect outcome_in(twice_warned(), excused(no_show("t", day(23)))) == :excused
+  expect outcome_in(twice_warned(), canceled(trip, -5h)) == :canceled_in_time
+  expect outcome_in(twice_warned(), ridden("t", day(23))) == :ridden
+  expect outcome_in(twice_warned(), trip) == :no_vehicle
+}
+
+test "the announced days apply if a letter is void or shortened, but not until it's given" {
+  announcing = letter_on("second", 8, [5, 6, 7], 14)
+  for (letter, outcome) in [
+    (announcing, Outcome.in_suspension),
+    (Letter { ..announcing, trips: [] }, Outcome.in_suspension),
+    (Letter { ..announcing, as_of: day(-30) }, Outcome.in_suspension),
+    (Letter { ..announcing, given: none }, Outcome.no_show),
+  ] {
+    var history = twice_warned()
+    history.letters[1] = letter
+    expect outcome_in(history, no_show("t", day(35))) == outcome
+    expect outcome_in(history, no_show("t", day(36))) == :no_show
+  }
+}
+
+test "an appeal partway through a service day ends the announced days just then" {
+  policy = Policy { ..example_policy(), day_start_hour: 9 }
+  for filed in [day(24) + 6h, day(28) + 6h] {
+    for appeal in [pending("second", filed), decided("second", filed, filed, granted: true)] {
+      history = twice_warned([appeal])
+      expect outcome_in(history, no_show("t", filed - 1us), policy) == :in_suspension
+      expect outcome_in(history, no_show("t", filed), policy) == :no_show
+    }
+  }
+}
+
+test "like an excused trip, one in a suspension stays in the share and lets its return off" {
+  var history = twice_warned()
+  history.trips = [no_show("out", day(29) - 1h), homeward(no_show("back", day(29) + 3h))]
+  review = review_at(history, day(30))
+  expect (review.misses, review.trips) == (0, 2)
+  expect review.findings[1].let_off_by == :missed("out")
 }

@@ -46,6 +46,7 @@ pub table Outcome     | cause: Cause    | description: Str {
   vehicle_late        | :service        | "the vehicle came late"
   left_too_soon       | :service        | "the vehicle left too soon"
   excused             | :beyond_control | "excused"
+  in_suspension       | :beyond_control | "during an announced suspension"
   vehicle_waiting     | :unsettled      | "the vehicle hasn't left yet"
 }
 
@@ -60,7 +61,8 @@ pub spec fn Trip.was_served_properly(self, policy: Policy) -> Bool {
 }
 
 // The rider is only blamed when the log shows that the service did its part. The trip is as it was
-// known at `now`, when a vehicle may still be at the door.
+// known at `now`, when a vehicle may still be at the door. Only `judge` can find that a miss was
+// `in_suspension`, since that takes the rider's letters.
 pub fn Trip.outcome(self, policy: Policy, now: Moment) -> Outcome {
   // A miss never counts if a vehicle came outside its window or left too soon.
   claim if result.counts() { @was_served_properly(policy) }

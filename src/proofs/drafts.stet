@@ -20,10 +20,20 @@ proof fn draft_lists_the_misses(case: Case, draft: Draft) {
   claim lists_the_misses(case, draft.letter)
 }
 
+// The new letter's own days come after every window that had opened by its review.
 proof fn verdicts_stay(case: Case, later: Case, letter: Letter, given: Moment) {
   require only_adds(later, case, letter, given)
   claim every trip in case.history.trips {
-    later.counts(trip) == case.counts(trip) and later.is_in_share(trip) == case.is_in_share(trip)
+    later.is_in_share(trip) == case.is_in_share(trip)
+      and (trip.booking.opens > case.now or later.counts(trip) == case.counts(trip))
+  }
+
+  no_more_are_given(case.history.letters, case.now, later.now)
+  prove later.given_letters() == case.given_letters() + [given_at(letter, given)]
+  prove every trip in case.history.trips {
+    if trip.booking.opens <= case.now {
+      later.was_in_suspension(trip) == case.was_in_suspension(trip)
+    }
   }
 }
 
@@ -103,7 +113,7 @@ proof fn old_letter_stays(
   other: GivenLetter,
   earlier: [GivenLetter],
 ) {
-  require only_adds(later, case, letter, given)
+  require only_adds(later, case, letter, given), other.as_of <= case.now
   claim later.stands(other, earlier) == case.stands(other, earlier)
 
   verdicts_stay(case, later, letter, given)
@@ -120,6 +130,7 @@ proof fn step_is_no_lower(
   earlier: [GivenLetter],
 ) {
   require only_adds(later, case, letter, given), given <= deliver_by
+  require every each in earlier { case.given_letters().has(each) }
   claim case.step(deliver_by, earlier) <= later.step(given, earlier)
 
   prove every at, other in earlier {

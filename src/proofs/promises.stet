@@ -11,6 +11,10 @@ proof fn stands_no_oftener(won: Case, lost: Case, letter: GivenLetter, earlier: 
       and won.was_picked_up_late(trip) == lost.was_picked_up_late(trip)
   }
 
+  prove every trip in trips { won.was_in_suspension(trip) == lost.was_in_suspension(trip) } by {
+    announced_days_agree(won, lost, trip)
+  }
+
   prove every trip in trips {
     won.counts(trip) == lost.counts(trip) and won.is_in_share(trip) == lost.is_in_share(trip)
   }
@@ -37,6 +41,18 @@ proof fn timers_agree(won: Timer, lost: Timer, until: Moment) {
   claim won.is_running(until) == lost.is_running(until) and won.served(until) == lost.served(until)
 
   if until > lost.start { timers_agree(won, lost, until - 1us) }
+}
+
+proof fn announced_days_agree(won: Case, lost: Case, trip: Trip) {
+  require is_won_instead(won, lost)
+  claim won.was_in_suspension(trip) == lost.was_in_suspension(trip)
+
+  prove every letter in won.given_letters() {
+    won.timer(letter).keeps_off(letter.suspension_days * 24h, trip.booking.opens)
+      == lost.timer(letter).keeps_off(letter.suspension_days * 24h, trip.booking.opens)
+  } by {
+    timers_agree(won.timer(letter), lost.timer(letter), trip.booking.opens)
+  }
 }
 
 proof fn suspends_no_longer(won: Case, lost: Case, letter: GivenLetter, earlier: [GivenLetter]) {

@@ -15,11 +15,37 @@ spec fn are_judged(case: Case, findings: [Finding]) -> Bool {
     and every at, finding in findings { case.agrees_with(finding, case.history.trips[at]) }
 }
 
-proof fn trips_are_judged(case: Case, known: [Trip], findings: [Finding]) {
+spec fn are_found(case: Case, announced: [Span]) -> Bool {
+  every trip in case.history.trips {
+    opened_during(trip.booking, announced, case.now) == case.was_in_suspension(trip)
+  }
+}
+
+proof fn suspensions_are_found(case: Case, appeals: [Appeal], announced: [Span]) {
+  require are_as_of(appeals, case.history.appeals, case.now)
+  require are_announced_by(announced, case.given_letters(), appeals, case.policy)
+  claim are_found(case, announced)
+
+  prove every at: Moment {
+    every letter in case.given_letters() {
+      if at <= case.now {
+        Timer { ..case.timer(letter), appeals }.keeps_off(letter.suspension_days * 24h, at)
+          == case.timer(letter).keeps_off(letter.suspension_days * 24h, at)
+      }
+    }
+  } by {
+    if at <= case.now {
+      ignores_the_future(Timer { ..case.timer(letter), appeals }, case.timer(letter), case.now, at)
+    }
+  }
+}
+
+proof fn trips_are_judged(case: Case, known: [Trip], announced: [Span], findings: [Finding]) {
   require known.size == case.history.trips.size, findings.size == known.size
+  require are_found(case, announced)
   require every at, trip in known { trip.is_as_of(case.history.trips[at], case.now) }
   require every at, finding in findings {
-    finding.is_about(known[at], known, case.policy, case.now)
+    finding.is_about(known[at], known, announced, case.policy, case.now)
   }
 
   claim are_judged(case, findings)
@@ -395,7 +421,8 @@ proof fn no_shows_count(case: Case, findings: [Finding]) {
         and not (any visit in trip.visits { visit.arrived <= case.now < visit.left })
         and trip.cancellations.is_empty()
         and trip.excuses.is_empty()
-        and not case.is_let_off(trip) {
+        and not case.is_let_off(trip)
+        and not case.was_in_suspension(trip) {
       any finding in findings { finding.booking == trip.booking and finding.counts() }
     }
   }
