@@ -827,3 +827,48 @@ test "they still don't count once an appeal or an excuse has lifted it" with sce
     }
   })
 }
+
+// Returns the policy with these steps, in force from January 31.
+fn changed_policy(steps: Str = "[7]") -> List<u8> {
+  policy_file.replace("[0, 7, 14]", "{steps}, \"in_force_from\": \"2026-01-31T00:00:00Z\"")
+}
+
+test "a longer notice period doesn't bring back a suspension from an earlier policy"
+    with scenarios {
+  log = given_a_week("ann", "01-07T11:00")
+    + given_a_week("ben", "02-05T00:00").replace("01-06T00:00", "01-31T00:00")
+    + given_a_week("cy", "01-31T00:01").replace("01-06T00:00", "01-30T23:59")
+
+  dates = "\"from\":\"{midnight("03-07")}\",\"until\":\"{midnight("03-14")}\""
+  (ahead, week) = ("\"type\":\"suspension_ahead\",{dates}", "\"type\":\"suspension\",{dates}")
+  earlier = `"type":"earlier_policy"`
+  with_tool(() => {
+    write_file("policy", changed_policy().replace(`notice_days": 14`, `notice_days": 30`))
+    expect json_review(log, "02-08") == CommandResult {
+      stdout: riding("ann", "02-08", warned, 0, [], earlier)
+        + riding("ben", "02-08", ahead, 0, [], week)
+        + riding("cy", "02-08", warned, 0, [], earlier),
+    }
+
+    expect run_command("policy - --at {midnight("02-08")} --rider ann", input: log).stdout
+      .ends_with("ann-1  given 2026-01-07 11:00 UTC  sent under an earlier policy\n")
+  })
+}
+
+test "a review or a draft from before the policy is in force is refused" with scenarios {
+  log = given_a_week("ann", "01-07T11:00")
+  too_early = refused(1, "the policy: its in_force_from is after the time of the review")
+  with_tool(() => {
+    write_file("policy", changed_policy())
+    expect json_review(log, "01-30") == too_early
+    expect run_command("policy - --at 2026-01-30T23:59:59.999999Z", input: "") == too_early
+    expect drafting(log, "01-30", "02-01", "--lines new") == too_early
+    expect read_file("new") is none
+    expect json_review(log, "01-31").exit_code == 0
+    expect drafting(log, "01-31", "02-01") == CommandResult {}
+
+    // With no --at, the review is as of now.
+    write_file("policy", changed_policy().replace("2026", "9026"))
+    expect run_command("policy log") == too_early
+  })
+}
