@@ -78,6 +78,7 @@ data World {
   letters: List<ModelLetter>,
   appeals: List<ModelAppeal>,
   day_start: Hour?,
+  in_force_from: Int = 0,
 }
 
 // A trip is booked in most slots of 6 hours, and reviews fall on the hour before a slot, when every
@@ -291,7 +292,7 @@ fn World.keeps_off(self, letter: ModelLetter, now: Int) -> Bool {
 // Returns whether the rider is suspended, and the trips of any warning that's due.
 fn World.expected(self, now: Int) -> (Bool, List<Name>) {
   (standing, since) = @record(now)
-  is_suspended = standing.any(letter => @keeps_off(letter, now))
+  is_suspended = standing.any(letter => letter.as_of >= @in_force_from and @keeps_off(letter, now))
   (is_suspended, @pattern(now, since, @trips.map(trip => trip.name), now))
 }
 
@@ -546,6 +547,25 @@ test "drafts agree with the model" (seed: u32, allowed: HoursInPost, day_start: 
   for now in review_hours() {
     expect draft_at(events, small_policy(day_start), now, now + allowed)?.letter
       == world.draft(now, now + allowed)
+  }
+}
+
+test "standings and drafts agree too, if the policy began with the last letter or just after" (
+  seed: u32,
+  day_start: Hour?,
+) {
+  var world = draw_world(seed, day_start: day_start)
+  events = world.events()
+  [history] = sort_into_histories(events) else panic("there's one rider")
+  for now in review_hours() {
+    last = world.letters.last_where(letter => letter.given < now)?.as_of else continue
+    for since in [last, last + 1] {
+      world.in_force_from = since
+      policy = Policy { ..small_policy(day_start), in_force_from: hour(since) }
+      review = review_rider(history, policy, hour(now))
+      expect (is_suspended(review), listed(review)) == world.expected(now)
+      expect draft_at(events, policy, now, now)?.letter == world.draft(now, now)
+    }
   }
 }
 

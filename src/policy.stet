@@ -39,6 +39,9 @@ pub data Policy is Json {
   // it's left out, they may do so at any time.
   day_start_hour: Hour? = none,
 
+  // When this policy took over from another. A letter from before then suspends nobody.
+  in_force_from: Moment? = none,
+
   // Where to appeal. Only drafting needs it.
   appeal_to: Address? = none,
 }

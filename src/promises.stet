@@ -280,6 +280,27 @@ pub proof fn letter_on_its_way_changes_nothing(without: Case, logged: Case, lett
   claim after.misses == before.misses and after.warning == before.warning
 }
 
+// Rule 17: a letter from before the policy came into force never suspends the rider, now or later.
+pub proof fn earlier_letters_suspend_nobody(
+  history: History,
+  policy: Policy,
+  now: Moment,
+  since: Moment,
+) {
+  require policy.in_force_from == since
+
+  spec review = review_rider(history, policy, now)
+  claim every ruling in review.rulings {
+    if ruling.effect is :suspension(_) | :held { ruling.letter.as_of >= since }
+  }
+
+  claim if review.standing is :suspended(span) | :suspension_ahead(span) {
+    any ruling in review.rulings {
+      ruling.letter.as_of >= since and ruling.suspends_at(span.from)
+    }
+  }
+}
+
 // Says whether two cases differ only in that the rider won some appeals that they lost in `lost`.
 spec fn is_won_instead(won: Case, lost: Case) -> Bool {
   won == Case { ..lost, history: History { ..lost.history, appeals: won.history.appeals } }
