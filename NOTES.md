@@ -21,6 +21,7 @@
 14. Without `day_start_hour`, no suspension waits for a service day or is cut short for one.
 15. With `--lines`, my letter's line has just the name, trips, length and start that my page gave.
 16. A trip whose window opened while I was suspended never counts against me under that policy, even if an appeal or an excuse later lifts the suspension.
+17. A letter from before `in_force_from` never suspends me.
 
 ## Other rules
 - Both ends of a window are inside it. A wait of exactly the policy's length is enough, and a cancellation exactly at the deadline is in time.
@@ -46,7 +47,8 @@
 - A letter whose `as_of` is after `--at` isn't in the post yet, so it doesn't stop a draft, though its name is taken.
 - A draft gives the dates of its own suspension, even if another runs into it. They have seconds if they aren't on the minute.
 - If the pages can't all be printed, the file from `--lines` stays.
-- Under rule 10, a vehicle that leaves after the review is something else happening, even if it came before.
+- Under rule 10, a change of policy is something else happening. So is a vehicle that leaves after the review, even if it came before.
+- A letter from before `in_force_from` that's void, overturned or a warning alone is still shown as that. One that's in the post still stops a draft, and an appeal against one still holds other suspensions.
 - Letters are judged afresh at each review, so a late excuse can lift a suspension, or lower the step of a later letter.
 - Letters that are given at the same moment are taken in order of name, so only the first can stand.
 - There's no deadline for an appeal. Any appeal in the log holds every suspension of that rider, even one that has begun.

@@ -27,8 +27,9 @@ That prints [examples/report.txt](examples/report.txt), with times in your own z
 
 `--at` defaults to now, and whatever happened after it is ignored. `--rider NAME` reviews one rider,
 `--json` prints a line of JSON for each, and `-` as the log reads standard input. It exits with 1 if
-the policy, the log or the rider's name is refused, with 2 for a bad option or a file that can't be
-read, and with 3 if output was lost. Half a million trips take about a second and 650 MB.
+the policy, the log or the rider's name is refused, or the review is as of a time before the policy's
+`in_force_from`. It exits with 2 for a bad option or a file that can't be read, and with 3 if output
+was lost. Half a million trips take about a second and 650 MB.
 
 ## Drafting letters
 
@@ -65,8 +66,12 @@ It uses no files and no clock. From a module in src/:
     import ./policy { parse_policy }
     import ./standing { review_rider }
 
+    pub data NotInForce {}
+
     pub fn suspended_riders(policy_json: [u8], log: [u8], now: Moment) -> List<Text> {
       policy = parse_policy(policy_json)
+      if not policy.is_in_force(now) { fail NotInForce {} }
+
       var riders = List<Text>()
       for history in read_log(log) {
         review = review_rider(history, policy, now)
@@ -80,13 +85,14 @@ If your events are already values, call `sort_into_histories` in place of `read_
 the verdict on each trip of the period, any warning that's due, a ruling on each letter, and a
 standing: `suspended`, `appeal_pending`, `suspension_ahead`, `warning_due`, `warned` or `clear`,
 whichever applies first. If one suspension runs into another, the standing gives the end of the last.
-Its `in_post` names the letters that are on their way.
+Its `in_post` names the letters that are on their way. A review or a draft panics unless
+`policy.is_in_force(now)`, so ask that first.
 
 To draft, call `draft_letter` in src/drafts.stet, with the `letter_names` of every history and a time
 that `is_deliverable` accepts. `letter_page` and `log_line` write the `Draft` that it returns.
 
 ## The policy
-Every field but `day_start_hour` and `appeal_to` is required. See [examples/policy.json](examples/policy.json).
+Every field but the last three is required. See [examples/policy.json](examples/policy.json).
 
 | Field | Meaning |
 |-|-|
@@ -100,7 +106,17 @@ Every field but `day_start_hour` and `appeal_to` is required. See [examples/poli
 | `suspension_days` | The longest suspension for a first letter, a second and so on. 0 is a warning alone, and the last one repeats. No step may be shorter than the one before it. |
 | `record_days` | How long a letter that stands raises the step of later ones. |
 | `day_start_hour` | The hour in UTC, from 0 to 23, at which each service day begins. Pick one when no rides run, such as 8 for New York. It doesn't move when the clocks change. Without it, a suspension may start and end at any time. |
+| `in_force_from` | The time at which this policy took over from another. |
 | `appeal_to` | Where to appeal, as text that isn't blank. It may have several lines. Only drafting needs it. |
+
+**Set `in_force_from` each time that you change the policy,** to the time of the change. Otherwise an
+old suspension can move, or be served twice. A letter whose `as_of` is earlier suspends nobody: where
+its suspension would be dated or held, its effect is `earlier_policy`. It still stands, and raises
+the step. A review or a draft as of an earlier time is refused. This has two limits:
+
+- Days that those letters announced, and that haven't been served yet, are let off.
+- Old trips and letters are otherwise judged by today's policy. So a letter can become void, and a
+  miss during an old suspension can count if today's notice would put that suspension elsewhere.
 
 ## The log
 One JSON object on each line, in any order, with times such as `2026-03-02T09:00:00-05:00`. A log
@@ -130,7 +146,7 @@ the program can't check it.
    A no-show or late cancellation that isn't excused is `in_suspension` if its window opens while a
    given letter would keep the rider off, had it stood for all the days that it announced. It's
    treated like an excused one. Those days follow 6 and 7 below, and apply even if the letter is
-   void, overturned or shortened.
+   void, overturned, shortened or from an earlier policy.
 2. **Outings.** A trip is tied to an earlier one if it names it in `return_of`. It's also tied if it
    opens later, within `return_within_minutes`, and either starts where that one ends or ends where
    that one starts. A trip doesn't count if it's tied to one that was missed, whoever caused that,
@@ -152,8 +168,9 @@ the program can't check it.
    standing, though an appeal against it holds suspensions like any other. The report lists it as "in
    the post", and the JSON ends with `in_post` if there are any.
 6. **Suspension.** A letter that stands leads to the shorter of the suspension that it announced and
-   the policy's step. Its clock starts at the end of the notice period, or at `suspension_from` if
-   that's later. An appeal stops the clock, even partway through.
+   the policy's step, unless its `as_of` is before `in_force_from`. Its clock starts at the end of the
+   notice period, or at `suspension_from` if that's later. An appeal stops the clock, even partway
+   through.
 7. **Service days.** With `day_start_hour`, a suspension that would start partway through a service
    day, at first or after an appeal, waits for the next one. It ends on that hour too. With hour 8,
    seven days from Monday at 11:00 UTC run from Tuesday at 08:00 until the next Tuesday at 08:00. If
@@ -198,9 +215,11 @@ Their terms are defined apart from the code, in src/rules.stet, src/serving.stet
   it lists make a pattern in its own period. No miss supports two letters.
 - A suspension comes from one letter that stands, and that same letter announced it and was given at
   least the notice period before it began. It never starts before the letter's `suspension_from`.
+- A letter from before `in_force_from` never suspends a rider, or has a suspension that's ahead or
+  held. It stands, and raises the step, by the same rules as any other.
 - A rider is never suspended while the log has a pending appeal against any letter of theirs, or
   until `days_after_appeal` has passed since each decision.
-- Apart from those waits, a suspension runs until the rider has served its length. That's the shorter
+- Apart from those waits, any other letter's suspension runs until the rider has served its length. That's the shorter
   of what the letter announced and the step that their record allows at that review.
 - With `day_start_hour`, a suspension waits for a service day to begin, at first and after an appeal.
   If less than a day is left to serve, the rider is let off it. Without the hour, nothing waits for
@@ -224,9 +243,9 @@ Their terms are defined apart from the code, in src/rules.stet, src/serving.stet
   its review.
 
 **Where the proofs stop**
-- They assume that the policy never changes. If it does, old letters are judged by the new one, and
-  a rider can serve more than their letter said. Setting or changing `day_start_hour` moves a
-  suspension that's running, and raising `notice_days` can bring back one that's over.
+- Each is about one policy. If it's changed and `in_force_from` isn't set to that time, a rider can
+  serve more than their letter said. Setting or changing `day_start_hour` then moves a suspension
+  that's running, and raising `notice_days` can bring back one that's over.
 - They go by the times in the log, and not by when a line was added. If an appeal is backdated,
   the days that the rider was kept off in the meantime aren't counted as served. If a delivery or a
   decision is logged late, a rider can become suspended partway through a service day.

@@ -45,7 +45,7 @@ pub fn draft_letter(
   deliver_by: Moment,
   taken: Set<Name>,
 ) -> Draft? {
-  require is_deliverable(deliver_by, policy, now)
+  require policy.is_in_force(now), is_deliverable(deliver_by, policy, now)
 
   spec case = Case { history, policy, now }
   spec to_list = history.trips.filter(trip => case.must_list(trip))

@@ -4,7 +4,7 @@ import ./appeals { Appeal, Schedule, Span, schedule }
 import ./journeys { Finding }
 import ./periods { Period }
 import ./policy { Days, Policy, days }
-import ./rules { timer_for }
+import ./rules { is_from_earlier_policy, timer_for }
 import ./trips { Name }
 
 // A warning, which is also the notice of any suspension that it announces.
@@ -73,6 +73,7 @@ pub type Effect =
   | stale             // It came more than a review period after its review.
   | unfounded         // The trips that it lists don't make a pattern.
   | warning           // It stands, with no suspension.
+  | earlier_policy    // It stands, but its suspension was let off when the policy changed.
   | held              // Its suspension is waiting for an appeal to be decided.
   | suspension(Span)  // Its suspension is past, running or still to come.
 
@@ -81,7 +82,7 @@ pub Effect is Json { tag = :member("type") }
 pub fn Effect.stands(self) -> Bool {
   match self {
     :overturned | :stale | :unfounded => false
-    :warning | :held | :suspension(_) => true
+    :warning | :earlier_policy | :held | :suspension(_) => true
   }
 }
 
@@ -144,6 +145,7 @@ pub spec fn Effect.is_due(
   opaque
   length = min(letter.suspension_days, allowed_days(earlier, letter.given, policy)) * 24h
   timer = timer_for(letter, appeals, policy)
+  is_earlier = is_from_earlier_policy(letter, policy)
   @stands()
       == (not (any appeal in appeals { appeal.overturns(letter.letter) })
         and letter.given - letter.as_of <= policy.review_days * 24h
@@ -151,8 +153,9 @@ pub spec fn Effect.is_due(
     and match self {
       :overturned | :stale | :unfounded => true
       :warning => length == 0s
-      :held => length > 0s and any appeal in appeals { appeal.decision is none }
-      :suspension(span) => length > 0s and span.is_last_of(timer, length)
+      :earlier_policy => length > 0s and is_earlier
+      :held => length > 0s and not is_earlier and any appeal in appeals { appeal.decision is none }
+      :suspension(span) => length > 0s and not is_earlier and span.is_last_of(timer, length)
     }
 }
 
@@ -173,6 +176,7 @@ fn GivenLetter.effect(
 
   length = min(@suspension_days, allowed_days(earlier, @given, policy))
   if length == 0 { return :warning }
+  if not policy.is_in_force(@as_of) { return :earlier_policy }
 
   span = @schedule_for(length, appeals, policy).last else return :held
   :suspension(span)

@@ -123,3 +123,18 @@ test "an appeal against any letter holds the suspension" {
   expect effects(letters, six_misses(), [decided("second", day(9), day(30))])[1]
     == suspension(33, 40)
 }
+
+test "a letter from an earlier policy suspends nobody, and still raises the step" {
+  policy = Policy { ..example_policy(), in_force_from: day(8) }
+  expect effects([first(), second()], six_misses(), [], policy) == [:warning, suspension(22, 29)]
+
+  later = Policy { ..policy, in_force_from: day(8) + 1us }
+  expect effects([first(), second()], six_misses(), [], later) == [:warning, :earlier_policy]
+  expect effects([first(), second()], six_misses(), [pending("second", day(9))], later)[1]
+    == :earlier_policy
+  expect effects([first(), second()], no_shows([1, 2, 3]), [], later)[1] == :unfounded
+
+  steep = Policy { ..policy, suspension_days: [3, 7] }
+  expect effects([Letter { ..first(), suspension_days: 3 }, second()], six_misses(), [], steep)
+    == [:earlier_policy, suspension(22, 29)]
+}

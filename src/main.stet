@@ -51,6 +51,7 @@ fn run(options: Options) {
 
   histories = chosen_riders(read_histories(options.log), options.rider)
   now = options.at?.moment() else Clock.now()
+  check_in_force(policy, now)
   if options.as_json {
     return print_each("", histories, history => {
       json_report(review_rider(history, policy, now), policy) + "\n"
@@ -70,6 +71,7 @@ fn print_drafts(options: Options, policy: Policy, deliver_by: Moment) {
   }
 
   appeal_to = policy.appeal_to else fail Failure.refused("the policy: drafting needs appeal_to")
+  check_in_force(policy, now)
 
   everyone = read_histories(options.log)
   taken = letter_names(everyone)
@@ -85,6 +87,12 @@ fn print_drafts(options: Options, policy: Policy, deliver_by: Moment) {
   }
 
   print_each("", drafts, draft => letter_page(draft, policy, appeal_to, local), between: form_feed)
+}
+
+fn check_in_force(policy: Policy, now: Moment) {
+  if not policy.is_in_force(now) {
+    fail Failure.refused("the policy: its in_force_from is after the time of the review")
+  }
 }
 
 // A line with no page would be a letter that was never sent, so a failure takes the file away

@@ -57,6 +57,11 @@ pub fn parse_policy(source: [u8]) -> Policy { json.decode_strict<Policy>(source)
 
 pub fn days(count: Days) -> Duration { count * 24h }
 
+// No review or draft can be as of a time at which this is false.
+pub fn Policy.is_in_force(self, at: Moment) -> Bool {
+  if @in_force_from is some(since) { since <= at } else { true }
+}
+
 // Says whether this many misses in this many trips reach both thresholds.
 pub fn Policy.is_pattern(self, misses: Size, trips: Size) -> Bool {
   // A percent is counted in hundredths, so nothing is rounded.

@@ -61,3 +61,13 @@ test "the hour at which a service day begins may be left out, or be a whole one 
     expect refusal("365", "365, \"day_start_hour\": {hour}").contains("day_start_hour")
   }
 }
+
+test "the time from which a policy is in force may be left out, and has to be a time" {
+  expect parse_policy(example).is_in_force(Moment.epoch() - 1h)
+
+  policy = example_with("365", `365, "in_force_from": "1970-01-01T01:00:00+01:00"`)
+  expect policy.is_in_force(Moment.epoch()) and not policy.is_in_force(Moment.epoch() - 1us)
+  for since in [`"2026-01-31"`, `"soon"`, "true"] {
+    expect refusal("365", "365, \"in_force_from\": {since}").contains("in_force_from")
+  }
+}

@@ -37,7 +37,7 @@ pub proof fn logged_events_clear_a_trip(
   policy: Policy,
   now: Moment,
 ) {
-  require is_whole_history(history, events)
+  require is_whole_history(history, events), policy.is_in_force(now)
 
   spec findings = review_rider(history, policy, now).findings
   claim every finding in findings {
@@ -77,7 +77,7 @@ pub proof fn logged_appeal_holds_a_suspension(
   letter: Letter,
   filing: Filing,
 ) {
-  require is_whole_history(history, events)
+  require is_whole_history(history, events), policy.is_in_force(now)
   require events.has(:letter(letter)), letter.rider == history.rider
   require events.has(:appeal(filing)), filing.letter == letter.letter, filing.at <= now
   require every event in events {
@@ -104,7 +104,7 @@ pub proof fn an_outing_counts_once(case: Case, outbound: Trip, later: Trip) {
 // Once a late vehicle has come for a rider who boards it, no trip that's tied to that ride counts,
 // for a warning or for any letter, whatever else is on record.
 pub proof fn a_late_ride_lets_tied_trips_off(case: Case, ride: Trip, visit: Visit, later: Trip) {
-  require case.history.trips.has(ride), ride.visits.has(visit)
+  require case.policy.is_in_force(case.now), case.history.trips.has(ride), ride.visits.has(visit)
   require visit.boarded, ride.booking.closes < visit.arrived <= case.now
   require is_tied_to(later.booking, ride.booking, case.history.trips, case.policy)
 
@@ -117,7 +117,7 @@ pub proof fn a_late_ride_lets_tied_trips_off(case: Case, ride: Trip, visit: Visi
 // Rule 16: if the rider was suspended when a trip's window opened, it never counts, for a warning
 // or for any letter, whatever has happened to that suspension since.
 pub proof fn a_trip_while_suspended_never_counts(case: Case, trip: Trip) {
-  require trip.booking.opens <= case.now
+  require case.policy.is_in_force(trip.booking.opens), trip.booking.opens <= case.now
   require review_rider(case.history, case.policy, trip.booking.opens) returns _
     and review_rider(case.history, case.policy, trip.booking.opens).standing is :suspended(_)
 
@@ -161,7 +161,8 @@ pub proof fn never_longer_than_announced(
 ) {
   require every at in 1..moments.size { moments[at - 1] < moments[at] }
   require every now in moments {
-    review_rider(history, policy, now) returns _
+    policy.is_in_force(now)
+      and review_rider(history, policy, now) returns _
       and any ruling in review_rider(history, policy, now).rulings {
         ruling.letter == letter and ruling.suspends_at(now)
       }
@@ -185,7 +186,7 @@ pub proof fn a_suspension_covers_the_whole_day(
   day_began: Moment,
 ) {
   require policy.day_start_hour == hour, day_began.micros() == (number * 24 + hour) * 1h.micros()
-  require day_began <= now < day_began + 24h
+  require policy.is_in_force(now), day_began <= now < day_began + 24h
 
   claim if review_rider(history, policy, now).standing is :suspended(span) {
     span.from <= day_began and day_began + 24h <= span.until
@@ -226,7 +227,7 @@ pub proof fn a_draft_keeps_its_word(
   given: Moment,
   later: Case,
 ) {
-  require is_deliverable(deliver_by, case.policy, case.now)
+  require case.policy.is_in_force(case.now), is_deliverable(deliver_by, case.policy, case.now)
   require draft_letter(case.history, case.policy, case.now, deliver_by, taken) returns _
     and draft_letter(case.history, case.policy, case.now, deliver_by, taken) == draft
   require given <= deliver_by, only_adds(later, case, draft.letter, given)
@@ -260,6 +261,7 @@ pub proof fn a_draft_keeps_its_word(
 
 // Rule 12: only a letter that has reached the rider is ruled on, and so can suspend them.
 pub proof fn only_given_letters_suspend(history: History, policy: Policy, now: Moment) {
+  require policy.is_in_force(now)
   claim every ruling in review_rider(history, policy, now).rulings {
     any letter in history.letters {
       letter.letter == ruling.letter.letter and letter.given is some(given) and given <= now
@@ -269,6 +271,7 @@ pub proof fn only_given_letters_suspend(history: History, policy: Policy, now: M
 
 // Nor does logging any other letter keep the rider off, or change their count or their step.
 pub proof fn letter_on_its_way_changes_nothing(without: Case, logged: Case, letter: Letter) {
+  require without.policy.is_in_force(without.now)
   require not (letter.given is some(given) and given <= without.now)
   require logged.history.letters == without.history.letters + [letter]
   require logged
@@ -287,16 +290,20 @@ pub proof fn earlier_letters_suspend_nobody(
   now: Moment,
   since: Moment,
 ) {
-  require policy.in_force_from == since
+  require policy.in_force_from == since, since <= now
 
   spec review = review_rider(history, policy, now)
   claim every ruling in review.rulings {
     if ruling.effect is :suspension(_) | :held { ruling.letter.as_of >= since }
   }
 
-  claim if review.standing is :suspended(span) | :suspension_ahead(span) {
+  claim if review.standing is :suspended(_) {
+    any ruling in review.rulings { ruling.letter.as_of >= since and ruling.suspends_at(now) }
+  }
+
+  claim if review.standing is :suspension_ahead(span) {
     any ruling in review.rulings {
-      ruling.letter.as_of >= since and ruling.suspends_at(span.from)
+      ruling.letter.as_of >= since and ruling.effect is :suspension(own) and own.from == span.from
     }
   }
 }
@@ -318,7 +325,7 @@ spec fn are_won_instead(won: [Appeal], lost: [Appeal]) -> Bool {
 // Winning an appeal never lengthens any letter's suspension, or the one that the next may announce.
 // Nor does it keep the rider off at any moment when losing would have let them ride.
 pub proof fn winning_never_hurts(won: Case, lost: Case) {
-  require is_won_instead(won, lost), won.now < won.now + 1us
+  require is_won_instead(won, lost), won.policy.is_in_force(won.now), won.now < won.now + 1us
 
   spec after_win = review_rider(won.history, won.policy, won.now)
   spec after_loss = review_rider(lost.history, lost.policy, lost.now)

@@ -80,6 +80,7 @@ fn describe_effect(effect: Effect, local: Zone) -> Text {
     :stale => "void, since it came too long after its review"
     :unfounded => "void, since its trips don't make a pattern"
     :warning => "a warning alone"
+    :earlier_policy => "sent under an earlier policy"
     :held => "its suspension is held by an appeal"
     :suspension(span) => "suspension {during(span, local)}"
   }

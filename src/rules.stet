@@ -250,9 +250,13 @@ pub spec fn Case.step(self, given: Moment, earlier: [GivenLetter]) -> Days {
   @policy.suspension_days[min(on_record, @policy.suspension_days.size - 1)]
 }
 
+pub spec fn is_from_earlier_policy(letter: GivenLetter, policy: Policy) -> Bool {
+  policy.in_force_from is some(since) and letter.as_of < since
+}
+
 // Returns how long a letter suspends the rider for, in all.
 pub spec fn Case.sentence(self, letter: GivenLetter, earlier: [GivenLetter]) -> Duration {
-  if not @stands(letter, earlier) { return 0s }
+  if not @stands(letter, earlier) or is_from_earlier_policy(letter, @policy) { return 0s }
   min(letter.suspension_days, @step(letter.given, earlier)) * 24h
 }
 

@@ -73,6 +73,8 @@ spec fn starts_with_one_running(span: Span, rulings: [Ruling], now: Moment) -> B
 }
 
 pub fn review_rider(history: History, policy: Policy, now: Moment) -> Review {
+  require policy.is_in_force(now)
+
   spec case = Case { history, policy, now }
   claim result.rider == history.rider
 

@@ -204,6 +204,12 @@ test "the announced days apply if a letter is void or shortened, but not until i
   }
 }
 
+test "a letter from an earlier policy has its announced days too, by today's notice" {
+  policy = Policy { ..example_policy(), notice_days: 30, in_force_from: day(20) }
+  expect outcome_in(twice_warned(), no_show("t", day(23)), policy) == :no_show
+  expect outcome_in(twice_warned(), no_show("t", day(38)), policy) == :in_suspension
+}
+
 test "an appeal partway through a service day ends the announced days just then" {
   policy = Policy { ..example_policy(), day_start_hour: 9 }
   for filed in [day(24) + 6h, day(28) + 6h] {
