@@ -872,3 +872,40 @@ test "a review or a draft from before the policy is in force is refused" with sc
     expect run_command("policy log") == too_early
   })
 }
+
+// Returns a rider's trip to the clinic, their trip home at 12:00, and their pickup there at 14:00.
+fn out_home_and_on(rider: Str) -> (Leg, Leg, Leg) {
+  name = rider[..1]
+  (
+    leg("{name}1", "01-02T09:00"),
+    Leg { ..leg("{name}2", "01-02T12:00"), from: "clinic", to: "home", return_of: "{name}1" },
+    Leg { ..leg("{name}3", "01-02T14:00"), to: "market" },
+  )
+}
+
+test "a ride home that's late or never comes lets the next pickup off, and a no-show doesn't"
+    with scenarios {
+  (a1, a2, a3) = out_home_and_on("ann")
+  (b1, b2, b3) = out_home_and_on("ben")
+  (c1, c2, c3) = out_home_and_on("cy")
+  log = a1.visited("ann", boarded: true)
+    + a2.visited("ann", 150m, boarded: true)
+    + a3.visited("ann")
+    + b1.visited("ben", boarded: true)
+    + b2.booked("ben")
+    + b3.visited("ben")
+    + c1.visited("cy", boarded: true)
+    + c2.visited("cy")
+    + c3.visited("cy")
+
+  ann = [a3.shown("no_show", let_off: `,"late_outbound":"a2"`)]
+  ben = [b2.shown("no_vehicle"), b3.shown("no_show", let_off: `,"missed_outbound":"b2"`)]
+  cy = [c2.shown("no_show", counts: true), c3.shown("no_show", counts: true)]
+  with_tool(() => {
+    expect json_review(log, "01-06") == CommandResult {
+      stdout: riding("ann", "01-06", clear, 3, ann, none)
+        + riding("ben", "01-06", clear, 3, ben, none)
+        + riding("cy", "01-06", clear, 3, cy, none),
+    }
+  })
+}
