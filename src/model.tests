@@ -212,9 +212,8 @@ fn World.is_tied(self, trip: ModelTrip, other: ModelTrip) -> Bool {
   if trip.return_of == other.name { return true }
   0 < trip.opens - other.opens <= 12
     and (trip.route.from == other.route.to or trip.route.to == other.route.from)
-    and not @trips.any(
-      named => other.return_of == named.name and other.route.to == named.route.from
-    )
+    and not (other.story.is_riders_fault
+      and @trips.any(named => other.return_of == named.name and other.route.to == named.route.from))
 }
 
 fn World.is_let_off(self, trip: ModelTrip) -> Bool {

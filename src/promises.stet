@@ -9,7 +9,7 @@ import ./history { History }
 import ./letters { GivenLetter, Letter, sort_letters }
 import ./logged { decisions_on, filings_in, is_whole_history, is_whole_trip, letters_in }
 import ./policy { Hour, Policy }
-import ./rules { Case, given_at, given_by, is_tied_to }
+import ./rules { Case, follows_by_places, given_at, given_by, is_tied_to }
 import ./serving { Timer, parts_add_up }
 import ./standing { review_rider }
 import ./trips { Booking, Name, Trip, Visit }
@@ -112,6 +112,29 @@ pub proof fn a_late_ride_lets_tied_trips_off(case: Case, ride: Trip, visit: Visi
   claim every finding in review_rider(case.history, case.policy, case.now).findings {
     if finding.booking == later.booking { not finding.counts() }
   }
+}
+
+// Says whether the service has kept the rider from getting where this trip ends on time.
+spec fn was_let_down(case: Case, trip: Trip) -> Bool {
+  case.was_picked_up_late(trip)
+    or case.was_missed(trip)
+      and ((any each in trip.cancellations { each.at <= case.now and each.by == :service })
+        or (any visit in trip.visits {
+          visit.arrived <= case.now
+            and (visit.arrived < trip.booking.opens
+              or visit.arrived > trip.booking.closes
+              or visit.left - visit.arrived < case.policy.wait_minutes * 1m)
+        })
+        or ((every visit in trip.visits { visit.arrived > case.now })
+          and every each in trip.cancellations { each.at >= trip.booking.closes }))
+}
+
+// A rider whom the service let down is never blamed for a trip that soon follows on by its places,
+// whichever way they were going, and whatever the bookings name.
+pub proof fn a_failed_ride_lets_the_next_trip_off(case: Case, ride: Trip, later: Trip) {
+  require case.history.trips.has(ride), was_let_down(case, ride)
+  require follows_by_places(later.booking, ride.booking, case.policy)
+  claim not case.counts(later)
 }
 
 // Rule 16: if the rider was suspended when a trip's window opened, it never counts, for a warning
