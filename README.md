@@ -153,11 +153,13 @@ the program can't check it.
    or to a late ride, where the rider boarded a vehicle that came after the window closed. The JSON
    names that trip in `missed_outbound` or `late_outbound`.
 
-   A trip that gives `return_of`, and ends where the trip that it names starts, finishes the outing.
-   No later trip is tied to it by places, only by naming it. So have each trip home name the first
-   trip of its outing. Without `return_of` the log can't say which way is home, so outings that are
-   close enough make one chain, in the rider's favor. Under the example policy, missing 07:00 out
-   and 19:00 back for 20 days is then one miss, and not 20.
+   A trip home gives `return_of`, and ends where the trip that it names starts. It finishes the
+   outing if its outcome is `no_show`, `late_cancellation`, `excused` or `in_suspension`. No later
+   trip is then tied to it by places, only by naming it. After any other outcome, such as a late
+   ride, it's like any trip. So have each trip home name the first trip of its outing. Without
+   `return_of` the log can't say which way is home, so outings that are close enough make one chain,
+   in the rider's favor. Under the example policy, missing 07:00 out and 19:00 back for 20 days is
+   then one miss, and not 20.
 3. **Pattern.** The misses that count since the last letter are taken as a share of the period's
    trips, apart from those that the rider canceled in time.
 4. **Letters.** A pattern only makes a warning due. Once a letter is given, it stands as long as the
@@ -202,6 +204,8 @@ Their terms are defined apart from the code, in src/rules.stet, src/serving.stet
   a warning or for any letter, even if an appeal or an excuse later lifts the suspension.
 - Trips are tied exactly as "How it decides" says. Two that are tied never both count, for a warning
   or for any letter.
+- After a late ride, or a miss that the service caused, no trip that soon follows on by its places
+  counts, even if that was a trip home.
 
 **Warnings**
 - A review has every trip of its period. A warning is due exactly when the misses since the last

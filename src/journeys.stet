@@ -2,7 +2,7 @@
 import unicode
 import ./appeals { Span }
 import ./policy { Policy }
-import ./rules { finishes_outing, follows_by_places, is_tied_to }
+import ./rules { follows_by_places, goes_home }
 import ./trips { Booking, Name, Outcome, Trip }
 
 // An earlier trip that lets the rider off a later one. Either it was missed, which left them with
@@ -30,6 +30,10 @@ fn follows_on(later: Booking, outbound: Booking, policy: Policy) -> Bool {
 
 fn is_same_place(a: Str, b: Str) -> Bool { a == b or unicode.name_key(a) == unicode.name_key(b) }
 
+spec fn finishes_outing(trip: Trip, trips: [Trip], policy: Policy, now: Moment) -> Bool {
+  goes_home(trip.booking, trips) and trip.outcome(policy, now).is_passed_up()
+}
+
 spec fn lets_off(
   outbound: Trip,
   later: Booking,
@@ -38,7 +42,9 @@ spec fn lets_off(
   now: Moment,
 ) -> Bool {
   (outbound.outcome(policy, now).is_miss() or outbound.was_picked_up_late())
-    and is_tied_to(later, outbound.booking, trips, policy)
+    and (later.return_of == outbound.booking.trip
+      or (follows_by_places(later, outbound.booking, policy)
+        and not finishes_outing(outbound, trips, policy, now)))
 }
 
 // A window that's still to open isn't in a suspension yet, since an appeal may come first.
@@ -107,7 +113,7 @@ spec fn Setback.is_about(self, trip: Trip, trips: [Trip], policy: Policy, now: M
   name = trip.booking.trip
   @booking == trip.booking
     and @outbound == (if trip.outcome(policy, now).is_miss() { :missed(name) } else { :late(name) })
-    and @finishes_outing == finishes_outing(trip.booking, trips)
+    and @finishes_outing == finishes_outing(trip, trips, policy, now)
 }
 
 // Where several would let a trip off, the first in this list is the one to name.
@@ -135,12 +141,14 @@ fn went_wrong(trip: Trip, policy: Policy, now: Moment) -> Bool {
   trip.outcome(policy, now).is_miss() or trip.was_picked_up_late()
 }
 
+// If the service failed the trip home, the rider may still be out, so the outing isn't finished.
 fn setback_on(trip: Trip, starts: Starts, policy: Policy, now: Moment) -> Setback {
   name = trip.booking.trip
+  outcome = trip.outcome(policy, now)
   Setback {
     booking: trip.booking,
-    outbound: if trip.outcome(policy, now).is_miss() { :missed(name) } else { :late(name) },
-    finishes_outing: ends_at_named_start(trip.booking, starts),
+    outbound: if outcome.is_miss() { :missed(name) } else { :late(name) },
+    finishes_outing: outcome.is_passed_up() and ends_at_named_start(trip.booking, starts),
   }
 }
 
@@ -150,7 +158,7 @@ type Starts = Set<(Name, Text)>
 // Has only the trips that `naming` refers to, since keys for all of them would slow a large log.
 fn starts_named_by(naming: [Trip], trips: [Trip]) -> Starts {
   claim every trip in naming {
-    ends_at_named_start(trip.booking, result) == finishes_outing(trip.booking, trips)
+    ends_at_named_start(trip.booking, result) == goes_home(trip.booking, trips)
   }
 
   names = Set.of(naming.filter_map(trip => trip.booking.return_of))

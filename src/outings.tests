@@ -6,7 +6,7 @@ import ./history { History }
 import ./policy { Policy }
 import ./report { text_report }
 import ./samples { between, booked, canceled, day, example_policy, homeward, letter_on, no_show }
-import ./samples { visited }
+import ./samples { excused, visited }
 import ./standing { Review, review_rider }
 import ./trips { Name, Trip }
 
@@ -188,17 +188,37 @@ fn third_leg(second: Trip, to: Str, return_of: Name? = none) -> Text {
 }
 
 test "a trip that finishes an outing only lets off a later one that names it" {
-  missed = booked("second", day(1) + 3h)
-  expect third_leg(missed, "home") == "1 of 3: second, third counts"
-  expect third_leg(missed, " HOME") == "1 of 3: second, third counts"
-  expect third_leg(missed, "home", "second") == "0 of 3: second, third after missed second"
+  missed = no_show("second", day(1) + 3h)
+  expect third_leg(missed, "home") == "2 of 3: second counts, third counts"
+  expect third_leg(missed, " HOME") == "2 of 3: second counts, third counts"
+  expect third_leg(missed, "home", "second") == "1 of 3: second counts, third after missed second"
+  expect third_leg(excused(missed), "home") == "1 of 3: second, third counts"
+  expect third_leg(canceled(booked("second", day(1) + 3h), -1h), "home")
+    == "2 of 3: second counts, third counts"
+}
+
+test "a trip home that the service failed doesn't finish the outing" {
+  home = booked("second", day(1) + 3h)
+  return_of: Name? = if each(true, false) { "second" } else { none }
+  for failed in [
+    home,
+    excused(home),
+    canceled(home, -5h, :service),
+    visited(home, -1m, 5m),
+    visited(home, 31m, 5m),
+    visited(home, 10m, 1m),
+    visited(home, 10m, 99 * 24h),
+  ] {
+    expect third_leg(failed, "home", return_of) == "0 of 3: second, third after missed second"
+  }
 
   late = ride("second", day(1) + 3h, 31m)
-  expect third_leg(late, "home") == "1 of 3: third counts"
-  expect third_leg(late, "home", "second") == "0 of 3: third after late second"
+  expect third_leg(late, "home", return_of) == "0 of 3: third after late second"
 }
 
 test "a trip that names another but ends elsewhere doesn't finish the outing" {
   expect third_leg(booked("second", day(1) + 3h), "pharmacy")
     == "0 of 3: second, third after missed second"
+  expect third_leg(no_show("second", day(1) + 3h), "pharmacy")
+    == "1 of 3: second counts, third after missed second"
 }

@@ -9,7 +9,7 @@ import ./history { History }
 import ./letters { GivenLetter, Letter, sort_letters }
 import ./logged { decisions_on, filings_in, is_whole_history, is_whole_trip, letters_in }
 import ./policy { Hour, Policy }
-import ./rules { Case, follows_by_places, given_at, given_by, is_tied_to }
+import ./rules { Case, follows_by_places, given_at, given_by }
 import ./serving { Timer, parts_add_up }
 import ./standing { review_rider }
 import ./trips { Booking, Name, Trip, Visit }
@@ -96,8 +96,7 @@ pub proof fn logged_appeal_holds_a_suspension(
 // Of two tied trips, a warning or a letter can only rest on one, since each needs its trips to
 // count. That holds for an old letter's period too, and for an outing that straddles two periods.
 pub proof fn an_outing_counts_once(case: Case, outbound: Trip, later: Trip) {
-  require case.history.trips.has(outbound),
-    is_tied_to(later.booking, outbound.booking, case.history.trips, case.policy)
+  require case.history.trips.has(outbound), case.is_tied_to(later.booking, outbound)
   claim not (case.counts(outbound) and case.counts(later))
 }
 
@@ -106,7 +105,7 @@ pub proof fn an_outing_counts_once(case: Case, outbound: Trip, later: Trip) {
 pub proof fn a_late_ride_lets_tied_trips_off(case: Case, ride: Trip, visit: Visit, later: Trip) {
   require case.policy.is_in_force(case.now), case.history.trips.has(ride), ride.visits.has(visit)
   require visit.boarded, ride.booking.closes < visit.arrived <= case.now
-  require is_tied_to(later.booking, ride.booking, case.history.trips, case.policy)
+  require case.is_tied_to(later.booking, ride)
 
   claim not case.counts(later)
   claim every finding in review_rider(case.history, case.policy, case.now).findings {

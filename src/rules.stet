@@ -19,17 +19,12 @@ pub spec fn follows_by_places(later: Booking, outbound: Booking, policy: Policy)
 }
 
 // Says whether it names one of the rider's `trips`, and ends where that one starts.
-pub spec fn finishes_outing(booking: Booking, trips: [Trip]) -> Bool {
+pub spec fn goes_home(booking: Booking, trips: [Trip]) -> Bool {
   opaque
   any named in trips {
     booking.return_of == named.booking.trip
       and unicode.name_key(booking.to) == unicode.name_key(named.booking.from)
   }
-}
-
-pub spec fn is_tied_to(later: Booking, outbound: Booking, trips: [Trip], policy: Policy) -> Bool {
-  later.return_of == outbound.trip
-    or (follows_by_places(later, outbound, policy) and not finishes_outing(outbound, trips))
 }
 
 pub spec fn given_at(letter: Letter, given: Moment) -> GivenLetter {
@@ -83,12 +78,12 @@ pub spec fn Case.was_missed(self, trip: Trip) -> Bool {
   not @was_ridden(trip) and not @was_canceled_in_time(trip)
 }
 
-// The service did its part, and the rider either wasn't there or gave up the trip too late.
-pub spec fn Case.is_riders_miss(self, trip: Trip) -> Bool {
+// The service did its part, and the rider either wasn't there or gave up the trip too late,
+// with or without an excuse.
+pub spec fn Case.was_passed_up(self, trip: Trip) -> Bool {
   opaque
   @was_missed(trip)
     and not @was_canceled_by_service(trip)
-    and (every excuse in trip.excuses { excuse.at > @now })
     and (every visit in trip.visits {
       if visit.arrived <= @now {
         visit.left <= @now
@@ -100,6 +95,17 @@ pub spec fn Case.is_riders_miss(self, trip: Trip) -> Bool {
       or any each in trip.cancellations { each.at <= @now and each.at < trip.booking.closes })
 }
 
+pub spec fn Case.is_riders_miss(self, trip: Trip) -> Bool {
+  opaque
+  @was_passed_up(trip) and every excuse in trip.excuses { excuse.at > @now }
+}
+
+pub spec fn Case.is_tied_to(self, later: Booking, outbound: Trip) -> Bool {
+  finishes_outing = goes_home(outbound.booking, @history.trips) and @was_passed_up(outbound)
+  later.return_of == outbound.booking.trip
+    or (follows_by_places(later, outbound.booking, @policy) and not finishes_outing)
+}
+
 pub spec fn Case.was_picked_up_late(self, trip: Trip) -> Bool {
   opaque
   any visit in trip.visits {
@@ -109,8 +115,7 @@ pub spec fn Case.was_picked_up_late(self, trip: Trip) -> Bool {
 
 pub spec fn Case.is_let_off(self, trip: Trip) -> Bool {
   any outbound in @history.trips {
-    (@was_missed(outbound) or @was_picked_up_late(outbound))
-      and is_tied_to(trip.booking, outbound.booking, @history.trips, @policy)
+    (@was_missed(outbound) or @was_picked_up_late(outbound)) and @is_tied_to(trip.booking, outbound)
   }
 }
 

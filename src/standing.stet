@@ -11,7 +11,7 @@ import ./letters {
 }
 import ./periods { Period }
 import ./policy { Days, Policy }
-import ./rules { Case, finishes_outing, is_tied_to }
+import ./rules { Case, goes_home }
 import ./serving {
   Timer, day_length, ignores_the_future, is_on_the_hour, never_runs_backward, runs_between,
   runs_from_day_start, stops_between, time_into_day,
@@ -132,7 +132,9 @@ pub fn review_rider(history: History, policy: Policy, now: Moment) -> Review {
   claim every later in result.findings {
     every outbound in result.findings {
       if later.counts() and outbound.counts() {
-        not is_tied_to(later.booking, outbound.booking, history.trips, policy)
+        any trip in history.trips {
+          case.agrees_with(outbound, trip) and not case.is_tied_to(later.booking, trip)
+        }
       }
     }
   }

@@ -1,6 +1,6 @@
 import ./letters { Letter }
 import ./samples { booked, canceled, day, decided, example_policy, excused, letter_on, no_shows }
-import ./samples { homeward, no_show, pending, ridden, rides, visited }
+import ./samples { between, homeward, no_show, pending, ridden, rides, visited }
 import ./trips { Outcome }
 
 fn review_at(history: History, now: Moment) -> Review {
@@ -227,4 +227,10 @@ test "like an excused trip, one in a suspension stays in the share and lets its 
   review = review_at(history, day(30))
   expect (review.misses, review.trips) == (0, 2)
   expect review.findings[1].let_off_by == :missed("out")
+}
+
+test "a trip home that's missed in a suspension finishes its outing" {
+  back = between(no_show("back", day(29) - 1h), "clinic", "home", return_of: "out")
+  trips: List<Trip> = [no_show("out", day(29) - 4h), back, no_show("next", day(29) + 3h)]
+  expect review_at(History { ..twice_warned(), trips }, day(30)).misses == 1
 }

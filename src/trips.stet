@@ -53,6 +53,9 @@ pub table Outcome     | cause: Cause    | description: Str {
 pub fn Outcome.is_miss(self) -> Bool { @cause != :not_missed }
 pub fn Outcome.counts(self) -> Bool { @cause == :rider }
 
+// Says whether the service did its part, and the rider didn't take the trip, whatever their reason.
+pub fn Outcome.is_passed_up(self) -> Bool { @cause is :rider | :beyond_control }
+
 pub spec fn Trip.was_served_properly(self, policy: Policy) -> Bool {
   every visit in @visits {
     @booking.opens <= visit.arrived <= @booking.closes

@@ -8,6 +8,7 @@ proof fn stands_no_oftener(won: Case, lost: Case, letter: GivenLetter, earlier: 
   trips = won.history.trips
   prove every trip in trips {
     won.was_missed(trip) == lost.was_missed(trip)
+      and won.was_passed_up(trip) == lost.was_passed_up(trip)
       and won.was_picked_up_late(trip) == lost.was_picked_up_late(trip)
   }
 

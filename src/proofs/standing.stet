@@ -7,6 +7,7 @@ proof fn trip_is_judged(case: Case, trip: Trip, known: Trip) {
   claim known.outcome(case.policy, case.now).is_miss() == case.was_missed(trip)
   claim (known.outcome(case.policy, case.now) == :canceled_in_time)
     == case.was_canceled_in_time(trip)
+  claim known.outcome(case.policy, case.now).is_passed_up() == case.was_passed_up(trip)
   claim known.was_picked_up_late() == case.was_picked_up_late(trip)
 }
 
@@ -56,13 +57,14 @@ proof fn trips_are_judged(case: Case, known: [Trip], announced: [Span], findings
       and known[at].outcome(case.policy, case.now).is_miss() == case.was_missed(trip)
       and (known[at].outcome(case.policy, case.now) == :canceled_in_time)
         == case.was_canceled_in_time(trip)
+      and known[at].outcome(case.policy, case.now).is_passed_up() == case.was_passed_up(trip)
       and known[at].was_picked_up_late() == case.was_picked_up_late(trip)
   } by {
     trip_is_judged(case, trip, known[at])
   }
 
   prove every trip in case.history.trips {
-    finishes_outing(trip.booking, known) == finishes_outing(trip.booking, case.history.trips)
+    goes_home(trip.booking, known) == goes_home(trip.booking, case.history.trips)
   }
 }
 
@@ -400,7 +402,9 @@ proof fn only_misses_count(case: Case, findings: [Finding]) {
   claim every later in findings {
     every outbound in findings {
       if later.counts() and outbound.counts() {
-        not is_tied_to(later.booking, outbound.booking, case.history.trips, case.policy)
+        any trip in case.history.trips {
+          case.agrees_with(outbound, trip) and not case.is_tied_to(later.booking, trip)
+        }
       }
     }
   }
