@@ -909,3 +909,21 @@ test "a ride home that's late or never comes lets the next pickup off, and a no-
     }
   })
 }
+
+test "a page has a space for a tab in the address, and no direction marks" with scenarios {
+  page = anns_page.replace("Rider Services, 555-0100", "Rider Services\n  Phone: 555-0100")
+  with_tool(() => {
+    write_file("policy", policy_file.replace(", 555", `\nPhone:\t555`))
+    expect drafting(first_pattern("ann"), "01-06", "01-09", "--lines new.jsonl")
+      == CommandResult { stdout: page }
+    expect read_file("new.jsonl") == anns_line
+
+    write_file("policy", policy_file.replace(", 555", `\nPhone: \u200e555`))
+    marked = first_pattern("ann\u{200f}")
+    expect drafting(marked, "01-06", "01-09", "") == CommandResult { stdout: page }
+
+    // The log's line keeps her name as it is.
+    letter = word_of_line(drafting(marked, "01-06", "01-09").stdout)
+    expect letter.name == "ann\u{200f}-1"
+  })
+}
