@@ -1,8 +1,10 @@
 import ./appeals { Appeal }
 import ./drafts { draft_letter }
 import ./history { History }
+import ./letters { Letter }
 import ./samples { between, booked, canceled, day, example_policy, letter_on, no_shows, pending }
 import ./samples { rides }
+import ./trips { Booking, Name }
 
 // She was warned on day 4, and has missed three more trips by day 8.
 fn warned(appeals: [Appeal] = []) -> History {
@@ -90,4 +92,45 @@ test "a name from the log can't forge a line or a page" {
   page = page_for(history)
   expect page.lines().size == page_for(warned()).lines().size
   expect not page.has(12) and not page.has(27)
+}
+
+// Returns a page with `in_names` in the names of the letter, the rider, a trip and its places.
+fn page_with(in_names: Str, in_address: Str) -> Text {
+  var draft =
+    draft_letter(warned(), example_policy(), day(8), day(10), Set()) else panic("it's due")
+  name = Name("a{in_names}z")
+  draft.letter = Letter { ..draft.letter, letter: name, rider: name }
+  draft.misses.truncate(1)
+  draft.misses[0].booking = Booking { ..draft.misses[0].booking, trip: name, from: name, to: name }
+  letter_page(draft, example_policy(), "Phone:{in_address}555{in_address}0100", Zone.new_utc())
+}
+
+fn expect_printed_rightly(char: Char) {
+  in_names = match char {
+    '\u{200e}' | '\u{200f}' | '\u{61c}' => ""
+    else => if char.is_unsafe_to_print() { "\u{fffd}" } else { "{char}" }
+  }
+
+  in_address = match char {
+    '\t' => " "
+    '\n' => "\n  "
+    else => in_names
+  }
+
+  expect page_with("{char}", "{char}")
+    == page_with("#", "~")
+      .replace("a#z", "a{in_names}z")
+      .replace(":~555~", ":{in_address}555{in_address}")
+}
+
+test "any character is printed in the same way wherever it is on a page" (char: Char) {
+  expect_printed_rightly(char)
+}
+
+test "so is each control character and direction mark" {
+  for code in 0..0x2100 {
+    if Char.of(u32(code)) is some(char) and char.is_unsafe_to_print() {
+      expect_printed_rightly(char)
+    }
+  }
 }
