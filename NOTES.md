@@ -46,6 +46,7 @@
 - A lost letter that turns up after all is void for coming too late, but still starts the count again. If it arrives before a newer letter, that one is void too, in the rider's favor.
 - A letter whose `as_of` is after `--at` isn't in the post yet, so it doesn't stop a draft, though its name is taken.
 - A draft gives the dates of its own suspension, even if another runs into it. They have seconds if they aren't on the minute.
+- A page prints each tab in `appeal_to` as one space, leaves out U+200E, U+200F and U+061C, and prints other control characters as U+FFFD. The log's lines keep names exactly, which is the one way that they differ under rule 15.
 - If the pages can't all be printed, the file from `--lines` stays.
 - Under rule 10, a change of policy is something else happening. So is a vehicle that leaves after the review, even if it came before.
 - A letter from before `in_force_from` that's void, overturned or a warning alone is still shown as that. One that's in the post still stops a draft, and an appeal against one still holds other suspensions.

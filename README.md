@@ -265,9 +265,9 @@ Their terms are defined apart from the code, in src/rules.stet, src/serving.stet
   and exit codes.
 - Both kinds of report. Whether a rider may ride, and the trips that a warning lists, are compared
   with a slow model, on generated logs that two riders share.
-- A draft's page, its line for the log, and that the command names it with the lowest number that's
-  free in the whole log. Drafts are compared with the model too, and their lines are read back into
-  generated logs and delivered.
+- A draft's page and how it prints each character, its line for the log, and that the command names
+  it with the lowest number that's free in the whole log. Drafts are compared with the model too, and
+  their lines are read back into generated logs and delivered.
 - That `--lines` saves just the names, trips, lengths and starts that the pages give, on generated
   logs, and leaves no file if the run is refused or the disk fails.
 - The reason that's given for a missed trip or a void letter, and which of several trips is named as

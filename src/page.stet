@@ -11,11 +11,12 @@ pub fn letter_page(draft: Draft, policy: Policy, appeal_to: Str, local: Zone) ->
   letter = draft.letter
   period = in_days(policy.review_days)
   percent = policy.min_percent.text().without_trailing_zeros()
+  address = appeal_to.replace("\t", " ")
   trips = unicode.format_table(draft.misses.map(miss => trip_row(miss, local)), [])
   """
-    Letter {replace_control_chars(letter.letter)}
+    Letter {printable(letter.letter)}
 
-    Dear {replace_control_chars(letter.rider)},
+    Dear {printable(letter.rider)},
 
     We are writing about some rides that you booked with us.
     In the {period} up to {when(letter.as_of, local)},
@@ -34,7 +35,7 @@ pub fn letter_page(draft: Draft, policy: Policy, appeal_to: Str, local: Zone) ->
     If you had a reason for a miss, or our records are wrong, please tell us.
     You may explain any miss, or appeal this letter, by contacting:
 
-    {indented(appeal_to)}
+    {indented(address)}
 
     You keep riding while an appeal is pending.
 
@@ -76,8 +77,11 @@ fn consequence(draft: Draft, policy: Policy, local: Zone) -> Text {
   }
 }
 
-fn indented(text: Str) -> Text {
-  text.lines().map(line => "  {replace_control_chars(line)}").join("\n")
+fn indented(text: Str) -> Text { text.lines().map(line => "  {printable(line)}").join("\n") }
+
+// Leaves out the invisible direction marks, as a table does, and replaces other control characters.
+fn printable(text: Str) -> Text {
+  replace_control_chars(text.replace("\u{200e}", "").replace("\u{200f}", "").replace("\u{61c}", ""))
 }
 
 fn in_days(count: Days) -> Text { count.with_noun("day", "days") }
