@@ -1,8 +1,7 @@
 # Notes
 
 ## Open questions
-- **With `day_start_hour`, should a rider be let off the part of a day that an appeal leaves over?** They are. An appeal partway through a service day leaves, say, 4 days and 18 hours to serve. The suspension has to end on the hour (rule 13) and can't run over (rule 7), so it runs for 4 more days. However many appeals there are, less than a day is let off in all.
-- **What end should be shown if an appeal leaves less than a day to serve?** The rider rides from the moment of the appeal, which isn't on the hour, and the suspension never starts again. It's shown as held until the decision, and then as ending at the start of the appeal's service day. If its last stretch began that same day, its start and end are the same.
+None.
 
 ## Rules that must always hold
 1. A miss never counts against me if the vehicle came outside its window or left too soon.
@@ -55,6 +54,8 @@
 - There's no deadline for an appeal. Any appeal in the log holds every suspension of that rider, even one that has begun.
 - A suspension doesn't lapse, however long its appeal takes. It starts `days_after_appeal` after the decision, which may be 0, or with the next service day after that, and needs no new letter.
 - An appeal, or an excuse that lifts a suspension, lets the rider ride at once. If an appeal comes partway through a service day, they ride for the rest of that day, however soon it's decided.
+- With `day_start_hour`, a rider is let off the part of a day that an appeal leaves over. If 4 days and 18 hours are left, they serve 4 more days. However many appeals there are, less than a day is let off in all.
+- If an appeal leaves less than a day to serve, the rider rides from that moment, and the suspension never starts again. It's shown as held until the decision, and then as ending at the start of the appeal's service day. If its last stretch began that same day, its start and end are the same.
 - A letter may be appealed more than once. A withdrawn appeal is logged as a decision that isn't granted.
 - Days that were served before an appeal aren't served again, and suspensions that overlap run at the same time.
 - If an appeal breaks up a suspension, only its last stretch is shown. The report for people leaves out seconds.

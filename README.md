@@ -178,7 +178,7 @@ the program can't check it.
    seven days from Monday at 11:00 UTC run from Tuesday at 08:00 until the next Tuesday at 08:00. If
    appeals leave part of a day to serve, the rider is let off that part.
 
-NOTES.md has the finer points, and any questions that are still open.
+NOTES.md has the finer points.
 
 ## What's proved
 The proofs run from the log's lines to each rider's `Review` and `Draft`, for any one policy. They go
