@@ -53,14 +53,9 @@ proof fn new_letter_comes_last(case: Case, later: Case, letter: Letter, given: M
     == sort_letters(case.given_letters()) + [given_at(letter, given)]
 
   no_more_are_given(case.history.letters, case.now, later.now)
-  prove any trip in case.history.trips { case.must_list(trip) }
 
   names_stay_distinct(case.history.letters, case.now)
   latest_sorts_last(case.given_letters(), given_at(letter, given))
-}
-
-spec fn comes_before(a: GivenLetter, b: GivenLetter) -> Bool {
-  (a.given, a.letter) < (b.given, b.letter)
 }
 
 proof fn names_stay_distinct(letters: [Letter], now: Moment) {
@@ -74,13 +69,6 @@ proof fn latest_sorts_last(letters: [GivenLetter], latest: GivenLetter) {
   require letters.size < Size.max_items(), every each in letters { each.given < latest.given }
   require letters.all_distinct(letter => letter.letter)
   claim sort_letters(letters + [latest]) == sort_letters(letters) + [latest]
-
-  in_order = sort_letters(letters)
-  permutation_sorted(
-    sort_letters(letters + [latest]),
-    in_order + [latest],
-    (a, b) => comes_before(a, b),
-  )
 }
 
 proof fn copied_warning_stands(

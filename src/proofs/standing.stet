@@ -219,7 +219,6 @@ proof fn letters_are_judged(case: Case, findings: [Finding], appeals: [Appeal], 
     }
   }
 
-  prove every at in 0..rulings.size { letters_of(rulings[..at]) == letters_of(rulings)[..at] }
   prove every at, ruling in rulings {
     ruling.effect.stands() == case.stands(ruling.letter, letters_of(rulings)[..at])
   } by {
