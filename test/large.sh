@@ -52,3 +52,10 @@ grep -qF 'Misses that count: 500. Trips in the period: 10000.' out
 sed 's/"min_percent": 20/"min_percent": 5/' "$policy" > strict
 policy=strict
 [ "$(draft | grep -c 'to clinic  *no-show')" -eq 500 ]
+
+# Half of those misses fall in the two weeks that this letter announces, though it's void.
+echo '{"type":"letter","letter":"L","rider":"r0","as_of":"2026-11-17T00:00:00Z",' \
+  '"given":"2026-11-17T00:00:00Z","trips":[],"suspension_days":14}' >> log
+"$PROGRAM" "$policy" log --at 2026-12-30T00:00:00Z > out
+grep -qF 'since the last letter: 250. Trips in the period: 10000.' out
+[ "$(grep -c 'during an announced suspension' out)" -eq 500 ]
