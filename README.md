@@ -223,8 +223,9 @@ Their terms are defined apart from the code, in src/rules.stet, src/serving.stet
   held. It stands, and raises the step, by the same rules as any other.
 - A rider is never suspended while the log has a pending appeal against any letter of theirs, or
   until `days_after_appeal` has passed since each decision.
-- Apart from those waits, any other letter's suspension runs until the rider has served its length. That's the shorter
-  of what the letter announced and the step that their record allows at that review.
+- Apart from those waits, a suspension runs until the rider has served its length. For a letter under
+  today's policy, that's the shorter of what it announced and the step that their record allows at
+  that review.
 - With `day_start_hour`, a suspension waits for a service day to begin, at first and after an appeal.
   If less than a day is left to serve, the rider is let off it. Without the hour, nothing waits for
   a service day and nothing is let off.
@@ -251,8 +252,9 @@ Their terms are defined apart from the code, in src/rules.stet, src/serving.stet
   serve more than their letter said. Setting or changing `day_start_hour` then moves a suspension
   that's running, and raising `notice_days` can bring back one that's over.
 - They go by the times in the log, and not by when a line was added. If an appeal is backdated,
-  the days that the rider was kept off in the meantime aren't counted as served. If a delivery or a
-  decision is logged late, a rider can become suspended partway through a service day.
+  the days that the rider was kept off in the meantime aren't counted as served, and a miss in them
+  can count. If a delivery or a decision is logged late, a rider can become suspended partway through
+  a service day.
 - They take the JSON decoder's reading of a line, and the `unicode` library's comparison of two
   places, as given.
 - They cover calls that return, so they don't rule out a panic or running out of memory. Some leave
@@ -270,8 +272,8 @@ Their terms are defined apart from the code, in src/rules.stet, src/serving.stet
   their lines are read back into generated logs and delivered.
 - That `--lines` saves just the names, trips, lengths and starts that the pages give, on generated
   logs, and leaves no file if the run is refused or the disk fails.
-- The reason that's given for a missed trip or a void letter, and which of several trips is named as
-  letting one off.
+- The reason that's given for a missed trip or for a letter with no suspension, and which of several
+  trips is named as letting one off.
 - Which standing a rider has if they aren't suspended, and that a suspension shown as ahead is their
   next one.
 - The order of riders, trips and letters in the post.
