@@ -136,7 +136,7 @@ pub proof fn a_failed_ride_lets_the_next_trip_off(case: Case, ride: Trip, later:
   claim not case.counts(later)
 }
 
-// Rule 16: if the rider was suspended when a trip's window opened, it never counts, for a warning
+// Rule 4: if the rider was suspended when a trip's window opened, it never counts, for a warning
 // or for any letter, whatever has happened to that suspension since.
 pub proof fn a_trip_while_suspended_never_counts(case: Case, trip: Trip) {
   require case.policy.is_in_force(trip.booking.opens), trip.booking.opens <= case.now
@@ -173,7 +173,7 @@ pub proof fn no_miss_is_punished_twice(
   claim not case.supports(trip, letters[second], letters[..second])
 }
 
-// Rule 7, over any number of reviews: however often appeals break it up, the time for which a
+// Rule 9, over any number of reviews: however often appeals break it up, the time for which a
 // letter suspends the rider adds up to no more than it said. Each moment is a microsecond.
 pub proof fn never_longer_than_announced(
   history: History,
@@ -239,7 +239,7 @@ spec fn only_adds(later: Case, case: Case, letter: Letter, given: Moment) -> Boo
     and later.history.letters == case.history.letters + [Letter { ..letter, given }]
 }
 
-// Rule 10: if a draft is logged and comes in time, and nothing else happens, then at every later
+// Rule 14: if a draft is logged and comes in time, and nothing else happens, then at every later
 // review it stands, and its suspension has exactly the dates that it gave.
 pub proof fn a_draft_keeps_its_word(
   case: Case,
@@ -281,7 +281,7 @@ pub proof fn a_draft_keeps_its_word(
   prove later.runs_straight(rulings[earlier.size], earlier)
 }
 
-// Rule 12: only a letter that has reached the rider is ruled on, and so can suspend them.
+// Rule 7: only a letter that has reached the rider is ruled on, and so can suspend them.
 pub proof fn only_given_letters_suspend(history: History, policy: Policy, now: Moment) {
   require policy.is_in_force(now)
   claim every ruling in review_rider(history, policy, now).rulings {
@@ -305,7 +305,7 @@ pub proof fn letter_on_its_way_changes_nothing(without: Case, logged: Case, lett
   claim after.misses == before.misses and after.warning == before.warning
 }
 
-// Rule 17: a letter from before the policy came into force never suspends the rider, now or later.
+// Rule 10: a letter from before the policy came into force never suspends the rider, now or later.
 pub proof fn earlier_letters_suspend_nobody(
   history: History,
   policy: Policy,
