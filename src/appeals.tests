@@ -1,11 +1,9 @@
-import ./samples { day, decided, pending }
+import ./samples { day, decided, pending, span }
 
 // Schedules seven days from day 10, with one day's grace after a decision.
 fn week_with(appeals: [Appeal], day_start: Hour? = none) -> Span? {
   schedule(day(10), 7 * 24h, appeals, 24h, day_start).last
 }
-
-fn span(from: Int, until: Int) -> Span { Span { from: day(from), until: day(until) } }
 
 test "a pending appeal holds a suspension until its very end" {
   expect week_with([pending("w", day(5))]) is none

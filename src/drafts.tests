@@ -1,22 +1,9 @@
-import ./appeals { Appeal }
-import ./samples { day, decided, example_policy, letter_on, no_shows, pending, rides }
-
-// She was warned on day 4, and has missed three more trips by day 8.
-fn warned(appeals: [Appeal] = []) -> History {
-  History {
-    rider: "ann",
-    trips: no_shows([7, 6, 5, 3, 2, 1]) + rides([1]),
-    letters: [letter_on("first", 4, [1, 2, 3])],
-    appeals,
-  }
-}
+import ./samples { day, decided, example_policy, letter_on, no_shows, pending, span, warned }
 
 // Drafts on day 8, for delivery by day 10.
 fn drafted(history: History, policy: Policy = example_policy()) -> Draft? {
   draft_letter(history, policy, day(8), day(10), letter_names([history]))
 }
-
-fn span(from: Int, until: Int) -> Span { Span { from: day(from), until: day(until) } }
 
 test "a draft lists the warning's trips in order, with dates that allow for the post" {
   draft = drafted(warned()) else panic("a warning is due")

@@ -1,6 +1,6 @@
 import ./journeys { judge }
 import ./samples { day, decided, example_policy, excused, letter_on, long_after, no_shows }
-import ./samples { pending, rides }
+import ./samples { pending, rides, span }
 import ./trips { Trip }
 
 fn effects(
@@ -14,9 +14,7 @@ fn effects(
   rule_on(given, findings, appeals, policy).map(ruling => ruling.effect)
 }
 
-fn suspension(from: Int, until: Int) -> Effect {
-  :suspension(Span { from: day(from), until: day(until) })
-}
+fn suspension(from: Int, until: Int) -> Effect { :suspension(span(from, until)) }
 
 fn first() -> Letter { letter_on("first", 4, [1, 2, 3]) }
 

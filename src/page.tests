@@ -1,21 +1,8 @@
-import ./appeals { Appeal }
 import ./drafts { draft_letter }
 import ./history { History }
 import ./letters { Letter }
-import ./samples { between, booked, canceled, day, example_policy, letter_on, no_shows, pending }
-import ./samples { rides }
+import ./samples { between, day, example_policy, pending, warned }
 import ./trips { Booking, Name }
-
-// She was warned on day 4, and has missed three more trips by day 8.
-fn warned(appeals: [Appeal] = []) -> History {
-  gave_up = canceled(between(booked("m7", day(7)), "home", "market"), -1h)
-  History {
-    rider: "ann",
-    trips: no_shows([1, 2, 3, 5, 6]) + [gave_up] + rides([1]),
-    letters: [letter_on("first", 4, [1, 2, 3])],
-    appeals,
-  }
-}
 
 fn page_for(
   history: History,
@@ -88,7 +75,7 @@ test "neither a threshold nor a date is rounded" {
 
 test "a name from the log can't forge a line or a page" {
   var history = History { ..warned(), rider: "ann\n\u{c}Dear ben" }
-  history.trips[3] = between(history.trips[3], "home\n", "\u{c}\u{1b}[2J")
+  history.trips[1] = between(history.trips[1], "home\n", "\u{c}\u{1b}[2J")
   page = page_for(history)
   expect page.lines().size == page_for(warned()).lines().size
   expect not page.has(12) and not page.has(27)

@@ -1,5 +1,6 @@
 // Builds the values that the tests of several modules use.
-import ./appeals { Appeal, Decision }
+import ./appeals { Appeal, Decision, Span }
+import ./history { History }
 import ./letters { Letter }
 import ./policy { Days, Policy, parse_policy }
 import ./trips { Booking, Cancellation, Excuse, Name, Party, Trip, Visit }
@@ -10,6 +11,8 @@ pub fn example_policy() -> Policy { parse_policy(policy_file) }
 
 // Returns 09:00 UTC on this day, where day 1 is 1 March 2026.
 pub fn day(number: Int) -> Moment { Moment.from_seconds(1_772_355_600) + (number - 1) * 24h }
+
+pub fn span(from: Int, until: Int) -> Span { Span { from: day(from), until: day(until) } }
 
 // A time when every sample trip is over.
 pub fn long_after() -> Moment { day(9999) }
@@ -92,5 +95,17 @@ pub fn letter_on(name: Str, given: Int, listed: [Int], suspension_days: Days = 0
     given: day(given),
     trips: listed.map(number => Name("m{number}")),
     suspension_days,
+  }
+}
+
+// She was warned on day 4, and has missed three more trips by day 8. They're out of order, and the
+// last to be missed is a late cancellation.
+pub fn warned(appeals: [Appeal] = []) -> History {
+  gave_up = canceled(between(booked("m7", day(7)), "home", "market"), -1h)
+  History {
+    rider: "ann",
+    trips: no_shows([6, 5, 3, 2, 1]) + [gave_up] + rides([1]),
+    letters: [letter_on("first", 4, [1, 2, 3])],
+    appeals,
   }
 }

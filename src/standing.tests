@@ -1,6 +1,6 @@
 import ./letters { Letter }
 import ./samples { booked, canceled, day, decided, example_policy, excused, letter_on, no_shows }
-import ./samples { between, homeward, no_show, pending, ridden, rides, visited }
+import ./samples { between, homeward, no_show, pending, ridden, rides, span, visited }
 import ./trips { Outcome }
 
 fn review_at(history: History, now: Moment) -> Review {
@@ -8,7 +8,6 @@ fn review_at(history: History, now: Moment) -> Review {
 }
 
 fn standing_at(history: History, now: Moment) -> Standing { review_at(history, now).standing }
-fn span(from: Int, until: Int) -> Span { Span { from: day(from), until: day(until) } }
 
 fn listed(review: Review) -> Text {
   warning = review.warning else return "no warning"
