@@ -4,19 +4,17 @@ import server/scenarios { CommandResult, read_file, run_command, start_command, 
 import ./events { Event }
 import ./model { draw_log, hour, small_policy }
 import ./policy { Hour }
+import ./scenes/answers { refused }
 
 const policy_file: [u8] = embed "../examples/policy.json"
 const log_file: [u8] = embed "../examples/log.jsonl"
 const report_file: [u8] = embed "../examples/report.txt"
 const letter_file: [u8] = embed "../examples/letter.txt"
 
-fn with_tool(scene: fn(), settings: [Str] = []) {
+// The machine starts with the example's two files, named "policy" and "log".
+pub fn with_tool(scene: fn(), settings: [Str] = []) {
   files = [("policy", policy_file), ("log", log_file)]
   scenarios.run(main, autostart: false, settings: settings, files: files, scene)
-}
-
-fn refused(exit_code: u8, message: Str) -> CommandResult {
-  CommandResult { exit_code, stderr: "missed-rides: {message}\n" }
 }
 
 fn heading(arguments: Str) -> Text {
@@ -334,46 +332,6 @@ test "a letter in the post stops a draft, and a lost one doesn't" with scenarios
   })
 }
 
-// Returns the JSON for the trips of `first_pattern`.
-fn missed_trips(rider: Str, counts: Bool) -> Text {
-  entries = [1, 2, 3].map(
-    number => "\{\"trip\":\"{rider[..1]}{number}\",\"from\":\"home\",\"to\":\"clinic\","
-      + "\"opens\":\"2026-01-0{number + 1}T09:00:00.000Z\","
-      + "\"closes\":\"2026-01-0{number + 1}T09:30:00.000Z\","
-      + "\"outcome\":\"no_show\",\"counts\":{counts}\}"
-  )
-  "\"missed_trips\":[{entries.join(",")}]"
-}
-
-fn suspension_ahead(rider: Str, from: Str, until: Str) -> Text {
-  span = "\"from\":\"{midnight(from)}\",\"until\":\"{midnight(until)}\""
-  "\{\"rider\":\"{rider}\",\"as_of\":\"{midnight("01-22")}\",\"may_ride\":true,"
-    + "\"standing\":\{\"type\":\"suspension_ahead\",{span}\},\"misses\":0,\"trips\":3,"
-    + "{missed_trips(rider, false)},"
-    + "\"letters\":[\{\"letter\":\"{rider}-1\",\"effect\":\{\"type\":\"suspension\",{span}\}\}]\}\n"
-}
-
-test "a letter that comes early, one that comes late, and one that hasn't come" with scenarios {
-  var log = delivery_line("ann-1", "01-07") + delivery_line("ben-1", "01-11")
-  for rider in ["ann", "ben", "cy"] {
-    log += first_pattern(rider) + letter_line("{rider}-1", rider, "01-06", 1, week_from("01-23"))
-  }
-
-  still_due = `{"rider":"cy","as_of":"2026-01-22T00:00:00.000Z","may_ride":true,`
-    + `"standing":{"type":"warning_due"},"misses":3,"trips":3,`
-    + `"warning":{"trips":["c1","c2","c3"],"suspension_days":7},`
-    + missed_trips("cy", true)
-    + `,"letters":[],"in_post":["cy-1"]}`
-  with_tool(() => {
-    write_file("policy", policy_file.replace("[0, 7, 14]", "[7]"))
-    expect run_command("policy - --at {midnight("01-22")} --json", input: log) == CommandResult {
-      stdout: suspension_ahead("ann", "01-23", "01-30")
-        + suspension_ahead("ben", "01-25", "02-01")
-        + "{still_due}\n",
-    }
-  })
-}
-
 test "a second delivery, a time that's too late and a policy with no address are refused"
     with scenarios {
   log = first_pattern("ann")
@@ -412,76 +370,6 @@ fn given_a_week(rider: Str, given_at: Str, from: Str? = none) -> Text {
 fn lost_appeal(rider: Str, filed: Str, decided: Str) -> Text {
   "\{\"type\":\"appeal\",\"appeal\":\"{rider}\",\"letter\":\"{rider}-1\",\"at\":\"{utc(filed)}\"\}\n"
     + "\{\"type\":\"decision\",\"appeal\":\"{rider}\",\"at\":\"{utc(decided)}\",\"granted\":false\}\n"
-}
-
-// Each row has a rider, their standing, and the start and end of their one suspension.
-fn expect_review(log: Str, hour: Int?, now: Str, rows: [(Str, Str, Str, Str)]) {
-  var stdout = ""
-  for (rider, standing, from, until) in rows {
-    span = "\"from\":\"{utc(from)}\",\"until\":\"{utc(until)}\""
-    dates = if standing == "warned" { "" } else { ",{span}" }
-    stdout += "\{\"rider\":\"{rider}\",\"as_of\":\"{utc(now)}\","
-      + "\"may_ride\":{standing != "suspended"},\"standing\":\{\"type\":\"{standing}\"{dates}\},"
-      + "\"misses\":0,\"trips\":3,{missed_trips(rider, false)},\"letters\":"
-      + "[\{\"letter\":\"{rider}-1\",\"effect\":\{\"type\":\"suspension\",{span}\}\}]\}\n"
-  }
-
-  write_file("policy", policy_at_hour(hour))
-  expect run_command("policy - --at {utc(now)} --json", input: log) == CommandResult { stdout }
-}
-
-test "letters that are given after, on and just before the hour" with scenarios {
-  log = given_a_week("ann", "01-07T11:00")
-    + given_a_week("ben", "01-07T08:00")
-    + given_a_week("cy", "01-07T07:59")
-  with_tool(() => {
-    expect_review(log, 8, "01-21T13:00", [
-      ("ann", "suspension_ahead", "01-22T08:00", "01-29T08:00"),
-      ("ben", "suspended", "01-21T08:00", "01-28T08:00"),
-      ("cy", "suspended", "01-21T08:00", "01-28T08:00"),
-    ])
-  })
-}
-
-test "the first day back begins on the hour" with scenarios {
-  log = given_a_week("ann", "01-07T08:01") + given_a_week("ben", "01-07T08:00")
-  with_tool(() => {
-    expect_review(log, 8, "01-28T08:00", [
-      ("ann", "suspended", "01-22T08:00", "01-29T08:00"),
-      ("ben", "warned", "01-21T08:00", "01-28T08:00"),
-    ])
-  })
-}
-
-test "an announced date and a late letter both wait for midnight" with scenarios {
-  log = given_a_week("ann", "01-07T00:00", from: "01-23T15:00")
-    + given_a_week("ben", "01-10T00:30", from: "01-23T00:00")
-  with_tool(() => {
-    expect_review(log, 0, "01-22T00:00", [
-      ("ann", "suspension_ahead", "01-24T00:00", "01-31T00:00"),
-      ("ben", "suspension_ahead", "01-25T00:00", "02-01T00:00"),
-    ])
-  })
-}
-
-test "the time after a decision runs on to a service day" with scenarios {
-  log = given_a_week("ann", "01-07T11:00")
-    + lost_appeal("ann", "01-11T00:00", "01-20T15:00")
-    + given_a_week("ben", "01-07T11:00")
-    + lost_appeal("ben", "01-21T14:00", "01-23T08:00")
-  with_tool(() => {
-    expect_review(log, 8, "01-24T00:00", [
-      ("ann", "suspension_ahead", "01-24T08:00", "01-31T08:00"),
-      ("ben", "suspension_ahead", "01-26T08:00", "02-02T08:00"),
-    ])
-  })
-}
-
-test "with no hour, a suspension starts at any time of day" with scenarios {
-  log = given_a_week("ann", "01-07T11:00")
-  with_tool(() => {
-    expect_review(log, none, "01-21T13:00", [("ann", "suspended", "01-21T11:00", "01-28T11:00")])
-  })
 }
 
 fn second_letter(from: Str) -> Text {
@@ -831,28 +719,6 @@ test "they still don't count once an appeal or an excuse has lifted it" with sce
 // Returns the policy with these steps, in force from January 31.
 fn changed_policy(steps: Str = "[7]") -> List<u8> {
   policy_file.replace("[0, 7, 14]", "{steps}, \"in_force_from\": \"2026-01-31T00:00:00Z\"")
-}
-
-test "a longer notice period doesn't bring back a suspension from an earlier policy"
-    with scenarios {
-  log = given_a_week("ann", "01-07T11:00")
-    + given_a_week("ben", "02-05T00:00").replace("01-06T00:00", "01-31T00:00")
-    + given_a_week("cy", "01-31T00:01").replace("01-06T00:00", "01-30T23:59")
-
-  dates = "\"from\":\"{midnight("03-07")}\",\"until\":\"{midnight("03-14")}\""
-  (ahead, week) = ("\"type\":\"suspension_ahead\",{dates}", "\"type\":\"suspension\",{dates}")
-  earlier = `"type":"earlier_policy"`
-  with_tool(() => {
-    write_file("policy", changed_policy().replace(`notice_days": 14`, `notice_days": 30`))
-    expect json_review(log, "02-08") == CommandResult {
-      stdout: riding("ann", "02-08", warned, 0, [], earlier)
-        + riding("ben", "02-08", ahead, 0, [], week)
-        + riding("cy", "02-08", warned, 0, [], earlier),
-    }
-
-    expect run_command("policy - --at {midnight("02-08")} --rider ann", input: log).stdout
-      .ends_with("ann-1  given 2026-01-07 11:00 UTC  sent under an earlier policy\n")
-  })
 }
 
 test "a review or a draft from before the policy is in force is refused" with scenarios {

@@ -1,0 +1,94 @@
+// How the command's tests ask for an answer, and write the one that they expect. The JSON's names
+// are spelled out here, apart from src/export.stet, so that changing one fails a test.
+import json { Json }
+import server/scenarios { CommandResult, run_command }
+import ./inputs { first_misses, utc }
+import ../trips { Trip }
+
+pub fn run_review(log: Str, now: Str, options: Str = "") -> CommandResult {
+  run_command("policy - --at {utc(now)} {options}", input: log)
+}
+
+pub fn run_drafting(log: Str, now: Str, deliver_by: Str, options: Str = "") -> CommandResult {
+  run_review(log, now, "--draft {utc(deliver_by)} {options}")
+}
+
+pub fn refused(exit_code: u8, message: Str) -> CommandResult {
+  CommandResult { exit_code, stderr: "missed-rides: {message}\n" }
+}
+
+// Expects the JSON report to be exactly these lines, each as of `now`.
+pub fn expect_review(log: Str, now: Str, answers: [Answer]) {
+  lines = answers.map(answer => json.encode(Answer { ..answer, as_of: utc(now) }) + "\n")
+  expect run_review(log, now, "--json") == CommandResult { stdout: lines.join("") }
+}
+
+// One rider's line of the JSON report.
+pub data Answer is Json {
+  rider: Text,
+  as_of: Moment? = none,
+  may_ride: Bool = true,
+  standing: State,
+  misses: Int = 0,
+  trips: Int = 0,
+  warning: WarningDue? = none,
+  missed_trips: List<MissedTrip> = [],
+  letters: List<RuledLetter> = [],
+  in_post: List<Text>? = none,
+}
+
+pub data WarningDue { trips: List<Text>, suspension_days: Int }
+pub data RuledLetter { letter: Text, effect: State }
+
+// A rider's standing, or a letter's effect.
+pub data State { kind: Text, from: Moment? = none, until: Moment? = none }
+
+pub State is Json { kind as "type" }
+
+pub fn state(kind: Str) -> State { State { kind } }
+
+pub fn dated(kind: Str, from: Str, until: Str) -> State {
+  State { kind, from: utc(from), until: utc(until) }
+}
+
+pub data MissedTrip {
+  trip: Text,
+  from: Text,
+  to: Text,
+  opens: Moment,
+  closes: Moment,
+  outcome: Text,
+  missed_outbound: Text? = none,
+  late_outbound: Text? = none,
+  counts: Bool = false,
+}
+
+pub fn not_counted(missed: Trip, outcome: Str = "no_show") -> MissedTrip {
+  booking = missed.booking
+  MissedTrip {
+    trip: booking.trip,
+    from: booking.from,
+    to: booking.to,
+    opens: booking.opens,
+    closes: booking.closes,
+    outcome,
+  }
+}
+
+pub fn counted(no_show: Trip) -> MissedTrip { MissedTrip { ..not_counted(no_show), counts: true } }
+
+// The answer on a rider who has only their first misses, and their first letter.
+pub fn after_letter(rider: Str, standing: State, effect: State) -> Answer {
+  missed_trips = first_misses(rider).map(trip => not_counted(trip))
+  Answer { ..long_after_letter(rider, standing, effect), trips: 3, missed_trips }
+}
+
+// The same, once those misses have left the period.
+pub fn long_after_letter(rider: Str, standing: State, effect: State) -> Answer {
+  Answer {
+    rider,
+    may_ride: standing.kind != "suspended",
+    standing,
+    letters: [RuledLetter { letter: "{rider}-1", effect }],
+  }
+}
