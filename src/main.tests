@@ -602,118 +602,8 @@ test "the saved lines give just the names, trips, lengths and starts that the pa
   })
 }
 
-// A trip with a window of half an hour.
-data Leg {
-  trip: Text,
-  opens: Text,
-  from: Text = "home",
-  to: Text = "clinic",
-  return_of: Text? = none,
-}
-
-fn leg(trip: Str, opens: Str) -> Leg { Leg { trip, opens } }
-
-fn Leg.after(self, time_since_opening: Duration) -> Text {
-  opens = time.parse(utc(@opens)) else panic("that's a time")
-  time.format(opens + time_since_opening)
-}
-
-// The fields that the log and the JSON report both have.
-fn Leg.fields(self) -> Text {
-  "\"trip\":\"{@trip}\",\"from\":\"{@from}\",\"to\":\"{@to}\","
-    + "\"opens\":\"{@after(0s)}\",\"closes\":\"{@after(30m)}\""
-}
-
-fn Leg.booked(self, rider: Str) -> Text {
-  "\{\"type\":\"booking\",{@fields()},\"rider\":\"{rider}\",\"return_of\":{json.encode(@return_of)}\}\n"
-}
-
-fn Leg.visited(self, rider: Str, delay: Duration = 10m, boarded: Bool = false) -> Text {
-  @booked(rider)
-    + "\{\"type\":\"visit\",\"trip\":\"{@trip}\",\"arrived\":\"{@after(delay)}\","
-    + "\"left\":\"{@after(delay + 5m)}\",\"boarded\":{boarded}\}\n"
-}
-
-fn Leg.canceled_late(self, rider: Str) -> Text {
-  @booked(rider)
-    + "\{\"type\":\"cancellation\",\"trip\":\"{@trip}\",\"at\":\"{@after(-1h)}\",\"by\":\"rider\"\}\n"
-}
-
-fn Leg.shown(self, outcome: Str, counts: Bool = false, let_off: Str = "") -> Text {
-  "\{{@fields()},\"outcome\":\"{outcome}\"{let_off},\"counts\":{counts}\}"
-}
-
-// Returns the JSON report's entries for the trips of `first_pattern`, once a letter has listed
-// them.
-fn first_shown(rider: Str) -> List<Text> {
-  [1, 2, 3].map(number => leg("{rider[..1]}{number}", "01-0{number + 1}T09:00").shown("no_show"))
-}
-
-// Returns the JSON report on a rider who may ride, and has at most one letter.
-fn riding(rider: Str, now: Str, standing: Str, trips: Int, missed: [Text], effect: Str?) -> Text {
-  letters = effect.map(fields => "\{\"letter\":\"{rider}-1\",\"effect\":\{{fields}\}\}") else ""
-  "\{\"rider\":\"{rider}\",\"as_of\":\"{midnight(now)}\",\"may_ride\":true,"
-    + "\"standing\":\{{standing}\},\"misses\":{missed.count(entry => entry.ends_with("true\}"))},"
-    + "\"trips\":{trips},\"missed_trips\":[{missed.join(",")}],\"letters\":[{letters}]\}\n"
-}
-
-const warned = `"type":"warned"`
-const clear = `"type":"clear"`
-
 fn json_review(log: Str, now: Str) -> CommandResult {
   run_command("policy - --at {midnight(now)} --json", input: log)
-}
-
-test "trips don't count from the start of a suspension until its end" with scenarios {
-  anns: List<Leg> = [leg("a4", "01-22T09:00"), leg("a5", "01-23T09:00"), leg("a6", "01-24T09:00")]
-  bens: List<Leg> = [leg("b4", "01-21T10:45"), leg("b5", "01-28T11:00")]
-  cys: List<Leg> = [leg("c4", "01-21T11:00"), leg("c5", "01-28T10:45")]
-  log = ["ann", "ben", "cy"].map(rider => given_a_week(rider, "01-07T11:00")).join("")
-    + anns.map(each => each.canceled_late("ann")).join("")
-    + bens.map(each => each.visited("ben")).join("")
-    + cys.map(each => each.visited("cy")).join("")
-
-  week =
-    "\"type\":\"suspension\",\"from\":\"{utc("01-21T11:00")}\",\"until\":\"{utc("01-28T11:00")}\""
-  ann = first_shown("ann") + anns.map(each => each.shown("in_suspension"))
-  ben = first_shown("ben") + bens.map(each => each.shown("no_show", counts: true))
-  cy = first_shown("cy") + cys.map(each => each.shown("in_suspension"))
-  with_tool(() => {
-    write_file("policy", policy_at_hour(none, "[7, 14]"))
-    expect json_review(log, "01-29") == CommandResult {
-      stdout: riding("ann", "01-29", warned, 6, ann, week)
-        + riding("ben", "01-29", warned, 5, ben, week)
-        + riding("cy", "01-29", warned, 5, cy, week),
-    }
-
-    expect run_command("policy - --at {midnight("01-29")}", input: log).stdout
-      .contains("a4  2026-01-22 09:00 UTC  home to clinic  during an announced suspension\n")
-    expect drafting(log, "01-29", "01-30") == CommandResult {}
-  })
-}
-
-test "they still don't count once an appeal or an excuse has lifted it" with scenarios {
-  anns: List<Leg> = [leg("a4", "01-22T09:00"), leg("a5", "01-23T09:00"), leg("a6", "01-24T09:00")]
-  during_appeal = leg("a7", "01-26T09:00")
-  bens = anns.map(each => leg(each.trip.replace("a", "b"), each.opens))
-  log = given_a_week("ann", "01-07T11:00")
-    + (anns + [during_appeal]).map(each => each.visited("ann")).join("")
-    + lost_appeal("ann", "01-25T11:00", "01-26T11:00").replace("false", "true")
-    + given_a_week("ben", "01-07T11:00")
-    + bens.map(each => each.visited("ben")).join("")
-    + `{"type":"excuse","trip":"b1","at":"2026-01-27T00:00:00Z","reason":"in hospital"}`
-
-  var ann = first_shown("ann") + anns.map(each => each.shown("in_suspension"))
-  ann.push(during_appeal.shown("no_show", counts: true))
-  var ben = first_shown("ben") + bens.map(each => each.shown("in_suspension"))
-  ben[0] = leg("b1", "01-02T09:00").shown("excused")
-  with_tool(() => {
-    write_file("policy", policy_at_hour(none, "[7, 14]"))
-    expect json_review(log, "01-28") == CommandResult {
-      stdout: riding("ann", "01-28", clear, 7, ann, `"type":"overturned"`)
-        + riding("ben", "01-28", clear, 6, ben, `"type":"unfounded"`),
-    }
-  })
 }
 
 // Returns the policy with these steps, in force from January 31.
@@ -736,43 +626,6 @@ test "a review or a draft from before the policy is in force is refused" with sc
     // With no --at, the review is as of now.
     write_file("policy", changed_policy().replace("2026", "9026"))
     expect run_command("policy log") == too_early
-  })
-}
-
-// Returns a rider's trip to the clinic, their trip home at 12:00, and their pickup there at 14:00.
-fn out_home_and_on(rider: Str) -> (Leg, Leg, Leg) {
-  name = rider[..1]
-  (
-    leg("{name}1", "01-02T09:00"),
-    Leg { ..leg("{name}2", "01-02T12:00"), from: "clinic", to: "home", return_of: "{name}1" },
-    Leg { ..leg("{name}3", "01-02T14:00"), to: "market" },
-  )
-}
-
-test "a ride home that's late or never comes lets the next pickup off, and a no-show doesn't"
-    with scenarios {
-  (a1, a2, a3) = out_home_and_on("ann")
-  (b1, b2, b3) = out_home_and_on("ben")
-  (c1, c2, c3) = out_home_and_on("cy")
-  log = a1.visited("ann", boarded: true)
-    + a2.visited("ann", 150m, boarded: true)
-    + a3.visited("ann")
-    + b1.visited("ben", boarded: true)
-    + b2.booked("ben")
-    + b3.visited("ben")
-    + c1.visited("cy", boarded: true)
-    + c2.visited("cy")
-    + c3.visited("cy")
-
-  ann = [a3.shown("no_show", let_off: `,"late_outbound":"a2"`)]
-  ben = [b2.shown("no_vehicle"), b3.shown("no_show", let_off: `,"missed_outbound":"b2"`)]
-  cy = [c2.shown("no_show", counts: true), c3.shown("no_show", counts: true)]
-  with_tool(() => {
-    expect json_review(log, "01-06") == CommandResult {
-      stdout: riding("ann", "01-06", clear, 3, ann, none)
-        + riding("ben", "01-06", clear, 3, ben, none)
-        + riding("cy", "01-06", clear, 3, cy, none),
-    }
   })
 }
 

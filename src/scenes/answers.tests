@@ -92,3 +92,13 @@ pub fn long_after_letter(rider: Str, standing: State, effect: State) -> Answer {
     letters: [RuledLetter { letter: "{rider}-1", effect }],
   }
 }
+
+// Returns the answer with these later trips in its list and its counts.
+pub fn Answer.and_missed(self, later: [MissedTrip]) -> Answer {
+  Answer {
+    ..self,
+    misses: @misses + later.count(trip => trip.counts),
+    trips: @trips + later.size,
+    missed_trips: @missed_trips + later,
+  }
+}
