@@ -5,15 +5,15 @@ import ./events { Event }
 import ./model { draw_log, hour, small_policy }
 import ./policy { Hour }
 import ./scenes/answers { refused }
+import ./scenes/inputs { bens_draft, example_log }
 
 const policy_file: [u8] = embed "../examples/policy.json"
-const log_file: [u8] = embed "../examples/log.jsonl"
 const report_file: [u8] = embed "../examples/report.txt"
 const letter_file: [u8] = embed "../examples/letter.txt"
 
 // The machine starts with the example's two files, named "policy" and "log".
 pub fn with_tool(scene: fn(), settings: [Str] = []) {
-  files = [("policy", policy_file), ("log", log_file)]
+  files = [("policy", policy_file), ("log", example_log)]
   scenarios.run(main, autostart: false, settings: settings, files: files, scene)
 }
 
@@ -25,7 +25,7 @@ test "the example's report, from a file or from standard input" with scenarios {
   expected = CommandResult { stdout: report_file.utf8_lossy() }
   with_tool(() => {
     expect run_command("policy log --at 2026-03-31T12:00:00Z") == expected
-    expect run_command("policy - --at 2026-03-31T12:00:00Z", input: log_file) == expected
+    expect run_command("policy - --at 2026-03-31T12:00:00Z", input: example_log) == expected
   })
 }
 
@@ -44,7 +44,7 @@ test "one rider's standing over time" with scenarios {
 
 // Returns the report's last line on ben, after this change to the example's log.
 fn last_letter_after(before: Str, after: Str) -> Text {
-  log = log_file.replace(before, after)
+  log = example_log.replace(before, after)
   report = run_command("policy - --rider ben --at 2026-04-12T00:00:00Z", input: log).stdout
   report.lines().last()?.trim() else "no report"
 }
@@ -68,7 +68,7 @@ test "times are shown in the local zone" with scenarios {
 }
 
 test "a name from the log can't forge a line of the report" with scenarios {
-  log = log_file.replace(`"ann"`, `"ann\nben"`).replace(`"market"`, `"\u001b[2J"`)
+  log = example_log.replace(`"ann"`, `"ann\nben"`).replace(`"market"`, `"\u001b[2J"`)
   with_tool(() => {
     report = run_command("policy - --at 2026-03-31T12:00:00Z", input: log).stdout
     expect report.lines().size == report_file.utf8_lossy().lines().size
@@ -91,7 +91,7 @@ test "each refusal, and its exit code" with scenarios {
 
 test "a policy whose steps fall is refused, with no review" with scenarios {
   falling = policy_file.replace("[0, 7, 14]", "[0, 14, 7]")
-  files = [("policy", falling[..]), ("log", log_file)]
+  files = [("policy", falling[..]), ("log", example_log)]
   scenarios.run(main, autostart: false, files: files, () => {
     result = run_command("policy log --json")
     expect (result.exit_code, result.stdout) == (1, "")
@@ -101,7 +101,7 @@ test "a policy whose steps fall is refused, with no review" with scenarios {
 
 // Changes one byte of the example's log, or truncates it there.
 test "a damaged log is reviewed or refused, with no panic or hang" (position: u16, new_byte: u8?) {
-  var log = copy log_file
+  var log = copy example_log
   index = Int(position) % log.size
   if new_byte is some(byte) { log[index] = byte } else { log.truncate(index) }
   policy = parse_policy(policy_file)
@@ -166,28 +166,16 @@ test "both reports end with any letters that are in the post" with scenarios {
   })
 }
 
-const bens_draft = "--at 2026-03-11T00:00:00Z --draft 2026-03-14T00:00:00Z"
-
-test "the example's letter, as a page and as a line for the log" with scenarios {
-  line = `{"type":"letter","letter":"ben-1","rider":"ben","as_of":"2026-03-11T00:00:00.000Z",`
-    + `"trips":["b4","b5","b6"],"suspension_days":7,"suspension_from":"2026-03-28T00:00:00.000Z"}`
+test "the example's letter, as a page" with scenarios {
   with_tool(() => {
     expect run_command("policy log {bens_draft}")
       == CommandResult { stdout: letter_file.utf8_lossy() }
-    expect run_command("policy log {bens_draft} --json") == CommandResult { stdout: line + "\n" }
     expect run_command("policy log {bens_draft} --rider ann") == CommandResult {}
   })
 }
 
-test "a letter isn't drafted again once its line is in the log" with scenarios {
-  with_tool(() => {
-    log = concat([log_file, run_command("policy log {bens_draft} --json").stdout])
-    expect run_command("policy - {bens_draft}", input: log) == CommandResult {}
-  })
-}
-
 test "pages are in order of name and in local time, with a form feed between" with scenarios {
-  log = log_file.utf8_lossy()
+  log = example_log.utf8_lossy()
     .lines()
     .filter(line => not line.contains("L2") and not line.contains("A1"))
     .join("\n")
@@ -247,12 +235,6 @@ fn letter_line(name: Str, rider: Str, as_of: Str, first: Int, fields: Str = "") 
 
 fn given(date: Str) -> Text { ",\"given\":\"{midnight(date)}\"" }
 
-fn week_from(date: Str) -> Text {
-  ",\"suspension_days\":7,\"suspension_from\":\"{midnight(date)}\""
-}
-
-const no_suspension = `,"suspension_days":0`
-
 fn delivery_line(letter: Str, date: Str) -> Text {
   "\{\"type\":\"delivery\",\"letter\":\"{letter}\",\"at\":\"{midnight(date)}\"\}\n"
 }
@@ -268,68 +250,6 @@ fn warned_by(letter: Str, rider: Str) -> Text {
 
 fn drafting(log: Str, at: Str, deliver_by: Str, options: Str = "--json") -> CommandResult {
   run_command("policy - --at {midnight(at)} --draft {midnight(deliver_by)} {options}", input: log)
-}
-
-test "each rider with a warning due gets a letter, at their own step" with scenarios {
-  log = trips_on("ann", ["01-12", "01-13", "01-14"])
-    + trips_on("ann", ["01-12"], first: 4)
-      .replace("T09", "T13")
-      .replace(`"from":"home","to":"clinic"`, `"from":"clinic","to":"home"`)
-    + warned_by("ben-1", "ben")
-    + trips_on("cy", ["01-12"])
-    + trips_on("cy", ["01-13"], first: 2, boarded: true)
-  with_tool(() => {
-    expect drafting(log, "01-16", "01-19") == CommandResult {
-      stdout: letter_line("ann-1", "ann", "01-16", 1, no_suspension)
-        + letter_line("ben-2", "ben", "01-16", 4, week_from("02-02")),
-    }
-  })
-}
-
-test "one rider's draft avoids the others' names, and her record has lapsed by delivery"
-    with scenarios {
-  log = warned_by("ann-3", "ann") + warned_by("ann-1", "ben")
-  with_tool(() => {
-    write_file("policy", policy_file.replace("365", "12"))
-    expect drafting(log, "01-16", "01-19", "--rider ann --json")
-      == CommandResult { stdout: letter_line("ann-2", "ann", "01-16", 4, no_suspension) }
-  })
-}
-
-test "a pending appeal leaves out a draft's dates, and a recent decision puts them back"
-    with scenarios {
-  appeals = [
-    `{"type":"appeal","appeal":"A1","letter":"L1","at":"2026-01-08T00:00:00Z"}`,
-    `{"type":"appeal","appeal":"A2","letter":"L2","at":"2026-01-08T00:00:00Z"}`,
-    `{"type":"decision","appeal":"A2","at":"2026-01-15T00:00:00Z","granted":false}`,
-  ]
-
-  log = warned_by("L1", "ann") + warned_by("L2", "ben") + appeals.join("\n")
-  policy =
-    policy_file.replace(`notice_days": 14`, `notice_days": 2`).replace(`appeal": 3`, `appeal": 5`)
-  with_tool(() => {
-    write_file("policy", policy)
-    expect drafting(log, "01-16", "01-16") == CommandResult {
-      stdout: letter_line("ann-1", "ann", "01-16", 4, `,"suspension_days":7`)
-        + letter_line("ben-1", "ben", "01-16", 4, week_from("01-20")),
-    }
-  })
-}
-
-test "a letter in the post stops a draft, and a lost one doesn't" with scenarios {
-  february: List<Str> = ["02-01", "02-02", "02-03"]
-  log = first_pattern("ann")
-    + letter_line("ann-1", "ann", "01-06", 1)
-    + trips_on("ann", february, first: 4)
-    + first_pattern("ben")
-    + letter_line("ben-1", "ben", "01-05", 1).replace("T00:00", "T23:59")
-    + trips_on("ben", february, first: 4)
-    + trips_on("cy", february)
-    + letter_line("L1", "cy", "02-04", 1, given("02-06"))
-  with_tool(() => {
-    expect drafting(log, "02-05", "03-07")
-      == CommandResult { stdout: letter_line("ben-2", "ben", "02-05", 4, no_suspension) }
-  })
 }
 
 test "a second delivery, a time that's too late and a policy with no address are refused"
@@ -365,43 +285,6 @@ fn given_a_week(rider: Str, given_at: Str, from: Str? = none) -> Text {
   date = if from is some(clock) { ",\"suspension_from\":\"{utc(clock)}\"" } else { "" }
   fields = ",\"given\":\"{utc(given_at)}\",\"suspension_days\":7{date}"
   first_pattern(rider) + letter_line("{rider}-1", rider, "01-06", 1, fields)
-}
-
-fn lost_appeal(rider: Str, filed: Str, decided: Str) -> Text {
-  "\{\"type\":\"appeal\",\"appeal\":\"{rider}\",\"letter\":\"{rider}-1\",\"at\":\"{utc(filed)}\"\}\n"
-    + "\{\"type\":\"decision\",\"appeal\":\"{rider}\",\"at\":\"{utc(decided)}\",\"granted\":false\}\n"
-}
-
-fn second_letter(from: Str) -> Text {
-  letter_line(
-    "ann-2",
-    "ann",
-    "01-16",
-    4,
-    ",\"suspension_days\":7,\"suspension_from\":\"{utc(from)}\"",
-  )
-}
-
-test "a draft's line starts on the hour, and a warning alone has no date" with scenarios {
-  log = warned_by("ann-1", "ann") + trips_on("ben", ["01-12", "01-13", "01-14"])
-  with_tool(() => {
-    write_file("policy", policy_at_hour(8, "[0, 7, 14]"))
-    arguments = "policy - --at {midnight("01-16")} --draft {utc("01-19T17:00")} --json"
-    expect run_command(arguments, input: log) == CommandResult {
-      stdout: second_letter("02-03T08:00") + letter_line("ben-1", "ben", "01-16", 1, no_suspension),
-    }
-  })
-}
-
-test "a recent decision puts a draft's date back to a service day" with scenarios {
-  log = warned_by("ann-1", "ann") + lost_appeal("ann", "01-08T00:00", "01-15T23:30")
-  policy = policy_at_hour(23, "[0, 7, 14]")
-    .replace(`notice_days": 14`, `notice_days": 2`)
-    .replace(`appeal": 3`, `appeal": 5`)
-  with_tool(() => {
-    write_file("policy", policy)
-    expect drafting(log, "01-16", "01-16") == CommandResult { stdout: second_letter("01-21T23:00") }
-  })
 }
 
 test "an hour of 24 is refused, with no review" with scenarios {

@@ -2,7 +2,8 @@
 // are spelled out here, apart from src/export.stet, so that changing one fails a test.
 import json { Json }
 import server/scenarios { CommandResult, run_command }
-import ./inputs { first_misses, utc }
+import ./inputs { first_misses, line_of, utc }
+import ../letters { Letter }
 import ../trips { Trip }
 
 pub fn run_review(log: Str, now: Str, options: Str = "") -> CommandResult {
@@ -21,6 +22,12 @@ pub fn refused(exit_code: u8, message: Str) -> CommandResult {
 pub fn expect_review(log: Str, now: Str, answers: [Answer]) {
   lines = answers.map(answer => json.encode(Answer { ..answer, as_of: utc(now) }) + "\n")
   expect run_review(log, now, "--json") == CommandResult { stdout: lines.join("") }
+}
+
+// Expects exactly these letters to be drafted.
+pub fn expect_drafts(log: Str, now: Str, deliver_by: Str, letters: [Letter], options: Str = "") {
+  stdout = letters.map(letter => line_of(:letter(letter))).join("")
+  expect run_drafting(log, now, deliver_by, "--json {options}") == CommandResult { stdout }
 }
 
 // One rider's line of the JSON report.

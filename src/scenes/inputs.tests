@@ -9,6 +9,11 @@ import ../letters { Letter }
 import ../samples { no_show }
 import ../trips { Booking, Name, Trip }
 
+pub const example_log: [u8] = embed "../../examples/log.jsonl"
+
+// With the example's log, these options draft one letter, for ben.
+pub const bens_draft = "--at 2026-03-11T00:00:00Z --draft 2026-03-14T00:00:00Z"
+
 // Returns a time in 2026, from "01-31 08:00", or from "01-31" for midnight.
 pub fn utc(text: Str) -> Moment {
   (date, clock) = text.cut(' ')
@@ -81,6 +86,21 @@ pub fn first_misses(rider: Str) -> List<Trip> { misses_on(rider, ["01-02", "01-0
 pub fn first_letter(rider: Str, as_of: Str = "01-06") -> Letter {
   trips = [1, 2, 3].map(number => Name("{rider[..1]}{number}"))
   Letter { letter: "{rider}-1", rider, as_of: utc(as_of), trips }
+}
+
+// The same, for trips 4 to 6.
+pub fn second_letter(rider: Str, as_of: Str = "01-16") -> Letter {
+  trips = [4, 5, 6].map(number => Name("{rider[..1]}{number}"))
+  Letter { letter: "{rider}-2", rider, as_of: utc(as_of), trips }
+}
+
+// The first misses, a warning about them that's given on January 7, and three more misses.
+pub fn warned_by(letter: Str, rider: Str) -> History {
+  History {
+    rider,
+    trips: first_misses(rider) + misses_on(rider, ["01-12", "01-13", "01-14"], first: 4),
+    letters: [Letter { ..first_letter(rider), letter, given: utc("01-07") }],
+  }
 }
 
 // The first misses, and a letter about them that announces a week.
