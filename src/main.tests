@@ -1,15 +1,11 @@
 // These tests run the real main on a simulated machine.
 import tasks
 import server/scenarios { CommandResult, read_file, run_command, start_command, write_file }
-import ./events { Event }
-import ./model { draw_log, hour, small_policy }
-import ./policy { Hour }
 import ./scenes/answers { refused }
 import ./scenes/inputs { bens_draft, example_log }
 
 const policy_file: [u8] = embed "../examples/policy.json"
 const report_file: [u8] = embed "../examples/report.txt"
-const letter_file: [u8] = embed "../examples/letter.txt"
 
 // The machine starts with the example's two files, named "policy" and "log".
 pub fn with_tool(scene: fn(), settings: [Str] = []) {
@@ -166,29 +162,6 @@ test "both reports end with any letters that are in the post" with scenarios {
   })
 }
 
-test "the example's letter, as a page" with scenarios {
-  with_tool(() => {
-    expect run_command("policy log {bens_draft}")
-      == CommandResult { stdout: letter_file.utf8_lossy() }
-    expect run_command("policy log {bens_draft} --rider ann") == CommandResult {}
-  })
-}
-
-test "pages are in order of name and in local time, with a form feed between" with scenarios {
-  log = example_log.utf8_lossy()
-    .lines()
-    .filter(line => not line.contains("L2") and not line.contains("A1"))
-    .join("\n")
-  with_tool(settings: ["TZ=JST-9"], scene: () => {
-    printed =
-      run_command("policy - --at 2026-03-31T12:00:00Z --draft 2026-04-01T20:00:00Z", input: log)
-    pages = printed.stdout.split('\u{c}').list()
-    expect pages.map(page => page.cut('\n').0).join(", ") == "Letter ann-1, Letter ben-1"
-    expect pages[0].contains("a1  2026-03-02 18:00 JST  home to clinic  no-show")
-    expect pages[1].contains("from 2026-04-16 05:00 JST until 2026-04-23 05:00 JST")
-  })
-}
-
 test "each refusal to draft, and its exit code" with scenarios {
   out_of_range = refused(2, "--draft can't be before --at, or more than review_days after it")
   with_tool(() => {
@@ -240,13 +213,6 @@ fn delivery_line(letter: Str, date: Str) -> Text {
 }
 
 fn first_pattern(rider: Str) -> Text { trips_on(rider, ["01-02", "01-03", "01-04"]) }
-
-// A pattern, a letter about it, and another pattern.
-fn warned_by(letter: Str, rider: Str) -> Text {
-  first_pattern(rider)
-    + letter_line(letter, rider, "01-06", 1, given("01-07"))
-    + trips_on(rider, ["01-12", "01-13", "01-14"], first: 4)
-}
 
 fn drafting(log: Str, at: Str, deliver_by: Str, options: Str = "--json") -> CommandResult {
   run_command("policy - --at {midnight(at)} --draft {midnight(deliver_by)} {options}", input: log)
@@ -309,182 +275,6 @@ test "the report and the page keep to the hour in UTC when the clocks change" wi
   })
 }
 
-// The rest of these are about keeping each letter's word, and trips that a rider couldn't take.
-const anns_page = """
-  Letter ann-1
-
-  Dear ann,
-
-  We are writing about some rides that you booked with us.
-  In the 30 days up to 2026-01-06 00:00 UTC,
-  3 of your 3 trips count as missed:
-
-    a1  2026-01-02 09:00 UTC  home to clinic  no-show
-    a2  2026-01-03 09:00 UTC  home to clinic  no-show
-    a3  2026-01-04 09:00 UTC  home to clinic  no-show
-
-  A no-show means that our vehicle came on time and waited, but you did not
-  board. A late cancellation means that you canceled after our deadline.
-
-  We send this letter when a rider has at least 3 misses in 30 days,
-  and they make up at least 20% of that rider's trips.
-
-  This letter is only a warning. It does not suspend your rides.
-
-  If you had a reason for a miss, or our records are wrong, please tell us.
-  You may explain any miss, or appeal this letter, by contacting:
-
-    Rider Services, 555-0100
-
-  You keep riding while an appeal is pending.
-
-  Thank you for riding with us.
-
-  """
-
-const anns_line = `{"type":"letter","letter":"ann-1","rider":"ann",`
-  + `"as_of":"2026-01-06T00:00:00.000Z","trips":["a1","a2","a3"],"suspension_days":0}`
-  + "\n"
-
-test "one run saves a letter's line and prints its page" with scenarios {
-  with_tool(() => {
-    expect drafting(first_pattern("ann"), "01-06", "01-09", "--lines new.jsonl")
-      == CommandResult { stdout: anns_page }
-    expect read_file("new.jsonl") == anns_line
-  })
-}
-
-test "a file of lines is never replaced" with scenarios {
-  with_tool(() => {
-    write_file("new.jsonl", "kept\n")
-    result = drafting(first_pattern("ann"), "01-06", "01-09", "--lines new.jsonl")
-    expect (result.exit_code, result.stdout) == (2, "")
-    expect result.stderr.contains("new.jsonl")
-    expect read_file("new.jsonl") == "kept\n"
-  })
-}
-
-test "with no letter due, the file of lines is empty" with scenarios {
-  with_tool(() => {
-    expect run_command("policy log {bens_draft} --rider ann --lines new") == CommandResult {}
-    expect read_file("new") == ""
-  })
-}
-
-test "a run that's refused prints no page, and leaves no file of lines" with scenarios {
-  (arguments, exit_code) = each(
-    ("policy log {bens_draft} --json", 2),
-    ("policy log --at 2026-03-11T00:00:00Z", 2),
-    ("policy log --draft 2026-03-14T00:00:00Z", 2),
-    ("policy missing {bens_draft}", 2),
-    ("policy log {bens_draft} --rider al", 1),
-    ("policy policy {bens_draft}", 1),
-    ("log log {bens_draft}", 1),
-  )
-  with_tool(() => {
-    result = run_command("{arguments} --lines new")
-    expect (result.exit_code, result.stdout) == (exit_code, "")
-    expect read_file("new") is none
-  })
-}
-
-test "an unknown time zone leaves no file of lines" with scenarios {
-  with_tool(settings: ["TZ=Nowhere"], scene: () => {
-    expect run_command("policy log {bens_draft} --lines new").exit_code == 2
-    expect read_file("new") is none
-  })
-}
-
-test "if the lines can't be saved, no page is printed and no file is left" with scenarios {
-  fault: scenarios.DiskFault = if each(true, false) { :full } else { :error_after(each(0..8)) }
-  with_tool(() => {
-    scenarios.set_disk_fault(fault, optional: true)
-    result = drafting(first_pattern("ann"), "01-06", "01-09", "--lines new.jsonl")
-    scenarios.set_disk_fault(:ok)
-    if result.exit_code == 0 {
-      expect (result.stdout, read_file("new.jsonl")) == (anns_page, anns_line)
-    } else {
-      expect (result.exit_code, result.stdout, read_file("new.jsonl")) == (2, "", none)
-      expect result.stderr.contains("new.jsonl")
-    }
-  })
-}
-
-test "of two runs that name one file, only the one that saves it prints pages" with scenarios {
-  with_tool(() => {
-    scenarios.check_concurrent(
-      "policy log {bens_draft} --lines new",
-      "policy log {bens_draft} --lines new --rider ann",
-    )
-  })
-}
-
-test "a page that's only a warning suspends nobody, though a visit is logged late" with scenarios {
-  // Until the first trip's visit is logged, her first letter is void, and doesn't raise her step.
-  log = warned_by("L1", "ann")
-  early = log.replace(log.lines()[1], "").utf8_lossy()
-  with_tool(() => {
-    expect drafting(early, "01-16", "01-19", "--lines new").stdout.contains("only a warning")
-
-    lines = read_file("new") else panic("the lines were saved")
-    later = log + lines + delivery_line("ann-1", "01-19")
-    expect run_command("policy - --at {midnight("02-03")}", input: later).stdout
-      .ends_with("ann-1  given 2026-01-19 00:00 UTC  a warning alone\n")
-  })
-}
-
-// What a letter tells its rider.
-data Word { name: Text, trips: List<Text>, days: Int, start: Moment? }
-
-// Returns the text from the first `before` to the next `after`.
-fn between(text: Str, before: Str, after: Str) -> Str? {
-  rest = try text.cut_text(before).1
-  rest.cut_text(after).0
-}
-
-fn word_of_page(page: Str) -> Word {
-  rows = between(page, "count as missed:\n\n", "\n\n") else panic("every page lists trips")
-  length = between(page, "will be suspended for ", " day") else "0"
-  start = between(page, ",\nfrom ", " UTC until") else ""
-  seconds = if start.count(":") == 1 { ":00" } else { "" }
-  Word {
-    name: between(page, "Letter ", "\n") else panic("every page has a name"),
-    trips: rows.lines().map(row => row.trim().cut(' ').0),
-    days: length.to_int() else panic("a length is a number"),
-    start: time.parse("{start.replace(" ", "T")}{seconds}Z"),
-  }
-}
-
-fn word_of_line(line: Str) -> Word {
-  :letter(letter) = json.decode_strict<Event>(line) else panic("every line is a letter")
-  Word {
-    name: letter.letter,
-    trips: letter.trips.map(trip => Text(trip)),
-    days: letter.suspension_days,
-    start: letter.suspension_from,
-  }
-}
-
-test "the saved lines give just the names, trips, lengths and starts that the pages did" (
-  seed: u32,
-  day_start: Hour?,
-  micros_in_post: u32,
-) with scenarios {
-  policy = Policy { ..small_policy(day_start), appeal_to: "the depot" }
-  log = draw_log(seed, ["ann", "ben", "cy"])
-  with_tool(() => {
-    write_file("policy", json.encode(policy))
-    for now in 59..400 by 108 {
-      arguments = "policy - --at {hour(now)} --draft {hour(now) + micros_in_post * 1us}"
-      pages = run_command("{arguments} --lines new{now}", input: log).stdout.split('\u{c}').list()
-      lines = read_file("new{now}") else panic("there's a file, even if no letter is due")
-      expect lines.lines().map(line => word_of_line(line))
-        == pages.filter(page => not page.is_empty()).map(page => word_of_page(page))
-      expect lines == run_command("{arguments} --json", input: log).stdout
-    }
-  })
-}
-
 fn json_review(log: Str, now: Str) -> CommandResult {
   run_command("policy - --at {midnight(now)} --json", input: log)
 }
@@ -509,23 +299,5 @@ test "a review or a draft from before the policy is in force is refused" with sc
     // With no --at, the review is as of now.
     write_file("policy", changed_policy().replace("2026", "9026"))
     expect run_command("policy log") == too_early
-  })
-}
-
-test "a page has a space for a tab in the address, and no direction marks" with scenarios {
-  page = anns_page.replace("Rider Services, 555-0100", "Rider Services\n  Phone: 555-0100")
-  with_tool(() => {
-    write_file("policy", policy_file.replace(", 555", `\nPhone:\t555`))
-    expect drafting(first_pattern("ann"), "01-06", "01-09", "--lines new.jsonl")
-      == CommandResult { stdout: page }
-    expect read_file("new.jsonl") == anns_line
-
-    write_file("policy", policy_file.replace(", 555", `\nPhone: \u200e555`))
-    marked = first_pattern("ann\u{200f}")
-    expect drafting(marked, "01-06", "01-09", "") == CommandResult { stdout: page }
-
-    // The log's line keeps her name as it is.
-    letter = word_of_line(drafting(marked, "01-06", "01-09").stdout)
-    expect letter.name == "ann\u{200f}-1"
   })
 }

@@ -109,3 +109,53 @@ pub fn Answer.and_missed(self, later: [MissedTrip]) -> Answer {
     missed_trips: @missed_trips + later,
   }
 }
+
+// The parts of a page that differ from test to test. The defaults are those of ann's first letter.
+pub data Page {
+  rider: Text = "ann",
+  as_of: Text = "2026-01-06 00:00 UTC",
+  trips: Int = 3,
+  // The name and time of each no-show.
+  misses: [Text; 3] = ["a1  2026-01-02 09:00", "a2  2026-01-03 09:00", "a3  2026-01-04 09:00"],
+  consequence: Text = "This letter is only a warning. It does not suspend your rides.",
+  appeal_to: Text = "Rider Services, 555-0100",
+}
+
+pub fn Page.text(self) -> Text {
+  """
+    Letter {@rider}-1
+
+    Dear {@rider},
+
+    We are writing about some rides that you booked with us.
+    In the 30 days up to {@as_of},
+    3 of your {@trips} trips count as missed:
+
+      {@misses[0]} UTC  home to clinic  no-show
+      {@misses[1]} UTC  home to clinic  no-show
+      {@misses[2]} UTC  home to clinic  no-show
+
+    A no-show means that our vehicle came on time and waited, but you did not
+    board. A late cancellation means that you canceled after our deadline.
+
+    We send this letter when a rider has at least 3 misses in 30 days,
+    and they make up at least 20% of that rider's trips.
+
+    {@consequence}
+
+    If you had a reason for a miss, or our records are wrong, please tell us.
+    You may explain any miss, or appeal this letter, by contacting:
+
+      {@appeal_to}
+
+    You keep riding while an appeal is pending.
+
+    Thank you for riding with us.
+
+    """
+}
+
+// The line for ann's first letter.
+pub const anns_line = `{"type":"letter","letter":"ann-1","rider":"ann",`
+  + `"as_of":"2026-01-06T00:00:00.000Z","trips":["a1","a2","a3"],"suspension_days":0}`
+  + "\n"

@@ -3,13 +3,18 @@ import json { Json }
 import time
 import server/scenarios { write_file }
 import ../appeals { Decision }
-import ../events { Delivery, Event, Filing }
+import ../events { Delivery, Event, Filing, read_log }
 import ../history { History }
 import ../letters { Letter }
 import ../samples { no_show }
 import ../trips { Booking, Name, Trip }
 
 pub const example_log: [u8] = embed "../../examples/log.jsonl"
+
+pub fn example_rider(name: Str) -> History {
+  histories = read_log(example_log)
+  histories.first_where(history => history.rider == name) else panic("that's not in the example")
+}
 
 // With the example's log, these options draft one letter, for ben.
 pub const bens_draft = "--at 2026-03-11T00:00:00Z --draft 2026-03-14T00:00:00Z"
@@ -93,6 +98,9 @@ pub fn second_letter(rider: Str, as_of: Str = "01-16") -> Letter {
   trips = [4, 5, 6].map(number => Name("{rider[..1]}{number}"))
   Letter { letter: "{rider}-2", rider, as_of: utc(as_of), trips }
 }
+
+// Just the first misses, which make a warning due.
+pub fn never_warned(rider: Str) -> History { History { rider, trips: first_misses(rider) } }
 
 // The first misses, a warning about them that's given on January 7, and three more misses.
 pub fn warned_by(letter: Str, rider: Str) -> History {
