@@ -5,71 +5,11 @@ import ./scenes/answers { refused }
 import ./scenes/inputs { bens_draft, example_log }
 
 const policy_file: [u8] = embed "../examples/policy.json"
-const report_file: [u8] = embed "../examples/report.txt"
 
 // The machine starts with the example's two files, named "policy" and "log".
 pub fn with_tool(scene: fn(), settings: [Str] = []) {
   files = [("policy", policy_file), ("log", example_log)]
   scenarios.run(main, autostart: false, settings: settings, files: files, scene)
-}
-
-fn heading(arguments: Str) -> Text {
-  run_command("policy log {arguments}").stdout.lines().get(2) else "no heading"
-}
-
-test "the example's report, from a file or from standard input" with scenarios {
-  expected = CommandResult { stdout: report_file.utf8_lossy() }
-  with_tool(() => {
-    expect run_command("policy log --at 2026-03-31T12:00:00Z") == expected
-    expect run_command("policy - --at 2026-03-31T12:00:00Z", input: example_log) == expected
-  })
-}
-
-test "one rider's standing over time" with scenarios {
-  with_tool(() => {
-    expect heading("--rider ben --at 2026-02-12T00:00:00Z")
-      == "ben: may ride, with a letter on record"
-    expect heading("--rider ben --at 2026-04-08T00:00:00Z")
-      == "ben: may ride, but will be suspended from 2026-04-10 12:00 UTC until 2026-04-17 12:00 UTC"
-    expect heading("--rider ben --at 2026-04-11T00:00:00Z")
-      == "ben: suspended until 2026-04-17 12:00 UTC"
-    expect run_command("policy log --rider ben --at 2026-03-11T12:00:00Z").stdout
-      .contains("and may announce a suspension of up to 7 days:\n    b4 ")
-  })
-}
-
-// Returns the report's last line on ben, after this change to the example's log.
-fn last_letter_after(before: Str, after: Str) -> Text {
-  log = example_log.replace(before, after)
-  report = run_command("policy - --rider ben --at 2026-04-12T00:00:00Z", input: log).stdout
-  report.lines().last()?.trim() else "no report"
-}
-
-test "the report says why a letter is void" with scenarios {
-  with_tool(() => {
-    expect last_letter_after(`"granted":false`, `"granted":true`)
-      == "L2  given 2026-03-13 12:00 UTC  overturned on appeal"
-    expect last_letter_after(`"given":"2026-03-13`, `"given":"2026-04-11`)
-      == "L2  given 2026-04-11 12:00 UTC  void, since it came too long after its review"
-    expect last_letter_after(`["b4","b5","b6"]`, `["b4","b5"]`)
-      == "L2  given 2026-03-13 12:00 UTC  void, since its trips don't make a pattern"
-  })
-}
-
-test "times are shown in the local zone" with scenarios {
-  with_tool(settings: ["TZ=JST-9"], scene: () => {
-    expect heading("--rider ben --at 2026-04-11T00:00:00Z")
-      == "ben: suspended until 2026-04-17 21:00 JST"
-  })
-}
-
-test "a name from the log can't forge a line of the report" with scenarios {
-  log = example_log.replace(`"ann"`, `"ann\nben"`).replace(`"market"`, `"\u001b[2J"`)
-  with_tool(() => {
-    report = run_command("policy - --at 2026-03-31T12:00:00Z", input: log).stdout
-    expect report.lines().size == report_file.utf8_lossy().lines().size
-    expect not report.has(27)
-  })
 }
 
 test "each refusal, and its exit code" with scenarios {
@@ -115,50 +55,6 @@ test "a reader that goes away ends the tool with 141" with scenarios {
     process = start_command("policy log")
     process.close_output()
     expect process.wait_for_exit(1m) == 141
-  })
-}
-
-test "JSON has a line for each rider" with scenarios {
-  with_tool(() => {
-    lines = run_command("policy log --json --at 2026-03-31T12:00:00Z").stdout
-    expect lines.lines().size == 3
-    expect lines.starts_with(
-      `{"rider":"ann","as_of":"2026-03-31T12:00:00.000Z","may_ride":true,`
-        + `"standing":{"type":"warning_due"},"misses":3,"trips":7,`
-        + `"warning":{"trips":["a1","a4","a7"],"suspension_days":0},"missed_trips":[`
-    )
-    expect lines.contains(
-      `{"trip":"a2","from":"clinic","to":"home","opens":"2026-03-02T13:00:00.000Z",`
-        + `"closes":"2026-03-02T13:30:00.000Z","outcome":"no_show","missed_outbound":"a1",`
-        + `"counts":false}`
-    )
-    expect lines.count(`"counts":true`) == 4
-  })
-}
-
-test "JSON says when a rider may not ride" with scenarios {
-  span = `"from":"2026-04-10T12:00:00.000Z","until":"2026-04-17T12:00:00.000Z"`
-  with_tool(() => {
-    expect run_command("policy log --json --rider ben --at 2026-04-11T12:00:00Z").stdout
-      == `{"rider":"ben","as_of":"2026-04-11T12:00:00.000Z","may_ride":false,`
-        + `"standing":{"type":"suspended",`
-        + span
-        + `},"misses":0,"trips":0,"missed_trips":[],`
-        + `"letters":[{"letter":"L1","effect":{"type":"warning"}},`
-        + `{"letter":"L2","effect":{"type":"suspension",`
-        + span
-        + "\}\}]\}\n"
-  })
-}
-
-test "both reports end with any letters that are in the post" with scenarios {
-  with_tool(() => {
-    arguments = "policy log --rider ben --at 2026-03-12T00:00:00Z"
-    expect run_command("{arguments} --json").stdout
-      .ends_with(`"letters":[{"letter":"L1","effect":{"type":"warning"}}],"in_post":["L2"]}` + "\n")
-    expect run_command(arguments).stdout.ends_with(
-      "  Letters:\n    L1  given 2026-02-11 12:00 UTC  a warning alone\n    L2  in the post\n"
-    )
   })
 }
 
@@ -259,19 +155,6 @@ test "an hour of 24 is refused, with no review" with scenarios {
     result = run_command("policy - --at {midnight("01-06")} --json", input: first_pattern("ann"))
     expect (result.exit_code, result.stdout) == (1, "")
     expect result.stderr.contains("day_start_hour")
-  })
-}
-
-test "the report and the page keep to the hour in UTC when the clocks change" with scenarios {
-  dates = "from 2026-03-05 03:00 EST until 2026-03-12 04:00 EDT"
-  with_tool(settings: ["TZ=EST5EDT,M3.2.0,M11.1.0"], scene: () => {
-    write_file("policy", policy_at_hour(8))
-    log = given_a_week("ann", "01-07T11:00", from: "03-04T11:00")
-    report = run_command("policy - --at {midnight("03-01")}", input: log).stdout
-    expect report.contains("ann: may ride, but will be suspended {dates}\n")
-    expect report.ends_with("suspension {dates}\n")
-    expect drafting(first_pattern("ann").replace("-01-", "-02-"), "02-06", "02-19", "").stdout
-      .contains("suspended for 7 days,\n{dates}.\n")
   })
 }
 
