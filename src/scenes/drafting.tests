@@ -2,8 +2,8 @@
 import server/scenarios { CommandResult, run_command }
 import ./answers { expect_drafts }
 import ./inputs {
-  PolicyFile, bens_draft, example_log, first_letter, first_misses, log_of, misses_on, second_letter,
-  set_policy, utc, warned_by,
+  PolicyFile, bens_draft, example_log, first_letter, first_misses, given_a_week, log_of, misses_on,
+  second_letter, set_policy, utc, warned_by,
 }
 import ../history { History }
 import ../letters { Letter }
@@ -63,6 +63,21 @@ test "each rider with a warning due gets a letter, at their own step" with scena
     expect_drafts(log_of([ann, warned_by("ben-1", "ben"), cy]), "01-16", "01-19", [
       first_letter("ann", "01-16"),
       Letter { ..second_letter("ben"), suspension_days: 7, suspension_from: utc("02-02") },
+    ])
+  })
+}
+
+test "a letter from an earlier policy raises a draft's step" with scenarios {
+  var ann = given_a_week("ann", "01-07 11:00")
+  ann.trips += misses_on("ann", ["02-01", "02-02", "02-03"], first: 4)
+  with_tool(() => {
+    set_policy(PolicyFile { suspension_days: [7, 14], in_force_from: utc("01-31") })
+    expect_drafts(log_of([ann]), "02-05", "02-08", [
+      Letter {
+        ..second_letter("ann", "02-05"),
+        suspension_days: 14,
+        suspension_from: utc("02-22"),
+      },
     ])
   })
 }

@@ -10,6 +10,35 @@ import ../main { with_tool }
 import ../samples { between, booked, canceled, decided, excused, no_show, ridden, visited }
 import ../trips { Trip }
 
+test "each fault of the service is named, and a vehicle at either end of the window isn't one"
+    with scenarios {
+  early = visited(booked("a1", utc("01-02 09:00")), -1m, 20m)
+  late = visited(booked("a2", utc("01-03 09:00")), 31m, 5m)
+  hasty = visited(booked("a3", utc("01-04 09:00")), 10m, 4m)
+  called_off = canceled(booked("a4", utc("01-05 09:00")), -24h, :service)
+  at_opening = visited(booked("a5", utc("01-06 09:00")), 0m, 5m)
+  at_closing = visited(booked("a6", utc("01-07 09:00")), 30m, 5m)
+  waiting = visited(booked("a7", utc("01-08 09:00")), 29m, 10m)
+  trips: List<Trip> = [early, late, hasty, called_off, at_opening, at_closing, waiting]
+  answer = Answer {
+    rider: "ann",
+    standing: state("clear"),
+    misses: 2,
+    trips: 7,
+    missed_trips: [
+      not_counted(early, "vehicle_early"),
+      not_counted(late, "vehicle_late"),
+      not_counted(hasty, "left_too_soon"),
+      not_counted(called_off, "canceled_by_service"),
+      counted(at_opening),
+      counted(at_closing),
+      not_counted(waiting, "vehicle_waiting"),
+    ],
+  }
+
+  with_tool(() => expect_review(log_of([History { rider: "ann", trips }]), "01-08 09:35", [answer]))
+}
+
 // The rider is suspended from January 21 at 11:00 until the 28th, and has these further trips.
 fn with_week_off(rider: Str, trips: [Trip]) -> History {
   var history = given_a_week(rider, "01-07 11:00")

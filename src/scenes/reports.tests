@@ -6,7 +6,7 @@ import ./inputs {
 }
 import ../history { History }
 import ../main { with_tool }
-import ../samples { decided }
+import ../samples { decided, homeward, no_show }
 
 const example_report: [u8] = embed "../../examples/report.txt"
 
@@ -15,6 +15,35 @@ test "the example's report, from a file or from standard input" with scenarios {
   with_tool(() => {
     expect run_command("policy log --at 2026-03-31T12:00:00Z") == expected
     expect run_command("policy - --at 2026-03-31T12:00:00Z", input: example_log) == expected
+  })
+}
+
+test "the report says why each miss doesn't count, and leaves out seconds" with scenarios {
+  var out = no_show("a4", utc("01-12 09:00") + 45s)
+  out.booking.closes = utc("01-12 09:30")
+  var ann = given_a_week("ann", "01-07 11:00")
+  ann.letters[0].given = utc("01-07 11:00") + 45s
+  ann.trips += [out, homeward(no_show("a5", utc("01-12 13:00"))), no_show("a6", utc("01-22 09:00"))]
+  report = """
+    Review as of 2026-01-23T00:00:00.000Z
+
+    ann: suspended until 2026-01-28 11:00 UTC
+      Misses that count since the last letter: 1. Trips in the period: 6.
+      Counted, with no pattern:
+        a4  2026-01-12 09:00 UTC  home to clinic  no-show
+      Not counted:
+        a1  2026-01-02 09:00 UTC  home to clinic  no-show, before the last letter
+        a2  2026-01-03 09:00 UTC  home to clinic  no-show, before the last letter
+        a3  2026-01-04 09:00 UTC  home to clinic  no-show, before the last letter
+        a5  2026-01-12 13:00 UTC  clinic to home  no-show, on the return of missed trip a4
+        a6  2026-01-22 09:00 UTC  home to clinic  during an announced suspension
+      Letters:
+        ann-1  given 2026-01-07 11:00 UTC  suspension from 2026-01-21 11:00 UTC until 2026-01-28 11:00 UTC
+
+    """
+  with_tool(() => {
+    set_policy(PolicyFile { suspension_days: [7] })
+    expect run_review(log_of([ann]), "01-23") == CommandResult { stdout: report }
   })
 }
 

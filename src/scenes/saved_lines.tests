@@ -54,6 +54,16 @@ test "a run that's refused prints no page, and leaves no file of lines" with sce
   })
 }
 
+test "--lines is refused with --json, though a letter is due" with scenarios {
+  with_tool(() => {
+    result =
+      run_drafting(log_of([never_warned("ann")]), "01-06", "01-09", "--json --lines new.jsonl")
+    expect (result.exit_code, result.stdout) == (2, "")
+    expect result.stderr.contains("--lines can't be used with --json")
+    expect read_file("new.jsonl") is none
+  })
+}
+
 test "an unknown time zone leaves no file of lines" with scenarios {
   with_tool(settings: ["TZ=Nowhere"], scene: () => {
     expect run_command("policy log {bens_draft} --lines new").exit_code == 2
