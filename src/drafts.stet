@@ -2,7 +2,7 @@
 import ./appeals { Span, schedule }
 import ./history { History }
 import ./journeys { Finding }
-import ./letters { Letter, allowed_days, sort_letters }
+import ./letters { Letter, longest_suspension, sort_letters }
 import ./policy { Days, Policy, days }
 import ./rules { Case }
 import ./serving { Timer, after_waiting, stops_between }
@@ -97,7 +97,7 @@ pub fn draft_letter(
   if not review.in_post.is_empty() { return none }
 
   // A letter may have left the rider's record by then, so this can be less than the warning's step.
-  suspension_days = allowed_days(review.rulings, deliver_by, policy)
+  suspension_days = longest_suspension(review.rulings, deliver_by, policy)
   dates = dates_if_given(history, policy, now, deliver_by, suspension_days)
   letter = Letter {
     letter: first_free_name(history.rider, taken),

@@ -7,12 +7,12 @@ import ./trips { Booking, Name, Outcome, Trip }
 
 // An earlier trip that lets the rider off a later one. Either it was missed, which left them with
 // no use for the later one, or it picked them up late, which made their day slip.
-pub type Outbound = missed(Name) | late(Name)
+pub type LetOff = missed(Name) | late(Name)
 
 // The verdict on one trip, in the light of the rider's other trips and announced suspensions.
-pub data Finding { booking: Booking, outcome: Outcome, let_off_by: Outbound? = none }
+pub data Finding { booking: Booking, outcome: Outcome, let_off_by: LetOff? = none }
 
-pub fn Finding.counts(self) -> Bool { @outcome.counts() and @let_off_by is none }
+pub fn Finding.counts(self) -> Bool { @outcome.is_riders_miss() and @let_off_by is none }
 
 // Says whether this is one of the trips that the share is taken of. A trip that's let off is one
 // even if it was canceled in time, so that canceling it can't leave the rider worse off.
@@ -20,12 +20,12 @@ pub fn Finding.is_in_share(self) -> Bool {
   @outcome != :canceled_in_time or @let_off_by is not none
 }
 
-// Says whether `later` soon goes on from where `outbound` ends, or back to where it starts.
-fn follows_on(later: Booking, outbound: Booking, policy: Policy) -> Bool {
-  claim result == follows_by_places(later, outbound, policy)
+// Says whether `later` soon goes on from where `earlier` ends, or back to where it starts.
+fn follows_on(later: Booking, earlier: Booking, policy: Policy) -> Bool {
+  claim result == follows_by_places(later, earlier, policy)
 
-  outbound.opens < later.opens <= outbound.opens + policy.return_within_minutes * 1m
-    and (is_same_place(later.from, outbound.to) or is_same_place(later.to, outbound.from))
+  earlier.opens < later.opens <= earlier.opens + policy.return_within_minutes * 1m
+    and (is_same_place(later.from, earlier.to) or is_same_place(later.to, earlier.from))
 }
 
 fn is_same_place(a: Str, b: Str) -> Bool { a == b or unicode.name_key(a) == unicode.name_key(b) }
@@ -35,16 +35,16 @@ spec fn finishes_outing(trip: Trip, trips: [Trip], policy: Policy, now: Moment) 
 }
 
 spec fn lets_off(
-  outbound: Trip,
+  earlier: Trip,
   later: Booking,
   trips: [Trip],
   policy: Policy,
   now: Moment,
 ) -> Bool {
-  (outbound.outcome(policy, now).is_miss() or outbound.was_picked_up_late())
-    and (later.return_of == outbound.booking.trip
-      or (follows_by_places(later, outbound.booking, policy)
-        and not finishes_outing(outbound, trips, policy, now)))
+  (earlier.outcome(policy, now).is_miss() or earlier.was_picked_up_late())
+    and (later.return_of == earlier.booking.trip
+      or (follows_by_places(later, earlier.booking, policy)
+        and not finishes_outing(earlier, trips, policy, now)))
 }
 
 // A window that's still to open isn't in a suspension yet, since an appeal may come first.
@@ -63,10 +63,12 @@ pub spec fn Finding.is_about(
 ) -> Bool {
   opaque
   outcome = trip.outcome(policy, now)
-  is_let_off = any outbound in trips { lets_off(outbound, trip.booking, trips, policy, now) }
+  is_let_off = any earlier in trips { lets_off(earlier, trip.booking, trips, policy, now) }
   @booking == trip.booking
     and @counts()
-      == (outcome.counts() and not is_let_off and not opened_during(trip.booking, announced, now))
+      == (outcome.is_riders_miss()
+        and not is_let_off
+        and not opened_during(trip.booking, announced, now))
     and @is_in_share() == (outcome != :canceled_in_time or is_let_off)
 }
 
@@ -76,7 +78,7 @@ pub fn judge(trips: [Trip], announced: [Span], policy: Policy, now: Moment) -> L
   claim result.size == trips.size
   claim every at, finding in result {
     outcome = trips[at].outcome(policy, now)
-    is_in_suspension = outcome.counts() and opened_during(finding.booking, announced, now)
+    is_in_suspension = outcome.is_riders_miss() and opened_during(finding.booking, announced, now)
     finding.booking == trips[at].booking
       and finding.outcome == (if is_in_suspension { :in_suspension } else { outcome })
   }
@@ -86,17 +88,17 @@ pub fn judge(trips: [Trip], announced: [Span], policy: Policy, now: Moment) -> L
   // A trip never counts if it's tied to a late ride, or to a miss, whoever caused that.
   claim every later in result {
     if later.counts() {
-      every outbound in trips { not lets_off(outbound, later.booking, trips, policy, now) }
+      every earlier in trips { not lets_off(earlier, later.booking, trips, policy, now) }
     }
   }
 
   // Nothing else is let off, and the trip that's named is one that does it, for the reason given.
   claim every later in result {
     if later.let_off_by is some(named) {
-      any outbound in trips {
-        name = outbound.booking.trip
-        is_missed = outbound.outcome(policy, now).is_miss()
-        lets_off(outbound, later.booking, trips, policy, now)
+      any earlier in trips {
+        name = earlier.booking.trip
+        is_missed = earlier.outcome(policy, now).is_miss()
+        lets_off(earlier, later.booking, trips, policy, now)
           and named == (if is_missed { :missed(name) } else { :late(name) })
       }
     }
@@ -107,12 +109,12 @@ pub fn judge(trips: [Trip], announced: [Span], policy: Policy, now: Moment) -> L
 }
 
 // A trip that lets off those that are tied to it.
-data Setback { booking: Booking, outbound: Outbound, finishes_outing: Bool }
+data Setback { booking: Booking, let_off: LetOff, finishes_outing: Bool }
 
 spec fn Setback.is_about(self, trip: Trip, trips: [Trip], policy: Policy, now: Moment) -> Bool {
   name = trip.booking.trip
   @booking == trip.booking
-    and @outbound == (if trip.outcome(policy, now).is_miss() { :missed(name) } else { :late(name) })
+    and @let_off == (if trip.outcome(policy, now).is_miss() { :missed(name) } else { :late(name) })
     and @finishes_outing == finishes_outing(trip, trips, policy, now)
 }
 
@@ -134,7 +136,7 @@ fn find_setbacks(trips: [Trip], policy: Policy, now: Moment) -> List<Setback> {
   starts = starts_named_by(troubled, trips)
   troubled
     .map(trip => setback_on(trip, starts, policy, now))
-    .sorted_by(each => (each.outbound is :late(_), each.booking.opens, each.booking.trip[..]))
+    .sorted_by(each => (each.let_off is :late(_), each.booking.opens, each.booking.trip[..]))
 }
 
 fn went_wrong(trip: Trip, policy: Policy, now: Moment) -> Bool {
@@ -147,7 +149,7 @@ fn setback_on(trip: Trip, starts: Starts, policy: Policy, now: Moment) -> Setbac
   outcome = trip.outcome(policy, now)
   Setback {
     booking: trip.booking,
-    outbound: if outcome.is_miss() { :missed(name) } else { :late(name) },
+    let_off: if outcome.is_miss() { :missed(name) } else { :late(name) },
     finishes_outing: outcome.is_passed_up() and ends_at_named_start(trip.booking, starts),
   }
 }
@@ -170,7 +172,7 @@ fn ends_at_named_start(booking: Booking, starts: Starts) -> Bool {
   booking.return_of is some(name) and starts.has((name, unicode.name_key(booking.to)))
 }
 
-// Each pair is judged by itself, and a tied trip may be the outbound trip of another. Sorting trips
+// Each pair is judged by itself, and a tied trip may be the earlier trip of another. Sorting trips
 // into fixed outings could get out of step, as when a log begins with a journey home, and then
 // count both halves of one. Only `return_of` can show which way is home.
 fn Setback.ties(self, later: Booking, policy: Policy) -> Bool {
@@ -185,13 +187,13 @@ fn judge_one(
   now: Moment,
 ) -> Finding {
   outcome = trip.outcome(policy, now)
-  if outcome.counts() and opened_during(trip.booking, announced, now) {
+  if outcome.is_riders_miss() and opened_during(trip.booking, announced, now) {
     return Finding { booking: trip.booking, outcome: :in_suspension }
   }
 
-  if outcome.counts() or outcome == :canceled_in_time {
+  if outcome.is_riders_miss() or outcome == :canceled_in_time {
     if setbacks.first_where(each => each.ties(trip.booking, policy)) is some(setback) {
-      return Finding { booking: trip.booking, outcome, let_off_by: setback.outbound }
+      return Finding { booking: trip.booking, outcome, let_off_by: setback.let_off }
     }
   }
 

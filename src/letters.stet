@@ -123,10 +123,10 @@ pub spec fn GivenLetter.allows(self, span: Span, appeals: [Appeal], policy: Poli
 pub fn last_given(rulings: [Ruling]) -> Moment? { rulings.last()?.letter.given }
 
 // Returns the longest suspension that a letter given at this time may announce.
-pub fn allowed_days(earlier: [Ruling], given: Moment, policy: Policy) -> Days {
+pub fn longest_suspension(earlier: [Ruling], given: Moment, policy: Policy) -> Days {
   claim policy.suspension_days.has(result)
 
-  policy.allowed_days(earlier.count(ruling => ruling.is_on_record(given, policy)))
+  policy.step_after(earlier.count(ruling => ruling.is_on_record(given, policy)))
 }
 
 pub fn Ruling.is_on_record(self, at: Moment, policy: Policy) -> Bool {
@@ -143,7 +143,7 @@ pub spec fn Effect.is_due(
   policy: Policy,
 ) -> Bool {
   opaque
-  length = min(letter.suspension_days, allowed_days(earlier, letter.given, policy)) * 24h
+  length = min(letter.suspension_days, longest_suspension(earlier, letter.given, policy)) * 24h
   timer = timer_for(letter, appeals, policy)
   is_earlier = is_from_earlier_policy(letter, policy)
   @stands()
@@ -174,7 +174,7 @@ fn GivenLetter.effect(
   if @given > @as_of + days(policy.review_days) { return :stale }
   if not @is_founded(last_given(earlier), findings, policy) { return :unfounded }
 
-  length = min(@suspension_days, allowed_days(earlier, @given, policy))
+  length = min(@suspension_days, longest_suspension(earlier, @given, policy))
   if length == 0 { return :warning }
   if not policy.is_in_force(@as_of) { return :earlier_policy }
 

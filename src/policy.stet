@@ -74,7 +74,7 @@ pub fn Policy.is_pattern(self, misses: Size, trips: Size) -> Bool {
 }
 
 // Returns the longest suspension for a rider who has this many earlier letters on record.
-pub fn Policy.allowed_days(self, letters_on_record: Size) -> Days {
+pub fn Policy.step_after(self, letters_on_record: Size) -> Days {
   claim @suspension_days.has(result)
 
   @suspension_days[min(letters_on_record, @suspension_days.size - 1)]

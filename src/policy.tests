@@ -23,7 +23,7 @@ test "a share is never rounded up to the threshold" {
 
 test "the last step of suspensions repeats" {
   policy = parse_policy(example)
-  expect [0, 1, 2, 3, 99].map(letters => Int(policy.allowed_days(letters))) == [0, 7, 14, 14, 14]
+  expect [0, 1, 2, 3, 99].map(letters => Int(policy.step_after(letters))) == [0, 7, 14, 14, 14]
 }
 
 test "a policy that can't be fair, or is mistyped, is refused" {

@@ -95,9 +95,9 @@ pub proof fn logged_appeal_holds_a_suspension(
 
 // Of two tied trips, a warning or a letter can only rest on one, since each needs its trips to
 // count. That holds for an old letter's period too, and for an outing that straddles two periods.
-pub proof fn an_outing_counts_once(case: Case, outbound: Trip, later: Trip) {
-  require case.history.trips.has(outbound), case.is_tied_to(later.booking, outbound)
-  claim not (case.counts(outbound) and case.counts(later))
+pub proof fn an_outing_counts_once(case: Case, earlier: Trip, later: Trip) {
+  require case.history.trips.has(earlier), case.is_tied_to(later.booking, earlier)
+  claim not (case.counts(earlier) and case.counts(later))
 }
 
 // Once a late vehicle has come for a rider who boards it, no trip that's tied to that ride counts,

@@ -49,8 +49,8 @@ fn section(heading: Str, rows: [List<Text>]) -> Text {
 fn trip_row(finding: Finding, review: Review, local: Zone) -> List<Text> {
   booking = finding.booking
   note = match finding.let_off_by {
-    some(:missed(outbound)) => ", on the return of missed trip {outbound}"
-    some(:late(outbound)) => ", on the return of late ride {outbound}"
+    some(:missed(earlier)) => ", on the return of missed trip {earlier}"
+    some(:late(earlier)) => ", on the return of late ride {earlier}"
     none if finding.counts() and not review.period.is_fresh(finding) => ", before the last letter"
     none => ""
   }

@@ -9,13 +9,13 @@ import ./policy { Days, Policy }
 import ./serving { Timer, after_waiting }
 import ./trips { Booking, Trip }
 
-// Says whether `later` soon goes on from where `outbound` ends, or back to where it starts.
-pub spec fn follows_by_places(later: Booking, outbound: Booking, policy: Policy) -> Bool {
+// Says whether `later` soon goes on from where `earlier` ends, or back to where it starts.
+pub spec fn follows_by_places(later: Booking, earlier: Booking, policy: Policy) -> Bool {
   opaque
-  later.opens > outbound.opens
-    and later.opens - outbound.opens <= policy.return_within_minutes * 1m
-    and (unicode.name_key(later.from) == unicode.name_key(outbound.to)
-      or unicode.name_key(later.to) == unicode.name_key(outbound.from))
+  later.opens > earlier.opens
+    and later.opens - earlier.opens <= policy.return_within_minutes * 1m
+    and (unicode.name_key(later.from) == unicode.name_key(earlier.to)
+      or unicode.name_key(later.to) == unicode.name_key(earlier.from))
 }
 
 // Says whether it names one of the rider's `trips`, and ends where that one starts.
@@ -61,7 +61,7 @@ spec fn Case.was_canceled_by_service(self, trip: Trip) -> Bool {
   any each in trip.cancellations { each.at <= @now and each.by == :service }
 }
 
-spec fn Case.was_canceled_by(self, trip: Trip, deadline: Moment) -> Bool {
+spec fn Case.was_canceled_no_later_than(self, trip: Trip, deadline: Moment) -> Bool {
   any each in trip.cancellations { each.at <= @now and each.at <= deadline }
 }
 
@@ -69,7 +69,10 @@ pub spec fn Case.was_canceled_in_time(self, trip: Trip) -> Bool {
   opaque
   not @was_ridden(trip)
     and not @was_canceled_by_service(trip)
-    and @was_canceled_by(trip, trip.booking.opens - @policy.late_cancellation_minutes * 1m)
+    and @was_canceled_no_later_than(
+      trip,
+      trip.booking.opens - @policy.late_cancellation_minutes * 1m,
+    )
 }
 
 // Whoever caused it.
@@ -100,10 +103,10 @@ pub spec fn Case.is_riders_miss(self, trip: Trip) -> Bool {
   @was_passed_up(trip) and every excuse in trip.excuses { excuse.at > @now }
 }
 
-pub spec fn Case.is_tied_to(self, later: Booking, outbound: Trip) -> Bool {
-  finishes_outing = goes_home(outbound.booking, @history.trips) and @was_passed_up(outbound)
-  later.return_of == outbound.booking.trip
-    or (follows_by_places(later, outbound.booking, @policy) and not finishes_outing)
+pub spec fn Case.is_tied_to(self, later: Booking, earlier: Trip) -> Bool {
+  finishes_outing = goes_home(earlier.booking, @history.trips) and @was_passed_up(earlier)
+  later.return_of == earlier.booking.trip
+    or (follows_by_places(later, earlier.booking, @policy) and not finishes_outing)
 }
 
 pub spec fn Case.was_picked_up_late(self, trip: Trip) -> Bool {
@@ -114,8 +117,8 @@ pub spec fn Case.was_picked_up_late(self, trip: Trip) -> Bool {
 }
 
 pub spec fn Case.is_let_off(self, trip: Trip) -> Bool {
-  any outbound in @history.trips {
-    (@was_missed(outbound) or @was_picked_up_late(outbound)) and @is_tied_to(trip.booking, outbound)
+  any earlier in @history.trips {
+    (@was_missed(earlier) or @was_picked_up_late(earlier)) and @is_tied_to(trip.booking, earlier)
   }
 }
 

@@ -6,8 +6,8 @@ import ./appeals { Appeal, Span, are_as_of }
 import ./history { History }
 import ./journeys { Finding, judge, opened_during }
 import ./letters {
-  GivenLetter, Ruling, allowed_days, announced_spans, are_announced_by, are_in_order, last_given,
-  names_in_post, rule_on, sort_letters,
+  GivenLetter, Ruling, longest_suspension, announced_spans, are_announced_by, are_in_order,
+  last_given, names_in_post, rule_on, sort_letters,
 }
 import ./periods { Period }
 import ./policy { Days, Policy }
@@ -130,10 +130,10 @@ pub fn review_rider(history: History, policy: Policy, now: Moment) -> Review {
 
   // Two trips never both count if one is tied to the other.
   claim every later in result.findings {
-    every outbound in result.findings {
-      if later.counts() and outbound.counts() {
+    every earlier in result.findings {
+      if later.counts() and earlier.counts() {
         any trip in history.trips {
-          case.agrees_with(outbound, trip) and not case.is_tied_to(later.booking, trip)
+          case.agrees_with(earlier, trip) and not case.is_tied_to(later.booking, trip)
         }
       }
     }
@@ -310,7 +310,7 @@ pub fn review_rider(history: History, policy: Policy, now: Moment) -> Review {
   given = known.letters.filter_map(letter => letter.if_given())
   announced = announced_spans(given, known.appeals, policy)
   all_findings = judge(known.trips, announced, policy, now)
-  proof suspensions_are_found(case, known.appeals, announced)
+  proof trips_in_suspension_are_marked(case, known.appeals, announced)
   proof trips_are_judged(case, known.trips, announced, all_findings)
   rulings = rule_on(given, all_findings, known.appeals, policy)
 
@@ -333,7 +333,7 @@ pub fn review_rider(history: History, policy: Policy, now: Moment) -> Review {
   proof no_shows_count(case, findings)
 
   warning: Warning? = if policy.is_pattern(misses, trips) {
-    Warning { trips: listed, suspension_days: allowed_days(rulings, now, policy) }
+    Warning { trips: listed, suspension_days: longest_suspension(rulings, now, policy) }
   } else {
     none
   }

@@ -51,7 +51,9 @@ pub table Outcome     | cause: Cause    | description: Str {
 }
 
 pub fn Outcome.is_miss(self) -> Bool { @cause != :not_missed }
-pub fn Outcome.counts(self) -> Bool { @cause == :rider }
+
+// Such a miss may still be let off, so it's `Finding.counts` that says whether it counts.
+pub fn Outcome.is_riders_miss(self) -> Bool { @cause == :rider }
 
 // Says whether the service did its part, and the rider didn't take the trip, whatever their reason.
 pub fn Outcome.is_passed_up(self) -> Bool { @cause is :rider | :beyond_control }
@@ -68,11 +70,11 @@ pub spec fn Trip.was_served_properly(self, policy: Policy) -> Bool {
 // `in_suspension`, since that takes the rider's letters.
 pub fn Trip.outcome(self, policy: Policy, now: Moment) -> Outcome {
   // A miss never counts if a vehicle came outside its window or left too soon.
-  claim if result.counts() { @was_served_properly(policy) }
+  claim if result.is_riders_miss() { @was_served_properly(policy) }
 
   // Nor does a trip that may yet be ridden, or that was ridden, excused, canceled by the service or
   // canceled in time.
-  claim if result.counts() {
+  claim if result.is_riders_miss() {
     @excuses.is_empty()
       and (every visit in @visits { not visit.boarded and visit.left <= now })
       and every cancellation in @cancellations {
@@ -82,7 +84,7 @@ pub fn Trip.outcome(self, policy: Policy, now: Moment) -> Outcome {
   }
 
   // If no vehicle came, it only counts if the rider gave up the trip before the window closed.
-  claim if result.counts() and @visits.is_empty() {
+  claim if result.is_riders_miss() and @visits.is_empty() {
     any cancellation in @cancellations { cancellation.at < @booking.closes }
   }
 

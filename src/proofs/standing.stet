@@ -3,7 +3,7 @@ part of standing
 
 proof fn trip_is_judged(case: Case, trip: Trip, known: Trip) {
   require known.is_as_of(trip, case.now)
-  claim known.outcome(case.policy, case.now).counts() == case.is_riders_miss(trip)
+  claim known.outcome(case.policy, case.now).is_riders_miss() == case.is_riders_miss(trip)
   claim known.outcome(case.policy, case.now).is_miss() == case.was_missed(trip)
   claim (known.outcome(case.policy, case.now) == :canceled_in_time)
     == case.was_canceled_in_time(trip)
@@ -16,16 +16,18 @@ spec fn are_judged(case: Case, findings: [Finding]) -> Bool {
     and every at, finding in findings { case.agrees_with(finding, case.history.trips[at]) }
 }
 
-spec fn are_found(case: Case, announced: [Span]) -> Bool {
+// Says whether the trips that opened in these spans are just those that the rules put in a
+// suspension.
+spec fn marks_trips_in_suspension(case: Case, announced: [Span]) -> Bool {
   every trip in case.history.trips {
     opened_during(trip.booking, announced, case.now) == case.was_in_suspension(trip)
   }
 }
 
-proof fn suspensions_are_found(case: Case, appeals: [Appeal], announced: [Span]) {
+proof fn trips_in_suspension_are_marked(case: Case, appeals: [Appeal], announced: [Span]) {
   require are_as_of(appeals, case.history.appeals, case.now)
   require are_announced_by(announced, case.given_letters(), appeals, case.policy)
-  claim are_found(case, announced)
+  claim marks_trips_in_suspension(case, announced)
 
   prove every at: Moment {
     every letter in case.given_letters() {
@@ -43,7 +45,7 @@ proof fn suspensions_are_found(case: Case, appeals: [Appeal], announced: [Span])
 
 proof fn trips_are_judged(case: Case, known: [Trip], announced: [Span], findings: [Finding]) {
   require known.size == case.history.trips.size, findings.size == known.size
-  require are_found(case, announced)
+  require marks_trips_in_suspension(case, announced)
   require every at, trip in known { trip.is_as_of(case.history.trips[at], case.now) }
   require every at, finding in findings {
     finding.is_about(known[at], known, announced, case.policy, case.now)
@@ -53,7 +55,7 @@ proof fn trips_are_judged(case: Case, known: [Trip], announced: [Span], findings
 
   prove every at, trip in case.history.trips {
     known[at].booking == trip.booking
-      and known[at].outcome(case.policy, case.now).counts() == case.is_riders_miss(trip)
+      and known[at].outcome(case.policy, case.now).is_riders_miss() == case.is_riders_miss(trip)
       and known[at].outcome(case.policy, case.now).is_miss() == case.was_missed(trip)
       and (known[at].outcome(case.policy, case.now) == :canceled_in_time)
         == case.was_canceled_in_time(trip)
@@ -202,7 +204,7 @@ proof fn letter_is_judged(
 
 proof fn step_is_found(case: Case, earlier: [Ruling], given: Moment) {
   require stand_rightly(case, earlier)
-  claim allowed_days(earlier, given, case.policy) == case.step(given, letters_of(earlier))
+  claim longest_suspension(earlier, given, case.policy) == case.step(given, letters_of(earlier))
 }
 
 proof fn letters_are_judged(case: Case, findings: [Finding], appeals: [Appeal], rulings: [Ruling]) {
@@ -399,10 +401,10 @@ proof fn only_misses_count(case: Case, findings: [Finding]) {
   }
 
   claim every later in findings {
-    every outbound in findings {
-      if later.counts() and outbound.counts() {
+    every earlier in findings {
+      if later.counts() and earlier.counts() {
         any trip in case.history.trips {
-          case.agrees_with(outbound, trip) and not case.is_tied_to(later.booking, trip)
+          case.agrees_with(earlier, trip) and not case.is_tied_to(later.booking, trip)
         }
       }
     }
