@@ -52,7 +52,7 @@ pub fn json_report(review: Review, policy: Policy) -> Text {
       .filter(finding => finding.outcome.is_miss())
       .map(finding => trip_entry(finding, review.period.may_list(finding, policy))),
     letters: review.rulings.map(ruling => LetterEntry {
-      letter: ruling.letter.letter,
+      letter: ruling.letter.logged.letter,
       effect: ruling.effect,
     }),
     in_post: if review.in_post.is_empty() { none } else { review.in_post },

@@ -23,26 +23,11 @@ pub data Letter is Json {
     "the letter was given before the review that it reports"
 
 // A letter that has reached its rider. No other kind can be ruled on.
-pub data GivenLetter {
-  letter: Name,
-  rider: Name,
-  as_of: Moment,
-  given: Moment,
-  trips: List<Name>,
-  suspension_days: Days = 0,
-  suspension_from: Moment? = none,
-} where as_of <= given
+pub data GivenLetter { logged: Letter, given: Moment } where logged.given == given
 
 pub fn Letter.if_given(self) -> GivenLetter? {
-  GivenLetter {
-    letter: @letter,
-    rider: @rider,
-    as_of: @as_of,
-    given: try @given,
-    trips: @trips,
-    suspension_days: @suspension_days,
-    suspension_from: @suspension_from,
-  }
+  given = try @given
+  GivenLetter { logged: self, given }
 }
 
 // Returns the names of the letters that are on their way, in order. The letters are as they were
@@ -100,22 +85,25 @@ pub fn GivenLetter.is_founded(
   findings: [Finding],
   policy: Policy,
 ) -> Bool {
-  period = Period { as_of: @as_of, last_letter }
-  misses =
-    findings.count(finding => period.may_list(finding, policy) and @trips.has(finding.booking.trip))
+  period = Period { as_of: @logged.as_of, last_letter }
+  misses = findings.count(
+    finding => period.may_list(finding, policy) and @logged.trips.has(finding.booking.trip)
+  )
   policy.is_pattern(misses, period.count_trips(findings, policy))
 }
 
 // What the rider is owed before and during the suspension that this letter announces.
 pub spec fn GivenLetter.allows(self, span: Span, appeals: [Appeal], policy: Policy) -> Bool {
-  @suspension_days > 0
+  @logged.suspension_days > 0
     and span.from >= @given + policy.notice_days * 24h
-    and (@suspension_from is none or (@suspension_from is some(date) and span.from >= date))
+    and (@logged.suspension_from is none
+      or (@logged.suspension_from is some(date) and span.from >= date))
     and span.is_on_the_hour(policy.day_start_hour)
-    and span.until <= span.from + @suspension_days * 24h
+    and span.until <= span.from + @logged.suspension_days * 24h
     and (any step in policy.suspension_days { span.until <= span.from + step * 24h })
     and every appeal in appeals {
-      appeal.is_clear_of(span, policy.days_after_appeal * 24h) and not appeal.overturns(@letter)
+      appeal.is_clear_of(span, policy.days_after_appeal * 24h)
+        and not appeal.overturns(@logged.letter)
     }
 }
 
@@ -143,12 +131,13 @@ pub spec fn Effect.is_due(
   policy: Policy,
 ) -> Bool {
   opaque
-  length = min(letter.suspension_days, longest_suspension(earlier, letter.given, policy)) * 24h
+  length =
+    min(letter.logged.suspension_days, longest_suspension(earlier, letter.given, policy)) * 24h
   timer = timer_for(letter, appeals, policy)
   is_earlier = is_from_earlier_policy(letter, policy)
   @stands()
-      == (not (any appeal in appeals { appeal.overturns(letter.letter) })
-        and letter.given - letter.as_of <= policy.review_days * 24h
+      == (not (any appeal in appeals { appeal.overturns(letter.logged.letter) })
+        and letter.given - letter.logged.as_of <= policy.review_days * 24h
         and letter.is_founded(last_given(earlier), findings, policy))
     and match self {
       :overturned | :stale | :unfounded => true
@@ -170,13 +159,13 @@ fn GivenLetter.effect(
   claim if result.stands() { @is_founded(last_given(earlier), findings, policy) }
   claim if result is :suspension(span) { @allows(span, appeals, policy) }
 
-  if appeals.any(appeal => appeal.overturns(@letter)) { return :overturned }
-  if @given > @as_of + days(policy.review_days) { return :stale }
+  if appeals.any(appeal => appeal.overturns(@logged.letter)) { return :overturned }
+  if @given > @logged.as_of + days(policy.review_days) { return :stale }
   if not @is_founded(last_given(earlier), findings, policy) { return :unfounded }
 
-  length = min(@suspension_days, longest_suspension(earlier, @given, policy))
+  length = min(@logged.suspension_days, longest_suspension(earlier, @given, policy))
   if length == 0 { return :warning }
-  if not policy.is_in_force(@as_of) { return :earlier_policy }
+  if not policy.is_in_force(@logged.as_of) { return :earlier_policy }
 
   span = @schedule_for(length, appeals, policy).last else return :held
   :suspension(span)
@@ -184,7 +173,12 @@ fn GivenLetter.effect(
 
 fn GivenLetter.schedule_for(self, length: Days, appeals: [Appeal], policy: Policy) -> Schedule {
   end_of_notice = @given + days(policy.notice_days)
-  earliest = if @suspension_from is some(date) { max(date, end_of_notice) } else { end_of_notice }
+  earliest = if @logged.suspension_from is some(date) {
+    max(date, end_of_notice)
+  } else {
+    end_of_notice
+  }
+
   schedule(earliest, days(length), appeals, days(policy.days_after_appeal), policy.day_start_hour)
 }
 
@@ -197,7 +191,7 @@ pub spec fn are_announced_by(
   opaque
   every at: Moment {
     (any span in spans { span.has(at) }) == any letter in letters {
-      timer_for(letter, appeals, policy).keeps_off(letter.suspension_days * 24h, at)
+      timer_for(letter, appeals, policy).keeps_off(letter.logged.suspension_days * 24h, at)
     }
   }
 }
@@ -208,7 +202,7 @@ pub fn announced_spans(letters: [GivenLetter], appeals: [Appeal], policy: Policy
   claim are_announced_by(result, letters, appeals, policy)
 
   letters.flat_map(
-    letter => letter.schedule_for(letter.suspension_days, appeals, policy).stretches()
+    letter => letter.schedule_for(letter.logged.suspension_days, appeals, policy).stretches()
   )
 }
 
@@ -216,13 +210,14 @@ pub fn announced_spans(letters: [GivenLetter], appeals: [Appeal], policy: Policy
 pub spec fn are_in_order(rulings: [Ruling], letters: [GivenLetter]) -> Bool {
   is_permutation(rulings.map(ruling => ruling.letter), letters) and every at, ruling in rulings {
     every earlier in rulings[..at] {
-      (earlier.letter.given, earlier.letter.letter) <= (ruling.letter.given, ruling.letter.letter)
+      (earlier.letter.given, earlier.letter.logged.letter)
+        <= (ruling.letter.given, ruling.letter.logged.letter)
     }
   }
 }
 
 pub fn sort_letters(letters: [GivenLetter]) -> List<GivenLetter> {
-  letters.sorted_by(letter => (letter.given, letter.letter[..]))
+  letters.sorted_by(letter => (letter.given, letter.logged.letter[..]))
 }
 
 // Rules on one rider's letters, in the order in which they were given.

@@ -613,7 +613,7 @@ test "a draft that's logged and comes in time stands, with just the dates that i
 
     for later in [given, given + 1000h] {
       ruling = review_rider(history, policy, later).rulings.last() else panic("it has been given")
-      expect (ruling.letter.letter, ruling.effect) == (draft.letter.letter, promised)
+      expect (ruling.letter.logged.letter, ruling.effect) == (draft.letter.letter, promised)
     }
   }
 }

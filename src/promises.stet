@@ -151,7 +151,7 @@ pub proof fn a_trip_while_suspended_never_counts(case: Case, trip: Trip) {
   // A letter that suspended them then has still been given, and announced at least as many days.
   opens = trip.booking.opens
   prove any letter in given_by(case.history.letters, opens) {
-    case.timer(letter).keeps_off(letter.suspension_days * 24h, opens)
+    case.timer(letter).keeps_off(letter.logged.suspension_days * 24h, opens)
   }
 
   prove every letter in given_by(case.history.letters, opens) { case.given_letters().has(letter) }
@@ -190,11 +190,11 @@ pub proof fn never_longer_than_announced(
       }
   }
 
-  claim moments.size <= (letter.suspension_days * 24h).micros()
+  claim moments.size <= (letter.logged.suspension_days * 24h).micros()
 
   timer = Case { history, policy, now: letter.given }.timer(letter)
-  prove every now in moments { timer.is_serving(letter.suspension_days * 24h, now) }
-  parts_add_up(timer, letter.suspension_days * 24h, moments)
+  prove every now in moments { timer.is_serving(letter.logged.suspension_days * 24h, now) }
+  parts_add_up(timer, letter.logged.suspension_days * 24h, moments)
 }
 
 // Nobody is stranded: if a rider is suspended at some time in a service day, their suspension
@@ -286,7 +286,7 @@ pub proof fn only_given_letters_suspend(history: History, policy: Policy, now: M
   require policy.is_in_force(now)
   claim every ruling in review_rider(history, policy, now).rulings {
     any letter in history.letters {
-      letter.letter == ruling.letter.letter and letter.given is some(given) and given <= now
+      letter.letter == ruling.letter.logged.letter and letter.given is some(given) and given <= now
     }
   }
 }
@@ -316,16 +316,20 @@ pub proof fn earlier_letters_suspend_nobody(
 
   spec review = review_rider(history, policy, now)
   claim every ruling in review.rulings {
-    if ruling.effect is :suspension(_) | :held { ruling.letter.as_of >= since }
+    if ruling.effect is :suspension(_) | :held { ruling.letter.logged.as_of >= since }
   }
 
   claim if review.standing is :suspended(_) {
-    any ruling in review.rulings { ruling.letter.as_of >= since and ruling.suspends_at(now) }
+    any ruling in review.rulings {
+      ruling.letter.logged.as_of >= since and ruling.suspends_at(now)
+    }
   }
 
   claim if review.standing is :suspension_ahead(span) {
     any ruling in review.rulings {
-      ruling.letter.as_of >= since and ruling.effect is :suspension(own) and own.from == span.from
+      ruling.letter.logged.as_of >= since
+        and ruling.effect is :suspension(own)
+        and own.from == span.from
     }
   }
 }

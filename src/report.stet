@@ -35,8 +35,8 @@ pub fn text_report(review: Review, policy: Policy, local: Zone) -> Text {
 }
 
 fn letter_row(ruling: Ruling, local: Zone) -> List<Text> {
-  letter = ruling.letter
-  [letter.letter, "given {when(letter.given, local)}", describe_effect(ruling.effect, local)]
+  given = "given {when(ruling.letter.given, local)}"
+  [ruling.letter.logged.letter, given, describe_effect(ruling.effect, local)]
 }
 
 fn section(heading: Str, rows: [List<Text>]) -> Text {

@@ -30,15 +30,7 @@ pub spec fn goes_home(booking: Booking, trips: [Trip]) -> Bool {
 pub spec fn given_at(letter: Letter, given: Moment) -> GivenLetter {
   require letter.as_of <= given
 
-  GivenLetter {
-    letter: letter.letter,
-    rider: letter.rider,
-    as_of: letter.as_of,
-    given,
-    trips: letter.trips,
-    suspension_days: letter.suspension_days,
-    suspension_from: letter.suspension_from,
-  }
+  GivenLetter { logged: Letter { ..letter, given }, given }
 }
 
 // Returns the letters that had reached the rider by this time.
@@ -127,7 +119,7 @@ pub spec fn Case.is_let_off(self, trip: Trip) -> Bool {
 pub spec fn Case.was_in_suspension(self, trip: Trip) -> Bool {
   opaque
   trip.booking.opens <= @now and any letter in @given_letters() {
-    @timer(letter).keeps_off(letter.suspension_days * 24h, trip.booking.opens)
+    @timer(letter).keeps_off(letter.logged.suspension_days * 24h, trip.booking.opens)
   }
 }
 
@@ -189,7 +181,7 @@ pub spec fn Case.is_last_letter(self, last: Moment?) -> Bool {
 
 pub spec fn Case.was_overturned(self, letter: GivenLetter) -> Bool {
   any appeal in @history.appeals {
-    appeal.letter == letter.letter
+    appeal.letter == letter.logged.letter
       and appeal.filed <= @now
       and appeal.decision is some(decision)
       and decision.at <= @now
@@ -235,17 +227,20 @@ pub spec fn Case.is_first_clear_moment(self, from: Moment, earliest: Moment) -> 
 
 // From here on, `earlier` is the letters that came before the one in question, in order.
 pub spec fn Case.supports(self, trip: Trip, letter: GivenLetter, earlier: [GivenLetter]) -> Bool {
-  letter.trips.has(trip.booking.trip)
+  letter.logged.trips.has(trip.booking.trip)
     and @counts(trip)
-    and @is_in_period(trip, letter.as_of)
+    and @is_in_period(trip, letter.logged.as_of)
     and every each in earlier { trip.booking.opens > each.given }
 }
 
 pub spec fn Case.stands(self, letter: GivenLetter, earlier: [GivenLetter]) -> Bool {
   opaque
   not @was_overturned(letter)
-    and letter.given - letter.as_of <= @policy.review_days * 24h
-    and @is_pattern(@history.trips.count(trip => @supports(trip, letter, earlier)), letter.as_of)
+    and letter.given - letter.logged.as_of <= @policy.review_days * 24h
+    and @is_pattern(
+      @history.trips.count(trip => @supports(trip, letter, earlier)),
+      letter.logged.as_of,
+    )
 }
 
 // Returns the policy's step for a letter that's given at this time.
@@ -259,20 +254,20 @@ pub spec fn Case.step(self, given: Moment, earlier: [GivenLetter]) -> Days {
 }
 
 pub spec fn is_from_earlier_policy(letter: GivenLetter, policy: Policy) -> Bool {
-  policy.in_force_from is some(since) and letter.as_of < since
+  policy.in_force_from is some(since) and letter.logged.as_of < since
 }
 
 // Returns how long a letter suspends the rider for, in all.
 pub spec fn Case.sentence(self, letter: GivenLetter, earlier: [GivenLetter]) -> Duration {
   if not @stands(letter, earlier) or is_from_earlier_policy(letter, @policy) { return 0s }
-  min(letter.suspension_days, @step(letter.given, earlier)) * 24h
+  min(letter.logged.suspension_days, @step(letter.given, earlier)) * 24h
 }
 
 // A suspension's clock waits for the end of the notice period, for any date that was announced, and
 // then for a service day to begin.
 pub spec fn clock_start(letter: GivenLetter, policy: Policy) -> Moment {
   end_of_notice = letter.given + policy.notice_days * 24h
-  earliest = if letter.suspension_from is some(date) and date > end_of_notice {
+  earliest = if letter.logged.suspension_from is some(date) and date > end_of_notice {
     date
   } else {
     end_of_notice

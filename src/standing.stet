@@ -145,14 +145,14 @@ pub fn review_rider(history: History, policy: Policy, now: Moment) -> Review {
     if ruling.effect is :suspension(span) {
       case.given_letters().has(ruling.letter)
         and ruling.letter.given + policy.notice_days * 24h <= span.from
-        and span.until <= span.from + ruling.letter.suspension_days * 24h
+        and span.until <= span.from + ruling.letter.logged.suspension_days * 24h
         and any step in policy.suspension_days { span.until <= span.from + step * 24h }
     }
   }
 
   // However early a letter comes, its suspension never starts before the date that it gave.
   claim every ruling in result.rulings {
-    if ruling.effect is :suspension(span) and ruling.letter.suspension_from is some(date) {
+    if ruling.effect is :suspension(span) and ruling.letter.logged.suspension_from is some(date) {
       date <= span.from
     }
   }

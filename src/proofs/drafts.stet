@@ -60,14 +60,14 @@ proof fn new_letter_comes_last(case: Case, later: Case, letter: Letter, given: M
 
 proof fn names_stay_distinct(letters: [Letter], now: Moment) {
   require letters.all_distinct(letter => letter.letter)
-  claim given_by(letters, now).all_distinct(letter => letter.letter)
+  claim given_by(letters, now).all_distinct(letter => letter.logged.letter)
 
   if letters.size > 0 { names_stay_distinct(letters[..letters.size - 1], now) }
 }
 
 proof fn latest_sorts_last(letters: [GivenLetter], latest: GivenLetter) {
   require letters.size < Size.max_items(), every each in letters { each.given < latest.given }
-  require letters.all_distinct(letter => letter.letter)
+  require letters.all_distinct(letter => letter.logged.letter)
   claim sort_letters(letters + [latest]) == sort_letters(letters) + [latest]
 }
 
@@ -101,11 +101,11 @@ proof fn old_letter_stays(
   other: GivenLetter,
   earlier: [GivenLetter],
 ) {
-  require only_adds(later, case, letter, given), other.as_of <= case.now
+  require only_adds(later, case, letter, given), other.logged.as_of <= case.now
   claim later.stands(other, earlier) == case.stands(other, earlier)
 
   verdicts_stay(case, later, letter, given)
-  prove later.count_trips(other.as_of) == case.count_trips(other.as_of)
+  prove later.count_trips(other.logged.as_of) == case.count_trips(other.logged.as_of)
 }
 
 // A letter that comes early finds no fewer on the record.

@@ -49,8 +49,8 @@ proof fn announced_days_agree(won: Case, lost: Case, trip: Trip) {
   claim won.was_in_suspension(trip) == lost.was_in_suspension(trip)
 
   prove every letter in won.given_letters() {
-    won.timer(letter).keeps_off(letter.suspension_days * 24h, trip.booking.opens)
-      == lost.timer(letter).keeps_off(letter.suspension_days * 24h, trip.booking.opens)
+    won.timer(letter).keeps_off(letter.logged.suspension_days * 24h, trip.booking.opens)
+      == lost.timer(letter).keeps_off(letter.logged.suspension_days * 24h, trip.booking.opens)
   } by {
     timers_agree(won.timer(letter), lost.timer(letter), trip.booking.opens)
   }

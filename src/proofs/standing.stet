@@ -32,8 +32,8 @@ proof fn trips_in_suspension_are_marked(case: Case, appeals: [Appeal], announced
   prove every at: Moment {
     every letter in case.given_letters() {
       if at <= case.now {
-        Timer { ..case.timer(letter), appeals }.keeps_off(letter.suspension_days * 24h, at)
-          == case.timer(letter).keeps_off(letter.suspension_days * 24h, at)
+        Timer { ..case.timer(letter), appeals }.keeps_off(letter.logged.suspension_days * 24h, at)
+          == case.timer(letter).keeps_off(letter.logged.suspension_days * 24h, at)
       }
     }
   } by {
@@ -175,7 +175,7 @@ proof fn letter_is_judged(
   claim ruling.effect.stands() == case.stands(ruling.letter, letters_of(earlier))
 
   letter = ruling.letter
-  period = Period { as_of: letter.as_of, last_letter: last_given(earlier) }
+  period = Period { as_of: letter.logged.as_of, last_letter: last_given(earlier) }
   prove every trip in case.history.trips {
     (every each in letters_of(earlier) { trip.booking.opens > each.given })
       == (earlier.size == 0 or trip.booking.opens > earlier[earlier.size - 1].letter.given)
@@ -184,17 +184,17 @@ proof fn letter_is_judged(
   same_choice(
     findings,
     case.history.trips,
-    each => period.may_list(each, case.policy) and letter.trips.has(each.booking.trip),
+    each => period.may_list(each, case.policy) and letter.logged.trips.has(each.booking.trip),
     trip => case.supports(trip, letter, letters_of(earlier)),
   )
   same_choice(
     findings,
     case.history.trips,
     each => each.is_in_share() and period.covers(each, case.policy),
-    trip => case.is_in_period(trip, letter.as_of) and case.is_in_share(trip),
+    trip => case.is_in_period(trip, letter.logged.as_of) and case.is_in_share(trip),
   )
   prove case.was_overturned(letter)
-      == any appeal in appeals { appeal.overturns(letter.letter) } by {
+      == any appeal in appeals { appeal.overturns(letter.logged.letter) } by {
     unfold are_as_of(appeals, case.history.appeals, case.now)
   }
 
@@ -443,7 +443,7 @@ proof fn notice_was_given(case: Case, appeals: [Appeal], rulings: [Ruling]) {
     if ruling.effect is :suspension(span) {
       case.given_letters().has(ruling.letter)
         and ruling.letter.given + case.policy.notice_days * 24h <= span.from
-        and span.until <= span.from + ruling.letter.suspension_days * 24h
+        and span.until <= span.from + ruling.letter.logged.suspension_days * 24h
         and any step in case.policy.suspension_days { span.until <= span.from + step * 24h }
     }
   }
