@@ -1,6 +1,6 @@
 // Appeals, and how they hold a suspension.
 import json { Json }
-import ./policy { Hour }
+import ./policy { Days, Hour, Policy, days }
 import ./service_days { in_whole_days, next_day_start }
 import ./serving {
   Timer, after_waiting, day_length, is_on_the_hour, is_over_from, keeps_off_between, runs_between,
@@ -42,14 +42,6 @@ pub data Span is Json { from: Moment, until: Moment }
 
 pub fn Span.has(self, at: Moment) -> Bool { @from <= at < @until }
 
-// The stretches of a suspension that appeals cut short, and its last, unless that's waiting for a
-// decision.
-pub data Schedule { cut_short: List<Span>, last: Span? }
-
-pub fn Schedule.stretches(self) -> List<Span> {
-  if @last is some(span) { @cut_short + [span] } else { @cut_short }
-}
-
 // Says whether the appeal was over in good time for the span, or only came after it.
 pub spec fn Appeal.is_clear_of(self, span: Span, grace: Duration) -> Bool {
   @filed >= span.until or (@decision is some(decision) and decision.at + grace <= span.from)
@@ -82,87 +74,128 @@ pub spec fn Span.is_last_of(self, timer: Timer, length: Duration) -> Bool {
     })
 }
 
-// Works out when a suspension is served. Its clock stops when an appeal is filed, and starts again
-// `grace` after the decision. Each start waits for a service day to begin. A part of a day that's
-// left at the end isn't served, since finishing that day would take longer than `length`.
-pub fn schedule(
-  earliest: Moment,
-  length: Duration,
-  appeals: [Appeal],
-  grace: Duration,
-  day_start: Hour?,
-) -> Schedule {
-  require length >= 0s
+// The notice of a suspension, as a letter gave it, or as a draft would.
+pub data Notice { given: Moment, length: Days, announced_start: Moment? = none } where length > 0
 
-  claim if result.last is some(span) { span.from >= earliest and span.until <= span.from + length }
-  claim if result.last is some(span) {
+pub fn Notice.earliest_start(self, policy: Policy) -> Moment {
+  end_of_notice = @given + days(policy.notice_days)
+  if @announced_start is some(date) { max(date, end_of_notice) } else { end_of_notice }
+}
+
+pub data Schedule {
+  // Just the times at which the suspension keeps the rider off.
+  kept_off: List<Span>,
+  // The dates to show, which are the whole service days of its last stretch. There are none while
+  // an appeal holds it.
+  dates: Span?,
+}
+
+// Works out when a suspension is served, for a ruling or for a draft. Each appeal ends one stretch
+// of it, and the rest follows the decision.
+pub fn schedule(notice: Notice, appeals: [Appeal], policy: Policy) -> Schedule {
+  spec earliest = notice.earliest_start(policy)
+  spec length = notice.length * 24h
+  spec grace = policy.days_after_appeal * 24h
+  spec day_start = policy.day_start_hour
+  spec timer = Timer { start: after_waiting(earliest, day_start), appeals, grace, day_start }
+
+  claim if result.dates is some(span) { span.from >= earliest and span.until <= span.from + length }
+  claim if result.dates is some(span) {
     every appeal in appeals { appeal.is_clear_of(span, grace) }
   }
 
   // What was served before this stretch, and the stretch itself, make up the whole length, to
   // within a service day.
-  spec timer = Timer { start: after_waiting(earliest, day_start), appeals, grace, day_start }
-  claim if result.last is some(span) { span.is_last_of(timer, length) }
+  claim if result.dates is some(span) { span.is_last_of(timer, length) }
 
   // The stretches have just the moments at which it's being served.
   claim every at: Moment {
-    (any span in result.stretches() { span.has(at) }) == timer.keeps_off(length, at)
+    (any span in result.kept_off { span.has(at) }) == timer.keeps_off(length, at)
   }
 
   // Nothing but an appeal puts it off.
-  claim if result.last is none {
+  claim if result.dates is none {
     any appeal in appeals { appeal.decision is none }
   }
 
-  claim if appeals.is_empty() and (day_start is none or length % 24h == 0s) {
-    result.last == Span { from: timer.start, until: timer.start + length }
+  claim if appeals.is_empty() {
+    result.dates == Span { from: timer.start, until: timer.start + length }
   }
 
+  var stretch = Stretch(notice.earliest_start(policy), days(notice.length), policy)
+  var kept_off = List<Span>()
   in_order = appeals.sorted_by(appeal => appeal.filed)
-  var from = next_day_start(earliest, day_start), remaining = length, cut_short = List<Span>()
   for index, appeal in in_order {
     invariant every done in in_order[..index] {
-      done.decision is some(decided) and timer.restart(done.filed, decided) <= from
+      done.decision is some(decided) and timer.restart(done.filed, decided) <= stretch.from
     }
 
-    invariant from >= timer.start and is_on_the_hour(from, day_start) and remaining >= 0s
+    invariant stretch.from == timer.start or any each in appeals {
+      each.decision is some(decided) and stretch.from == timer.restart(each.filed, decided)
+    }
+
+    invariant stretch.from >= timer.start and is_on_the_hour(stretch.from, day_start)
+    invariant stretch.length == in_whole_days(stretch.to_serve, day_start) and stretch.length > 0s
 
     // What has been served and what remains always make up the length.
-    invariant timer.served(from) + remaining.micros() == length.micros()
+    invariant timer.served(stretch.from) + stretch.to_serve.micros() == length.micros()
 
     invariant every at: Moment {
-      (any span in cut_short { span.has(at) }) == (at < from and timer.keeps_off(length, at))
+      (any span in kept_off { span.has(at) }) == (at < stretch.from and timer.keeps_off(length, at))
     }
 
-    until = from + in_whole_days(remaining, day_start)
-    if appeal.filed >= until { break }
-
-    if appeal.filed > from {
-      cut_short.push(Span { from, until: appeal.filed })
-      proof runs_between(timer, from, appeal.filed)
-      proof keeps_off_between(timer, length, from, appeal.filed)
-      served = appeal.filed - from
-      remaining -= served
-
-      // An appeal on the last day leaves nothing to start again, so this stretch is the last.
-      if in_whole_days(remaining, day_start) == 0s {
-        proof is_over_from(timer, length, appeal.filed)
-        is_held = appeals.any(each => each.filed < until and each.decision is none)
-        last = Span { from, until: from + in_whole_days(served, day_start) }
-        return Schedule { cut_short, last: if is_held { none } else { last } }
-      }
-
-      from = appeal.filed
-    }
-
-    decision = appeal.decision else return Schedule { cut_short, last: none }
-    proof stops_between(timer, from, max(from, timer.restart(appeal.filed, decision)))
-    from = next_day_start(max(from, decision.at + grace), day_start)
+    stretch = stretch.stopped_at(appeal.filed)
+    rest = stretch.rest_after(appeal, policy) else break
+    proof runs_between(timer, stretch.from, stretch.until())
+    proof keeps_off_between(timer, length, stretch.from, stretch.until())
+    proof stops_between(timer, stretch.until(), rest.from)
+    if stretch.length > 0s { kept_off.push(stretch.span()) }
+    stretch = rest
   }
 
-  last = Span { from, until: from + in_whole_days(remaining, day_start) }
-  proof runs_between(timer, from, last.until)
-  proof keeps_off_between(timer, length, from, last.until)
-  proof is_over_from(timer, length, last.until)
-  Schedule { cut_short, last }
+  proof runs_between(timer, stretch.from, stretch.until())
+  proof keeps_off_between(timer, length, stretch.from, stretch.until())
+  proof if in_whole_days(stretch.to_serve - stretch.length, day_start) == 0s {
+    is_over_from(timer, length, stretch.until())
+  }
+
+  kept_off.push(stretch.span())
+  Schedule { kept_off, dates: stretch.dates(appeals, policy) }
+}
+
+// An unbroken part of a suspension. `to_serve` is what was left of the suspension when it began.
+data Stretch { from: Moment, length: Duration, to_serve: Duration }
+
+// A stretch waits for a service day to begin. It leaves out any part of a day at its end, since
+// finishing that day would take longer than the rider has to serve.
+fn Stretch.new(earliest: Moment, to_serve: Duration, policy: Policy) -> Stretch {
+  Stretch {
+    from: next_day_start(earliest, policy.day_start_hour),
+    length: in_whole_days(to_serve, policy.day_start_hour),
+    to_serve,
+  }
+}
+
+fn Stretch.until(self) -> Moment { @from + @length }
+fn Stretch.span(self) -> Span { Span { from: @from, until: @until() } }
+
+// A stretch that's stopped before it begins is empty.
+fn Stretch.stopped_at(self, at: Moment) -> Stretch {
+  if at < @until() { Stretch { ..self, length: max(at, @from) - @from } } else { self }
+}
+
+// Returns the next stretch, unless the appeal is pending or there's no whole service day left.
+fn Stretch.rest_after(self, appeal: Appeal, policy: Policy) -> Stretch? {
+  decision = try appeal.decision
+  earliest = max(@until(), decision.at + days(policy.days_after_appeal))
+  rest = Stretch(earliest, @to_serve - @length, policy)
+  if rest.length > 0s { rest } else { none }
+}
+
+// Returns its whole service days, unless an appeal is pending from before it was due to end.
+fn Stretch.dates(self, appeals: [Appeal], policy: Policy) -> Span? {
+  due_to_end = @from + in_whole_days(@to_serve, policy.day_start_hour)
+  if appeals.any(appeal => appeal.decision is none and appeal.filed < due_to_end) { return none }
+
+  Span { from: @from, until: @from + in_whole_days(@length, policy.day_start_hour) }
 }

@@ -1,8 +1,20 @@
-import ./samples { day, decided, pending, span }
+import ./samples { day, decided, example_policy, pending, span }
+
+// Schedules a suspension whose notice period ends at `earliest`.
+fn dates_from(
+  earliest: Moment,
+  length: Days,
+  appeals: [Appeal],
+  day_start_hour: Hour?,
+  days_after_appeal: Days = 1,
+) -> Span? {
+  policy = Policy { ..example_policy(), days_after_appeal, day_start_hour }
+  schedule(Notice { given: earliest - policy.notice_days * 24h, length }, appeals, policy).dates
+}
 
 // Schedules seven days from day 10, with one day's grace after a decision.
 fn week_with(appeals: [Appeal], day_start: Hour? = none) -> Span? {
-  schedule(day(10), 7 * 24h, appeals, 24h, day_start).last
+  dates_from(day(10), 7, appeals, day_start)
 }
 
 test "a pending appeal holds a suspension until its very end" {
@@ -36,15 +48,15 @@ test "a suspension ends when a day-by-day count says so" (drawn: List<(Small, Sm
 
 // In the rest of these, service days begin at 09:00, as `day` does.
 test "a start waits for a service day, unless it's on the hour" {
-  expect schedule(day(10), 7 * 24h, [], 24h, 9).last == span(10, 17)
-  expect schedule(day(10) + 1us, 7 * 24h, [], 24h, 9).last == span(11, 18)
+  expect dates_from(day(10), 7, [], 9) == span(10, 17)
+  expect dates_from(day(10) + 1us, 7, [], 9) == span(11, 18)
   expect week_with([decided("w", day(2), day(20))], 9) == span(21, 28)
   expect week_with([decided("w", day(2), day(20) + 1us)], 9) == span(22, 29)
 }
 
 test "nothing is served while a suspension waits for its service day" {
   appeal = decided("w", day(10) + 5h, day(20))
-  expect schedule(day(10) + 1h, 7 * 24h, [appeal], 24h, 9).last == span(21, 28)
+  expect dates_from(day(10) + 1h, 7, [appeal], 9) == span(21, 28)
   expect week_with([decided("w", day(2), day(18) + 1h), decided("w", day(19) + 5h, day(20))], 9)
     == span(21, 28)
 }
@@ -66,7 +78,7 @@ test "parts of days that were served add up" {
 
 test "an appeal that's decided at once still frees the rest of its service day" {
   appeal = decided("w", day(12) + 6h, day(12) + 6h)
-  expect schedule(day(10), 7 * 24h, [appeal], 0s, 9).last == span(13, 17)
+  expect dates_from(day(10), 7, [appeal], 9, days_after_appeal: 0) == span(13, 17)
 }
 
 test "after an appeal on its last day, a suspension never starts again" {
@@ -74,7 +86,7 @@ test "after an appeal on its last day, a suspension never starts again" {
   expect week_with([last_day], 9) == span(10, 16)
   expect week_with([last_day, pending("w", day(17))], 9) == span(10, 16)
   expect week_with([decided("w", day(16), day(20))], 9) == span(21, 22)
-  expect schedule(day(10), 24h, [decided("w", day(10) + 6h, day(20))], 24h, 9).last == span(10, 10)
+  expect dates_from(day(10), 1, [decided("w", day(10) + 6h, day(20))], 9) == span(10, 10)
 }
 
 test "an appeal that's pending on the last day holds it, in whatever order they're listed" {

@@ -1,5 +1,5 @@
 // Drafts the letter that a warning calls for.
-import ./appeals { Span, schedule }
+import ./appeals { Notice, Span, schedule }
 import ./history { History }
 import ./journeys { Finding }
 import ./letters { Letter, longest_suspension, sort_letters }
@@ -131,13 +131,11 @@ fn dates_if_given(
   appeals = history.as_of(now).appeals
   if length == 0 or appeals.any(appeal => appeal.decision is none) { return none }
 
-  earliest = given + days(policy.notice_days)
-  grace = days(policy.days_after_appeal)
-  dates = schedule(earliest, days(length), appeals, grace, policy.day_start_hour).last
+  dates = schedule(Notice { given, length }, appeals, policy).dates
   spec timer = Timer {
-    start: after_waiting(earliest, policy.day_start_hour),
+    start: after_waiting(given + policy.notice_days * 24h, policy.day_start_hour),
     appeals,
-    grace,
+    grace: policy.days_after_appeal * 24h,
     day_start: policy.day_start_hour,
   }
 

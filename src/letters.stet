@@ -1,6 +1,6 @@
 // Checks each letter that the operator gave a rider, and works out what follows from it.
 import json { Json }
-import ./appeals { Appeal, Schedule, Span, schedule }
+import ./appeals { Appeal, Notice, Span, schedule }
 import ./journeys { Finding }
 import ./periods { Period }
 import ./policy { Days, Policy, days }
@@ -167,19 +167,14 @@ fn GivenLetter.effect(
   if length == 0 { return :warning }
   if not policy.is_in_force(@logged.as_of) { return :earlier_policy }
 
-  span = @schedule_for(length, appeals, policy).last else return :held
-  :suspension(span)
+  dates = schedule(@notice_of(length), appeals, policy).dates else return :held
+  :suspension(dates)
 }
 
-fn GivenLetter.schedule_for(self, length: Days, appeals: [Appeal], policy: Policy) -> Schedule {
-  end_of_notice = @given + days(policy.notice_days)
-  earliest = if @logged.suspension_from is some(date) {
-    max(date, end_of_notice)
-  } else {
-    end_of_notice
-  }
+fn GivenLetter.notice_of(self, length: Days) -> Notice {
+  require length > 0
 
-  schedule(earliest, days(length), appeals, days(policy.days_after_appeal), policy.day_start_hour)
+  Notice { given: @given, length, announced_start: @logged.suspension_from }
 }
 
 pub spec fn are_announced_by(
@@ -201,9 +196,17 @@ pub spec fn are_announced_by(
 pub fn announced_spans(letters: [GivenLetter], appeals: [Appeal], policy: Policy) -> List<Span> {
   claim are_announced_by(result, letters, appeals, policy)
 
-  letters.flat_map(
-    letter => letter.schedule_for(letter.logged.suspension_days, appeals, policy).stretches()
-  )
+  letters.flat_map(letter => letter.announced_days(appeals, policy))
+}
+
+fn GivenLetter.announced_days(self, appeals: [Appeal], policy: Policy) -> List<Span> {
+  claim every at: Moment {
+    (any span in result { span.has(at) })
+      == timer_for(self, appeals, policy).keeps_off(@logged.suspension_days * 24h, at)
+  }
+
+  if @logged.suspension_days == 0 { return [] }
+  schedule(@notice_of(@logged.suspension_days), appeals, policy).kept_off
 }
 
 // Says whether these are rulings on just those letters, by time and then by name.
