@@ -3,23 +3,25 @@ import printf { replace_control_chars }
 import unicode
 import zone { Zone }
 import ./drafts { Draft }
-import ./journeys { Finding }
-import ./policy { Days, Policy }
+import ./policy { Policy }
+import ./wording { TimeStyle, during, in_days, trip_row, when }
 
 // `appeal_to` may be an address of several lines.
 pub fn letter_page(draft: Draft, policy: Policy, appeal_to: Str, local: Zone) -> Text {
+  // A letter's dates are a promise, so they aren't rounded to the minute as a report's are.
+  style = TimeStyle { local, keeps_seconds: true }
   letter = draft.letter
   period = in_days(policy.review_days)
   percent = policy.min_percent.text().without_trailing_zeros()
   address = appeal_to.replace("\t", " ")
-  trips = unicode.format_table(draft.misses.map(miss => trip_row(miss, local)), [])
+  trips = unicode.format_table(draft.misses.map(miss => trip_row(miss, style)), [])
   """
     Letter {printable(letter.letter)}
 
     Dear {printable(letter.rider)},
 
     We are writing about some rides that you booked with us.
-    In the {period} up to {when(letter.as_of, local)},
+    In the {period} up to {when(letter.as_of, style)},
     {draft.misses.size} of your {draft.trips} trips count as missed:
 
     {indented(trips)}
@@ -30,7 +32,7 @@ pub fn letter_page(draft: Draft, policy: Policy, appeal_to: Str, local: Zone) ->
     We send this letter when a rider has at least {policy.min_misses} misses in {period},
     and they make up at least {percent}% of that rider's trips.
 
-    {consequence(draft, policy, local)}
+    {consequence(draft, policy, style)}
 
     If you had a reason for a miss, or our records are wrong, please tell us.
     You may explain any miss, or appeal this letter, by contacting:
@@ -44,17 +46,7 @@ pub fn letter_page(draft: Draft, policy: Policy, appeal_to: Str, local: Zone) ->
     """
 }
 
-fn trip_row(miss: Finding, local: Zone) -> List<Text> {
-  booking = miss.booking
-  [
-    booking.trip,
-    when(booking.opens, local),
-    "{booking.from} to {booking.to}",
-    miss.outcome.description,
-  ]
-}
-
-fn consequence(draft: Draft, policy: Policy, local: Zone) -> Text {
+fn consequence(draft: Draft, policy: Policy, style: TimeStyle) -> Text {
   if draft.letter.suspension_days == 0 {
     return "This letter is only a warning. It does not suspend your rides."
   }
@@ -63,7 +55,7 @@ fn consequence(draft: Draft, policy: Policy, local: Zone) -> Text {
   match draft.dates {
     some(dates) => """
       We are sorry to say that your rides will be suspended for {length},
-      from {when(dates.from, local)} until {when(dates.until, local)}.
+      {during(dates, style)}.
       Late delivery of this letter, or an appeal, can put these dates back.
       The suspension will not start any sooner.
       """
@@ -82,12 +74,4 @@ fn indented(text: Str) -> Text { text.lines().map(line => "  {printable(line)}")
 // Leaves out the invisible direction marks, as a table does, and replaces other control characters.
 fn printable(text: Str) -> Text {
   replace_control_chars(text.replace("\u{200e}", "").replace("\u{200f}", "").replace("\u{61c}", ""))
-}
-
-fn in_days(count: Days) -> Text { count.with_noun("day", "days") }
-
-// A letter's dates are a promise, so they aren't rounded to the minute as a report's are.
-fn when(moment: Moment, local: Zone) -> Text {
-  is_on_the_minute = local.format("%S%.f", moment) == "00"
-  local.format(if is_on_the_minute { "%Y-%m-%d %H:%M %Z" } else { "%Y-%m-%d %T%.f %Z" }, moment)
 }
