@@ -7,7 +7,7 @@ import json
 import system
 import time
 import zone
-import ./drafts { draft_letter, is_deliverable, letter_names }
+import ./drafts { Draft, draft_letter, is_deliverable, letter_names }
 import ./events { read_log }
 import ./export { json_report, log_line }
 import ./history { History }
@@ -47,8 +47,13 @@ type Failure = refused(Text) | bad_option(Text) | bad_file(Text) | write_failed(
 fn run(options: Options) {
   policy_source = io.read(options.policy.path()) catch e { fail Failure.bad_file("{e}") }
   policy = parse_policy(policy_source) catch e { fail Failure.refused("the policy: {e}") }
-  if options.draft is some(deliver_by) { return print_drafts(options, policy, deliver_by.moment()) }
+  match options.draft {
+    none => review_riders(options, policy)
+    some(deliver_by) => draft_letters(options, check_drafting(options, policy, deliver_by.moment()))
+  }
+}
 
+fn review_riders(options: Options, policy: Policy) {
   histories = chosen_riders(read_histories(options.log), options.rider)
   now = options.at?.moment() else Clock.now()
   check_in_force(policy, now)
@@ -64,7 +69,25 @@ fn run(options: Options) {
   })
 }
 
-fn print_drafts(options: Options, policy: Policy, deliver_by: Moment) {
+fn draft_letters(options: Options, drafting: Drafting) {
+  drafts = drafting.letters_due(read_histories(options.log), options.rider)
+  if options.as_json {
+    return print_each("", drafts, draft => log_line(draft) + "\n")
+  }
+
+  // The file is saved after all that could refuse the run, and before any page is printed.
+  local = local_zone()
+  if options.lines is some(file) {
+    save_lines(file.path(), drafts) catch e { fail Failure.bad_file("{e}") }
+  }
+
+  drafting.print_pages(drafts, local)
+}
+
+// What drafting needs from the options and the policy, once they've been checked.
+data Drafting { policy: Policy, appeal_to: Text, now: Moment, deliver_by: Moment }
+
+fn check_drafting(options: Options, policy: Policy, deliver_by: Moment) -> Drafting {
   now = options.at?.moment() else fail Failure.bad_option("--draft needs --at")
   if not is_deliverable(deliver_by, policy, now) {
     fail Failure.bad_option("--draft can't be before --at, or more than review_days after it")
@@ -72,21 +95,18 @@ fn print_drafts(options: Options, policy: Policy, deliver_by: Moment) {
 
   appeal_to = policy.appeal_to else fail Failure.refused("the policy: drafting needs appeal_to")
   check_in_force(policy, now)
+  Drafting { policy, appeal_to, now, deliver_by }
+}
 
-  everyone = read_histories(options.log)
+// Even with one rider chosen, it takes everyone's letters to find a name that's free.
+fn Drafting.letters_due(self, take everyone: List<History>, rider: Text?) -> List<Draft> {
   taken = letter_names(everyone)
-  drafts = chosen_riders(everyone, options.rider)
-    .filter_map(history => draft_letter(history, policy, now, deliver_by, taken))
-  lines = drafts.map(draft => log_line(draft) + "\n")
-  if options.as_json { return print_each("", lines, line => line) }
+  chosen_riders(everyone, rider)
+    .filter_map(history => draft_letter(history, @policy, @now, @deliver_by, taken))
+}
 
-  // The file is saved after all that could refuse the run, and before any page is printed.
-  local = local_zone()
-  if options.lines is some(file) {
-    save_lines(file.path(), lines.join("")) catch e { fail Failure.bad_file("{e}") }
-  }
-
-  print_each("", drafts, draft => letter_page(draft, policy, appeal_to, local), between: form_feed)
+fn Drafting.print_pages(self, drafts: [Draft], local: zone.Zone) {
+  print_each("", drafts, each => letter_page(each, @policy, @appeal_to, local), between: form_feed)
 }
 
 fn check_in_force(policy: Policy, now: Moment) {
@@ -97,7 +117,8 @@ fn check_in_force(policy: Policy, now: Moment) {
 
 // A line with no page would be a letter that was never sent, so a failure takes the file away
 // again. `io.save_new` can leave it, if its last sync fails.
-fn save_lines(path: Path, lines: Str) {
+fn save_lines(path: Path, drafts: [Draft]) {
+  lines = drafts.map(draft => log_line(draft) + "\n").join("")
   file = io.create_new(path, replacing: none)
   {
     file.add(lines)
