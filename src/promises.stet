@@ -14,6 +14,45 @@ import ./serving { Timer, parts_add_up }
 import ./standing { review_rider }
 import ./trips { Booking, Name, Trip, Visit }
 
+// A trip never counts if a vehicle has come outside its window, or come and left too soon.
+pub proof fn a_faulty_vehicle_clears_its_trip(history: History, policy: Policy, now: Moment) {
+  require policy.is_in_force(now)
+
+  spec findings = review_rider(history, policy, now).findings
+  claim every finding in findings {
+    if finding.counts() {
+      any trip in history.trips {
+        trip.booking == finding.booking and every visit in trip.visits {
+          if visit.arrived <= now {
+            trip.booking.opens <= visit.arrived <= trip.booking.closes
+              and visit.left - visit.arrived >= policy.wait_minutes * 1m
+          }
+        }
+      }
+    }
+  }
+}
+
+// Nor does one that was ridden, excused, canceled by the service or canceled in time.
+pub proof fn only_a_riders_own_miss_counts(history: History, policy: Policy, now: Moment) {
+  require policy.is_in_force(now)
+
+  spec findings = review_rider(history, policy, now).findings
+  claim every finding in findings {
+    if finding.counts() {
+      any trip in history.trips {
+        deadline = trip.booking.opens - policy.late_cancellation_minutes * 1m
+        trip.booking == finding.booking
+          and (every visit in trip.visits { not visit.boarded or visit.arrived > now })
+          and (every excuse in trip.excuses { excuse.at > now })
+          and every each in trip.cancellations {
+            if each.at <= now { each.by == :rider and each.at > deadline }
+          }
+      }
+    }
+  }
+}
+
 // Says whether the event shows, by now, that the rider can't be blamed for this trip.
 spec fn clears(event: Event, booking: Booking, policy: Policy, now: Moment) -> Bool {
   match event {
@@ -68,6 +107,28 @@ pub proof fn waiting_in_vain_never_counts(case: Case, trip: Trip) {
   claim not case.counts(trip)
 }
 
+// A plain no-show does count, unless it's tied to a missed trip or a late ride, it was in an
+// announced suspension, or another vehicle is waiting.
+pub proof fn a_plain_no_show_counts(history: History, policy: Policy, now: Moment) {
+  require policy.is_in_force(now)
+
+  spec case = Case { history, policy, now }
+  spec findings = review_rider(history, policy, now).findings
+  claim every trip in history.trips {
+    if now - policy.review_days * 24h < trip.booking.closes <= now
+        and trip.was_served_properly(policy)
+        and (any visit in trip.visits { visit.left <= now })
+        and (every visit in trip.visits { not visit.boarded })
+        and not (any visit in trip.visits { visit.arrived <= now < visit.left })
+        and trip.cancellations.is_empty()
+        and trip.excuses.is_empty()
+        and not case.is_let_off(trip)
+        and not case.was_in_suspension(trip) {
+      any finding in findings { finding.booking == trip.booking and finding.counts() }
+    }
+  }
+}
+
 // A rider isn't suspended while the log has an undecided appeal against any letter of theirs.
 pub proof fn logged_appeal_holds_a_suspension(
   events: [Event],
@@ -90,6 +151,23 @@ pub proof fn logged_appeal_holds_a_suspension(
   prove every decision in decisions_on(filing.appeal, events) { decision.at > now }
   prove any appeal in history.appeals {
     appeal.filed <= now and not (appeal.decision is some(decision) and decision.at <= now)
+  }
+}
+
+// Two trips never both count if one is tied to the other.
+pub proof fn tied_trips_never_both_count(history: History, policy: Policy, now: Moment) {
+  require policy.is_in_force(now)
+
+  spec case = Case { history, policy, now }
+  spec findings = review_rider(history, policy, now).findings
+  claim every later in findings {
+    every earlier in findings {
+      if later.counts() and earlier.counts() {
+        any trip in history.trips {
+          case.agrees_with(earlier, trip) and not case.is_tied_to(later.booking, trip)
+        }
+      }
+    }
   }
 }
 

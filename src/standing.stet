@@ -83,62 +83,6 @@ pub fn review_rider(history: History, policy: Policy, now: Moment) -> Review {
     any trip in history.trips { case.agrees_with(finding, trip) }
   }
 
-  // A trip never counts if a vehicle has come outside its window, or come and left too soon.
-  claim every finding in result.findings {
-    if finding.counts() {
-      any trip in history.trips {
-        trip.booking == finding.booking and every visit in trip.visits {
-          if visit.arrived <= now {
-            trip.booking.opens <= visit.arrived <= trip.booking.closes
-              and visit.left - visit.arrived >= policy.wait_minutes * 1m
-          }
-        }
-      }
-    }
-  }
-
-  // Nor does one that was ridden, excused, canceled by the service or canceled in time.
-  claim every finding in result.findings {
-    if finding.counts() {
-      any trip in history.trips {
-        deadline = trip.booking.opens - policy.late_cancellation_minutes * 1m
-        trip.booking == finding.booking
-          and (every visit in trip.visits { not visit.boarded or visit.arrived > now })
-          and (every excuse in trip.excuses { excuse.at > now })
-          and every each in trip.cancellations {
-            if each.at <= now { each.by == :rider and each.at > deadline }
-          }
-      }
-    }
-  }
-
-  // A plain no-show does count, unless it's tied to a missed trip or a late ride, it was in an
-  // announced suspension, or another vehicle is waiting.
-  claim every trip in history.trips {
-    if now - policy.review_days * 24h < trip.booking.closes <= now
-        and trip.was_served_properly(policy)
-        and (any visit in trip.visits { visit.left <= now })
-        and (every visit in trip.visits { not visit.boarded })
-        and not (any visit in trip.visits { visit.arrived <= now < visit.left })
-        and trip.cancellations.is_empty()
-        and trip.excuses.is_empty()
-        and not case.is_let_off(trip)
-        and not case.was_in_suspension(trip) {
-      any finding in result.findings { finding.booking == trip.booking and finding.counts() }
-    }
-  }
-
-  // Two trips never both count if one is tied to the other.
-  claim every later in result.findings {
-    every earlier in result.findings {
-      if later.counts() and earlier.counts() {
-        any trip in history.trips {
-          case.agrees_with(earlier, trip) and not case.is_tied_to(later.booking, trip)
-        }
-      }
-    }
-  }
-
   // A suspension was announced in a letter that was given in good time, and is no longer than it
   // said.
   claim every ruling in result.rulings {
@@ -329,8 +273,6 @@ pub fn review_rider(history: History, policy: Policy, now: Moment) -> Review {
   proof last_letter_is_found(case, rulings)
   proof period_is_counted(case, all_findings, period, findings)
   proof period_is_judged(case, all_findings, period, findings)
-  proof only_misses_count(case, findings)
-  proof no_shows_count(case, findings)
 
   warning: Warning? = if policy.is_pattern(misses, trips) {
     Warning { trips: listed, suspension_days: longest_suspension(rulings, now, policy) }

@@ -368,71 +368,6 @@ proof fn period_is_judged(case: Case, all: [Finding], period: Period, findings: 
   }
 }
 
-proof fn only_misses_count(case: Case, findings: [Finding]) {
-  require every finding in findings {
-    any trip in case.history.trips { case.agrees_with(finding, trip) }
-  }
-
-  claim every finding in findings {
-    if finding.counts() {
-      any trip in case.history.trips {
-        trip.booking == finding.booking and every visit in trip.visits {
-          if visit.arrived <= case.now {
-            trip.booking.opens <= visit.arrived <= trip.booking.closes
-              and visit.left - visit.arrived >= case.policy.wait_minutes * 1m
-          }
-        }
-      }
-    }
-  }
-
-  claim every finding in findings {
-    if finding.counts() {
-      any trip in case.history.trips {
-        deadline = trip.booking.opens - case.policy.late_cancellation_minutes * 1m
-        trip.booking == finding.booking
-          and (every visit in trip.visits { not visit.boarded or visit.arrived > case.now })
-          and (every excuse in trip.excuses { excuse.at > case.now })
-          and every each in trip.cancellations {
-            if each.at <= case.now { each.by == :rider and each.at > deadline }
-          }
-      }
-    }
-  }
-
-  claim every later in findings {
-    every earlier in findings {
-      if later.counts() and earlier.counts() {
-        any trip in case.history.trips {
-          case.agrees_with(earlier, trip) and not case.is_tied_to(later.booking, trip)
-        }
-      }
-    }
-  }
-}
-
-proof fn no_shows_count(case: Case, findings: [Finding]) {
-  require every trip in case.history.trips {
-    if case.is_in_period(trip, case.now) {
-      any finding in findings { case.agrees_with(finding, trip) }
-    }
-  }
-
-  claim every trip in case.history.trips {
-    if case.is_in_period(trip, case.now)
-        and trip.was_served_properly(case.policy)
-        and (any visit in trip.visits { visit.left <= case.now })
-        and (every visit in trip.visits { not visit.boarded })
-        and not (any visit in trip.visits { visit.arrived <= case.now < visit.left })
-        and trip.cancellations.is_empty()
-        and trip.excuses.is_empty()
-        and not case.is_let_off(trip)
-        and not case.was_in_suspension(trip) {
-      any finding in findings { finding.booking == trip.booking and finding.counts() }
-    }
-  }
-}
-
 proof fn notice_was_given(case: Case, appeals: [Appeal], rulings: [Ruling]) {
   require are_in_order(rulings, case.given_letters())
   require every ruling in rulings {
