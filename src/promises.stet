@@ -228,6 +228,14 @@ pub proof fn a_trip_while_suspended_never_counts(case: Case, trip: Trip) {
 
   // A letter that suspended them then has still been given, and announced at least as many days.
   opens = trip.booking.opens
+  rulings = review_rider(case.history, case.policy, opens).rulings
+  prove every ruling in rulings { given_by(case.history.letters, opens).has(ruling.letter) }
+  prove every ruling in rulings {
+    if ruling.suspends_at(opens) {
+      case.timer(ruling.letter).keeps_off(ruling.letter.logged.suspension_days * 24h, opens)
+    }
+  }
+
   prove any letter in given_by(case.history.letters, opens) {
     case.timer(letter).keeps_off(letter.logged.suspension_days * 24h, opens)
   }

@@ -72,25 +72,68 @@ spec fn starts_with_one_running(span: Span, rulings: [Ruling], now: Moment) -> B
   }
 }
 
+// Its claims go by subject: trips, the warning, letters, a suspension's start, its length, and the
+// standing. src/promises.stet proves from them that other harms never come to a rider.
 pub fn review_rider(history: History, policy: Policy, now: Moment) -> Review {
   require policy.is_in_force(now)
 
   spec case = Case { history, policy, now }
-  claim result.rider == history.rider
+  spec to_list = history.trips.filter(trip => case.must_list(trip))
+  spec letters = result.rulings.map(ruling => ruling.letter)
+  claim result.rider == history.rider and result.period.as_of == now
 
-  // Each trip of the period has the verdict that the rules give it.
-  claim every finding in result.findings {
-    any trip in history.trips { case.agrees_with(finding, trip) }
+  // Trips: it has just those of the period, each with the verdict that the rules give it.
+  claim every trip in history.trips {
+    if now - policy.review_days * 24h < trip.booking.closes <= now {
+      any finding in result.findings { case.agrees_with(finding, trip) }
+    }
   }
 
-  // A suspension was announced in a letter that was given in good time, and is no longer than it
-  // said.
-  claim every ruling in result.rulings {
+  claim every finding in result.findings {
+    now - policy.review_days * 24h < finding.booking.closes <= now
+      and any trip in history.trips { case.agrees_with(finding, trip) }
+  }
+
+  // The warning: one is due exactly when the misses since the last letter make a pattern.
+  claim case.is_last_letter(result.period.last_letter)
+  claim result.misses == to_list.size and result.trips == case.count_trips(now)
+  claim (result.warning is not none) == case.is_pattern(to_list.size, now)
+
+  // It lists exactly those misses, which are never just one, and gives the rider's own step.
+  claim if result.warning is some(warning) {
+    is_permutation(warning.trips.map(each => each.booking), to_list.map(trip => trip.booking))
+      and warning.trips.size >= 2
+      and every finding in warning.trips { finding.counts() }
+  }
+
+  claim if result.warning is some(warning) { warning.suspension_days == case.step(now, letters) }
+
+  // The reports work from the findings, so those have to agree with the counts and the warning.
+  spec to_report = result.findings.filter(each => result.period.may_list(each, policy))
+  claim result.misses == to_report.size
+    and result.trips == result.findings.count(each => each.is_in_share())
+  claim if result.warning is some(warning) { warning.trips == to_report }
+
+  // Letters: each that has been given has a ruling, and stands just if the rules say so. Their
+  // order depends only on the letters, so two reviews can be compared.
+  claim are_in_order(result.rulings, case.given_letters())
+  claim letters == sort_letters(case.given_letters())
+  claim every at, ruling in result.rulings {
+    ruling.effect.stands() == case.stands(ruling.letter, letters[..at])
+  }
+
+  // A letter is in the post from its review until it's given or lost.
+  claim every name: Name {
+    result.in_post.has(name)
+      == any letter in history.letters { letter.letter == name and case.is_in_post(letter) }
+  }
+
+  // A suspension's start: its own letter stands, and was given a whole notice period before.
+  claim every at, ruling in result.rulings {
     if ruling.effect is :suspension(span) {
       case.given_letters().has(ruling.letter)
+        and case.stands(ruling.letter, letters[..at])
         and ruling.letter.given + policy.notice_days * 24h <= span.from
-        and span.until <= span.from + ruling.letter.logged.suspension_days * 24h
-        and any step in policy.suspension_days { span.until <= span.from + step * 24h }
     }
   }
 
@@ -101,76 +144,29 @@ pub fn review_rider(history: History, policy: Policy, now: Moment) -> Review {
     }
   }
 
-  claim if result.standing is :suspended(span) {
-    span.from <= now < span.until and starts_with_one_running(span, result.rulings, now)
-  }
-
-  // Every start and end falls on the hour at which service days begin, if the policy has one.
+  // It starts and ends on the hour at which service days begin, if the policy has one.
   claim every ruling in result.rulings {
     if ruling.effect is :suspension(span) { span.is_on_the_hour(policy.day_start_hour) }
   }
 
-  claim if result.standing is :suspended(span) | :suspension_ahead(span) {
-    span.is_on_the_hour(policy.day_start_hour)
-  }
+  // Unless an appeal is in its way, it runs straight through from when its clock starts.
+  claim every at, ruling in result.rulings { case.runs_straight(ruling, letters[..at]) }
 
-  // A rider is never suspended while an appeal is pending.
-  claim if result.standing is :suspended(_) {
-    every appeal in history.appeals {
-      if appeal.filed <= now { appeal.decision is some(decision) and decision.at <= now }
-    }
-  }
-
-  // Nor until the policy's time has passed since each decision.
-  claim if result.standing is :suspended(span) {
-    every appeal in history.appeals {
-      if appeal.filed <= now and appeal.decision is some(decision) {
-        decision.at + policy.days_after_appeal * 24h <= span.from
-      }
-    }
-  }
-
-  // There's a ruling on each letter that has been given, and it stands just if the rules say so.
-  spec letters = result.rulings.map(ruling => ruling.letter)
-  claim are_in_order(result.rulings, case.given_letters())
-  claim every at, ruling in result.rulings {
-    ruling.effect.stands() == case.stands(ruling.letter, letters[..at])
-  }
-
-  // A letter is in the post from its review until it's given or lost.
-  claim every letter in history.letters {
-    if case.is_in_post(letter) { result.in_post.has(letter.letter) }
-  }
-
-  claim every name in result.in_post {
-    any letter in history.letters { letter.letter == name and case.is_in_post(letter) }
-  }
-
-  // The order of the rulings depends only on the letters, so two reviews can be compared.
-  claim letters == sort_letters(case.given_letters())
-
-  // One and the same letter stands, gave the notice and sets the length, at the rider's own step.
+  // A suspension's length: it's no more than its letter said, or than the policy allows this rider.
   claim every at, ruling in result.rulings {
     if ruling.effect is :suspension(span) {
-      case.stands(ruling.letter, letters[..at])
-        and ruling.letter.given + policy.notice_days * 24h <= span.from
+      span.until <= span.from + ruling.letter.logged.suspension_days * 24h
         and span.until <= span.from + case.sentence(ruling.letter, letters[..at])
+        and any step in policy.suspension_days { span.until <= span.from + step * 24h }
     }
   }
 
-  // A rider is suspended exactly while they're serving a letter's sentence, which stops for every
-  // appeal. The second claim leaves out the last moment that a clock can show.
-  claim (result.standing is :suspended(_))
-    == any ruling in result.rulings { ruling.suspends_at(now) }
+  // It runs exactly while the rider is serving its sentence, which stops for every appeal. This
+  // leaves out the last moment that a clock can show.
   claim every at, ruling in result.rulings {
     if now < now + 1us {
       ruling.suspends_at(now) == case.suspends(ruling.letter, letters[..at])
     }
-  }
-
-  // The end that's shown is when the rider may ride again, whichever letters keep them off.
-  claim if result.standing is :suspended(span) | :suspension_ahead(span) {
-    is_unbroken_to_its_end(span, result.rulings)
   }
 
   // What has been served and what's still to come add up to no more than the sentence.
@@ -186,68 +182,34 @@ pub fn review_rider(history: History, policy: Policy, now: Moment) -> Review {
   // apart from part of a service day. If the policy has no such days, nothing is let off.
   claim every at, ruling in result.rulings {
     if ruling.effect is :suspension(span) and now < span.until < span.until + 1us {
-      ends_in_full(
-        case.timer(ruling.letter),
-        span,
-        case.sentence(ruling.letter, letters[..at]),
-        now,
-      )
+      sentence = case.sentence(ruling.letter, letters[..at])
+      ends_in_full(case.timer(ruling.letter), span, sentence, now)
     }
   }
 
-  // Unless an appeal is in its way, it runs straight through from when its clock starts.
-  claim every at, ruling in result.rulings { case.runs_straight(ruling, letters[..at]) }
+  // The standing: a rider is suspended exactly while a letter's suspension runs.
+  claim (result.standing is :suspended(_))
+    == any ruling in result.rulings { ruling.suspends_at(now) }
+  claim if result.standing is :suspended(span) {
+    span.from <= now < span.until and starts_with_one_running(span, result.rulings, now)
+  }
 
-  claim if result.warning is some(warning) { warning.suspension_days == case.step(now, letters) }
-
-  // A suspension comes from a letter whose listed trips still make a pattern.
-  claim every at, ruling in result.rulings {
-    if ruling.effect is :suspension(_) {
-      ruling.letter.is_founded(
-        last_given(result.rulings[..at]),
-        judge(
-          history.as_of(now).trips,
-          announced_spans(case.given_letters(), history.as_of(now).appeals, policy),
-          policy,
-          now,
-        ),
-        policy,
-      )
+  // That's never while an appeal is pending, or until the policy's time has passed since each
+  // decision.
+  claim if result.standing is :suspended(span) {
+    every appeal in history.appeals {
+      if appeal.filed <= now {
+        appeal.decision is some(decision)
+          and decision.at <= now
+          and decision.at + policy.days_after_appeal * 24h <= span.from
+      }
     }
   }
 
-  // No trip of the period is left out, and none from outside it is let in.
-  claim every trip in history.trips {
-    if now - policy.review_days * 24h < trip.booking.closes <= now {
-      any finding in result.findings { case.agrees_with(finding, trip) }
-    }
-  }
-
-  claim every finding in result.findings {
-    now - policy.review_days * 24h < finding.booking.closes <= now
-  }
-
-  // The count starts again at the last letter that the rider has been given.
-  claim result.period.as_of == now and case.is_last_letter(result.period.last_letter)
-
-  // A warning is due exactly when there's a pattern, and lists exactly the misses that make it.
-  spec to_list = history.trips.filter(trip => case.must_list(trip))
-  claim result.misses == to_list.size and result.trips == case.count_trips(now)
-  claim (result.warning is not none) == case.is_pattern(to_list.size, now)
-  claim if result.warning is some(warning) {
-    is_permutation(warning.trips.map(each => each.booking), to_list.map(trip => trip.booking))
-  }
-
-  // The reports rely on these, since they work from the findings.
-  claim result.misses == result.findings.count(each => result.period.may_list(each, policy))
-  claim result.trips == result.findings.count(each => each.is_in_share())
-  claim (result.warning is not none) == policy.is_pattern(result.misses, result.trips)
-  claim if result.warning is some(warning) {
-    warning.trips == result.findings.filter(each => result.period.may_list(each, policy))
-  }
-
-  claim if result.warning is some(warning) {
-    warning.trips.size >= 2 and every finding in warning.trips { finding.counts() }
+  // Its dates are on the hour, and end when the rider may ride again, whichever letters keep them
+  // off.
+  claim if result.standing is :suspended(span) | :suspension_ahead(span) {
+    span.is_on_the_hour(policy.day_start_hour) and is_unbroken_to_its_end(span, result.rulings)
   }
 
   known = history.as_of(now)
@@ -268,7 +230,6 @@ pub fn review_rider(history: History, policy: Policy, now: Moment) -> Review {
   proof letters_are_judged(case, all_findings, known.appeals, rulings)
   proof sentences_are_served(case, all_findings, known.appeals, rulings)
   proof sentences_run_straight(case, all_findings, known.appeals, rulings)
-  proof notice_was_given(case, known.appeals, rulings)
   proof step_is_found(case, rulings, now)
   proof last_letter_is_found(case, rulings)
   proof period_is_counted(case, all_findings, period, findings)

@@ -367,19 +367,3 @@ proof fn period_is_judged(case: Case, all: [Finding], period: Period, findings: 
     }
   }
 }
-
-proof fn notice_was_given(case: Case, appeals: [Appeal], rulings: [Ruling]) {
-  require are_in_order(rulings, case.given_letters())
-  require every ruling in rulings {
-    if ruling.effect is :suspension(each) { ruling.letter.allows(each, appeals, case.policy) }
-  }
-
-  claim every ruling in rulings {
-    if ruling.effect is :suspension(span) {
-      case.given_letters().has(ruling.letter)
-        and ruling.letter.given + case.policy.notice_days * 24h <= span.from
-        and span.until <= span.from + ruling.letter.logged.suspension_days * 24h
-        and any step in case.policy.suspension_days { span.until <= span.from + step * 24h }
-    }
-  }
-}
