@@ -14,6 +14,8 @@ import ./serving { Timer, parts_add_up }
 import ./standing { review_rider }
 import ./trips { Booking, Name, Trip, Visit }
 
+// --- Trips
+
 // A trip never counts if a vehicle has come outside its window, or come and left too soon.
 pub proof fn a_faulty_vehicle_clears_its_trip(history: History, policy: Policy, now: Moment) {
   require policy.is_in_force(now)
@@ -107,6 +109,38 @@ pub proof fn waiting_in_vain_never_counts(case: Case, trip: Trip) {
   claim not case.counts(trip)
 }
 
+// Rule 4: if the rider was suspended when a trip's window opened, it never counts, for a warning
+// or for any letter, whatever has happened to that suspension since.
+pub proof fn a_trip_while_suspended_never_counts(case: Case, trip: Trip) {
+  require case.policy.is_in_force(trip.booking.opens), trip.booking.opens <= case.now
+  require review_rider(case.history, case.policy, trip.booking.opens) returns _
+    and review_rider(case.history, case.policy, trip.booking.opens).standing is :suspended(_)
+
+  claim not case.counts(trip)
+  claim every finding in review_rider(case.history, case.policy, case.now).findings {
+    if finding.booking == trip.booking { not finding.counts() }
+  }
+
+  // A letter that suspended them then has still been given, and announced at least as many days.
+  opens = trip.booking.opens
+  rulings = review_rider(case.history, case.policy, opens).rulings
+  prove every ruling in rulings { given_by(case.history.letters, opens).has(ruling.letter) }
+  prove every ruling in rulings {
+    if ruling.suspends_at(opens) {
+      case.timer(ruling.letter).keeps_off(ruling.letter.logged.suspension_days * 24h, opens)
+    }
+  }
+
+  prove any letter in given_by(case.history.letters, opens) {
+    case.timer(letter).keeps_off(letter.logged.suspension_days * 24h, opens)
+  }
+
+  prove every letter in given_by(case.history.letters, opens) { case.given_letters().has(letter) }
+  prove every each in case.history.trips {
+    if each.booking == trip.booking { case.was_in_suspension(each) and not case.counts(each) }
+  }
+}
+
 // A plain no-show does count, unless it's tied to a missed trip or a late ride, it was in an
 // announced suspension, or another vehicle is waiting.
 pub proof fn a_plain_no_show_counts(history: History, policy: Policy, now: Moment) {
@@ -129,30 +163,7 @@ pub proof fn a_plain_no_show_counts(history: History, policy: Policy, now: Momen
   }
 }
 
-// A rider isn't suspended while the log has an undecided appeal against any letter of theirs.
-pub proof fn logged_appeal_holds_a_suspension(
-  events: [Event],
-  history: History,
-  policy: Policy,
-  now: Moment,
-  letter: Letter,
-  filing: Filing,
-) {
-  require is_whole_history(history, events), policy.is_in_force(now)
-  require events.has(:letter(letter)), letter.rider == history.rider
-  require events.has(:appeal(filing)), filing.letter == letter.letter, filing.at <= now
-  require every event in events {
-    if event is :decision(decision) and decision.appeal == filing.appeal { decision.at > now }
-  }
-
-  claim review_rider(history, policy, now).standing is not :suspended(_)
-
-  prove filings_in(events).has(filing)
-  prove every decision in decisions_on(filing.appeal, events) { decision.at > now }
-  prove any appeal in history.appeals {
-    appeal.filed <= now and not (appeal.decision is some(decision) and decision.at <= now)
-  }
-}
+// --- Outings
 
 // Two trips never both count if one is tied to the other.
 pub proof fn tied_trips_never_both_count(history: History, policy: Policy, now: Moment) {
@@ -214,37 +225,7 @@ pub proof fn a_failed_ride_lets_the_next_trip_off(case: Case, ride: Trip, later:
   claim not case.counts(later)
 }
 
-// Rule 4: if the rider was suspended when a trip's window opened, it never counts, for a warning
-// or for any letter, whatever has happened to that suspension since.
-pub proof fn a_trip_while_suspended_never_counts(case: Case, trip: Trip) {
-  require case.policy.is_in_force(trip.booking.opens), trip.booking.opens <= case.now
-  require review_rider(case.history, case.policy, trip.booking.opens) returns _
-    and review_rider(case.history, case.policy, trip.booking.opens).standing is :suspended(_)
-
-  claim not case.counts(trip)
-  claim every finding in review_rider(case.history, case.policy, case.now).findings {
-    if finding.booking == trip.booking { not finding.counts() }
-  }
-
-  // A letter that suspended them then has still been given, and announced at least as many days.
-  opens = trip.booking.opens
-  rulings = review_rider(case.history, case.policy, opens).rulings
-  prove every ruling in rulings { given_by(case.history.letters, opens).has(ruling.letter) }
-  prove every ruling in rulings {
-    if ruling.suspends_at(opens) {
-      case.timer(ruling.letter).keeps_off(ruling.letter.logged.suspension_days * 24h, opens)
-    }
-  }
-
-  prove any letter in given_by(case.history.letters, opens) {
-    case.timer(letter).keeps_off(letter.logged.suspension_days * 24h, opens)
-  }
-
-  prove every letter in given_by(case.history.letters, opens) { case.given_letters().has(letter) }
-  prove every each in case.history.trips {
-    if each.booking == trip.booking { case.was_in_suspension(each) and not case.counts(each) }
-  }
-}
+// --- Letters and suspensions
 
 // A miss can't support a letter if it supported an earlier one, even one given at the same moment.
 pub proof fn no_miss_is_punished_twice(
@@ -257,6 +238,59 @@ pub proof fn no_miss_is_punished_twice(
   require first < second < letters.size
   require case.supports(trip, letters[first], letters[..first])
   claim not case.supports(trip, letters[second], letters[..second])
+}
+
+// Rule 7: only a letter that has reached the rider is ruled on, and so can suspend them.
+pub proof fn only_given_letters_suspend(history: History, policy: Policy, now: Moment) {
+  require policy.is_in_force(now)
+  claim every ruling in review_rider(history, policy, now).rulings {
+    any letter in history.letters {
+      letter.letter == ruling.letter.logged.letter and letter.given is some(given) and given <= now
+    }
+  }
+}
+
+// Nor does logging any other letter keep the rider off, or change their count or their step.
+pub proof fn letter_on_its_way_changes_nothing(without: Case, logged: Case, letter: Letter) {
+  require without.policy.is_in_force(without.now)
+  require not (letter.given is some(given) and given <= without.now)
+  require logged.history.letters == without.history.letters + [letter]
+  require logged
+    == Case { ..without, history: History { ..without.history, letters: logged.history.letters } }
+
+  spec before = review_rider(without.history, without.policy, without.now)
+  spec after = review_rider(logged.history, logged.policy, logged.now)
+  claim after.rulings == before.rulings and after.standing == before.standing
+  claim after.misses == before.misses and after.warning == before.warning
+}
+
+// Rule 10: a letter from before the policy came into force never suspends the rider, now or later.
+pub proof fn earlier_letters_suspend_nobody(
+  history: History,
+  policy: Policy,
+  now: Moment,
+  since: Moment,
+) {
+  require policy.in_force_from == since, since <= now
+
+  spec review = review_rider(history, policy, now)
+  claim every ruling in review.rulings {
+    if ruling.effect is :suspension(_) | :held { ruling.letter.logged.as_of >= since }
+  }
+
+  claim if review.standing is :suspended(_) {
+    any ruling in review.rulings {
+      ruling.letter.logged.as_of >= since and ruling.suspends_at(now)
+    }
+  }
+
+  claim if review.standing is :suspension_ahead(span) {
+    any ruling in review.rulings {
+      ruling.letter.logged.as_of >= since
+        and ruling.effect is :suspension(own)
+        and own.from == span.from
+    }
+  }
 }
 
 // Rule 9, over any number of reviews: however often appeals break it up, the time for which a
@@ -300,6 +334,76 @@ pub proof fn a_suspension_covers_the_whole_day(
     span.from <= day_began and day_began + 24h <= span.until
   }
 }
+
+// --- Appeals
+
+// A rider isn't suspended while the log has an undecided appeal against any letter of theirs.
+pub proof fn logged_appeal_holds_a_suspension(
+  events: [Event],
+  history: History,
+  policy: Policy,
+  now: Moment,
+  letter: Letter,
+  filing: Filing,
+) {
+  require is_whole_history(history, events), policy.is_in_force(now)
+  require events.has(:letter(letter)), letter.rider == history.rider
+  require events.has(:appeal(filing)), filing.letter == letter.letter, filing.at <= now
+  require every event in events {
+    if event is :decision(decision) and decision.appeal == filing.appeal { decision.at > now }
+  }
+
+  claim review_rider(history, policy, now).standing is not :suspended(_)
+
+  prove filings_in(events).has(filing)
+  prove every decision in decisions_on(filing.appeal, events) { decision.at > now }
+  prove any appeal in history.appeals {
+    appeal.filed <= now and not (appeal.decision is some(decision) and decision.at <= now)
+  }
+}
+
+// Says whether two cases differ only in that the rider won some appeals that they lost in `lost`.
+spec fn is_won_instead(won: Case, lost: Case) -> Bool {
+  won == Case { ..lost, history: History { ..lost.history, appeals: won.history.appeals } }
+    and are_won_instead(won.history.appeals, lost.history.appeals)
+}
+
+spec fn are_won_instead(won: [Appeal], lost: [Appeal]) -> Bool {
+  won.size == lost.size and every at, appeal in lost {
+    won[at] == appeal
+      or (appeal.decision is some(decision)
+        and won[at] == Appeal { ..appeal, decision: Decision { ..decision, granted: true } })
+  }
+}
+
+// Winning an appeal never lengthens any letter's suspension, or the one that the next may announce.
+// Nor does it keep the rider off at any moment when losing would have let them ride.
+pub proof fn winning_never_hurts(won: Case, lost: Case) {
+  require is_won_instead(won, lost), won.policy.is_in_force(won.now), won.now < won.now + 1us
+
+  spec after_win = review_rider(won.history, won.policy, won.now)
+  spec after_loss = review_rider(lost.history, lost.policy, lost.now)
+  claim if after_win.standing is :suspended(_) { after_loss.standing is :suspended(_) }
+  claim if after_win.warning is some(warning) and after_loss.warning is some(other) {
+    warning.suspension_days <= other.suspension_days
+  }
+
+  letters = after_win.rulings.map(ruling => ruling.letter)
+  prove letters == after_loss.rulings.map(ruling => ruling.letter)
+  prove every at, letter in letters {
+    if won.suspends(letter, letters[..at]) { lost.suspends(letter, letters[..at]) }
+  } by {
+    suspends_no_longer(won, lost, letter, letters[..at])
+  }
+
+  prove every at, ruling in after_win.rulings {
+    if ruling.suspends_at(won.now) { after_loss.rulings[at].suspends_at(lost.now) }
+  }
+
+  step_is_no_higher(won, lost, won.now, letters)
+}
+
+// --- Drafts
 
 // Says whether the history has nothing after this time, apart from bookings.
 spec fn ends_by(history: History, now: Moment) -> Bool {
@@ -365,98 +469,4 @@ pub proof fn a_draft_keeps_its_word(
   // So the step doesn't cut it short, and no appeal is left to move it.
   prove later.sentence(letter, earlier) == draft.letter.suspension_days * 24h
   prove later.runs_straight(rulings[earlier.size], earlier)
-}
-
-// Rule 7: only a letter that has reached the rider is ruled on, and so can suspend them.
-pub proof fn only_given_letters_suspend(history: History, policy: Policy, now: Moment) {
-  require policy.is_in_force(now)
-  claim every ruling in review_rider(history, policy, now).rulings {
-    any letter in history.letters {
-      letter.letter == ruling.letter.logged.letter and letter.given is some(given) and given <= now
-    }
-  }
-}
-
-// Nor does logging any other letter keep the rider off, or change their count or their step.
-pub proof fn letter_on_its_way_changes_nothing(without: Case, logged: Case, letter: Letter) {
-  require without.policy.is_in_force(without.now)
-  require not (letter.given is some(given) and given <= without.now)
-  require logged.history.letters == without.history.letters + [letter]
-  require logged
-    == Case { ..without, history: History { ..without.history, letters: logged.history.letters } }
-
-  spec before = review_rider(without.history, without.policy, without.now)
-  spec after = review_rider(logged.history, logged.policy, logged.now)
-  claim after.rulings == before.rulings and after.standing == before.standing
-  claim after.misses == before.misses and after.warning == before.warning
-}
-
-// Rule 10: a letter from before the policy came into force never suspends the rider, now or later.
-pub proof fn earlier_letters_suspend_nobody(
-  history: History,
-  policy: Policy,
-  now: Moment,
-  since: Moment,
-) {
-  require policy.in_force_from == since, since <= now
-
-  spec review = review_rider(history, policy, now)
-  claim every ruling in review.rulings {
-    if ruling.effect is :suspension(_) | :held { ruling.letter.logged.as_of >= since }
-  }
-
-  claim if review.standing is :suspended(_) {
-    any ruling in review.rulings {
-      ruling.letter.logged.as_of >= since and ruling.suspends_at(now)
-    }
-  }
-
-  claim if review.standing is :suspension_ahead(span) {
-    any ruling in review.rulings {
-      ruling.letter.logged.as_of >= since
-        and ruling.effect is :suspension(own)
-        and own.from == span.from
-    }
-  }
-}
-
-// Says whether two cases differ only in that the rider won some appeals that they lost in `lost`.
-spec fn is_won_instead(won: Case, lost: Case) -> Bool {
-  won == Case { ..lost, history: History { ..lost.history, appeals: won.history.appeals } }
-    and are_won_instead(won.history.appeals, lost.history.appeals)
-}
-
-spec fn are_won_instead(won: [Appeal], lost: [Appeal]) -> Bool {
-  won.size == lost.size and every at, appeal in lost {
-    won[at] == appeal
-      or (appeal.decision is some(decision)
-        and won[at] == Appeal { ..appeal, decision: Decision { ..decision, granted: true } })
-  }
-}
-
-// Winning an appeal never lengthens any letter's suspension, or the one that the next may announce.
-// Nor does it keep the rider off at any moment when losing would have let them ride.
-pub proof fn winning_never_hurts(won: Case, lost: Case) {
-  require is_won_instead(won, lost), won.policy.is_in_force(won.now), won.now < won.now + 1us
-
-  spec after_win = review_rider(won.history, won.policy, won.now)
-  spec after_loss = review_rider(lost.history, lost.policy, lost.now)
-  claim if after_win.standing is :suspended(_) { after_loss.standing is :suspended(_) }
-  claim if after_win.warning is some(warning) and after_loss.warning is some(other) {
-    warning.suspension_days <= other.suspension_days
-  }
-
-  letters = after_win.rulings.map(ruling => ruling.letter)
-  prove letters == after_loss.rulings.map(ruling => ruling.letter)
-  prove every at, letter in letters {
-    if won.suspends(letter, letters[..at]) { lost.suspends(letter, letters[..at]) }
-  } by {
-    suspends_no_longer(won, lost, letter, letters[..at])
-  }
-
-  prove every at, ruling in after_win.rulings {
-    if ruling.suspends_at(won.now) { after_loss.rulings[at].suspends_at(lost.now) }
-  }
-
-  step_is_no_higher(won, lost, won.now, letters)
 }
