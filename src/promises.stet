@@ -53,6 +53,17 @@ pub proof fn only_a_riders_own_miss_counts(history: History, policy: Policy, now
       }
     }
   }
+
+  // Each of those keeps a trip from being the rider's miss.
+  case = Case { history, policy, now }
+  prove every trip in history.trips {
+    if case.counts(trip) {
+      case.is_riders_miss(trip)
+        and case.was_passed_up(trip)
+        and case.was_missed(trip)
+        and not case.was_canceled_in_time(trip)
+    }
+  }
 }
 
 // Says whether the event shows, by now, that the rider can't be blamed for this trip.
@@ -394,6 +405,12 @@ pub proof fn winning_never_hurts(won: Case, lost: Case) {
     if won.suspends(letter, letters[..at]) { lost.suspends(letter, letters[..at]) }
   } by {
     suspends_no_longer(won, lost, letter, letters[..at])
+  }
+
+  // Both reviews go by `suspends`, so their rulings compare in the same way.
+  prove every at, letter in letters {
+    after_win.rulings[at].suspends_at(won.now) == won.suspends(letter, letters[..at])
+      and after_loss.rulings[at].suspends_at(lost.now) == lost.suspends(letter, letters[..at])
   }
 
   prove every at, ruling in after_win.rulings {

@@ -29,7 +29,6 @@ proof fn verdicts_stay(case: Case, later: Case, letter: Letter, given: Moment) {
   }
 
   no_more_are_given(case.history.letters, case.now, later.now)
-  prove later.given_letters() == case.given_letters() + [given_at(letter, given)]
   prove every trip in case.history.trips {
     if trip.booking.opens <= case.now {
       later.was_in_suspension(trip) == case.was_in_suspension(trip)
