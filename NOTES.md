@@ -58,7 +58,6 @@ Neither SPEC.md nor README.md gives these.
 
 **Letters**
 - Letters are judged afresh at each review, so a late excuse can lift a suspension, or lower the step of a later letter.
-- A letter is void if it's given more than a review period after the review that it reports.
 - Even a void or overturned letter starts the count again, so a faulty letter can't be sent again. A lost one that turns up before a newer letter makes that one void too, in the rider's favor.
 - Letters that are given at the same moment are taken in order of name, so only the first can stand.
 - A letter whose `as_of` is after `--at` doesn't stop a draft, though its name is taken.

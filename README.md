@@ -1,16 +1,42 @@
 # Fair Missed Ride Policy
 
-A library, with a small command, that reviews missed door-to-door rides. From the operator's policy
-and log, it decides who caused each miss, ties returns to their outbound trips and looks for a
-pattern. It gives each rider's standing and the exact trips that a warning has to list, and drafts
-the letter.
+Many disabled people depend on a door-to-door ride service to get to work, the clinic or the shops.
+The service's operator may suspend a rider who keeps missing the rides that they book. But a ride
+can also be missed because the vehicle came late or didn't wait, and one bad morning can cost both
+the trip out and the trip home. If misses are counted carelessly, someone loses an essential service
+through no fault of their own.
 
-## The command
+This library, and the small command that drives it, count them fairly. The operator supplies a
+policy, which has its thresholds, and a log of what happened. The program decides who caused each
+miss, counts a missed outing once, and looks for a real pattern. It says whether each rider may ride
+and which trips a warning has to list, and it drafts the letter. Nobody is suspended before they've
+been given notice, or while their appeal is pending.
+
+## The words that are used here
+- A trip's **window** is the time in which its vehicle is due. A **miss** is a trip that was neither
+  ridden nor canceled in time. Only some misses **count** against the rider.
+- A **review** looks back over a **period**, such as 30 days, from a given time. It finds a
+  **pattern** if enough misses count, and they're a large enough share of the rider's trips. A
+  warning is then due.
+- A **letter** is that warning. It lists the misses, and may announce a suspension. It's **in the
+  post** until it reaches the rider, and from then on it has been **given**.
+- A given letter **stands**, which means that it has effect, unless it's overturned on appeal or
+  void. It's **void** if the trips that it lists don't make a pattern, or if it's given more than a
+  review period after the review that it reports.
+- The policy has a list of **steps**, such as a warning alone, then 7 days, then 14. A letter's step
+  is the longest suspension that it may lead to. Each recent letter that stands is on the rider's
+  **record**, and raises the next letter by one step.
+- A rider's **standing** says whether they may ride now, and what's ahead of them.
+- A **service day** runs for 24 hours from an hour that the operator may choose. Suspensions then
+  keep to whole service days, so that nobody is taken out and left with no ride home.
+
+## Reviewing riders
+Build the command, and review the example's three riders:
 
     stet build
-    tmp/main examples/policy.json examples/log.jsonl --at 2026-03-31T12:00:00Z
+    TZ=UTC tmp/main examples/policy.json examples/log.jsonl --at 2026-03-31T12:00:00Z
 
-That prints [examples/report.txt](examples/report.txt), with times in your own zone. It begins:
+That prints [examples/report.txt](examples/report.txt), which begins:
 
     Review as of 2026-03-31T12:00:00.000Z
 
@@ -25,24 +51,30 @@ That prints [examples/report.txt](examples/report.txt), with times in your own z
         a3  2026-03-09 09:00 UTC  home to clinic  the vehicle came late
         a5  2026-03-16 09:00 UTC  home to clinic  excused
 
-`--at` defaults to now, and whatever happened after it is ignored. `--rider NAME` reviews one rider,
-`--json` prints a line of JSON for each, and `-` as the log reads standard input. It exits with 1 if
-the policy, the log or the rider's name is refused, or the review is as of a time before the policy's
-`in_force_from`. It exits with 2 for a bad option or a file that can't be read, and with 3 if output
-was lost. Half a million trips take about a second and 650 MB.
+Leave out `TZ=UTC` to see the trips' and letters' times in your own zone. `--at` defaults to now, and
+whatever happened after it is ignored. `--rider NAME` reviews one rider, `--json` prints a line of
+JSON for each, and `-` as the log reads standard input. Half a million trips take about a second and
+650 MB.
+
+The command exits with 1 if the policy, the log or the rider's name is refused, or the review is as of
+a time before the policy's `in_force_from`. It exits with 2 for a bad option or a file that can't be
+read, and with 3 if output was lost.
 
 ## Drafting letters
+To draft the letters that are due, add `--draft` and the time by which they'll be delivered:
 
-    tmp/main examples/policy.json examples/log.jsonl \
-      --at 2026-03-11T00:00:00Z --draft 2026-03-14T00:00:00Z --lines new.jsonl
+    TZ=UTC tmp/main examples/policy.json examples/log.jsonl \
+      --at 2026-03-11T00:00:00Z --draft 2026-03-14T00:00:00Z --lines tmp/new.jsonl
 
-That prints [examples/letter.txt](examples/letter.txt) in place of the review, for delivery by the
-time after `--draft`. Each rider with a warning due gets a page, whatever their standing, unless a
-letter of theirs is in the post. The pages are in order of name and in local time, with a form feed
-between them. If there are none, nothing is printed.
+That prints [examples/letter.txt](examples/letter.txt) in place of the review, and saves a line for
+the log in tmp/new.jsonl. Remove that file before you run the example again.
 
-1. Run it once, with `--lines` and a new file. It saves each letter's line there, and then prints the
-   same letters' pages. If no letter is due, the file is empty.
+Each rider with a warning due gets a page, whatever their standing, unless a letter of theirs is in
+the post. The pages are in order of name and in local time, with a form feed between them. If there
+are none, nothing is printed. To send them:
+
+1. Run the command once, with `--lines` and a new file. It saves each letter's line there, and then
+   prints the same letters' pages. If no letter is due, the file is empty.
 2. Send the pages, and add that file's lines to the log. From then on, those letters are in the post.
 3. When a letter reaches its rider, log a `delivery`.
 
@@ -60,7 +92,7 @@ option comes with `--json` or without `--draft`. It exits with 1 if the policy h
 A run that's refused prints no page and leaves no file.
 
 ## The library
-It uses no files and no clock. From a module in src/:
+The library uses no files and no clock. This module, saved in src/, lists the suspended riders:
 
     import ./events { read_log }
     import ./policy { parse_policy }
@@ -82,17 +114,18 @@ It uses no files and no clock. From a module in src/:
     }
 
 If your events are already values, call `sort_into_histories` in place of `read_log`. A `Review` has
-the verdict on each trip of the period, any warning that's due, a ruling on each letter, and a
-standing: `suspended`, `appeal_pending`, `suspension_ahead`, `warning_due`, `warned` or `clear`,
-whichever applies first. If one suspension runs into another, the standing gives the end of the last.
-Its `in_post` names the letters that are on their way. A review or a draft panics unless
-`policy.is_in_force(now)`, so ask that first.
+the verdict on each trip of the period, and any warning that's due. It has a ruling on each given
+letter, which says whether it stands and what its effect is, and `in_post` names those that are on
+their way. Its standing is `suspended`, `appeal_pending`, `suspension_ahead`, `warning_due`, `warned`
+or `clear`, whichever applies first. If one suspension runs into another, the standing gives the end
+of the last. A review or a draft panics unless `policy.is_in_force(now)`, so ask that first.
 
 To draft, call `draft_letter` in src/drafts.stet, with the `letter_names` of every history and a time
 that `is_deliverable` accepts. `letter_page` and `log_line` write the `Draft` that it returns.
 
 ## The policy
-Every field but the last three is required. See [examples/policy.json](examples/policy.json).
+The policy is one JSON object, and every field but the last three is required. See
+[examples/policy.json](examples/policy.json).
 
 | Field | Meaning |
 |-|-|
@@ -119,8 +152,9 @@ the step. A review or a draft as of an earlier time is refused. This has two lim
   miss during an old suspension can count if today's notice would put that suspension elsewhere.
 
 ## The log
-One JSON object on each line, in any order, with times such as `2026-03-02T09:00:00-05:00`. A log
-with any mistake is refused, with its line. See [examples/log.jsonl](examples/log.jsonl).
+The log has one JSON object on each line, in any order, with times such as
+`2026-03-02T09:00:00-05:00`. A log with any mistake is refused, and the message names the line. See
+[examples/log.jsonl](examples/log.jsonl).
 
 | `type` | Fields |
 |-|-|
@@ -162,9 +196,9 @@ the program can't check it.
    then one miss, and not 20.
 3. **Pattern.** The misses that count since the last letter are taken as a share of the period's
    trips, apart from those that the rider canceled in time.
-4. **Letters.** A pattern only makes a warning due. Once a letter is given, it stands as long as the
-   trips that it lists make a pattern, and no appeal overturns it. Don't log courtesy reminders,
-   since every letter that's given starts the count again.
+4. **Letters.** A pattern only makes a warning due. Once a letter is given in time, it stands as
+   long as the trips that it lists make a pattern, and no appeal overturns it. Don't log courtesy
+   reminders, since every letter that's given starts the count again.
 5. **The post.** A letter is in the post from its `as_of` until it's given, or until more than
    `review_days` have passed, when it's taken as lost. Until it's given it changes no count, step or
    standing, though an appeal against it holds suspensions like any other. The report lists it as "in
@@ -181,9 +215,14 @@ the program can't check it.
 NOTES.md has the finer points.
 
 ## What's proved
-The proofs run from the log's lines to each rider's `Review` and `Draft`, for any one policy. They go
-by what had happened by the time of the review. "Where the proofs stop", below, applies to them all.
-Their terms are defined apart from the code, in src/rules.stet, src/serving.stet and src/logged.stet.
+`stet prove` checks the statements below for every log and policy, and not just for some examples.
+The proofs run from the log's lines to each rider's `Review` and `Draft`, for any one policy. How
+those are printed is only tested. The proofs go by what had happened by the time of the review, and
+"Where the proofs stop", below, applies to them all.
+
+The claims are on `read_log`, `sort_into_histories`, `review_rider` and `draft_letter`, and in
+src/promises.stet. Their terms are defined apart from the code, in src/rules.stet, src/serving.stet
+and src/logged.stet.
 
 **The log**
 - If a log is accepted, no line was skipped unless it's blank. Each rider has one history, with all
@@ -263,24 +302,26 @@ Their terms are defined apart from the code, in src/rules.stet, src/serving.stet
   letters need distinct names, and each appeal has to name one of them, as `read_log` checks.
 
 ## What's only tested
-- Reading the policy and each line's JSON, the messages for a refused log, and the command's options
-  and exit codes.
-- Both kinds of report. Whether a rider may ride, and the trips that a warning lists, are compared
-  with a slow model, on generated logs that two riders share.
-- A draft's page and how it prints each character, its line for the log, and that the command names
-  it with the lowest number that's free in the whole log. Drafts are compared with the model too, and
-  their lines are read back into generated logs and delivered.
-- That `--lines` saves just the names, trips, lengths and starts that the pages give, on generated
-  logs, and leaves no file if the run is refused or the disk fails.
-- The reason that's given for a missed trip or for a letter with no suspension, and which of several
-  trips is named as letting one off.
-- Which standing a rider has if they aren't suspended, and that a suspension shown as ahead is their
-  next one.
-- The order of riders, trips and letters in the post.
-- What's shown for a suspension after an appeal on its last service day. Its dates are proved to be
-  on the hour.
-- That an excuse or a late vehicle never leaves a rider worse off, and that a letter which copies a
-  warning by hand stands.
+`stet test --scripts` tries the following on chosen or generated inputs. No proof covers them.
+
+- Tests check how the policy and each line's JSON are read, the messages for a refused log, and the
+  command's options and exit codes.
+- They check both kinds of report. Whether a rider may ride, and the trips that a warning lists, are
+  compared with a slow model, on generated logs that two riders share.
+- They check a draft's page and how it prints each character, its line for the log, and that the
+  command names it with the lowest number that's free in the whole log. Drafts are compared with the
+  model too, and their lines are read back into generated logs and delivered.
+- On generated logs, they check that `--lines` saves just the names, trips, lengths and starts that
+  the pages give. They also check that it leaves no file if the run is refused or the disk fails.
+- They check the reason that's given for a missed trip or for a letter with no suspension, and which
+  of several trips is named as letting one off.
+- They check which standing a rider has if they aren't suspended, and that a suspension shown as
+  ahead is their next one.
+- They check the order of riders, trips and letters in the post.
+- They check what's shown for a suspension after an appeal on its last service day. Its dates are
+  proved to be on the hour.
+- They check that an excuse or a late vehicle never leaves a rider worse off, and that a letter which
+  copies a warning by hand stands.
 
 The ranges of numbers, the order of a policy's steps and the order of times within an event are
 checked as they're read. Nothing can check that the log is true or complete, so log deliveries,
