@@ -79,6 +79,7 @@ test "a return or a letter can only name its own rider's trip" {
   back = booking.replace(`"t"`, `"u","return_of":"t"`)
   later = back.replace("T09", "T15")
   expect refusal([later, booking]) == "accepted"
+  expect refusal([booking.replace(`"t"`, `"t","return_of":null`)]) == "accepted"
   expect refusal([later]) == `1: the log has no trip "t"`
   expect refusal([booking, back]) == `2: a return has to be later than trip "t"`
   expect refusal([booking, later.replace("ann", "al")]) == `2: trip "t" is another rider's`
