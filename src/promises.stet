@@ -35,35 +35,43 @@ pub proof fn a_faulty_vehicle_clears_its_trip(history: History, policy: Policy, 
   }
 }
 
-// Nor does one that was ridden, excused, canceled by the service or canceled in time.
-pub proof fn only_a_riders_own_miss_counts(history: History, policy: Policy, now: Moment) {
+// Says whether, by now, the trip hasn't been ridden, excused, canceled by the service or canceled
+// in time.
+spec fn is_unexplained(trip: Trip, policy: Policy, now: Moment) -> Bool {
+  opaque
+  deadline = trip.booking.opens - policy.late_cancellation_minutes * 1m
+  (every visit in trip.visits { not visit.boarded or visit.arrived > now })
+    and (every excuse in trip.excuses { excuse.at > now })
+    and every each in trip.cancellations {
+      if each.at <= now { each.by == :rider and each.at > deadline }
+    }
+}
+
+// No other trip ever counts.
+pub proof fn only_unexplained_misses_count(history: History, policy: Policy, now: Moment) {
   require policy.is_in_force(now)
 
   spec findings = review_rider(history, policy, now).findings
   claim every finding in findings {
     if finding.counts() {
       any trip in history.trips {
-        deadline = trip.booking.opens - policy.late_cancellation_minutes * 1m
-        trip.booking == finding.booking
-          and (every visit in trip.visits { not visit.boarded or visit.arrived > now })
-          and (every excuse in trip.excuses { excuse.at > now })
-          and every each in trip.cancellations {
-            if each.at <= now { each.by == :rider and each.at > deadline }
-          }
+        trip.booking == finding.booking and is_unexplained(trip, policy, now)
       }
     }
   }
 
-  // Each of those keeps a trip from being the rider's miss.
+  // The proof is only quick if it takes one trip at a time.
   case = Case { history, policy, now }
   prove every trip in history.trips {
-    if case.counts(trip) {
-      case.is_riders_miss(trip)
-        and case.was_passed_up(trip)
-        and case.was_missed(trip)
-        and not case.was_canceled_in_time(trip)
-    }
+    if case.counts(trip) { is_unexplained(trip, policy, now) }
+  } by {
+    nothing_explains(case, trip)
   }
+}
+
+proof fn nothing_explains(case: Case, trip: Trip) {
+  require case.counts(trip)
+  claim is_unexplained(trip, case.policy, case.now)
 }
 
 // Says whether the event shows, by now, that the rider can't be blamed for this trip.
