@@ -124,10 +124,10 @@ pub fn schedule(notice: Notice, appeals: [Appeal], policy: Policy) -> Schedule {
 
   var stretch = Stretch(notice.earliest_start(policy), days(notice.length), policy)
   var kept_off = List<Span>()
-  in_order = appeals.sorted_by(appeal => appeal.filed)
-  for index, appeal in in_order {
-    invariant every done in in_order[..index] {
-      done.decision is some(decided) and timer.restart(done.filed, decided) <= stretch.from
+  pauses = appeals.map(appeal => appeal.pause(policy)).sorted_by(pause => pause.from)
+  for index, pause in pauses {
+    invariant every done in pauses[..index] {
+      done.until is some(end) and after_waiting(max(done.from, end), day_start) <= stretch.from
     }
 
     invariant stretch.from == timer.start or any each in appeals {
@@ -144,8 +144,8 @@ pub fn schedule(notice: Notice, appeals: [Appeal], policy: Policy) -> Schedule {
       (any span in kept_off { span.has(at) }) == (at < stretch.from and timer.keeps_off(length, at))
     }
 
-    stretch = stretch.stopped_at(appeal.filed)
-    rest = stretch.rest_after(appeal, policy) else break
+    stretch = stretch.stopped_at(pause.from)
+    rest = stretch.rest_after(pause, policy) else break
     proof runs_between(timer, stretch.from, stretch.until())
     proof keeps_off_between(timer, length, stretch.from, stretch.until())
     proof stops_between(timer, stretch.until(), rest.from)
@@ -161,6 +161,14 @@ pub fn schedule(notice: Notice, appeals: [Appeal], policy: Policy) -> Schedule {
 
   kept_off.push(stretch.span())
   Schedule { kept_off, dates: stretch.dates(appeals, policy) }
+}
+
+// The time for which an appeal holds every suspension. It has no end while the appeal is pending.
+data Pause { from: Moment, until: Moment? }
+
+fn Appeal.pause(self, policy: Policy) -> Pause {
+  decision = @decision else return Pause { from: @filed, until: none }
+  Pause { from: @filed, until: decision.at + days(policy.days_after_appeal) }
 }
 
 // An unbroken part of a suspension. `to_serve` is what was left of the suspension when it began.
@@ -185,9 +193,8 @@ fn Stretch.stopped_at(self, at: Moment) -> Stretch {
 }
 
 // Returns the next stretch, unless the appeal is pending or there's no whole service day left.
-fn Stretch.rest_after(self, appeal: Appeal, policy: Policy) -> Stretch? {
-  decision = try appeal.decision
-  earliest = max(@until(), decision.at + days(policy.days_after_appeal))
+fn Stretch.rest_after(self, pause: Pause, policy: Policy) -> Stretch? {
+  earliest = max(@until(), try pause.until)
   rest = Stretch(earliest, @to_serve - @length, policy)
   if rest.length > 0s { rest } else { none }
 }
