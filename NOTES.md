@@ -61,6 +61,7 @@ Neither SPEC.md nor README.md gives these.
 - Even a void or overturned letter starts the count again, so a faulty letter can't be sent again. A lost one that turns up before a newer letter makes that one void too, in the rider's favor.
 - Letters that are given at the same moment are taken in order of name, so only the first can stand.
 - A letter whose `as_of` is after `--at` doesn't stop a draft, though its name is taken.
+- If the pages can't all be printed, the file from `--lines` stays.
 
 **Appeals and suspensions**
 - There's no deadline for an appeal, and a letter may be appealed more than once. A withdrawn appeal is logged as a decision that isn't granted.
