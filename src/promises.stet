@@ -64,14 +64,7 @@ pub proof fn only_unexplained_misses_count(history: History, policy: Policy, now
   case = Case { history, policy, now }
   prove every trip in history.trips {
     if case.counts(trip) { is_unexplained(trip, policy, now) }
-  } by {
-    nothing_explains(case, trip)
   }
-}
-
-proof fn nothing_explains(case: Case, trip: Trip) {
-  require case.counts(trip)
-  claim is_unexplained(trip, case.policy, case.now)
 }
 
 // Says whether the event shows, by now, that the rider can't be blamed for this trip.
@@ -419,10 +412,6 @@ pub proof fn winning_never_hurts(won: Case, lost: Case) {
   prove every at, letter in letters {
     after_win.rulings[at].suspends_at(won.now) == won.suspends(letter, letters[..at])
       and after_loss.rulings[at].suspends_at(lost.now) == lost.suspends(letter, letters[..at])
-  }
-
-  prove every at, ruling in after_win.rulings {
-    if ruling.suspends_at(won.now) { after_loss.rulings[at].suspends_at(lost.now) }
   }
 
   step_is_no_higher(won, lost, won.now, letters)
